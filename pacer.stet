@@ -1,0 +1,44 @@
+// Decides when a packet may leave. It's a token bucket whose rate can change.
+
+import ./units { BitsPerSecond, Micros, microbits_per_byte }
+
+pub type Pacer {
+  pub readonly rate: BitsPerSecond,
+  pub readonly burst: u32,
+  // The latest time that it has been given.
+  pub readonly now: Micros,
+  // What may be sent at once, in millionths of a bit.
+  pub readonly credit: Int,
+} where 0 <= credit <= cost(burst)
+
+fn cost(bytes: u32) -> Int { Int(bytes) * microbits_per_byte }
+
+pub fn Pacer.new(rate: BitsPerSecond, burst: u32) -> Pacer {
+  Pacer { rate, burst, now: 0, credit: cost(burst) }
+}
+
+// Earns credit for the time that has passed. If the clock has stepped back, none has.
+pub fn Pacer.advance(edit self, now: Micros) {
+  if now <= @now { return }
+
+  earned = i128(now - @now) * i128(@rate)
+  @credit = Int(min(i128(@credit) + earned, i128(cost(@burst))))
+  @now = now
+}
+
+// The new rate applies from the last `advance` on.
+pub fn Pacer.set_rate(edit self, rate: BitsPerSecond) { @rate = rate }
+
+// Returns the earliest time at which a packet may leave, which is `now` if it needn't wait.
+pub fn Pacer.ready_at(self, bytes: u32) -> Int {
+  require bytes <= @burst
+
+  missing = cost(bytes) - @credit
+  if missing <= 0 { @now } else { @now + missing.ceil_div(@rate) }
+}
+
+pub fn Pacer.spend(edit self, bytes: u32) {
+  require cost(bytes) <= @credit
+
+  @credit -= cost(bytes)
+}

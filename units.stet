@@ -1,0 +1,9 @@
+// The units that the whole library counts in. Their ranges keep its arithmetic within 64 bits.
+
+// A reading of the caller's monotonic clock, in microseconds.
+pub type Micros = Int where 0 <= it <= 1 << 62
+
+pub type BitsPerSecond = Int where 1 <= it <= 1_000_000_000_000
+
+// A rate times a time is a number of millionths of a bit, so counting in those needs no rounding.
+pub const microbits_per_byte = 8_000_000
