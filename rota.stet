@@ -1,0 +1,57 @@
+// Decides whose turn it is, so that all who keep waiting are served the same number of bytes. The
+// line has a rota of stations, and each station has a rota of flows.
+//
+// This is start-time fair queueing. Each member has a position, which moves on by the bytes that
+// it's served, and the lowest position goes next. The front is the highest position that has had a
+// turn. A member that comes back from a rest starts up to one full packet behind the front, so one
+// that uses less than its share goes before all those that keep the line busy.
+
+// A member's place in the line. The ticket breaks ties, in the order of arrival.
+type Turn { position: Int, ticket: Int, member: u64 }
+
+type Account { position: Int, is_waiting: Bool }
+
+pub type Rota {
+  pub readonly max_size: u32,
+  front: Int = 0,
+  line: Heap<Turn> = Heap(),
+  // A resting member keeps its position, or it could get a new head start with every packet.
+  accounts: Map<u64, Account> = Map(),
+  tickets_given: Int = 0,
+}
+
+fn goes_before(a: Turn, b: Turn) -> Bool {
+  a.position < b.position or (a.position == b.position and a.ticket < b.ticket)
+}
+
+// `max_size` is the most bytes that one turn can be for.
+pub fn Rota.new(max_size: u32) -> Rota { Rota { max_size } }
+
+// Returns whose turn it is, or none if nobody is waiting.
+pub fn Rota.first(self) -> u64? { @line.peek()?.member }
+
+// Puts a member in the line, unless it's there already.
+pub fn Rota.join(edit self, member: u64) {
+  head_start = @front - @max_size
+  edit account =
+    @accounts.get_or_insert(member, Account { position: head_start, is_waiting: false })
+  if account.is_waiting { return }
+
+  account = Account { position: max(account.position, head_start), is_waiting: true }
+  @line.push(Turn { position: account.position, ticket: @tickets_given, member }, goes_before)
+  @tickets_given += 1
+}
+
+// Ends the first member's turn, in which it was served `bytes`. It rests unless it `has_more`.
+pub fn Rota.end_turn(edit self, bytes: u32, has_more: Bool) {
+  require not @line.is_empty(), bytes <= @max_size
+
+  turn = @line.pop(goes_before) else panic("the line isn't empty")
+  position = turn.position + bytes
+  @front = max(@front, turn.position)
+  @accounts[turn.member] = Account { position, is_waiting: has_more }
+  if has_more {
+    @line.push(Turn { position, ticket: @tickets_given, member: turn.member }, goes_before)
+    @tickets_given += 1
+  }
+}
