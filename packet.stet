@@ -1,0 +1,11 @@
+// All that the library knows of a packet. Its bytes stay with the caller.
+pub data Packet {
+  // The caller's own name for it, such as a buffer's index or address. It's only handed back.
+  id: u64,
+  // Any number that tells the station's connections apart, such as a hash of addresses and ports.
+  flow: u64,
+  // The bytes that it takes on the line, with any framing.
+  size: u32,
+  // The PC or phone that sent it, counting from 0.
+  station: u16,
+}

@@ -1,0 +1,44 @@
+// What the owner can choose, and which choices make sense.
+
+import ./units { BitsPerSecond }
+
+pub data Settings {
+  // Stations are numbered from 0 up to one less than this.
+  station_count: u16,
+  // The rate to send at, in bits per second.
+  start_rate: Int,
+  // The most bytes that a packet may have.
+  max_packet_size: u32,
+  // The bytes that may leave at once. It has to hold the largest packet, and to fill the line it
+  // also has to cover the time by which the caller wakes late.
+  burst: u32,
+}
+
+pub type BadSettings =
+  // `station_count` is 0.
+  | no_stations
+  // The rate isn't from 1 bit to 1 terabit per second.
+  | bad_rates
+  // `max_packet_size` is 0 or is more than `burst`.
+  | bad_sizes
+
+const ethernet_frame_size = 1514
+
+// Returns settings that suit an Ethernet cafe. The burst is one full packet and a millisecond more.
+export fn default_settings(station_count: u16, rate: Int) -> Settings {
+  // A rate that's out of range is left for `Shaper.new` to refuse.
+  bytes_per_millisecond = (BitsPerSecond.of(rate) else 0) / 8000
+  Settings {
+    station_count,
+    start_rate: rate,
+    max_packet_size: ethernet_frame_size,
+    burst: u32(ethernet_frame_size + bytes_per_millisecond),
+  }
+}
+
+pub fn Settings.problem(self) -> BadSettings? {
+  if @station_count == 0 { return :no_stations }
+  if BitsPerSecond.of(@start_rate) is none { return :bad_rates }
+  if not 0 < @max_packet_size <= @burst { return :bad_sizes }
+  none
+}

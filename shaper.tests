@@ -1,0 +1,91 @@
+import ./settings { default_settings }
+
+// At this rate a byte takes a microsecond.
+const rate = 8_000_000
+
+fn cafe_settings() -> Settings {
+  Settings { ..default_settings(20, rate), max_packet_size: 1500, burst: 1500 }
+}
+
+fn packet(station: Int, flow: Int, size: Int = 1500, id: Int = 0) -> Packet {
+  Packet { id: u64(id), station: u16(station), flow: u64(flow), size: u32(size) }
+}
+
+fn Shaper.fill(edit self, station: Int, flow: Int, count: Int, size: Int = 1500) {
+  for id in 0..count {
+    expect @enqueue(packet(station, flow, size, id), 0) == :queued
+  }
+}
+
+// Waits whenever it's told to, and returns the next `count` packets that are sent.
+fn Shaper.send(edit self, count: Int) -> List<Packet> {
+  var sent = List<Packet>(), now = @pacer.now
+  while sent.size < count {
+    match @next(now) {
+      :send(packet) => sent.push(packet)
+      :wait_until(time) => now = time
+      :idle => panic("too few packets were queued")
+    }
+  }
+
+  sent
+}
+
+test "packets leave at the rate, and the shaper says when" {
+  var shaper = Shaper.new(cafe_settings())
+  expect shaper.next(0) == :idle
+  shaper.fill(station: 0, flow: 0, count: 2)
+  expect shaper.next(0) == :send(packet(0, 0, id: 0))
+  expect shaper.next(0) == :wait_until(1500) and shaper.next(1499) == :wait_until(1500)
+  expect shaper.next(1500) == :send(packet(0, 0, id: 1))
+  expect shaper.next(1500) == :idle
+}
+
+test "a station with many flows gets the same as a station with one" {
+  var shaper = Shaper.new(cafe_settings())
+  for flow in 0..each(1, 2, 100) { shaper.fill(station: 0, flow, count: 5) }
+  shaper.fill(station: 1, flow: 0, count: 5)
+  expect shaper.send(10).map(sent => sent.station) == [0, 1, 0, 1, 0, 1, 0, 1, 0, 1]
+}
+
+test "a station's flows share its bytes evenly" {
+  var shaper = Shaper.new(cafe_settings())
+  shaper.fill(station: 0, flow: 1, count: 100)
+  shaper.fill(station: 0, flow: 2, count: 100, size: 500)
+  expect shaper.send(40).count(sent => sent.flow == 1) == 10
+}
+
+test "a game goes before other stations' uploads, and needn't wait for a large packet's time" {
+  var shaper = Shaper.new(cafe_settings())
+  for station in 0..10 { shaper.fill(station, flow: 0, count: 10) }
+  _ = shaper.send(25)
+  now = shaper.pacer.now
+  expect shaper.next(now) == :wait_until(now + 1500)
+
+  game = packet(station: 19, flow: 0, size: 100)
+  expect shaper.enqueue(game, now) == :queued
+  expect shaper.next(now) == :wait_until(now + 100)
+  expect shaper.next(now + 100) == :send(game)
+}
+
+test "a game goes before its own station's uploads" {
+  var shaper = Shaper.new(cafe_settings())
+  for flow in 0..10 { shaper.fill(station: 0, flow, count: 10) }
+  _ = shaper.send(25)
+  shaper.fill(station: 0, flow: 99, count: 1, size: 100)
+  expect shaper.send(1)[0].flow == 99
+}
+
+test "a packet that can't be right is refused" {
+  var shaper = Shaper.new(cafe_settings())
+  expect shaper.enqueue(packet(station: 20, flow: 0), 0) == :unknown_station
+  expect shaper.enqueue(packet(station: 19, flow: 0, size: each(0, 1501)), 0) == :bad_size
+  expect shaper.next(0) == :idle
+}
+
+test "settings that can't work are refused" {
+  good = cafe_settings()
+  expect Shaper.new(Settings { ..good, station_count: 0 }) fails :no_stations
+  expect Shaper.new(Settings { ..good, max_packet_size: each(0, 1501) }) fails :bad_sizes
+  expect Shaper.new(default_settings(1, each(-1, 0, Int.max_value()))) fails :bad_rates
+}
