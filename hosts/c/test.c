@@ -1,0 +1,59 @@
+// Tests the built library through its header, as the owner's program would call it.
+#include <stdio.h>
+#include <stdlib.h>
+#include "shaper.h"
+
+#define EXPECT(condition) \
+  do { \
+    if (!(condition)) { \
+      fprintf(stderr, "%s:%d: failed: %s\n", __FILE__, __LINE__, #condition); \
+      exit(1); \
+    } \
+  } while (0)
+
+enum { FULL = 1514, RATE = 8000000 };  // At this rate a byte takes a microsecond.
+
+static shaper_Shaper make(shaper_Settings settings) {
+  shaper_ShaperOrBadSettings made = shaper_Shaper_new(&settings);
+  EXPECT(made.kind == shaper_ShaperOrBadSettings_ok);
+  return made.ok;
+}
+
+static void test_packets_come_back_whole_and_on_time(void) {
+  shaper_Settings settings = shaper_default_settings(UINT16_MAX, RATE);
+  settings.burst = FULL;
+  shaper_Shaper shaper = make(settings);
+  shaper_Packet packet = {.id = UINT64_MAX, .flow = UINT64_MAX - 1, .size = FULL, .station = UINT16_MAX - 1};
+  int64_t now = 1800000000000000;
+  for (int i = 0; i < 2; i++) EXPECT(shaper_Shaper_enqueue(&shaper, &packet, now) == shaper_Arrival_queued);
+
+  shaper_Step step = shaper_Shaper_next(&shaper, now);
+  EXPECT(step.kind == shaper_Step_send);
+  EXPECT(step.send.id == packet.id && step.send.flow == packet.flow);
+  EXPECT(step.send.size == packet.size && step.send.station == packet.station);
+
+  step = shaper_Shaper_next(&shaper, now);
+  EXPECT(step.kind == shaper_Step_wait_until && step.wait_until == now + FULL);
+  EXPECT(shaper_Shaper_next(&shaper, now + FULL).kind == shaper_Step_send);
+  EXPECT(shaper_Shaper_next(&shaper, now + FULL).kind == shaper_Step_idle);
+  shaper_drop_Shaper(&shaper);
+}
+
+static void test_bad_input_is_refused_without_stopping_the_program(void) {
+  shaper_Settings settings = shaper_default_settings(2, -1);
+  shaper_ShaperOrBadSettings made = shaper_Shaper_new(&settings);
+  EXPECT(made.kind == shaper_ShaperOrBadSettings_failed && made.failed == shaper_BadSettings_bad_rates);
+
+  shaper_Shaper shaper = make(shaper_default_settings(2, RATE));
+  shaper_Packet stranger = {.size = 100, .station = 2}, giant = {.size = UINT32_MAX};
+  EXPECT(shaper_Shaper_enqueue(&shaper, &stranger, 0) == shaper_Arrival_unknown_station);
+  EXPECT(shaper_Shaper_enqueue(&shaper, &giant, 0) == shaper_Arrival_bad_size);
+  EXPECT(shaper_Shaper_next(&shaper, 0).kind == shaper_Step_idle);
+  shaper_drop_Shaper(&shaper);
+}
+
+int main(void) {
+  test_packets_come_back_whole_and_on_time();
+  test_bad_input_is_refused_without_stopping_the_program();
+  puts("passed");
+}
