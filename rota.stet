@@ -18,7 +18,11 @@ pub type Rota {
   // A resting member keeps its position, or it could get a new head start with every packet.
   accounts: Map<u64, Account> = Map(),
   tickets_given: Int = 0,
+  front_at_last_sweep: Int = 0,
 }
+
+// This many resting members are always remembered, so that a quiet rota is seldom swept.
+const spare_accounts = 64
 
 fn goes_before(a: Turn, b: Turn) -> Bool {
   a.position < b.position or (a.position == b.position and a.ticket < b.ticket)
@@ -54,4 +58,17 @@ pub fn Rota.end_turn(edit self, bytes: u32, has_more: Bool) {
     @line.push(Turn { position, ticket: @tickets_given, member: turn.member }, goes_before)
     @tickets_given += 1
   }
+}
+
+// Forgets the resting members once they outnumber the waiting ones. A rota whose members never stop
+// changing has to call this before each `join`.
+pub fn Rota.sweep(edit self) {
+  if @accounts.size < 2 * @line.size + spare_accounts { return }
+
+  @accounts.retain((_, account) => account.is_waiting)
+
+  // Turns behind the front don't move it, so an endless stream of newcomers would otherwise keep
+  // all the rest waiting.
+  @front = max(@front, @front_at_last_sweep + @max_size)
+  @front_at_last_sweep = @front
 }

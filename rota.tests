@@ -63,3 +63,31 @@ test "a long rest saves up only a head start" {
   rota.join(1)
   expect serve(edit rota, [full, full], 102) == [50 * full, 52 * full]
 }
+
+test "an endless stream of newcomers neither fills memory nor starves a busy member" {
+  var rota = rota_of([0]), last_served_at = 0
+  for newcomer in 1..3000 {
+    rota.sweep()
+    rota.join(u64(newcomer))
+    while rota.first() == 0 {
+      rota.end_turn(full, has_more: true)
+      last_served_at = newcomer
+    }
+
+    rota.end_turn(60, has_more: false)
+    expect rota.accounts.size <= 70 and newcomer - last_served_at <= 140
+  }
+}
+
+test "sweeping doesn't cost a light member its lead" {
+  var rota = rota_of([0, 1, 2])
+  for newcomer in 100..1000 {
+    _ = serve(edit rota, [full, full, full], 7)
+    for member in [99, newcomer] {
+      rota.sweep()
+      rota.join(u64(member))
+      expect rota.first() == u64(member)
+      rota.end_turn(100, has_more: false)
+    }
+  }
+}

@@ -15,6 +15,7 @@ pub fn Station.new(max_packet_size: u32) -> Station { Station { rota: Rota.new(m
 
 pub fn Station.add(edit self, packet: Packet) {
   @flows.get_or_insert(packet.flow, Flow.new()).add(packet)
+  @rota.sweep()
   @rota.join(packet.flow)
   @packet_count += 1
 }
