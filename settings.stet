@@ -12,6 +12,8 @@ pub data Settings {
   // The bytes that may leave at once. It has to hold the largest packet, and to fill the line it
   // also has to cover the time by which the caller wakes late.
   burst: u32,
+  // The most packets that each station may have waiting.
+  queue_limit: u32,
 }
 
 pub type BadSettings =
@@ -21,6 +23,8 @@ pub type BadSettings =
   | bad_rates
   // `max_packet_size` is 0 or is more than `burst`.
   | bad_sizes
+  // `queue_limit` is 0.
+  | no_room
 
 const ethernet_frame_size = 1514
 
@@ -33,6 +37,7 @@ export fn default_settings(station_count: u16, rate: Int) -> Settings {
     start_rate: rate,
     max_packet_size: ethernet_frame_size,
     burst: u32(ethernet_frame_size + bytes_per_millisecond),
+    queue_limit: 1000,
   }
 }
 
@@ -40,5 +45,6 @@ pub fn Settings.problem(self) -> BadSettings? {
   if @station_count == 0 { return :no_stations }
   if BitsPerSecond.of(@start_rate) is none { return :bad_rates }
   if not 0 < @max_packet_size <= @burst { return :bad_sizes }
+  if @queue_limit == 0 { return :no_room }
   none
 }

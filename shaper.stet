@@ -12,6 +12,10 @@ import ./units { Micros }
 pub type Arrival =
   // It's waiting, and will be handed back exactly once.
   | queued
+  // It's waiting, but its station's queue was full, so drop this older packet of that station's.
+  | displaced(Packet)
+  // It was refused, since its station's queue is full of flows with one packet each.
+  | queue_full
   // It was refused, since there's no such station.
   | unknown_station
   // It was refused, since its size is 0 or is more than `max_packet_size`.
@@ -51,9 +55,15 @@ export fn Shaper.enqueue(edit self, packet: Packet, now: Micros) -> Arrival {
   if not 0 < packet.size <= @settings.max_packet_size { return :bad_size }
 
   @pacer.advance(now)
-  @stations[packet.station].add(packet)
+  edit station = @stations[packet.station]
+  var arrival = Arrival.queued
+  if station.packet_count >= @settings.queue_limit {
+    arrival = :displaced(station.shed() else return :queue_full)
+  }
+
+  station.add(packet)
   @rota.join(packet.station)
-  :queued
+  arrival
 }
 
 // Says what to do at `now`. Keep calling it until it says `wait_until` or `idle`.

@@ -76,6 +76,24 @@ test "a game goes before its own station's uploads" {
   expect shaper.send(1)[0].flow == 99
 }
 
+test "a full queue drops the oldest packet of that station's longest flow" {
+  var shaper = Shaper.new(Settings { ..cafe_settings(), queue_limit: 6 })
+  shaper.fill(station: 1, flow: 7, count: 6)
+  shaper.fill(station: 0, flow: 1, count: 2)
+  shaper.fill(station: 0, flow: 2, count: 4)
+  expect shaper.enqueue(packet(0, 3, size: 100), 0) == :displaced(packet(0, 2, id: 0))
+  expect shaper.enqueue(packet(0, 2, id: 4), 0) == :displaced(packet(0, 2, id: 1))
+  expect shaper.send(12).count(sent => sent.station == 1) == 6
+  expect shaper.next(1_000_000) == :idle
+}
+
+test "a queue that's full of one-packet flows refuses more, but only for that station" {
+  var shaper = Shaper.new(Settings { ..cafe_settings(), queue_limit: 3 })
+  for flow in 0..3 { shaper.fill(station: 0, flow, count: 1) }
+  expect shaper.enqueue(packet(station: 0, flow: each(0, 9)), 0) == :queue_full
+  expect shaper.enqueue(packet(station: 1, flow: 0), 0) == :queued
+}
+
 test "a packet that can't be right is refused" {
   var shaper = Shaper.new(cafe_settings())
   expect shaper.enqueue(packet(station: 20, flow: 0), 0) == :unknown_station
@@ -87,5 +105,6 @@ test "settings that can't work are refused" {
   good = cafe_settings()
   expect Shaper.new(Settings { ..good, station_count: 0 }) fails :no_stations
   expect Shaper.new(Settings { ..good, max_packet_size: each(0, 1501) }) fails :bad_sizes
+  expect Shaper.new(Settings { ..good, queue_limit: 0 }) fails :no_room
   expect Shaper.new(default_settings(1, each(-1, 0, Int.max_value()))) fails :bad_rates
 }

@@ -20,6 +20,20 @@ pub fn Station.add(edit self, packet: Packet) {
   @packet_count += 1
 }
 
+// Makes room by removing the oldest packet of the longest flow, so that an upload which has filled
+// the queue doesn't cost a game its packets. Returns none if no flow has more than one, since a
+// flow that was emptied would have to leave the rota out of turn.
+pub fn Station.shed(edit self) -> Packet? {
+  var longest: u64? = none, most_packets = 1
+  for id, flow in @flows {
+    if flow.packet_count() > most_packets { (longest, most_packets) = (id, flow.packet_count()) }
+  }
+
+  id = try longest
+  @packet_count -= 1
+  @flows[id].remove_first()
+}
+
 fn Station.first_flow(self) -> u64 { @rota.first() else panic("a flow is waiting") }
 
 // Returns the packet whose turn it is.

@@ -25,7 +25,7 @@ static void test_packets_come_back_whole_and_on_time(void) {
   shaper_Shaper shaper = make(settings);
   shaper_Packet packet = {.id = UINT64_MAX, .flow = UINT64_MAX - 1, .size = FULL, .station = UINT16_MAX - 1};
   int64_t now = 1800000000000000;
-  for (int i = 0; i < 2; i++) EXPECT(shaper_Shaper_enqueue(&shaper, &packet, now) == shaper_Arrival_queued);
+  for (int i = 0; i < 2; i++) EXPECT(shaper_Shaper_enqueue(&shaper, &packet, now).kind == shaper_Arrival_queued);
 
   shaper_Step step = shaper_Shaper_next(&shaper, now);
   EXPECT(step.kind == shaper_Step_send);
@@ -46,8 +46,8 @@ static void test_bad_input_is_refused_without_stopping_the_program(void) {
 
   shaper_Shaper shaper = make(shaper_default_settings(2, RATE));
   shaper_Packet stranger = {.size = 100, .station = 2}, giant = {.size = UINT32_MAX};
-  EXPECT(shaper_Shaper_enqueue(&shaper, &stranger, 0) == shaper_Arrival_unknown_station);
-  EXPECT(shaper_Shaper_enqueue(&shaper, &giant, 0) == shaper_Arrival_bad_size);
+  EXPECT(shaper_Shaper_enqueue(&shaper, &stranger, 0).kind == shaper_Arrival_unknown_station);
+  EXPECT(shaper_Shaper_enqueue(&shaper, &giant, 0).kind == shaper_Arrival_bad_size);
   EXPECT(shaper_Shaper_next(&shaper, 0).kind == shaper_Step_idle);
   shaper_drop_Shaper(&shaper);
 }
