@@ -25,6 +25,8 @@ pub type Arrival =
 pub type Step =
   // Send this packet, and ask again.
   | send(Packet)
+  // Drop this packet, whose flow's queue has stayed long, and ask again.
+  | drop(Packet)
   // Ask again at this time, or as soon as a packet arrives.
   | wait_until(Int)
   // Nothing is queued, so ask again when a packet arrives.
@@ -61,7 +63,7 @@ export fn Shaper.enqueue(edit self, packet: Packet, now: Micros) -> Arrival {
     arrival = :displaced(station.shed() else return :queue_full)
   }
 
-  station.add(packet)
+  station.add(packet, @pacer.now)
   @rota.join(packet.station)
   arrival
 }
@@ -74,8 +76,10 @@ export fn Shaper.next(edit self, now: Micros) -> Step {
   ready_at = @pacer.ready_at(station.first().size)
   if ready_at > @pacer.now { return :wait_until(ready_at) }
 
-  packet = station.remove_first()
-  @rota.end_turn(packet.size, has_more: station.packet_count > 0)
-  @pacer.spend(packet.size)
-  :send(packet)
+  is_sent = not station.should_drop_first(@pacer.now)
+  packet = station.remove_first(is_sent)
+  bytes = if is_sent { packet.size } else { 0 }
+  @rota.end_turn(bytes, has_more: station.packet_count > 0)
+  @pacer.spend(bytes)
+  if is_sent { :send(packet) } else { :drop(packet) }
 }

@@ -23,6 +23,7 @@ fn Shaper.send(edit self, count: Int) -> List<Packet> {
   while sent.size < count {
     match @next(now) {
       :send(packet) => sent.push(packet)
+      :drop(_) => {}
       :wait_until(time) => now = time
       :idle => panic("too few packets were queued")
     }
@@ -74,6 +75,19 @@ test "a game goes before its own station's uploads" {
   _ = shaper.send(25)
   shaper.fill(station: 0, flow: 99, count: 1, size: 100)
   expect shaper.send(1)[0].flow == 99
+}
+
+test "a queue that stays long loses packets, which cost its station nothing" {
+  var shaper = Shaper.new(cafe_settings())
+  shaper.fill(station: 0, flow: 0, count: 1000)
+  for flow in 0..500 { shaper.fill(station: 1, flow, count: 1) }
+  sent = shaper.send(200)
+  expect shaper.pacer.now == 199 * 1500
+
+  // The upload's packets leave 3 ms apart, and it has drops at about 108, 208 and 279 ms.
+  ids = sent.filter(packet => packet.station == 0).map(packet => packet.id)
+  expect ids.size == 100 and ids.is_sorted() and ids.last() == 102
+  expect shaper.stations[1].packet_count == 400
 }
 
 test "a full queue drops the oldest packet of that station's longest flow" {

@@ -3,6 +3,7 @@
 import ./flow { Flow }
 import ./packet { Packet }
 import ./rota { Rota }
+import ./units { Micros }
 
 pub type Station {
   // Only flows that have packets are kept, and those are the ones that wait in the rota.
@@ -13,8 +14,8 @@ pub type Station {
 
 pub fn Station.new(max_packet_size: u32) -> Station { Station { rota: Rota.new(max_packet_size) } }
 
-pub fn Station.add(edit self, packet: Packet) {
-  @flows.get_or_insert(packet.flow, Flow.new()).add(packet)
+pub fn Station.add(edit self, packet: Packet, now: Micros) {
+  @flows.get_or_insert(packet.flow, Flow.new()).add(packet, now)
   @rota.sweep()
   @rota.join(packet.flow)
   @packet_count += 1
@@ -39,14 +40,20 @@ fn Station.first_flow(self) -> u64 { @rota.first() else panic("a flow is waiting
 // Returns the packet whose turn it is.
 pub fn Station.first(self) -> Packet { @flows[@first_flow()].first() }
 
-// Removes the packet whose turn it is, and counts it toward its flow's share.
-pub fn Station.remove_first(edit self) -> Packet {
+// Judges the packet whose turn it is, as it's about to leave.
+pub fn Station.should_drop_first(edit self, now: Micros) -> Bool {
+  id = @first_flow()
+  @flows[id].should_drop_first(@rota.max_size, now)
+}
+
+// Removes the packet whose turn it is. It only counts toward its flow's share if it `is_sent`.
+pub fn Station.remove_first(edit self, is_sent: Bool) -> Packet {
   id = @first_flow()
   edit flow = @flows[id]
   packet = flow.remove_first()
   has_more = flow.packet_count() > 0
   if not has_more { @flows.swap_remove(id) }
-  @rota.end_turn(packet.size, has_more)
+  @rota.end_turn(if is_sent { packet.size } else { 0 }, has_more)
   @packet_count -= 1
   packet
 }
