@@ -77,9 +77,24 @@ export fn Shaper.next(edit self, now: Micros) -> Step {
   if ready_at > @pacer.now { return :wait_until(ready_at) }
 
   is_sent = not station.should_drop_first(@pacer.now)
+  packet = @remove_first(is_sent)
+  if is_sent { :send(packet) } else { :drop(packet) }
+}
+
+// Hands back a waiting packet to be dropped, whatever the rate, or none if nothing is queued. To
+// get all of your buffers back before you free the shaper, call this until it returns none.
+export fn Shaper.discard(edit self) -> Packet? {
+  if @rota.first() is none { return none }
+  @remove_first(is_sent: false)
+}
+
+// Removes the packet whose turn it is. One that's dropped uses none of the rate or of a share.
+fn Shaper.remove_first(edit self, is_sent: Bool) -> Packet {
+  number = @rota.first() else panic("a station is waiting")
+  edit station = @stations[Int(number)]
   packet = station.remove_first(is_sent)
   bytes = if is_sent { packet.size } else { 0 }
   @rota.end_turn(bytes, has_more: station.packet_count > 0)
   @pacer.spend(bytes)
-  if is_sent { :send(packet) } else { :drop(packet) }
+  packet
 }

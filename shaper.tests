@@ -108,6 +108,14 @@ test "a queue that's full of one-packet flows refuses more, but only for that st
   expect shaper.enqueue(packet(station: 1, flow: 0), 0) == :queued
 }
 
+test "discarding hands back every waiting packet at once" {
+  var shaper = Shaper.new(cafe_settings())
+  shaper.fill(station: 3, flow: 0, count: 3)
+  _ = shaper.send(1)
+  for id in 1..3 { expect shaper.discard() == packet(3, 0, id: id) }
+  expect shaper.discard() is none and shaper.next(0) == :idle
+}
+
 test "a packet that can't be right is refused" {
   var shaper = Shaper.new(cafe_settings())
   expect shaper.enqueue(packet(station: 20, flow: 0), 0) == :unknown_station
