@@ -1,0 +1,100 @@
+// Follows the line's real speed, which only shows in the delay that builds when it's exceeded. The
+// rate is cut while round trips stay late, and is raised while they're prompt and the rate is in
+// use.
+
+import ./units { BitsPerSecond, Micros, microbits_per_byte }
+
+// It takes this many late round trips in a row, over this long, to show a queue. Fewer may be
+// jitter, or trouble on the way to one server.
+const min_late_count = 3
+const min_late_time = 50_000
+
+// A cut takes off the share that the delay is of this time, but from a tenth to a half.
+const drain_time = 400_000
+
+// Raises are at least this far apart. The first after a queue is by 0.5%, and each one is by 0.1%
+// more than the last, up to 5%. So the rate lingers near the speed that the line last had.
+const raise_period = 100_000
+const min_raise = 5
+const max_raise = 50
+
+type Thousandths = Int where min_raise <= it <= max_raise
+
+// Round trips in a row that were all late.
+type LateRun { count: Size, since: Micros, least_delay: u32 }
+
+pub type LineSpeed {
+  pub readonly rate: BitsPerSecond,
+  pub readonly min_rate: BitsPerSecond,
+  pub readonly max_rate: BitsPerSecond,
+  pub readonly delay_target: u32,
+
+  late_run: LateRun? = none,
+  // The delay before this run of late round trips, which shows whether the queue is draining.
+  earlier_delay: u32 = 0,
+  cut_at: Micros? = none,
+
+  raise: Thousandths = min_raise,
+  period_start: Micros = 0,
+  bytes_in_period: Int = 0,
+} where min_rate <= rate <= max_rate
+
+pub fn LineSpeed.new(
+  rate: BitsPerSecond,
+  min_rate: BitsPerSecond,
+  max_rate: BitsPerSecond,
+  delay_target: u32,
+) -> LineSpeed {
+  require min_rate <= rate <= max_rate
+
+  LineSpeed { rate, min_rate, max_rate, delay_target }
+}
+
+pub fn LineSpeed.count_sent(edit self, bytes: u32) { @bytes_in_period += bytes }
+
+// Takes a round trip that ended at `now`, of which `delay` was spent in queues.
+pub fn LineSpeed.observe(edit self, round_trip: u32, delay: u32, now: Micros) {
+  if @cut_at is some(cut_at) and now - round_trip < cut_at {
+    // It left before the last cut, so it can't show whether that was enough.
+    @earlier_delay = delay
+  } else if delay > @delay_target {
+    @observe_late(delay, now)
+  } else {
+    @observe_prompt(delay, now)
+  }
+}
+
+fn LineSpeed.observe_late(edit self, delay: u32, now: Micros) {
+  var run = @late_run else LateRun { count: 0, since: now, least_delay: delay }
+  run.count += 1
+  run.least_delay = min(run.least_delay, delay)
+  if run.count < min_late_count or now - run.since < min_late_time {
+    @late_run = run
+    return
+  }
+
+  is_draining = run.least_delay < @earlier_delay - @earlier_delay / 8
+  if not is_draining {
+    excess = Int(run.least_delay).clamp(drain_time / 10, drain_time / 2)
+    @rate = max(@rate - (@rate * excess).ceil_div(drain_time), @min_rate)
+    @cut_at = now
+  }
+
+  (@late_run, @earlier_delay, @raise) = (none, run.least_delay, min_raise)
+  (@period_start, @bytes_in_period) = (now, 0)
+}
+
+fn LineSpeed.observe_prompt(edit self, delay: u32, now: Micros) {
+  (@late_run, @earlier_delay) = (none, 0)
+  if now - @period_start < raise_period { return }
+
+  // A rate that isn't being used hasn't been tried, so a quiet line is no reason to raise it.
+  allowed = i128(@rate) * i128(now - @period_start)
+  is_in_use = i128(@bytes_in_period) * microbits_per_byte >= allowed - allowed / 4
+  if is_in_use and delay <= @delay_target / 2 {
+    @rate = min(@rate + (@rate * @raise).ceil_div(1000), @max_rate)
+    @raise = min(@raise + 1, max_raise)
+  }
+
+  (@period_start, @bytes_in_period) = (now, 0)
+}

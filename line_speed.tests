@@ -1,0 +1,62 @@
+const start_rate = 8_000_000
+
+// A line whose round trips are 20 ms plus their delay, and end 50 ms apart.
+type Line { speed: LineSpeed, now: Micros = 0 }
+
+fn new_line() -> Line {
+  Line { speed: LineSpeed.new(start_rate, 1_000_000, 20_000_000, delay_target: 15_000) }
+}
+
+// Reports a round trip for each delay, and returns the rate after the last.
+fn Line.see(edit self, delays_in_ms: [Int], percent_used: Int = 100) -> Int {
+  for ms in delays_in_ms {
+    @now += 50_000
+    @speed.count_sent(u32(@speed.rate / 160 * percent_used / 100))
+    @speed.observe(u32(20_000 + ms * 1000), u32(ms * 1000), @now)
+  }
+
+  @speed.rate
+}
+
+test "three late round trips in a row cut the rate, by more if they're later" {
+  (delay, rate) = each((16, 7_200_000), (100, 6_000_000), (5000, 4_000_000))
+  var line = new_line()
+  expect line.see([delay, 9000]) == start_rate and line.see([9000]) == rate
+}
+
+test "spikes don't cut the rate" {
+  var line = new_line()
+  expect line.see([500, 500, 15, 500, 500, 15]) == start_rate
+}
+
+test "late round trips that all end together are one spike" {
+  var line = new_line()
+  for _ in 0..100 { line.speed.observe(90_000, 70_000, 1_000_000) }
+  expect line.speed.rate == start_rate
+}
+
+test "a cut isn't repeated for round trips that left before it" {
+  var line = new_line()
+  expect line.see([400, 400, 400]) == 4_000_000
+  expect line.see(List.filled(10, 400)) == 4_000_000
+  expect line.see([400]) == 2_000_000
+}
+
+test "a queue that's draining needs no more cuts" {
+  var line = new_line()
+  expect line.see([100, 100, 100]) == 6_000_000
+  expect line.see([100, 100, 90, 80, 70, 60, 50, 40, 30, 20, 16]) == 6_000_000
+}
+
+test "the rate rises slowly at first and then faster, but only while it's used" {
+  var line = new_line()
+  expect line.see(List.filled(100, 0), percent_used: 70) == start_rate
+  expect line.see(List.filled(100, 8)) == start_rate
+  expect line.see([0, 0]) == 8_040_000 and line.see([0, 0]) == 8_088_240
+}
+
+test "the rate reaches both of its limits, and stays within them" {
+  var line = new_line()
+  expect line.see(List.filled(200, 300)) == 1_000_000
+  expect line.see(List.filled(200, 0)) == 20_000_000
+}
