@@ -1,12 +1,17 @@
 // What the owner can choose, and which choices make sense.
 
-import ./units { BitsPerSecond }
+import ./units { BitsPerSecond, highest_rate }
 
 pub data Settings {
   // Stations are numbered from 0 up to one less than this.
   station_count: u16,
-  // The rate to send at, in bits per second.
+  // The rate stays from `min_rate` to `max_rate`, in bits per second. Choose a `min_rate` that's
+  // below the line's worst speed, and a `max_rate` that's near its best.
+  min_rate: Int,
   start_rate: Int,
+  max_rate: Int,
+  // The microseconds of delay upstream that are put up with. It has to be above the line's jitter.
+  delay_target: u32,
   // The most bytes that a packet may have.
   max_packet_size: u32,
   // The bytes that may leave at once. It has to hold the largest packet, and to fill the line it
@@ -19,7 +24,7 @@ pub data Settings {
 pub type BadSettings =
   // `station_count` is 0.
   | no_stations
-  // The rate isn't from 1 bit to 1 terabit per second.
+  // The rates aren't in order, or aren't from 1 bit to 1 terabit per second.
   | bad_rates
   // `max_packet_size` is 0 or is more than `burst`.
   | bad_sizes
@@ -28,13 +33,17 @@ pub type BadSettings =
 
 const ethernet_frame_size = 1514
 
-// Returns settings that suit an Ethernet cafe. The burst is one full packet and a millisecond more.
-export fn default_settings(station_count: u16, rate: Int) -> Settings {
+// Returns settings that suit an Ethernet cafe. They start at the lowest rate, and the burst is one
+// full packet and a millisecond at the highest.
+export fn default_settings(station_count: u16, min_rate: Int, max_rate: Int) -> Settings {
   // A rate that's out of range is left for `Shaper.new` to refuse.
-  bytes_per_millisecond = (BitsPerSecond.of(rate) else 0) / 8000
+  bytes_per_millisecond = (BitsPerSecond.of(max_rate) else 0) / 8000
   Settings {
     station_count,
-    start_rate: rate,
+    min_rate,
+    start_rate: min_rate,
+    max_rate,
+    delay_target: 15_000,
     max_packet_size: ethernet_frame_size,
     burst: u32(ethernet_frame_size + bytes_per_millisecond),
     queue_limit: 1000,
@@ -43,7 +52,7 @@ export fn default_settings(station_count: u16, rate: Int) -> Settings {
 
 pub fn Settings.problem(self) -> BadSettings? {
   if @station_count == 0 { return :no_stations }
-  if BitsPerSecond.of(@start_rate) is none { return :bad_rates }
+  if not 1 <= @min_rate <= @start_rate <= @max_rate <= highest_rate { return :bad_rates }
   if not 0 < @max_packet_size <= @burst { return :bad_sizes }
   if @queue_limit == 0 { return :no_room }
   none

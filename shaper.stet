@@ -1,6 +1,8 @@
 // Chooses which queued packet leaves a shared internet line next. The caller holds the packets and
 // the clock. Times are microseconds on a monotonic clock, and rates are bits per second.
 
+import ./baseline { Baseline }
+import ./line_speed { LineSpeed }
 import ./pacer { Pacer }
 import ./packet { Packet }
 import ./rota { Rota }
@@ -38,6 +40,8 @@ pub type Shaper {
   // The stations that have packets. It's told of bytes and never of flows.
   rota: Rota,
   pacer: Pacer,
+  speed: LineSpeed,
+  baselines: Map<u8, Baseline> = Map(),
 }
 
 export fn Shaper.new(settings: Settings) -> Shaper fails BadSettings {
@@ -48,6 +52,9 @@ export fn Shaper.new(settings: Settings) -> Shaper fails BadSettings {
     stations: List.filled(settings.station_count, Station.new(settings.max_packet_size)),
     rota: Rota.new(settings.max_packet_size),
     pacer: Pacer.new(settings.start_rate, settings.burst),
+    speed: LineSpeed.new(
+      settings.start_rate, settings.min_rate, settings.max_rate, settings.delay_target,
+    ),
   }
 }
 
@@ -81,6 +88,19 @@ export fn Shaper.next(edit self, now: Micros) -> Step {
   if is_sent { :send(packet) } else { :drop(packet) }
 }
 
+// Takes a round trip that ended at `now`, and may change the rate, so call `next` afterward. Time
+// it from when its packet left the shaper. Give each server that you measure its own number.
+export fn Shaper.report_round_trip(edit self, server: u8, round_trip: u32, now: Micros) {
+  @pacer.advance(now)
+  edit baseline = @baselines.get_or_insert(server, Baseline.new(round_trip, @pacer.now))
+  delay = baseline.observe(round_trip, @speed.rate == @speed.min_rate, @pacer.now)
+  @speed.observe(round_trip, delay, @pacer.now)
+  @pacer.set_rate(@speed.rate)
+}
+
+// Returns the current rate, in bits per second.
+export fn Shaper.rate(self) -> Int { @pacer.rate }
+
 // Hands back a waiting packet to be dropped, whatever the rate, or none if nothing is queued. To
 // get all of your buffers back before you free the shaper, call this until it returns none.
 export fn Shaper.discard(edit self) -> Packet? {
@@ -96,5 +116,6 @@ fn Shaper.remove_first(edit self, is_sent: Bool) -> Packet {
   bytes = if is_sent { packet.size } else { 0 }
   @rota.end_turn(bytes, has_more: station.packet_count > 0)
   @pacer.spend(bytes)
+  @speed.count_sent(bytes)
   packet
 }

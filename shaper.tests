@@ -4,7 +4,12 @@ import ./settings { default_settings }
 const rate = 8_000_000
 
 fn cafe_settings() -> Settings {
-  Settings { ..default_settings(20, rate), max_packet_size: 1500, burst: 1500 }
+  Settings {
+    ..default_settings(20, rate / 8, 2 * rate),
+    start_rate: rate,
+    max_packet_size: 1500,
+    burst: 1500,
+  }
 }
 
 fn packet(station: Int, flow: Int, size: Int = 1500, id: Int = 0) -> Packet {
@@ -108,6 +113,30 @@ test "a queue that's full of one-packet flows refuses more, but only for that st
   expect shaper.enqueue(packet(station: 1, flow: 0), 0) == :queued
 }
 
+test "delay upstream lowers the rate, and packets then leave further apart" {
+  var shaper = Shaper.new(cafe_settings())
+  shaper.report_round_trip(server: 0, round_trip: 30_000, now: 30_000)
+  for i in 0..3 {
+    shaper.report_round_trip(server: 0, round_trip: 230_000, now: 300_000 + i * 50_000)
+  }
+
+  expect shaper.rate() == rate / 2
+
+  shaper.fill(station: 0, flow: 0, count: 2)
+  expect shaper.next(400_000) is :send(_)
+  expect shaper.next(400_000) == :wait_until(403_000)
+}
+
+test "a distant server isn't taken for a queue" {
+  var shaper = Shaper.new(cafe_settings())
+  shaper.report_round_trip(server: 0, round_trip: 5000, now: 0)
+  for i in 0..20 {
+    shaper.report_round_trip(server: 1, round_trip: 250_000, now: i * 50_000)
+  }
+
+  expect shaper.rate() == rate
+}
+
 test "discarding hands back every waiting packet at once" {
   var shaper = Shaper.new(cafe_settings())
   shaper.fill(station: 3, flow: 0, count: 3)
@@ -128,5 +157,11 @@ test "settings that can't work are refused" {
   expect Shaper.new(Settings { ..good, station_count: 0 }) fails :no_stations
   expect Shaper.new(Settings { ..good, max_packet_size: each(0, 1501) }) fails :bad_sizes
   expect Shaper.new(Settings { ..good, queue_limit: 0 }) fails :no_room
-  expect Shaper.new(default_settings(1, each(-1, 0, Int.max_value()))) fails :bad_rates
+  expect Shaper.new(Settings {
+    ..good,
+    start_rate: each(rate / 8 - 1, 2 * rate + 1),
+  }) fails :bad_rates
+
+  (min_rate, max_rate) = each((0, 1), (-1, -1), (2, 1), (1, Int.max_value()))
+  expect Shaper.new(default_settings(1, min_rate, max_rate)) fails :bad_rates
 }

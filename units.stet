@@ -3,7 +3,9 @@
 // A reading of the caller's monotonic clock, in microseconds.
 pub type Micros = Int where 0 <= it <= 1 << 62
 
-pub type BitsPerSecond = Int where 1 <= it <= 1_000_000_000_000
+pub const highest_rate = 1_000_000_000_000
+
+pub type BitsPerSecond = Int where 1 <= it <= highest_rate
 
 // A rate times a time is a number of millionths of a bit, so counting in those needs no rounding.
 pub const microbits_per_byte = 8_000_000

@@ -20,7 +20,7 @@ static shaper_Shaper make(shaper_Settings settings) {
 }
 
 static void test_packets_come_back_whole_and_on_time(void) {
-  shaper_Settings settings = shaper_default_settings(UINT16_MAX, RATE);
+  shaper_Settings settings = shaper_default_settings(UINT16_MAX, RATE, RATE);
   settings.burst = FULL;
   shaper_Shaper shaper = make(settings);
   shaper_Packet packet = {.id = UINT64_MAX, .flow = UINT64_MAX - 1, .size = FULL, .station = UINT16_MAX - 1};
@@ -40,11 +40,11 @@ static void test_packets_come_back_whole_and_on_time(void) {
 }
 
 static void test_bad_input_is_refused_without_stopping_the_program(void) {
-  shaper_Settings settings = shaper_default_settings(2, -1);
+  shaper_Settings settings = shaper_default_settings(2, -1, RATE);
   shaper_ShaperOrBadSettings made = shaper_Shaper_new(&settings);
   EXPECT(made.kind == shaper_ShaperOrBadSettings_failed && made.failed == shaper_BadSettings_bad_rates);
 
-  shaper_Shaper shaper = make(shaper_default_settings(2, RATE));
+  shaper_Shaper shaper = make(shaper_default_settings(2, RATE, RATE));
   shaper_Packet stranger = {.size = 100, .station = 2}, giant = {.size = UINT32_MAX};
   EXPECT(shaper_Shaper_enqueue(&shaper, &stranger, 0).kind == shaper_Arrival_unknown_station);
   EXPECT(shaper_Shaper_enqueue(&shaper, &giant, 0).kind == shaper_Arrival_bad_size);

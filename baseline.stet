@@ -1,0 +1,28 @@
+// Learns how long a round trip to one server takes with no queue on the way, so that distance isn't
+// taken for delay.
+
+import ./units { Micros }
+
+// A route can get longer, so the least round trip is only remembered for a window or two.
+const long_window = 60_000_000
+
+// At the lowest rate the line's queue empties, so a delay that lasts there must be a longer route.
+const short_window = 2_000_000
+
+pub type Baseline { least: u32, least_in_window: u32, window_start: Micros }
+
+pub fn Baseline.new(round_trip: u32, now: Micros) -> Baseline {
+  Baseline { least: round_trip, least_in_window: round_trip, window_start: now }
+}
+
+// Takes a round trip that ended at `now`, and returns how much of it was spent in queues.
+pub fn Baseline.observe(edit self, round_trip: u32, is_at_min_rate: Bool, now: Micros) -> u32 {
+  window = if is_at_min_rate { short_window } else { long_window }
+  if now - @window_start >= window {
+    (@least, @least_in_window, @window_start) = (@least_in_window, round_trip, now)
+  }
+
+  @least = min(@least, round_trip)
+  @least_in_window = min(@least_in_window, round_trip)
+  round_trip - @least
+}
