@@ -4,7 +4,18 @@ set -eu
 
 stet build --lib c shaper.stet -o dist/c
 
-for program in test; do
+for program in test cafe; do
   cc -O2 -Wall -Wextra -Werror -iquote dist/c "hosts/c/$program.c" dist/c/libshaper.a -pthread -o "dist/$program"
-  "dist/$program"
 done
+
+dist/test
+
+# In each phase, the shaper has to keep the line mostly full, share it evenly between the station
+# with one flow and the one with eight, and keep games quick. Without it, games have to suffer.
+dist/cafe > dist/cafe.txt
+cat dist/cafe.txt
+awk '
+  $1 == "plain" && $6 > 100 { good++ }
+  $1 == "shaped" && $3 >= 75 && $5 < 1.3 * $4 && $6 < 5 && $7 < 25 && $8 == 0 { good++ }
+  END { exit good != 10 }
+' dist/cafe.txt
