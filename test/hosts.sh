@@ -4,11 +4,12 @@ set -eu
 
 stet build --lib c shaper.stet -o dist/c
 
-for program in test cafe; do
+for program in test load cafe; do
   cc -O2 -Wall -Wextra -Werror -iquote dist/c "hosts/c/$program.c" dist/c/libshaper.a -pthread -o "dist/$program"
 done
 
 dist/test
+dist/load
 
 # In each phase, the shaper has to keep the line mostly full, share it evenly between the station
 # with one flow and the one with eight, and keep games quick. Without it, games have to suffer.
