@@ -20,6 +20,20 @@ pub type Rota {
   tickets_given: Int = 0,
   front_at_last_sweep: Int = 0,
 }
+  claim is_heap(@line.items(), goes_before)
+  // The line has one turn for each waiting member, at that member's position.
+  claim every turn in @line.items() {
+    @accounts.get(turn.member) == Account { position: turn.position, is_waiting: true }
+  }
+  claim every member: u64 {
+    @line.items().count(turn => turn.member == member) == if @is_waiting(member) { 1 } else { 0 }
+  }
+  claim 0 <= @front_at_last_sweep <= @front
+  claim every _, account in @accounts { account.position <= @front + @max_size }
+
+pub spec fn Rota.is_waiting(self, member: u64) -> Bool {
+  @accounts.get(member) is some(account) and account.is_waiting
+}
 
 // This many resting members are always remembered, so that a quiet rota is seldom swept.
 const spare_accounts = 64
@@ -29,13 +43,30 @@ fn goes_before(a: Turn, b: Turn) -> Bool {
 }
 
 // `max_size` is the most bytes that one turn can be for.
-pub fn Rota.new(max_size: u32) -> Rota { Rota { max_size } }
+pub fn Rota.new(max_size: u32) -> Rota {
+  claim result.max_size == max_size
+  claim every member: u64 { not result.is_waiting(member) }
+
+  Rota { max_size }
+}
 
 // Returns whose turn it is, or none if nobody is waiting.
-pub fn Rota.first(self) -> u64? { @line.peek()?.member }
+pub fn Rota.first(self) -> u64? {
+  claim if result is some(member) { @is_waiting(member) }
+  claim if result is none {
+    every member: u64 { not @is_waiting(member) }
+  }
+
+  @line.peek()?.member
+}
 
 // Puts a member in the line, unless it's there already.
 pub fn Rota.join(edit self, member: u64) {
+  claim @max_size == old @max_size
+  claim every other: u64 {
+    @is_waiting(other) == (other == member or (old self).is_waiting(other))
+  }
+
   head_start = @front - @max_size
   edit account =
     @accounts.get_or_insert(member, Account { position: head_start, is_waiting: false })
@@ -50,7 +81,15 @@ pub fn Rota.join(edit self, member: u64) {
 pub fn Rota.end_turn(edit self, bytes: u32, has_more: Bool) {
   require not @line.is_empty(), bytes <= @max_size
 
+  claim @max_size == old @max_size
+  claim every member: u64 {
+    @is_waiting(member)
+      == if (old self).first() == member { has_more } else { (old self).is_waiting(member) }
+  }
+
   turn = @line.pop(goes_before) else panic("the line isn't empty")
+  prove @line.items().count(other => other.member == turn.member) == 0
+  prove every other in @line.items() { other.member != turn.member }
   position = turn.position + bytes
   @front = max(@front, turn.position)
   @accounts[turn.member] = Account { position, is_waiting: has_more }
@@ -63,6 +102,9 @@ pub fn Rota.end_turn(edit self, bytes: u32, has_more: Bool) {
 // Forgets the resting members once they outnumber the waiting ones. A rota whose members never stop
 // changing has to call this before each `join`.
 pub fn Rota.sweep(edit self) {
+  claim @max_size == old @max_size
+  claim every member: u64 { @is_waiting(member) == (old self).is_waiting(member) }
+
   if @accounts.size < 2 * @line.size + spare_accounts { return }
 
   @accounts.retain((_, account) => account.is_waiting)
