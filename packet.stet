@@ -9,3 +9,8 @@ pub data Packet {
   // The PC or phone that sent it, counting from 0.
   station: u16,
 }
+
+// A list of just this packet if it's in this flow, and otherwise an empty one.
+pub spec fn part_in(packet: Packet?, station: u16, flow: u64) -> [Packet] {
+  if packet is some(it) and it.station == station and it.flow == flow { [it] } else { [] }
+}

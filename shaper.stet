@@ -4,7 +4,7 @@
 import ./baseline { Baseline }
 import ./line_speed { LineSpeed }
 import ./pacer { Pacer }
-import ./packet { Packet }
+import ./packet { Packet, part_in }
 import ./rota { Rota }
 import ./settings { BadSettings, Settings }
 import ./station { Station }
@@ -43,8 +43,45 @@ pub type Shaper {
   speed: LineSpeed,
   baselines: Map<u8, Baseline> = Map(),
 }
+  claim @rota.max_size == @settings.max_packet_size <= @pacer.burst
+  claim @stations.size == @settings.station_count
+  claim every number: u64 {
+    @rota.is_waiting(number) == (number < @stations.size and not @stations[number].is_empty())
+  }
+  claim every station in @stations {
+    station.max_packet_size() == @rota.max_size and station.packet_count <= @settings.queue_limit
+  }
+  claim every number, station in @stations {
+    every flow: u64 {
+      every packet in station.packets(flow) { packet.station == number }
+    }
+  }
+
+// A flow's waiting packets, oldest first.
+pub spec fn Shaper.waiting(self, station: u16, flow: u64) -> [Packet] {
+  if station < @stations.size { @stations[station].packets(flow) } else { [] }
+}
+
+pub spec fn Shaper.is_empty(self) -> Bool {
+  every station: u16 {
+    every flow: u64 { @waiting(station, flow).size == 0 }
+  }
+}
+
+// **Order, and exactly once.** Says that a call put `added` at the back of its flow, took `removed`
+// from the front of its flow, and did nothing else to any flow.
+pub spec fn moved(before: Shaper, after: Shaper, added: Packet?, removed: Packet?) -> Bool {
+  every station: u16 {
+    every flow: u64 {
+      before.waiting(station, flow) + part_in(added, station, flow)
+        == part_in(removed, station, flow) + after.waiting(station, flow)
+    }
+  }
+}
 
 export fn Shaper.new(settings: Settings) -> Shaper fails BadSettings {
+  claim if succeeds { result.is_empty() }
+
   if settings.problem() is some(problem) { fail problem }
 
   Shaper {
@@ -60,6 +97,12 @@ export fn Shaper.new(settings: Settings) -> Shaper fails BadSettings {
 
 // Queues a packet that arrived at `now`.
 export fn Shaper.enqueue(edit self, packet: Packet, now: Micros) -> Arrival {
+  claim match result {
+    :queued => moved(old self, self, packet, none)
+    :displaced(older) => moved(old self, self, packet, older)
+    else => moved(old self, self, none, none)
+  }
+
   if packet.station >= @stations.size { return :unknown_station }
   if not 0 < packet.size <= @settings.max_packet_size { return :bad_size }
 
@@ -77,6 +120,13 @@ export fn Shaper.enqueue(edit self, packet: Packet, now: Micros) -> Arrival {
 
 // Says what to do at `now`. Keep calling it until it says `wait_until` or `idle`.
 export fn Shaper.next(edit self, now: Micros) -> Step {
+  claim match result {
+    :send(packet) | :drop(packet) => moved(old self, self, none, packet)
+    else => moved(old self, self, none, none)
+  }
+
+  claim (result is :idle) == (old self).is_empty()
+
   @pacer.advance(now)
   number = @rota.first() else return :idle
   edit station = @stations[Int(number)]
@@ -91,6 +141,8 @@ export fn Shaper.next(edit self, now: Micros) -> Step {
 // Takes a round trip that ended at `now`, and may change the rate, so call `next` afterward. Time
 // it from when its packet left the shaper. Give each server that you measure its own number.
 export fn Shaper.report_round_trip(edit self, server: u8, round_trip: u32, now: Micros) {
+  claim moved(old self, self, none, none)
+
   @pacer.advance(now)
   edit baseline = @baselines.get_or_insert(server, Baseline.new(round_trip, @pacer.now))
   delay = baseline.observe(round_trip, @speed.rate == @speed.min_rate, @pacer.now)
@@ -104,17 +156,22 @@ export fn Shaper.rate(self) -> Int { @pacer.rate }
 // Hands back a waiting packet to be dropped, whatever the rate, or none if nothing is queued. To
 // get all of your buffers back before you free the shaper, call this until it returns none.
 export fn Shaper.discard(edit self) -> Packet? {
+  claim moved(old self, self, none, result)
+  claim (result is none) == (old self).is_empty()
+
   if @rota.first() is none { return none }
   @remove_first(is_sent: false)
 }
 
 // Removes the packet whose turn it is. One that's dropped uses none of the rate or of a share.
 fn Shaper.remove_first(edit self, is_sent: Bool) -> Packet {
+  claim moved(old self, self, none, result)
+
   number = @rota.first() else panic("a station is waiting")
   edit station = @stations[Int(number)]
   packet = station.remove_first(is_sent)
   bytes = if is_sent { packet.size } else { 0 }
-  @rota.end_turn(bytes, has_more: station.packet_count > 0)
+  @rota.end_turn(bytes, has_more: not station.is_empty())
   @pacer.spend(bytes)
   @speed.count_sent(bytes)
   packet

@@ -11,10 +11,49 @@ pub type Station {
   rota: Rota,
   pub readonly packet_count: Int = 0,
 }
+  claim every id: u64 { @rota.is_waiting(id) == @flows.has(id) }
+  claim every _, flow in @flows { flow.packets().size > 0 }
+  claim every id, flow in @flows {
+    every packet in flow.packets() { packet.flow == id and packet.size <= @rota.max_size }
+  }
+  claim @packet_count == @flows.values().sum(flow => flow.packets().size)
 
-pub fn Station.new(max_packet_size: u32) -> Station { Station { rota: Rota.new(max_packet_size) } }
+// A flow's waiting packets, oldest first.
+pub spec fn Station.packets(self, id: u64) -> [Packet] {
+  if @flows.get(id) is some(flow) { flow.packets() } else { [] }
+}
+
+pub spec fn Station.max_packet_size(self) -> u32 { @rota.max_size }
+
+// Says that this is `before` with the oldest packet of one flow taken out.
+pub spec fn Station.is_without(self, packet: Packet, before: Station) -> Bool {
+  @packet_count == before.packet_count - 1
+    and @max_packet_size() == before.max_packet_size()
+    and every id: u64 {
+      before.packets(id) == (if id == packet.flow { [packet] } else { [] }) + @packets(id)
+    }
+}
+
+pub fn Station.new(max_packet_size: u32) -> Station {
+  claim result.is_empty()
+    and result.packet_count == 0
+    and result.max_packet_size() == max_packet_size
+
+  Station { rota: Rota.new(max_packet_size) }
+}
+
+pub fn Station.is_empty(self) -> Bool { @flows.is_empty() }
 
 pub fn Station.add(edit self, packet: Packet, now: Micros) {
+  proved require packet.size <= @max_packet_size()
+
+  claim every id: u64 {
+    @packets(id) == (old self).packets(id) + if id == packet.flow { [packet] } else { [] }
+  }
+
+  claim not @is_empty() and @packet_count == old @packet_count + 1
+  claim @max_packet_size() == (old self).max_packet_size()
+
   @flows.get_or_insert(packet.flow, Flow.new()).add(packet, now)
   @rota.sweep()
   @rota.join(packet.flow)
@@ -25,8 +64,19 @@ pub fn Station.add(edit self, packet: Packet, now: Micros) {
 // the queue doesn't cost a game its packets. Returns none if no flow has more than one, since a
 // flow that was emptied would have to leave the rota out of turn.
 pub fn Station.shed(edit self) -> Packet? {
+  claim if result is some(packet) {
+    @is_without(packet, old self)
+  } else {
+    identical(self, old self)
+  }
+
+  claim @is_empty() == (old self).is_empty()
+
   var longest: u64? = none, most_packets = 1
   for id, flow in @flows {
+    invariant most_packets >= 1
+    invariant if longest is some(chosen) { @packets(chosen).size > 1 }
+
     if flow.packet_count() > most_packets { (longest, most_packets) = (id, flow.packet_count()) }
   }
 
@@ -38,16 +88,31 @@ pub fn Station.shed(edit self) -> Packet? {
 fn Station.first_flow(self) -> u64 { @rota.first() else panic("a flow is waiting") }
 
 // Returns the packet whose turn it is.
-pub fn Station.first(self) -> Packet { @flows[@first_flow()].first() }
+pub fn Station.first(self) -> Packet {
+  proved require not @is_empty()
+
+  claim result.size <= @max_packet_size()
+
+  @flows[@first_flow()].first()
+}
 
 // Judges the packet whose turn it is, as it's about to leave.
 pub fn Station.should_drop_first(edit self, now: Micros) -> Bool {
+  proved require not @is_empty()
+
+  claim every id: u64 { @packets(id) == (old self).packets(id) }
+  claim identical(@rota, old @rota) and @packet_count == old @packet_count and not @is_empty()
+
   id = @first_flow()
   @flows[id].should_drop_first(@rota.max_size, now)
 }
 
 // Removes the packet whose turn it is. It only counts toward its flow's share if it `is_sent`.
 pub fn Station.remove_first(edit self, is_sent: Bool) -> Packet {
+  proved require not @is_empty()
+
+  claim result == (old self).first() and @is_without(result, old self)
+
   id = @first_flow()
   edit flow = @flows[id]
   packet = flow.remove_first()
