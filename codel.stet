@@ -14,12 +14,12 @@ type Phase = short | long | dropping
 pub type Codel {
   phase: Phase = :short,
   // When the next drop is due, unless the queue gets short first.
-  drop_at: Int = 0,
+  drop_at: Int where it >= 0 = 0,
   // Drops come closer together as this grows.
   count: Size = 0,
   // What the count was when the last run of drops began, and when that run's last drop was due.
   first_count: Size = 0,
-  last_drop_at: Int = 0,
+  last_drop_at: Micros = 0,
 }
 
 pub fn Codel.new() -> Codel { Codel {} }

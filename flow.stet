@@ -2,11 +2,12 @@
 
 import ./codel { Codel }
 import ./packet { Packet }
-import ./units { Micros }
+import ./units { Micros, add_bytes }
 
 type Entry { packet: Packet, arrived_at: Micros }
 
 pub type Flow { queue: Deque<Entry> = Deque(), bytes: Int = 0, codel: Codel }
+  claim @bytes == @queue.items().sum(entry => entry.packet.size)
 
 // The waiting packets, oldest first.
 pub spec fn Flow.packets(self) -> [Packet] { @queue.items().map(entry => entry.packet) }
@@ -23,7 +24,7 @@ pub fn Flow.add(edit self, packet: Packet, now: Micros) {
   claim @packets() == (old self).packets() + [packet]
 
   @queue.push_back(Entry { packet, arrived_at: now })
-  @bytes += packet.size
+  @bytes = add_bytes(@bytes, packet.size)
 }
 
 pub fn Flow.first(self) -> Packet {
@@ -50,7 +51,7 @@ pub fn Flow.remove_first(edit self) -> Packet {
 
   claim [result] + @packets() == (old self).packets()
 
-  entry = @queue.pop_front() else panic("the queue isn't empty")
+  entry = @queue.pop_front() else never
   @bytes -= entry.packet.size
   entry.packet
 }

@@ -2,7 +2,7 @@
 // rate is cut while round trips stay late, and is raised while they're prompt and the rate is in
 // use.
 
-import ./units { BitsPerSecond, Micros, microbits_per_byte }
+import ./units { BitsPerSecond, Micros, add_bytes, microbits_per_byte }
 
 // It takes this many late round trips in a row, over this long, to show a queue. Fewer may be
 // jitter, or trouble on the way to one server.
@@ -50,7 +50,9 @@ pub fn LineSpeed.new(
   LineSpeed { rate, min_rate, max_rate, delay_target }
 }
 
-pub fn LineSpeed.count_sent(edit self, bytes: u32) { @bytes_in_period += bytes }
+pub fn LineSpeed.count_sent(edit self, bytes: u32) {
+  @bytes_in_period = add_bytes(@bytes_in_period, bytes)
+}
 
 // Takes a round trip that ended at `now`, of which `delay` was spent in queues.
 pub fn LineSpeed.observe(edit self, round_trip: u32, delay: u32, now: Micros) {

@@ -29,6 +29,8 @@ pub fn Pacer.advance(edit self, now: Micros) {
 // The new rate applies from the last `advance` on.
 pub fn Pacer.set_rate(edit self, rate: BitsPerSecond) { @rate = rate }
 
+pub spec fn Pacer.can_afford(self, bytes: u32) -> Bool { bytes * microbits_per_byte <= @credit }
+
 // Returns the earliest time at which a packet may leave, which is `now` if it needn't wait.
 pub fn Pacer.ready_at(self, bytes: u32) -> Int {
   require bytes <= @burst

@@ -6,6 +6,8 @@
 // turn. A member that comes back from a rest starts up to one full packet behind the front, so one
 // that uses less than its share goes before all those that keep the line busy.
 
+import ./units { add_bytes }
+
 // A member's place in the line. The ticket breaks ties, in the order of arrival.
 type Turn { position: Int, ticket: Int, member: u64 }
 
@@ -87,10 +89,10 @@ pub fn Rota.end_turn(edit self, bytes: u32, has_more: Bool) {
       == if (old self).first() == member { has_more } else { (old self).is_waiting(member) }
   }
 
-  turn = @line.pop(goes_before) else panic("the line isn't empty")
+  turn = @line.pop(goes_before) else never
   prove @line.items().count(other => other.member == turn.member) == 0
   prove every other in @line.items() { other.member != turn.member }
-  position = turn.position + bytes
+  position = add_bytes(turn.position, bytes)
   @front = max(@front, turn.position)
   @accounts[turn.member] = Account { position, is_waiting: has_more }
   if has_more {
@@ -111,6 +113,6 @@ pub fn Rota.sweep(edit self) {
 
   // Turns behind the front don't move it, so an endless stream of newcomers would otherwise keep
   // all the rest waiting.
-  @front = max(@front, @front_at_last_sweep + @max_size)
+  @front = max(@front, add_bytes(@front_at_last_sweep, @max_size))
   @front_at_last_sweep = @front
 }

@@ -1,6 +1,8 @@
 // Chooses which queued packet leaves a shared internet line next. The caller holds the packets and
 // the clock. Times are microseconds on a monotonic clock, and rates are bits per second.
 
+must only panic explicitly
+
 import ./baseline { Baseline }
 import ./line_speed { LineSpeed }
 import ./pacer { Pacer }
@@ -165,9 +167,12 @@ export fn Shaper.discard(edit self) -> Packet? {
 
 // Removes the packet whose turn it is. One that's dropped uses none of the rate or of a share.
 fn Shaper.remove_first(edit self, is_sent: Bool) -> Packet {
+  proved require @rota.first() is some(number)
+    and (not is_sent or @pacer.can_afford(@stations[number].first().size))
+
   claim moved(old self, self, none, result)
 
-  number = @rota.first() else panic("a station is waiting")
+  number = @rota.first() else never
   edit station = @stations[Int(number)]
   packet = station.remove_first(is_sent)
   bytes = if is_sent { packet.size } else { 0 }

@@ -85,7 +85,11 @@ pub fn Station.shed(edit self) -> Packet? {
   @flows[id].remove_first()
 }
 
-fn Station.first_flow(self) -> u64 { @rota.first() else panic("a flow is waiting") }
+fn Station.first_flow(self) -> u64 {
+  proved require not @is_empty()
+
+  @rota.first() else never
+}
 
 // Returns the packet whose turn it is.
 pub fn Station.first(self) -> Packet {
@@ -101,7 +105,8 @@ pub fn Station.should_drop_first(edit self, now: Micros) -> Bool {
   proved require not @is_empty()
 
   claim every id: u64 { @packets(id) == (old self).packets(id) }
-  claim identical(@rota, old @rota) and @packet_count == old @packet_count and not @is_empty()
+  claim @packet_count == old @packet_count and not @is_empty() and @first() == (old self).first()
+  claim @max_packet_size() == (old self).max_packet_size()
 
   id = @first_flow()
   @flows[id].should_drop_first(@rota.max_size, now)

@@ -9,3 +9,8 @@ pub type BitsPerSecond = Int where 1 <= it <= highest_rate
 
 // A rate times a time is a number of millionths of a bit, so counting in those needs no rounding.
 pub const microbits_per_byte = 8_000_000
+
+// Adds to a running total, which would take 2,000 years to overflow at a gigabit per second.
+pub fn add_bytes(total: Int, bytes: u32) -> Int {
+  total.checked_add(bytes) else panic("fewer than 2^63 bytes have passed")
+}
