@@ -19,6 +19,14 @@ pub fn Pacer.new(rate: BitsPerSecond, burst: u32) -> Pacer {
 
 // Earns credit for the time that has passed. If the clock has stepped back, none has.
 pub fn Pacer.advance(edit self, now: Micros) {
+  claim @now == max(now, old @now) and @rate == old @rate and @burst == old @burst
+  claim @credit == min(old @credit + max(now - old @now, 0) * @rate, cost(@burst))
+
+  // Waiting brings a packet's time no closer, and puts it off no further.
+  claim every bytes: u32 {
+    if bytes <= @burst { @ready_at(bytes) == max((old self).ready_at(bytes), @now) }
+  }
+
   if now <= @now { return }
 
   earned = i128(now - @now) * i128(@rate)
@@ -34,6 +42,10 @@ pub spec fn Pacer.can_afford(self, bytes: u32) -> Bool { bytes * microbits_per_b
 // Returns the earliest time at which a packet may leave, which is `now` if it needn't wait.
 pub fn Pacer.ready_at(self, bytes: u32) -> Int {
   require bytes <= @burst
+
+  claim (result <= @now) == @can_afford(bytes)
+  claim @can_afford(bytes)
+    or (result - 1 - @now) * @rate < cost(bytes) - @credit <= (result - @now) * @rate
 
   missing = cost(bytes) - @credit
   if missing <= 0 { @now } else { @now + missing.ceil_div(@rate) }

@@ -37,15 +37,18 @@ pub type Step =
   | idle
 
 pub type Shaper {
-  settings: Settings,
+  pub readonly settings: Settings,
   stations: List<Station>,
   // The stations that have packets. It's told of bytes and never of flows.
   rota: Rota,
-  pacer: Pacer,
+  pub readonly pacer: Pacer,
   speed: LineSpeed,
   baselines: Map<u8, Baseline> = Map(),
 }
-  claim @rota.max_size == @settings.max_packet_size <= @pacer.burst
+  claim every method { @settings == old @settings }
+  claim @rota.max_size == @settings.max_packet_size <= @pacer.burst == @settings.burst
+  claim @speed.min_rate == @settings.min_rate and @speed.max_rate == @settings.max_rate
+  claim @pacer.rate == @speed.rate
   claim @stations.size == @settings.station_count
   claim every number: u64 {
     @rota.is_waiting(number) == (number < @stations.size and not @stations[number].is_empty())
@@ -62,6 +65,12 @@ pub type Shaper {
 // A flow's waiting packets, oldest first.
 pub spec fn Shaper.waiting(self, station: u16, flow: u64) -> [Packet] {
   if station < @stations.size { @stations[station].packets(flow) } else { [] }
+}
+
+// The packet whose turn it is.
+pub spec fn Shaper.first(self) -> Packet? {
+  number = try @rota.first()
+  @stations[number].first()
 }
 
 pub spec fn Shaper.is_empty(self) -> Bool {
@@ -81,8 +90,19 @@ pub spec fn moved(before: Shaper, after: Shaper, added: Packet?, removed: Packet
   }
 }
 
+// **Rate.** Says that a call at `now` earned what the rate allowed since the last, up to the burst,
+// and paid for `bytes`.
+pub spec fn paced(before: Shaper, after: Shaper, now: Int, bytes: Int) -> Bool {
+  earned = max(now - before.pacer.now, 0) * before.pacer.rate
+  after.pacer.now == max(now, before.pacer.now)
+    and after.pacer.credit + bytes * 8_000_000
+      == min(before.pacer.credit + earned, before.settings.burst * 8_000_000)
+}
+
 export fn Shaper.new(settings: Settings) -> Shaper fails BadSettings {
-  claim if succeeds { result.is_empty() }
+  claim if succeeds {
+    result.is_empty() and result.settings == settings and result.rate() == settings.start_rate
+  }
 
   if settings.problem() is some(problem) { fail problem }
 
@@ -105,10 +125,12 @@ export fn Shaper.enqueue(edit self, packet: Packet, now: Micros) -> Arrival {
     else => moved(old self, self, none, none)
   }
 
+  claim paced(old self, self, now, 0)
+
+  @pacer.advance(now)
   if packet.station >= @stations.size { return :unknown_station }
   if not 0 < packet.size <= @settings.max_packet_size { return :bad_size }
 
-  @pacer.advance(now)
   edit station = @stations[packet.station]
   var arrival = Arrival.queued
   if station.packet_count >= @settings.queue_limit {
@@ -128,6 +150,25 @@ export fn Shaper.next(edit self, now: Micros) -> Step {
   }
 
   claim (result is :idle) == (old self).is_empty()
+  claim match result {
+    :send(packet) | :drop(packet) => (old self).first() == packet
+    :wait_until(time) => @first() == (old self).first()
+      and @first() is some(packet)
+      and time == @pacer.ready_at(packet.size)
+    :idle => (old self).first() is none
+  }
+
+  claim if (old self).first() is some(packet) {
+    spec ready_at = (old @pacer).ready_at(packet.size)
+    if ready_at > @pacer.now {
+      result == :wait_until(ready_at)
+    } else {
+      result is :send(_) | :drop(_)
+    }
+  }
+
+  claim @rate() == (old self).rate()
+  claim paced(old self, self, now, if result is :send(packet) { packet.size } else { 0 })
 
   @pacer.advance(now)
   number = @rota.first() else return :idle
@@ -144,6 +185,7 @@ export fn Shaper.next(edit self, now: Micros) -> Step {
 // it from when its packet left the shaper. Give each server that you measure its own number.
 export fn Shaper.report_round_trip(edit self, server: u8, round_trip: u32, now: Micros) {
   claim moved(old self, self, none, none)
+  claim paced(old self, self, now, 0)
 
   @pacer.advance(now)
   edit baseline = @baselines.get_or_insert(server, Baseline.new(round_trip, @pacer.now))
@@ -153,13 +195,18 @@ export fn Shaper.report_round_trip(edit self, server: u8, round_trip: u32, now: 
 }
 
 // Returns the current rate, in bits per second.
-export fn Shaper.rate(self) -> Int { @pacer.rate }
+export fn Shaper.rate(self) -> Int {
+  claim @settings.min_rate <= result <= @settings.max_rate
+
+  @pacer.rate
+}
 
 // Hands back a waiting packet to be dropped, whatever the rate, or none if nothing is queued. To
 // get all of your buffers back before you free the shaper, call this until it returns none.
 export fn Shaper.discard(edit self) -> Packet? {
   claim moved(old self, self, none, result)
   claim (result is none) == (old self).is_empty()
+  claim @pacer == old @pacer
 
   if @rota.first() is none { return none }
   @remove_first(is_sent: false)
@@ -167,10 +214,11 @@ export fn Shaper.discard(edit self) -> Packet? {
 
 // Removes the packet whose turn it is. One that's dropped uses none of the rate or of a share.
 fn Shaper.remove_first(edit self, is_sent: Bool) -> Packet {
-  proved require @rota.first() is some(number)
-    and (not is_sent or @pacer.can_afford(@stations[number].first().size))
+  proved require @first() is some(packet) and (not is_sent or @pacer.can_afford(packet.size))
 
-  claim moved(old self, self, none, result)
+  claim result == (old self).first() and moved(old self, self, none, result)
+  claim @pacer.now == old @pacer.now and @pacer.rate == old @pacer.rate
+  claim @pacer.credit == old @pacer.credit - if is_sent { result.size * 8_000_000 } else { 0 }
 
   number = @rota.first() else never
   edit station = @stations[Int(number)]

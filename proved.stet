@@ -1,0 +1,61 @@
+// The rules that span many calls. Each function makes real calls on a shaper that may be in any
+// state, and claims what comes of them. None of this is built into the library.
+
+import ./packet { Packet }
+import ./shaper { Shaper }
+import ./units { Micros }
+
+// Each way in which a caller can change a shaper.
+pub type Call = enqueue(Packet, Micros) | next(Micros) | report(u8, u32, Micros) | discard
+
+spec fn Call.time(self) -> Micros? {
+  match self {
+    :enqueue(_, now) | :next(now) | :report(_, _, now) => now
+    :discard => none
+  }
+}
+
+// Returns the packet that the call released to be sent, if any.
+fn make(edit shaper: Shaper, call: Call) -> Packet? {
+  match call {
+    :enqueue(packet, now) => _ = shaper.enqueue(packet, now)
+    :next(now) => if shaper.next(now) is :send(packet) { return packet }
+    :report(server, round_trip, now) => shaper.report_round_trip(server, round_trip, now)
+    :discard => _ = shaper.discard()
+  }
+
+  none
+}
+
+// From the first call of any run to its last, the bytes that are sent never exceed the burst plus
+// what `rate` allowed from moment to moment.
+pub fn keeps_to_the_rate(edit shaper: Shaper, calls: [Call]) -> ProofOnly<Bool> {
+  claim result
+
+  spec burst = shaper.settings.burst
+  spec var bytes_sent = 0, microbits_allowed = 0, has_begun = false, latest = shaper.pacer.now
+  for call in calls {
+    invariant latest == shaper.pacer.now and burst == shaper.settings.burst
+    invariant bytes_sent * 8_000_000 + shaper.pacer.credit <= burst * 8_000_000 + microbits_allowed
+    invariant has_begun or (bytes_sent == 0 and microbits_allowed == 0)
+
+    spec now = max(call.time() else latest, latest)
+    spec microbits_allowed += if has_begun { (now - latest) * shaper.rate() } else { 0 }
+    spec has_begun = has_begun or call.time() is not none
+    spec latest = now
+
+    sent = make(edit shaper, call)
+    spec bytes_sent += sent?.size else 0
+  }
+
+  proof_only(bytes_sent * 8_000_000 <= burst * 8_000_000 + microbits_allowed)
+}
+
+// After `wait_until`, the packet whose turn it is leaves at exactly that time, and no sooner.
+pub fn is_punctual(edit shaper: Shaper, now: Micros, later: Micros) -> Bool {
+  claim result
+
+  :wait_until(time) = shaper.next(now) else return true
+  step = shaper.next(later)
+  time > now and if later < time { step == :wait_until(time) } else { step is :send(_) | :drop(_) }
+}
