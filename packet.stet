@@ -14,3 +14,8 @@ pub data Packet {
 pub spec fn part_in(packet: Packet?, station: u16, flow: u64) -> [Packet] {
   if packet is some(it) and it.station == station and it.flow == flow { [it] } else { [] }
 }
+
+// The packet's size if it's from this station, and otherwise 0.
+pub spec fn bytes_for(packet: Packet?, station: u16) -> Int {
+  if packet is some(it) and it.station == station { it.size } else { 0 }
+}

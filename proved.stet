@@ -1,7 +1,7 @@
 // The rules that span many calls. Each function makes real calls on a shaper that may be in any
 // state, and claims what comes of them. None of this is built into the library.
 
-import ./packet { Packet }
+import ./packet { Packet, bytes_for }
 import ./shaper { Shaper }
 import ./units { Micros }
 
@@ -49,6 +49,27 @@ pub fn keeps_to_the_rate(edit shaper: Shaper, calls: [Call]) -> ProofOnly<Bool> 
   }
 
   proof_only(bytes_sent * 8_000_000 <= burst * 8_000_000 + microbits_allowed)
+}
+
+// In any run throughout which one station has packets waiting, no rival is sent more than four full
+// packets beyond it, whatever flows either of them opens.
+pub fn shares_evenly(edit shaper: Shaper, calls: [Call], busy: u16, rival: u16) -> ProofOnly<Bool> {
+  claim result
+
+  spec full = shaper.settings.max_packet_size
+  spec first_gap = shaper.position(rival) - shaper.position(busy)
+  spec var lead = 0, was_always_busy = true
+  for call in calls {
+    invariant full == shaper.settings.max_packet_size
+    invariant not was_always_busy
+      or lead <= shaper.position(rival) - shaper.position(busy) - first_gap
+
+    spec was_always_busy = was_always_busy and shaper.has_packets(busy)
+    sent = make(edit shaper, call)
+    spec lead += bytes_for(sent, rival) - bytes_for(sent, busy)
+  }
+
+  proof_only(not was_always_busy or lead <= 4 * full)
 }
 
 // After `wait_until`, the packet whose turn it is leaves at exactly that time, and no sooner.

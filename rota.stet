@@ -40,13 +40,30 @@ pub spec fn Rota.is_waiting(self, member: u64) -> Bool {
 // This many resting members are always remembered, so that a quiet rota is seldom swept.
 const spare_accounts = 64
 
+// A member's position, or the one that it would get if it joined now.
+pub spec fn Rota.position(self, member: u64) -> Int {
+  head_start = @front - @max_size
+  if @accounts.get(member) is some(account) {
+    max(account.position, head_start)
+  } else {
+    head_start
+  }
+}
+
+// No waiting member has been left more than a head start behind. Only a sweep can end this.
+pub spec fn Rota.is_level(self) -> Bool {
+  every _, account in @accounts {
+    not account.is_waiting or account.position >= @front - @max_size
+  }
+}
+
 fn goes_before(a: Turn, b: Turn) -> Bool {
   a.position < b.position or (a.position == b.position and a.ticket < b.ticket)
 }
 
 // `max_size` is the most bytes that one turn can be for.
 pub fn Rota.new(max_size: u32) -> Rota {
-  claim result.max_size == max_size
+  claim result.max_size == max_size and result.is_level()
   claim every member: u64 { not result.is_waiting(member) }
 
   Rota { max_size }
@@ -55,6 +72,12 @@ pub fn Rota.new(max_size: u32) -> Rota {
 // Returns whose turn it is, or none if nobody is waiting.
 pub fn Rota.first(self) -> u64? {
   claim if result is some(member) { @is_waiting(member) }
+  claim if result is some(member) {
+    every other: u64 {
+      not @is_waiting(other) or @position(member) <= @position(other)
+    }
+  }
+
   claim if result is none {
     every member: u64 { not @is_waiting(member) }
   }
@@ -68,6 +91,9 @@ pub fn Rota.join(edit self, member: u64) {
   claim every other: u64 {
     @is_waiting(other) == (other == member or (old self).is_waiting(other))
   }
+
+  claim every other: u64 { @position(other) == (old self).position(other) }
+  claim if (old self).is_level() { @is_level() }
 
   head_start = @front - @max_size
   edit account =
@@ -87,6 +113,20 @@ pub fn Rota.end_turn(edit self, bytes: u32, has_more: Bool) {
   claim every member: u64 {
     @is_waiting(member)
       == if (old self).first() == member { has_more } else { (old self).is_waiting(member) }
+  }
+
+  claim if (old self).is_level() { @is_level() }
+  claim if (old self).is_level() {
+    every member: u64 {
+      spec moved = @position(member) - (old self).position(member)
+      if (old self).first() == member {
+        moved == bytes
+      } else if @is_waiting(member) {
+        moved == 0
+      } else {
+        moved >= 0
+      }
+    }
   }
 
   turn = @line.pop(goes_before) else never

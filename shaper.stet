@@ -6,7 +6,7 @@ must only panic explicitly
 import ./baseline { Baseline }
 import ./line_speed { LineSpeed }
 import ./pacer { Pacer }
-import ./packet { Packet, part_in }
+import ./packet { Packet, bytes_for, part_in }
 import ./rota { Rota }
 import ./settings { BadSettings, Settings }
 import ./station { Station }
@@ -49,7 +49,7 @@ pub type Shaper {
   claim @rota.max_size == @settings.max_packet_size <= @pacer.burst == @settings.burst
   claim @speed.min_rate == @settings.min_rate and @speed.max_rate == @settings.max_rate
   claim @pacer.rate == @speed.rate
-  claim @stations.size == @settings.station_count
+  claim @stations.size == @settings.station_count and @rota.is_level()
   claim every number: u64 {
     @rota.is_waiting(number) == (number < @stations.size and not @stations[number].is_empty())
   }
@@ -99,6 +99,26 @@ pub spec fn paced(before: Shaper, after: Shaper, now: Int, bytes: Int) -> Bool {
       == min(before.pacer.credit + earned, before.settings.burst * 8_000_000)
 }
 
+pub spec fn Shaper.has_packets(self, station: u16) -> Bool {
+  any flow: u64 { @waiting(station, flow).size > 0 }
+}
+
+// How far a station has got in the rota, in bytes. The lowest that has packets goes next.
+pub spec fn Shaper.position(self, station: u16) -> Int { @rota.position(station) }
+
+// **Shares.** Says that a call moved a busy station on by just the bytes that it was sent, and
+// moved no other back.
+pub spec fn charged(before: Shaper, after: Shaper, sent: Packet?) -> Bool {
+  every station: u16 {
+    spec step = after.position(station) - before.position(station)
+    if before.has_packets(station) {
+      step == bytes_for(sent, station)
+    } else {
+      step >= 0 == bytes_for(sent, station)
+    }
+  }
+}
+
 export fn Shaper.new(settings: Settings) -> Shaper fails BadSettings {
   claim if succeeds {
     result.is_empty() and result.settings == settings and result.rate() == settings.start_rate
@@ -125,7 +145,7 @@ export fn Shaper.enqueue(edit self, packet: Packet, now: Micros) -> Arrival {
     else => moved(old self, self, none, none)
   }
 
-  claim paced(old self, self, now, 0)
+  claim paced(old self, self, now, 0) and charged(old self, self, none)
 
   @pacer.advance(now)
   if packet.station >= @stations.size { return :unknown_station }
@@ -169,6 +189,7 @@ export fn Shaper.next(edit self, now: Micros) -> Step {
 
   claim @rate() == (old self).rate()
   claim paced(old self, self, now, if result is :send(packet) { packet.size } else { 0 })
+  claim charged(old self, self, if result is :send(packet) { packet } else { none })
 
   @pacer.advance(now)
   number = @rota.first() else return :idle
@@ -185,7 +206,7 @@ export fn Shaper.next(edit self, now: Micros) -> Step {
 // it from when its packet left the shaper. Give each server that you measure its own number.
 export fn Shaper.report_round_trip(edit self, server: u8, round_trip: u32, now: Micros) {
   claim moved(old self, self, none, none)
-  claim paced(old self, self, now, 0)
+  claim paced(old self, self, now, 0) and charged(old self, self, none)
 
   @pacer.advance(now)
   edit baseline = @baselines.get_or_insert(server, Baseline.new(round_trip, @pacer.now))
@@ -206,7 +227,7 @@ export fn Shaper.rate(self) -> Int {
 export fn Shaper.discard(edit self) -> Packet? {
   claim moved(old self, self, none, result)
   claim (result is none) == (old self).is_empty()
-  claim @pacer == old @pacer
+  claim @pacer == old @pacer and charged(old self, self, none)
 
   if @rota.first() is none { return none }
   @remove_first(is_sent: false)
@@ -217,6 +238,7 @@ fn Shaper.remove_first(edit self, is_sent: Bool) -> Packet {
   proved require @first() is some(packet) and (not is_sent or @pacer.can_afford(packet.size))
 
   claim result == (old self).first() and moved(old self, self, none, result)
+  claim charged(old self, self, if is_sent { result } else { none })
   claim @pacer.now == old @pacer.now and @pacer.rate == old @pacer.rate
   claim @pacer.credit == old @pacer.credit - if is_sent { result.size * 8_000_000 } else { 0 }
 
