@@ -40,6 +40,9 @@ pub fn Flow.should_drop_first(edit self, max_packet_size: u32, now: Micros) -> B
   require @queue.size > 0
 
   claim @packets() == (old self).packets()
+  claim if result {
+    @packets().sum(packet => packet.size) - @first().size > max_packet_size
+  }
 
   entry = @queue[0]
   has_backlog = @bytes - entry.packet.size > max_packet_size

@@ -56,6 +56,9 @@ pub fn LineSpeed.count_sent(edit self, bytes: u32) {
 
 // Takes a round trip that ended at `now`, of which `delay` was spent in queues.
 pub fn LineSpeed.observe(edit self, round_trip: u32, delay: u32, now: Micros) {
+  // Delay never raises the rate, nothing else lowers it, and one cut never takes more than half.
+  claim if delay > @delay_target { old @rate / 2 <= @rate <= old @rate } else { @rate >= old @rate }
+
   if @cut_at is some(cut_at) and now - round_trip < cut_at {
     // It left before the last cut, so it can't show whether that was enough.
     @earlier_delay = delay

@@ -147,6 +147,13 @@ export fn Shaper.enqueue(edit self, packet: Packet, now: Micros) -> Arrival {
 
   claim paced(old self, self, now, 0) and charged(old self, self, none)
 
+  // A good packet is queued if its own station has room, and never costs another station one.
+  claim (result is :queued)
+    == (packet.station < @settings.station_count
+      and 0 < packet.size <= @settings.max_packet_size
+      and (old @stations)[packet.station].packet_count < @settings.queue_limit)
+  claim if result is :displaced(older) { older.station == packet.station }
+
   @pacer.advance(now)
   if packet.station >= @stations.size { return :unknown_station }
   if not 0 < packet.size <= @settings.max_packet_size { return :bad_size }
@@ -191,6 +198,11 @@ export fn Shaper.next(edit self, now: Micros) -> Step {
   claim paced(old self, self, now, if result is :send(packet) { packet.size } else { 0 })
   claim charged(old self, self, if result is :send(packet) { packet } else { none })
 
+  // A flow with a short queue, as a game has, loses nothing here.
+  claim if result is :drop(packet) {
+    @waiting(packet.station, packet.flow).sum(behind => behind.size) > @settings.max_packet_size
+  }
+
   @pacer.advance(now)
   number = @rota.first() else return :idle
   edit station = @stations[Int(number)]
@@ -198,7 +210,9 @@ export fn Shaper.next(edit self, now: Micros) -> Step {
   if ready_at > @pacer.now { return :wait_until(ready_at) }
 
   is_sent = not station.should_drop_first(@pacer.now)
+  spec queue = @waiting(u16(number), @stations[number].first().flow)
   packet = @remove_first(is_sent)
+  prove queue == [packet] + @waiting(packet.station, packet.flow)
   if is_sent { :send(packet) } else { :drop(packet) }
 }
 

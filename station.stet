@@ -107,6 +107,9 @@ pub fn Station.should_drop_first(edit self, now: Micros) -> Bool {
   claim every id: u64 { @packets(id) == (old self).packets(id) }
   claim @packet_count == old @packet_count and not @is_empty() and @first() == (old self).first()
   claim @max_packet_size() == (old self).max_packet_size()
+  claim if result {
+    @packets(@first().flow).sum(packet => packet.size) - @first().size > @max_packet_size()
+  }
 
   id = @first_flow()
   @flows[id].should_drop_first(@rota.max_size, now)
