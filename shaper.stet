@@ -12,6 +12,8 @@ import ./settings { BadSettings, Settings }
 import ./station { Station }
 import ./units { Micros }
 
+part terms
+
 // What became of a packet that was offered.
 pub type Arrival =
   // It's waiting, and will be handed back exactly once.
@@ -61,63 +63,6 @@ pub type Shaper {
       every packet in station.packets(flow) { packet.station == number }
     }
   }
-
-// A flow's waiting packets, oldest first.
-pub spec fn Shaper.waiting(self, station: u16, flow: u64) -> [Packet] {
-  if station < @stations.size { @stations[station].packets(flow) } else { [] }
-}
-
-// The packet whose turn it is.
-pub spec fn Shaper.first(self) -> Packet? {
-  number = try @rota.first()
-  @stations[number].first()
-}
-
-pub spec fn Shaper.is_empty(self) -> Bool {
-  every station: u16 {
-    every flow: u64 { @waiting(station, flow).size == 0 }
-  }
-}
-
-// **Order, and exactly once.** Says that a call put `added` at the back of its flow, took `removed`
-// from the front of its flow, and did nothing else to any flow.
-pub spec fn moved(before: Shaper, after: Shaper, added: Packet?, removed: Packet?) -> Bool {
-  every station: u16 {
-    every flow: u64 {
-      before.waiting(station, flow) + part_in(added, station, flow)
-        == part_in(removed, station, flow) + after.waiting(station, flow)
-    }
-  }
-}
-
-// **Rate.** Says that a call at `now` earned what the rate allowed since the last, up to the burst,
-// and paid for `bytes`.
-pub spec fn paced(before: Shaper, after: Shaper, now: Int, bytes: Int) -> Bool {
-  earned = max(now - before.pacer.now, 0) * before.pacer.rate
-  after.pacer.now == max(now, before.pacer.now)
-    and after.pacer.credit + bytes * 8_000_000
-      == min(before.pacer.credit + earned, before.settings.burst * 8_000_000)
-}
-
-pub spec fn Shaper.has_packets(self, station: u16) -> Bool {
-  any flow: u64 { @waiting(station, flow).size > 0 }
-}
-
-// How far a station has got in the rota, in bytes. The lowest that has packets goes next.
-pub spec fn Shaper.position(self, station: u16) -> Int { @rota.position(station) }
-
-// **Shares.** Says that a call moved a busy station on by just the bytes that it was sent, and
-// moved no other back.
-pub spec fn charged(before: Shaper, after: Shaper, sent: Packet?) -> Bool {
-  every station: u16 {
-    spec step = after.position(station) - before.position(station)
-    if before.has_packets(station) {
-      step == bytes_for(sent, station)
-    } else {
-      step >= 0 == bytes_for(sent, station)
-    }
-  }
-}
 
 export fn Shaper.new(settings: Settings) -> Shaper fails BadSettings {
   claim if succeeds {
