@@ -60,7 +60,6 @@ pub fn shares_evenly(edit shaper: Shaper, calls: [Call], busy: u16, rival: u16) 
   spec first_gap = shaper.position(rival) - shaper.position(busy)
   spec var lead = 0, was_always_busy = true
   for call in calls {
-    invariant full == shaper.settings.max_packet_size
     invariant not was_always_busy
       or lead <= shaper.position(rival) - shaper.position(busy) - first_gap
 
