@@ -10,7 +10,8 @@ pub data Settings {
   min_rate: Int,
   start_rate: Int,
   max_rate: Int,
-  // The microseconds of delay upstream that are put up with. It has to be above the line's jitter.
+  // The microseconds of delay upstream that are put up with. Make it twice the line's jitter or
+  // more.
   delay_target: u32,
   // The most bytes that a packet may have.
   max_packet_size: u32,
