@@ -1,0 +1,214 @@
+// A simulated cafe, whose shaper has rates from 2 to 20 Mbit/s. Four stations only play and the
+// rest upload, through a modem that sends in order and drops what doesn't fit its buffer. Times are
+// in microseconds, and speeds in bits per second.
+
+import random
+import /packet { Packet }
+import /settings { Settings, default_settings }
+import /shaper { Shaper }
+
+pub const ms = 1000
+pub const second = 1000 * ms
+pub const min_rate = 2_000_000
+pub const max_rate = 20_000_000
+
+// How the line is from `start` on. `route` is the round trip with no queue.
+pub data Phase { start: Int, speed: Int, route: Int = 30 * ms }
+
+pub data Cafe {
+  phases: List<Phase>,
+  buffer: Int,
+  // How many uploads each station has. They slow down on loss.
+  uploads: List<Int>,
+  // The speed of one more station's stream, which ignores loss.
+  stream: Int = 0,
+}
+
+// What the customers got. Lag is a game packet's time in the shaper and the modem.
+pub data Outcome {
+  median_lag: Int,
+  nine_in_ten_lag: Int,
+  games_lost: Int,
+  percent_used: Int,
+  // The speed of each station with uploads, and then of the stream's.
+  speeds: List<Int>,
+}
+
+const players = 4
+const game_size = 100
+const ping_size = 64
+const stream_size = 1400
+const upload_size = 1500
+const jitter = 2 * ms
+
+type Upload { station: Int, window: F64 = 2.0, in_flight: Int = 0, cut_at: Int = -1 }
+
+// What a sender hears, a round trip after it sent a packet.
+type Reply { due: Int, packet: Packet, is_lost: Bool }
+
+// The packet has left once the line has carried this many bits.
+type InModem { last_bit: Int, packet: Packet }
+
+// A packet's id is the time that it was made, and its size shows its kind. An upload's flow is its
+// place in `uploads`.
+type Run {
+  cafe: Cafe,
+  shaper: Shaper,
+  rng: random.Rng,
+  uploads: List<Upload>,
+  now: Int = 0,
+  modem: Deque<InModem> = Deque(),
+  bits_accepted: Int = 0,
+  bits_carried: Int = 0,
+  replies: Heap<Reply> = Heap(),
+  stream_sent: Int = 0,
+
+  // These count from when the measuring starts.
+  lags: List<Int> = [],
+  games_lost: Int = 0,
+  bytes: List<Int>,
+}
+
+// Runs the cafe until `end`, and measures it from `start`.
+pub fn Cafe.measure(self, start: Int, end: Int) -> Outcome {
+  var run = Run.new(self)
+  while run.now < start { run.tick() }
+
+  (run.lags, run.games_lost, run.bytes) = ([], 0, run.bytes.map(_ => 0))
+  var capacity = 0
+  while run.now < end {
+    capacity += @phase_at(run.now).speed / 1000
+    run.tick()
+  }
+
+  lags = run.lags.sorted()
+  Outcome {
+    median_lag: lags[lags.size / 2],
+    nine_in_ten_lag: lags[lags.size * 9 / 10],
+    games_lost: run.games_lost,
+    percent_used: 100 * 8 * run.bytes.sum() / capacity,
+    speeds: run.bytes[players..].map(bytes => bytes * 8 * second / (end - start)),
+  }
+}
+
+fn Cafe.phase_at(self, time: Int) -> Phase {
+  @phases.last_where(phase => phase.start <= time) else panic("the first phase starts at 0")
+}
+
+fn Run.new(cafe: Cafe) -> Run {
+  station_count = players + cafe.uploads.size + 1
+  var run = Run {
+    cafe,
+    shaper: Shaper.new(default_settings(u16(station_count), min_rate, max_rate)),
+    rng: random.new(1),
+    uploads: [],
+    bytes: List.filled(station_count, 0),
+  }
+
+  for index, count in cafe.uploads {
+    for _ in 0..count { run.uploads.push(Upload { station: players + index }) }
+  }
+
+  for flow in 0..run.uploads.size { run.fill_window(flow) }
+  run
+}
+
+// Runs for a millisecond.
+fn Run.tick(edit self) {
+  while @replies.peek() is some(first) and first.due <= @now {
+    @hear(@replies.pop(is_sooner) else never)
+  }
+
+  if @now % (4 * ms) == 0 { @offer(@now / (4 * ms) % players, 0, game_size) }
+  while @stream_sent * stream_size * 8 * second < @cafe.stream * @now {
+    @offer(@bytes.size - 1, 0, stream_size)
+    @stream_sent += 1
+  }
+
+  loop {
+    match @shaper.next(@now) {
+      :send(packet) => @send(packet)
+      :drop(packet) => @lose(packet)
+      :wait_until(_) | :idle => break
+    }
+  }
+
+  if @now % (50 * ms) == 0 { @send(@new_packet(0, 0, ping_size)) }
+  @run_line()
+  @now += ms
+}
+
+fn Run.run_line(edit self) {
+  speed = @cafe.phase_at(@now).speed
+  start = @bits_carried
+  @bits_carried = min(start + speed / 1000, @bits_accepted)
+  while @modem.first() is some(first) and first.last_bit <= @bits_carried {
+    @deliver(first.packet, left_at: @now + (first.last_bit - start) * second / speed)
+    _ = @modem.pop_front()
+  }
+}
+
+fn Run.hear(edit self, reply: Reply) {
+  sent_at = Int(reply.packet.id)
+  if reply.packet.size == ping_size {
+    return @shaper.report_round_trip(0, u32(reply.due - sent_at), @now)
+  }
+
+  edit upload = @uploads[Int(reply.packet.flow)]
+  upload.in_flight -= 1
+  if not reply.is_lost {
+    upload.window += 1.0 / upload.window
+  } else if sent_at > upload.cut_at {
+    (upload.window, upload.cut_at) = (max(upload.window * 0.7, 2.0), @now)
+  }
+
+  @fill_window(Int(reply.packet.flow))
+}
+
+fn Run.fill_window(edit self, flow: Int) {
+  while F64(@uploads[flow].in_flight) < @uploads[flow].window {
+    @uploads[flow].in_flight += 1
+    @offer(@uploads[flow].station, flow, upload_size)
+  }
+}
+
+fn Run.new_packet(self, station: Int, flow: Int, size: Int) -> Packet {
+  Packet { id: u64(@now), station: u16(station), flow: u64(flow), size: u32(size) }
+}
+
+fn Run.offer(edit self, station: Int, flow: Int, size: Int) {
+  packet = @new_packet(station, flow, size)
+  match @shaper.enqueue(packet, @now) {
+    :queued => {}
+    :displaced(older) => @lose(older)
+    else => @lose(packet)
+  }
+}
+
+fn Run.send(edit self, packet: Packet) {
+  last_bit = @bits_accepted + packet.size * 8
+  if last_bit - @bits_carried > @cafe.buffer * 8 { return @lose(packet) }
+
+  @modem.push_back(InModem { last_bit, packet })
+  @bits_accepted = last_bit
+}
+
+fn Run.deliver(edit self, packet: Packet, left_at: Int) {
+  if packet.size != ping_size { @bytes[packet.station] += packet.size }
+  if packet.size == game_size { @lags.push(left_at - Int(packet.id)) }
+  if packet.size == ping_size or packet.size == upload_size {
+    @reply(packet, left_at, is_lost: false)
+  }
+}
+
+fn Run.lose(edit self, packet: Packet) {
+  if packet.size == game_size { @games_lost += 1 }
+  if packet.size == upload_size { @reply(packet, left_at: @now, is_lost: true) }
+}
+
+fn Run.reply(edit self, packet: Packet, left_at: Int, is_lost: Bool) {
+  due = left_at + @cafe.phase_at(@now).route + @rng.below(jitter)
+  @replies.push(Reply { due, packet, is_lost }, is_sooner)
+}
+
+fn is_sooner(a: Reply, b: Reply) -> Bool { a.due < b.due }
