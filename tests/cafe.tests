@@ -22,6 +22,11 @@ pub data Cafe {
   uploads: List<Int>,
   // The speed of one more station's stream, which ignores loss.
   stream: Int = 0,
+  // The pings go to each of this many servers in turn, and each is 10 ms further than the last.
+  servers: Int = 1,
+  start_rate: Int = min_rate,
+  // The bytes that are in the modem when the shaper starts.
+  backlog: Int = 0,
 }
 
 // What the customers got. Lag is a game packet's time in the shaper and the modem.
@@ -50,7 +55,7 @@ type Reply { due: Int, packet: Packet, is_lost: Bool }
 type InModem { last_bit: Int, packet: Packet }
 
 // A packet's id is the time that it was made, and its size shows its kind. An upload's flow is its
-// place in `uploads`.
+// place in `uploads`, and a ping's is its server.
 type Run {
   cafe: Cafe,
   shaper: Shaper,
@@ -58,7 +63,7 @@ type Run {
   uploads: List<Upload>,
   now: Int = 0,
   modem: Deque<InModem> = Deque(),
-  bits_accepted: Int = 0,
+  bits_accepted: Int,
   bits_carried: Int = 0,
   replies: Heap<Reply> = Heap(),
   stream_sent: Int = 0,
@@ -99,9 +104,13 @@ fn Run.new(cafe: Cafe) -> Run {
   station_count = players + cafe.uploads.size + 1
   var run = Run {
     cafe,
-    shaper: Shaper.new(default_settings(u16(station_count), min_rate, max_rate)),
+    shaper: Shaper.new(Settings {
+      ..default_settings(u16(station_count), min_rate, max_rate),
+      start_rate: cafe.start_rate,
+    }),
     rng: random.new(1),
     uploads: [],
+    bits_accepted: cafe.backlog * 8,
     bytes: List.filled(station_count, 0),
   }
 
@@ -133,7 +142,10 @@ fn Run.tick(edit self) {
     }
   }
 
-  if @now % (50 * ms) == 0 { @send(@new_packet(0, 0, ping_size)) }
+  if @now % (50 * ms) == 0 {
+    @send(@new_packet(0, @now / (50 * ms) % @cafe.servers, ping_size))
+  }
+
   @run_line()
   @now += ms
 }
@@ -151,7 +163,7 @@ fn Run.run_line(edit self) {
 fn Run.hear(edit self, reply: Reply) {
   sent_at = Int(reply.packet.id)
   if reply.packet.size == ping_size {
-    return @shaper.report_round_trip(0, u32(reply.due - sent_at), @now)
+    return @shaper.report_round_trip(u8(reply.packet.flow), u32(reply.due - sent_at), @now)
   }
 
   edit upload = @uploads[Int(reply.packet.flow)]
@@ -207,7 +219,8 @@ fn Run.lose(edit self, packet: Packet) {
 }
 
 fn Run.reply(edit self, packet: Packet, left_at: Int, is_lost: Bool) {
-  due = left_at + @cafe.phase_at(@now).route + @rng.below(jitter)
+  further = if packet.size == ping_size { Int(packet.flow) * 10 * ms } else { 0 }
+  due = left_at + @cafe.phase_at(@now).route + further + @rng.below(jitter)
   @replies.push(Reply { due, packet, is_lost }, is_sooner)
 }
 

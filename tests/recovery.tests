@@ -1,6 +1,7 @@
 // Whatever the line has been through, the cafe is well again a minute later.
 
-import ./cafe { Cafe, Outcome, Phase, ms, second }
+import random
+import ./cafe { Cafe, Outcome, Phase, max_rate, min_rate, ms, second }
 
 const ten_stations: List<Int> = List.filled(10, 4)
 
@@ -67,4 +68,44 @@ test "a healthy line is nearly all used" {
   outcome = cafe.measure(120 * second, 240 * second)
   expect_well(outcome)
   expect outcome.percent_used >= 95
+}
+
+fn draw(edit rng: random.Rng, choices: [Int]) -> Int { choices[rng.below(choices.size)] }
+
+fn draw_route(edit rng: random.Rng) -> Int { (10 + rng.below(140)) * ms }
+
+// A spell is any run of speeds and routes, from an outage to a fast line, and the shaper may start
+// in the middle of it. The last phase is the line's return.
+fn draw_cafe(seed: u32) -> Cafe {
+  var rng = random.new(seed), phases = List<Phase>()
+  var start = 0, route = draw_route(edit rng)
+  for _ in 0..rng.below(6) {
+    speed = rng.below(draw(edit rng, [1, min_rate, min_rate, 2 * min_rate, max_rate]))
+    phases.push(Phase { start, speed, route })
+    start += (1 + rng.below(draw(edit rng, [5000, 100_000]))) * ms
+    if rng.below(3) == 0 { route = draw_route(edit rng) }
+  }
+
+  least_speed = min_rate * 3 / 2
+  speed = least_speed + rng.below(draw(edit rng, [1, min_rate, max_rate - least_speed]))
+  phases.push(Phase { start, speed, route })
+
+  buffer = draw(edit rng, [64_000, 128_000, 400_000, 2_000_000])
+  Cafe {
+    phases,
+    buffer,
+    uploads: if rng.below(2) == 0 { ten_stations } else { [1, 100] },
+    stream: draw(edit rng, [0, 0, 5_000_000, 25_000_000]),
+    servers: draw(edit rng, [1, 1, 4]),
+    start_rate: draw(edit rng, [min_rate, min_rate, max_rate]),
+    backlog: draw(edit rng, [0, 0, buffer]),
+  }
+}
+
+test "a minute after any spell, games are quick and the line is used and shared" (seed: u32) {
+  cafe = draw_cafe(seed)
+  back_at = cafe.phases[cafe.phases.size - 1].start
+  outcome = cafe.measure(back_at + 60 * second, back_at + 120 * second)
+  expect_well(outcome)
+  expect outcome.speeds[0] * 10 >= outcome.speeds[1] * 6
 }
