@@ -1,13 +1,7 @@
 # Notes
 
 ## Open questions about the spec
-- **Does a light flow go before other stations, or only before its own station's flows?** The spec
-  shares "by station and then by flow", and more flows must never earn a station more. So a light
-  flow goes first within its station, and a light station goes first on the line. A customer who
-  plays and uploads on one PC waits for that PC's turn, which is about one packet for each other
-  busy station.
-- **Whose round trips are they?** The caller may measure pings or its own packets. Each comes with a
-  number for the far end, since a distant server mustn't be taken for a queue.
+None.
 
 ## Rules that must always hold
 1. Opening more flows never earns a station a larger share.
@@ -18,11 +12,16 @@
 6. The packet whose turn it is never waits longer than the rate requires.
 7. The rate falls when delay builds upstream, comes back when the line does, and stays within the
    owner's limits.
+8. A bad spell on the line doesn't leave games lagging after it has passed. Once the line is back at
+   1.5 times `min_rate` or more, the shaper recovers within a minute, whatever customers send.
+9. A longer route doesn't leave the line underused for good.
 
 ## Other rules
 - Shares are equal, and are counted in bytes sent. What one station leaves unused goes to the rest.
 - A flow or a station is light if it uses less than its share. It may go first for up to one full
   packet's bytes, and earns that back as the others are served.
+- A light flow goes first within its own station, and a light station goes first on the line. So a
+  customer who plays and uploads on one PC waits for that PC's turn.
 - The same flow number at two stations is two flows.
 - A flow starts to lose packets once they've waited 5 ms or more for 100 ms, as in CoDel. There's no
   ECN marking.
@@ -31,6 +30,10 @@
 - The rate starts at `start_rate`, which is `min_rate` by default, with a full burst.
 - Delay is what a round trip takes beyond the least that its server took in the last minute or two.
   At `min_rate` that's the last two to four seconds, so a longer route causes a dip and is then learned.
+- A probe ends with a round trip that isn't late, and that left 8 times `delay_target` or more after
+  the probe began or last saw a baseline fall. Each such fall cuts the rate that it goes back to, as
+  that much delay would. There's no probe in the 20 seconds after the first round trip.
+- A server that's first heard from while the rate is above `min_rate` gets one probe.
 - Three round trips in a row over `delay_target`, across at least 50 ms, cut the rate by a tenth to a
   half, unless the delay is already falling. Those that left before the last cut don't count.
 - While delay is at most half of `delay_target` and three quarters of the rate is used, the rate

@@ -63,8 +63,9 @@ int main(void) {
 | `shaper_Shaper_discard` | At shutdown, until it has handed back every waiting packet. |
 
 - **Report about 20 round trips a second,** such as pings that go straight to the modem. With fewer,
-  the rate follows the line more slowly, and with none it stays at `start_rate`.
-- **Choose a `min_rate` below the line's worst speed.** Under it, the modem's queue fills.
+  the rate follows the line more slowly. While there are none it stays where it is, even in a probe.
+- **Choose a `min_rate` that the line is seldom under.** While it is, the modem's queue fills and
+  games lag. Once the line is back at 1.5 times `min_rate`, the shaper recovers within a minute.
 - **On a jittery line, raise `delay_target`** from 15 ms to twice the jitter, or the rate stays low.
 - **Number stations by something that a customer can't change,** such as a switch port, since each
   number gets a share.
@@ -72,6 +73,20 @@ int main(void) {
   running out of memory. The header, dist/c/shaper.h, describes each setting.
 
 A packet costs about 0.1 µs in a cafe of 60 stations, and 1 to 2 µs in the floods of hosts/c/load.c.
+
+## A queue or a longer route?
+A full modem and a longer route both add a steady delay. The shaper takes it for a route, and then
+checks. Whenever a server's baseline (the shortest of its recent round trips) moves by more than half of
+`delay_target`, the shaper *probes* six times, 20 seconds apart. A probe holds `min_rate` until round
+trips stop getting shorter, so **a delay that doesn't shrink at `min_rate` is a route.**
+
+- **Its limit.** A spell's end shows as shorter round trips. If the route grows by just as much at
+  that moment, and the spell had been steady for so long that the probes have stopped (100 seconds or
+  more), the queue stays hidden until the baseline next moves. Also, a minute is only enough for a
+  buffer of up to about 15 seconds at `min_rate`, which is 3.75 MB at 2 Mbit/s.
+- **Its cost.** A probe that finds nothing lasts about 150 ms and a round trip, and then the rate is
+  as it was. That costs about 1% of the line for those two minutes. A lone upload to a far server
+  loses more, since each probe may cost it a packet. A steady line isn't probed.
 
 ## What's proved
 These hold for any settings and any calls. The rules that span many calls are in proved.stet.
@@ -90,5 +105,6 @@ These hold for any settings and any calls. The rules that span many calls are in
 ## What's only tested
 That light flows and stations go first, that a station's flows share its bytes evenly, when a long
 queue loses packets, which flow a full queue drops from, that finished flows are forgotten, which
-settings are refused, and how the rate follows the line. That last one has only met a simulated
-line. The C programs are only tested too, by test/hosts.sh.
+settings are refused, how the rate follows the line, and that it recovers after a bad spell or a
+longer route. Those last two have only met simulated lines, as in tests/recovery.tests.
+The C programs are only tested too, by test/hosts.sh.

@@ -6,13 +6,25 @@ import ./units { Micros }
 // A route can get longer, so the least round trip is only remembered for a window or two.
 const long_window = 60_000_000
 
-// At the lowest rate the line's queue empties, so a delay that lasts there must be a longer route.
+// At the lowest rate the line's queue empties, so a delay that lasts there is taken for a longer
+// route. That's wrong if the line is slower still, which a probe finds out once it's back.
 const short_window = 2_000_000
 
-pub type Baseline { least: u32, least_in_window: u32, window_start: Micros }
+pub type Baseline {
+  least: u32,
+  least_in_window: u32,
+  window_start: Micros,
+  // What `least` was at its last shift, so that a slow drift adds up to one.
+  least_at_shift: u32,
+}
 
 pub fn Baseline.new(round_trip: u32, now: Micros) -> Baseline {
-  Baseline { least: round_trip, least_in_window: round_trip, window_start: now }
+  Baseline {
+    least: round_trip,
+    least_in_window: round_trip,
+    window_start: now,
+    least_at_shift: round_trip,
+  }
 }
 
 // Takes a round trip that ended at `now`, and returns how much of it was spent in queues.
@@ -25,4 +37,14 @@ pub fn Baseline.observe(edit self, round_trip: u32, is_at_min_rate: Bool, now: M
   @least = min(@least, round_trip)
   @least_in_window = min(@least_in_window, round_trip)
   round_trip - @least
+}
+
+// Returns how far the baseline has risen (or fallen, if it's negative) since its last shift, or 0
+// if that's within `jitter`.
+pub fn Baseline.take_shift(edit self, jitter: u32) -> Int {
+  shift = Int(@least) - Int(@least_at_shift)
+  if shift.abs() <= jitter { return 0 }
+
+  @least_at_shift = @least
+  shift
 }

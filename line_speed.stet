@@ -56,7 +56,7 @@ pub fn LineSpeed.count_sent(edit self, bytes: u32) {
 
 // Takes a round trip that ended at `now`, of which `delay` was spent in queues.
 pub fn LineSpeed.observe(edit self, round_trip: u32, delay: u32, now: Micros) {
-  // Delay never raises the rate, nothing else lowers it, and one cut never takes more than half.
+  // A late round trip never raises the rate or takes more than half, and no other lowers it.
   claim if delay > @delay_target { old @rate / 2 <= @rate <= old @rate } else { @rate >= old @rate }
 
   if @cut_at is some(cut_at) and now - round_trip < cut_at {
@@ -69,6 +69,15 @@ pub fn LineSpeed.observe(edit self, round_trip: u32, delay: u32, now: Micros) {
   }
 }
 
+// Lowers the rate for a queue that added `delay`.
+pub fn LineSpeed.cut(edit self, delay: Int, now: Micros) {
+  claim old @rate / 2 <= @rate <= old @rate
+
+  excess = delay.clamp(drain_time / 10, drain_time / 2)
+  @rate = max(@rate - (@rate * excess).ceil_div(drain_time), @min_rate)
+  @cut_at = now
+}
+
 fn LineSpeed.observe_late(edit self, delay: u32, now: Micros) {
   var run = @late_run else LateRun { count: 0, since: now, least_delay: delay }
   run.count += 1
@@ -79,11 +88,7 @@ fn LineSpeed.observe_late(edit self, delay: u32, now: Micros) {
   }
 
   is_draining = run.least_delay < @earlier_delay - @earlier_delay / 8
-  if not is_draining {
-    excess = Int(run.least_delay).clamp(drain_time / 10, drain_time / 2)
-    @rate = max(@rate - (@rate * excess).ceil_div(drain_time), @min_rate)
-    @cut_at = now
-  }
+  if not is_draining { @cut(run.least_delay, now) }
 
   (@late_run, @earlier_delay, @raise) = (none, run.least_delay, min_raise)
   (@period_start, @bytes_in_period) = (now, 0)

@@ -7,6 +7,7 @@ import ./baseline { Baseline }
 import ./line_speed { LineSpeed }
 import ./pacer { Pacer }
 import ./packet { Packet, bytes_for, part_in }
+import ./probe { Probe }
 import ./rota { Rota }
 import ./settings { BadSettings, Settings }
 import ./station { Station }
@@ -44,13 +45,15 @@ pub type Shaper {
   // The stations that have packets. It's told of bytes and never of flows.
   rota: Rota,
   pub readonly pacer: Pacer,
+  // Its rate is the pacer's, except during a probe.
   speed: LineSpeed,
   baselines: Map<u8, Baseline> = Map(),
+  probe: Probe,
 }
   claim every method { @settings == old @settings }
   claim @rota.max_size == @settings.max_packet_size <= @pacer.burst == @settings.burst
   claim @speed.min_rate == @settings.min_rate and @speed.max_rate == @settings.max_rate
-  claim @pacer.rate == @speed.rate
+  claim @pacer.rate == if @probe.is_holding() { @speed.min_rate } else { @speed.rate }
   claim @stations.size == @settings.station_count and @rota.is_level()
   claim every number: u64 {
     @rota.is_waiting(number) == (number < @stations.size and not @stations[number].is_empty())
@@ -79,6 +82,7 @@ export fn Shaper.new(settings: Settings) -> Shaper fails BadSettings {
     speed: LineSpeed.new(
       settings.start_rate, settings.min_rate, settings.max_rate, settings.delay_target,
     ),
+    probe: Probe.new(settings.delay_target),
   }
 }
 
@@ -168,10 +172,20 @@ export fn Shaper.report_round_trip(edit self, server: u8, round_trip: u32, now: 
   claim paced(old self, self, now, 0) and charged(old self, self, none)
 
   @pacer.advance(now)
+  is_at_min_rate = @speed.rate == @speed.min_rate
+
+  // A server's first round trip may have waited in a queue, which a higher rate could keep full.
+  if not @baselines.has(server) and not is_at_min_rate { @probe.ask_for_one() }
+
   edit baseline = @baselines.get_or_insert(server, Baseline.new(round_trip, @pacer.now))
-  delay = baseline.observe(round_trip, @speed.rate == @speed.min_rate, @pacer.now)
+  delay = baseline.observe(round_trip, is_at_min_rate, @pacer.now)
+  shift = baseline.take_shift(jitter: @speed.delay_target / 2)
   @speed.observe(round_trip, delay, @pacer.now)
-  @pacer.set_rate(@speed.rate)
+
+  // A baseline that falls during a probe had a queue in it, so the rate before was too high.
+  if @probe.is_holding() and shift < 0 { @speed.cut(-shift, @pacer.now) }
+  @probe.observe(round_trip, delay, shift, @pacer.now)
+  @pacer.set_rate(if @probe.is_holding() { @speed.min_rate } else { @speed.rate })
 }
 
 // Returns the current rate, in bits per second.

@@ -137,6 +137,20 @@ test "a distant server isn't taken for a queue" {
   expect shaper.rate() == rate
 }
 
+test "a probe gives the rate back, less a cut for any queue that it found" {
+  (round_trip, rate_after) = each((230_000, rate), (130_000, rate / 4 * 3))
+  var shaper = Shaper.new(cafe_settings())
+  shaper.report_round_trip(server: 0, round_trip: 230_000, now: 0)
+  shaper.report_round_trip(server: 0, round_trip: 230_000, now: 20_000_000)
+  expect shaper.rate() == shaper.settings.min_rate
+
+  for i in 1..=10 {
+    shaper.report_round_trip(server: 0, round_trip: u32(round_trip), now: 20_000_000 + i * 50_000)
+  }
+
+  expect shaper.rate() == rate_after
+}
+
 test "discarding hands back every waiting packet at once" {
   var shaper = Shaper.new(cafe_settings())
   shaper.fill(station: 3, flow: 0, count: 3)

@@ -70,6 +70,28 @@ test "a healthy line is nearly all used" {
   expect outcome.percent_used >= 95
 }
 
+test "a spell of ten minutes passes too, whether the line comes back at once or slowly" {
+  ramp_seconds = each(0, 300)
+  var phases: List<Phase> = [Phase { start: 0, speed: 1_500_000 }]
+  for left in reverse 0..ramp_seconds + 1 {
+    phases.push(Phase { start: (600 - left) * second, speed: 3_000_000 - left * 5000 })
+  }
+
+  cafe = Cafe { phases, buffer: 64_000, uploads: ten_stations, stream: 5_000_000 }
+  expect_well(cafe.measure(660 * second, 720 * second))
+}
+
+test "a spell passes even if the route grows by just what the line's return takes off the queue" {
+  // The full buffer takes 341 ms at the first speed, and 171 ms at the second.
+  phases: List<Phase> = [
+    Phase { start: 0, speed: 1_500_000 },
+    Phase { start: 90 * second, speed: 3_000_000, route: 200 * ms },
+  ]
+
+  cafe = Cafe { phases, buffer: 64_000, uploads: ten_stations, stream: 5_000_000 }
+  expect_well(cafe.measure(150 * second, 210 * second))
+}
+
 fn draw(edit rng: random.Rng, choices: [Int]) -> Int { choices[rng.below(choices.size)] }
 
 fn draw_route(edit rng: random.Rng) -> Int { (10 + rng.below(140)) * ms }

@@ -1,0 +1,62 @@
+// Round trips that take 30 ms, and end 50 ms apart.
+type Pings { probe: Probe, now: Micros = 0 }
+
+fn new_pings() -> Pings { Pings { probe: Probe.new(delay_target: 15_000) } }
+
+// Reports a round trip, and says whether the lowest rate is then held.
+fn Pings.see(edit self, shift: Int = 0, delay: u32 = 0) -> Bool {
+  @now += 50_000
+  @probe.observe(30_000, delay, shift, @now)
+  @probe.is_holding()
+}
+
+// Reports ten minutes of steady round trips, and returns the seconds at which probes began.
+fn Pings.probe_times(edit self) -> List<Int> {
+  var times = List<Int>()
+  for _ in 0..12_000 {
+    was_holding = @probe.is_holding()
+    if @see() and not was_holding { times.push(@now / 1_000_000) }
+  }
+
+  times
+}
+
+fn holding_pings() -> Pings {
+  var pings = new_pings()
+  pings.probe.ask_for_one()
+  while not pings.see() {}
+  pings
+}
+
+test "a baseline that stays put is never probed" {
+  var pings = new_pings()
+  expect pings.probe_times().is_empty()
+}
+
+test "a shift either way is probed six times, 20 seconds apart" {
+  var pings = new_pings()
+  expect not pings.see(shift: each(-8000, 8000))
+  expect pings.probe_times() == [20, 40, 60, 80, 100, 120]
+  expect pings.see(shift: 8000)
+}
+
+test "a probe ends once a round trip that left 120 ms into it is no shorter" {
+  var pings = holding_pings()
+  expect pings.see() and pings.see() and not pings.see()
+  expect pings.probe_times().is_empty()
+}
+
+test "a probe goes on while round trips get shorter" {
+  var pings = holding_pings()
+  for _ in 0..100 {
+    expect pings.see(shift: -8000) and pings.see() and pings.see()
+  }
+
+  expect not pings.see()
+}
+
+test "a probe goes on while round trips are late" {
+  var pings = holding_pings()
+  for _ in 0..100 { expect pings.see(delay: 15_001) }
+  expect not pings.see(delay: 15_000)
+}
