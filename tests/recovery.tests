@@ -92,6 +92,18 @@ test "a spell passes even if the route grows by just what the line's return take
   expect_well(cafe.measure(150 * second, 210 * second))
 }
 
+test "a route that's a little longer after a dip doesn't leave the rate low" {
+  // Delay of over half the target stops the rate from rising, though it's too little to cut it.
+  phases: List<Phase> = [
+    Phase { start: 0, speed: 1_500_000 },
+    Phase { start: 3 * second, speed: 10_000_000 },
+    Phase { start: 6 * second, speed: 10_000_000, route: each(38, 40, 42) * ms },
+  ]
+
+  cafe = Cafe { phases, buffer: 128_000, uploads: ten_stations }
+  expect_well(cafe.measure(63 * second, 123 * second))
+}
+
 fn draw(edit rng: random.Rng, choices: [Int]) -> Int { choices[rng.below(choices.size)] }
 
 fn draw_route(edit rng: random.Rng) -> Int { (10 + rng.below(140)) * ms }
