@@ -28,7 +28,7 @@ None.
 - Each station may queue `queue_limit` packets, 1,000 by default. One more displaces the oldest
   packet of its longest flow, or is refused if each flow has just one.
 - The rate starts at `start_rate`, which is `min_rate` by default, with a full burst.
-- Delay is what a round trip takes beyond the least that its server took in the last minute or two.
+- Delay is what a round trip takes beyond the least that its server took in the last 20 to 40 seconds.
   At `min_rate` that's the last two to four seconds, so a longer route causes a dip and is then learned.
 - A probe ends with a round trip that isn't late, and that left 8 times `delay_target` or more after
   the probe began or last saw a baseline fall. Each such fall cuts the rate that it goes back to, as

@@ -3,8 +3,9 @@
 
 import ./units { Micros }
 
-// A route can get longer, so the least round trip is only remembered for a window or two.
-const long_window = 60_000_000
+// A route can get longer, so the least round trip is only remembered for a window or two. Until
+// then a slightly longer one stops the rate from rising, which mustn't take up a whole minute.
+const long_window = 20_000_000
 
 // At the lowest rate the line's queue empties, so a delay that lasts there is taken for a longer
 // route. That's wrong if the line is slower still, which a probe finds out once it's back.

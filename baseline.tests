@@ -5,8 +5,8 @@ test "delay is what a round trip takes beyond the least" {
   expect baseline.observe(80_000, false, 3) == 40_000
 }
 
-test "a longer route is learned in two minutes, or in four seconds at the lowest rate" {
-  (is_at_min_rate, seconds) = each((false, 120), (true, 4))
+test "a longer route is learned in 40 seconds, or in four at the lowest rate" {
+  (is_at_min_rate, seconds) = each((false, 40), (true, 4))
   var baseline = Baseline.new(30_000, 0)
   for second in 1..seconds {
     expect baseline.observe(90_000, is_at_min_rate, second * 1_000_000) == 60_000
