@@ -55,8 +55,9 @@ test "a probe goes on while round trips get shorter" {
   expect not pings.see()
 }
 
-test "a probe goes on while round trips are late" {
+test "a probe doesn't end as a draining queue passes the baseline" {
   var pings = holding_pings()
   for _ in 0..100 { expect pings.see(delay: 15_001) }
-  expect not pings.see(delay: 15_000)
+  expect pings.see(delay: 15_000) and pings.see(delay: 7000) and pings.see()
+  expect not pings.see()
 }

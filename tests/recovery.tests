@@ -104,6 +104,18 @@ test "a route that's a little longer after a dip doesn't leave the rate low" {
   expect_well(cafe.measure(63 * second, 123 * second))
 }
 
+test "a long queue is drained even if its baseline was learned part of the way up" {
+  phases: List<Phase> = [
+    Phase { start: 0, speed: 948_372, route: 97 * ms },
+    Phase { start: 373 * ms, speed: 1_739_202, route: 65 * ms },
+    Phase { start: 61_408 * ms, speed: 506_560, route: 71 * ms },
+    Phase { start: 156_919 * ms, speed: 3_000_000, route: 71 * ms },
+  ]
+
+  cafe = Cafe { phases, buffer: 2_000_000, uploads: ten_stations, stream: 25_000_000 }
+  expect_well(cafe.measure(217 * second, 277 * second))
+}
+
 fn draw(edit rng: random.Rng, choices: [Int]) -> Int { choices[rng.below(choices.size)] }
 
 fn draw_route(edit rng: random.Rng) -> Int { (10 + rng.below(140)) * ms }
