@@ -30,9 +30,9 @@ None.
 - The rate starts at `start_rate`, which is `min_rate` by default, with a full burst.
 - Delay is what a round trip takes beyond the least that its server took in the last 20 to 40 seconds.
   At `min_rate` that's the last two to four seconds, so a longer route causes a dip and is then learned.
-- A probe ends with a round trip that isn't late, and that left 8 times `delay_target` or more after
-  the probe began or last saw a baseline fall. Each such fall cuts the rate that it goes back to, as
-  that much delay would. There's no probe in the 20 seconds after the first round trip.
+- A probe ends when two round trips that left during it, 6 times `delay_target` or more apart, aren't
+  late, and no baseline has fallen between them. Each fall cuts the rate that it goes back to, as that
+  much delay would. There's no probe in the 20 seconds after the first round trip.
 - A server that's first heard from while the rate is above `min_rate` gets one probe.
 - Three round trips in a row over `delay_target`, across at least 50 ms, cut the rate by a tenth to a
   half, unless the delay is already falling. Those that left before the last cut don't count.

@@ -13,17 +13,25 @@ const rest_time = 20_000_000
 const probes_per_shift = 6
 
 // On a line of 1.5 times the lowest rate, a queue's delay falls by a third of the time that passes.
-// So this many delay targets is long enough for it to fall from barely late to a shift.
-const patience = 8
+// So this many delay targets is long enough for it to fall from barely late to a shift, despite
+// jitter.
+const patience = 6
 
-// The time is when the phase began, or when a probe last saw a baseline fall.
-type Phase = unstarted | resting(Micros) | holding(Micros)
+type Phase =
+  // No round trip has been reported yet.
+  | unstarted
+  // There's been no probe since this time.
+  | resting(Micros)
+  // A probe began at this time, and any round trips that have left since were late.
+  | slowing(Micros)
+  // Round trips have got no shorter since the one that left at this time.
+  | watching(Micros)
 
 pub type Probe { delay_target: u32, phase: Phase = :unstarted, owed: Size = 0 }
 
 pub fn Probe.new(delay_target: u32) -> Probe { Probe { delay_target } }
 
-pub fn Probe.is_holding(self) -> Bool { @phase is :holding(_) }
+pub fn Probe.is_holding(self) -> Bool { @phase is :slowing(_) | :watching(_) }
 
 pub fn Probe.ask_for_one(edit self) { @owed = max(@owed, 1) }
 
@@ -31,14 +39,17 @@ pub fn Probe.ask_for_one(edit self) { @owed = max(@owed, 1) }
 pub fn Probe.observe(edit self, round_trip: u32, delay: u32, shift: Int, now: Micros) {
   if shift != 0 { @owed = probes_per_shift }
 
+  left_at = now - round_trip
+  is_late = delay > @delay_target
   match @phase {
     :unstarted => @phase = :resting(now)
     :resting(since) => if @owed > 0 and now - since >= rest_time {
-      (@phase, @owed) = (:holding(now), @owed - 1)
+      (@phase, @owed) = (:slowing(now), @owed - 1)
     }
-    :holding(since) => if shift < 0 {
-      @phase = :holding(now)
-    } else if delay <= @delay_target and now - round_trip - since >= patience * Int(@delay_target) {
+    :slowing(since) => if left_at >= since and not is_late { @phase = :watching(left_at) }
+    :watching(since) => if shift < 0 {
+      @phase = :watching(max(left_at, since))
+    } else if not is_late and left_at - since >= patience * Int(@delay_target) {
       @phase = :resting(now)
     }
   }

@@ -40,7 +40,7 @@ test "a shift either way is probed six times, 20 seconds apart" {
   expect pings.see(shift: 8000)
 }
 
-test "a probe ends once a round trip that left 120 ms into it is no shorter" {
+test "a probe ends once round trips that left 90 ms apart in it are no shorter" {
   var pings = holding_pings()
   expect pings.see() and pings.see() and not pings.see()
   expect pings.probe_times().is_empty()
@@ -48,9 +48,7 @@ test "a probe ends once a round trip that left 120 ms into it is no shorter" {
 
 test "a probe goes on while round trips get shorter" {
   var pings = holding_pings()
-  for _ in 0..100 {
-    expect pings.see(shift: -8000) and pings.see() and pings.see()
-  }
+  for _ in 0..100 { expect pings.see(shift: -8000) and pings.see() }
 
   expect not pings.see()
 }
@@ -58,6 +56,6 @@ test "a probe goes on while round trips get shorter" {
 test "a probe doesn't end as a draining queue passes the baseline" {
   var pings = holding_pings()
   for _ in 0..100 { expect pings.see(delay: 15_001) }
-  expect pings.see(delay: 15_000) and pings.see(delay: 7000) and pings.see()
+  expect pings.see(delay: 15_000) and pings.see(delay: 7000)
   expect not pings.see()
 }
