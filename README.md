@@ -20,10 +20,10 @@ the line changes speed, and in the last phase the route gets longer.
     plain         8    100      0.7      6.9     375.9    394.8      0
     plain         8    100      0.8      6.8     338.5    394.4      1
     shaped       10     84      3.8      4.2       0.9     14.5      0
-    shaped        3     95      1.2      1.3       3.5     18.1      0
-    shaped       16     84      6.1      6.9       0.5     13.9      0
-    shaped        8     94      3.4      3.8       1.3     16.3      0
-    shaped        8     77      2.6      3.2       1.0     15.9      0
+    shaped        3     96      1.2      1.3       3.5     18.5      0
+    shaped       16     83      6.1      6.8       0.5     14.2      0
+    shaped        8     95      3.4      3.8       1.4     18.1      0
+    shaped        8     77      2.6      3.2       0.9     13.2      0
 
 ## Call it
 ```c
@@ -76,17 +76,19 @@ A packet costs about 0.1 µs in a cafe of 60 stations, and 1 to 2 µs in the flo
 
 ## A queue or a longer route?
 A full modem and a longer route both add a steady delay. The shaper takes it for a route, and then
-checks. Whenever a server's baseline (the shortest of its recent round trips) moves by more than half of
-`delay_target`, the shaper *probes* six times, 20 seconds apart. A probe holds `min_rate` until round
-trips stop getting shorter, so **a delay that doesn't shrink at `min_rate` is a route.**
+checks. Whenever a server's baseline (the shortest of its recent round trips) moves by more than
+half of `delay_target`, the shaper *probes* six times, 20 seconds apart. A probe holds `min_rate`
+until round trips stop getting shorter, so **a delay that doesn't shrink at `min_rate` is a route.**
 
 - **Its limit.** A spell's end shows as shorter round trips. If the route grows by just as much at
-  that moment, and the spell had been steady for so long that the probes have stopped (100 seconds or
-  more), the queue stays hidden until the baseline next moves. Also, a minute is only enough for a
-  buffer of up to about 15 seconds at `min_rate`, which is 3.75 MB at 2 Mbit/s.
+  that moment, and the spell had been steady for so long that the probes have stopped (100 seconds
+  or more), the queue stays hidden until the baseline next moves.
+- **A very large buffer can take over a minute to drain.** That's one of more than about 8 seconds
+  at `min_rate`, which is 2 MB at 2 Mbit/s.
 - **Its cost.** A probe that finds nothing lasts about 150 ms and a round trip, and then the rate is
   as it was. That costs about 1% of the line for those two minutes. A lone upload to a far server
-  loses more, since each probe may cost it a packet. A steady line isn't probed.
+  can lose half its speed for that time, since each probe may cost it a packet. A steady line isn't
+  probed after its first few minutes, and seldom in them.
 
 ## What's proved
 These hold for any settings and any calls. The rules that span many calls are in proved.stet.
