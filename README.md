@@ -87,8 +87,8 @@ until round trips stop getting shorter, so **a delay that doesn't shrink at `min
   at `min_rate`, which is 2 MB at 2 Mbit/s.
 - **Its cost.** A probe that finds nothing lasts about 150 ms and a round trip, and then the rate is
   as it was. That costs about 1% of the line for those two minutes. A lone upload to a far server
-  can lose half its speed for that time, since each probe may cost it a packet. A steady line isn't
-  probed after its first few minutes, and seldom in them.
+  can lose half its speed for that time, since each probe may cost it a packet. A steady line is
+  seldom probed.
 
 ## What's proved
 These hold for any settings and any calls. The rules that span many calls are in proved.stet.
