@@ -27,7 +27,7 @@ type Phase =
   // Round trips have got no shorter since the one that left at this time.
   | watching(Micros)
 
-pub type Probe { delay_target: u32, phase: Phase = :unstarted, owed: Size = 0 }
+pub type Probe { pub readonly delay_target: u32, phase: Phase = :unstarted, owed: Size = 0 }
 
 pub fn Probe.new(delay_target: u32) -> Probe { Probe { delay_target } }
 

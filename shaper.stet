@@ -50,9 +50,9 @@ pub type Shaper {
   baselines: Map<u8, Baseline> = Map(),
   probe: Probe,
 }
-  claim every method { @settings == old @settings }
   claim @rota.max_size == @settings.max_packet_size <= @pacer.burst == @settings.burst
   claim @speed.min_rate == @settings.min_rate and @speed.max_rate == @settings.max_rate
+  claim @speed.delay_target == @probe.delay_target == @settings.delay_target
   claim @pacer.rate == if @probe.is_holding() { @speed.min_rate } else { @speed.rate }
   claim @stations.size == @settings.station_count and @rota.is_level()
   claim every number: u64 {
@@ -68,6 +68,11 @@ pub type Shaper {
   }
 
 export fn Shaper.new(settings: Settings) -> Shaper fails BadSettings {
+  claim succeeds
+    == (settings.station_count > 0
+      and 1 <= settings.min_rate <= settings.start_rate <= settings.max_rate <= 1_000_000_000_000
+      and 0 < settings.max_packet_size <= settings.burst
+      and settings.queue_limit > 0)
   claim if succeeds {
     result.is_empty() and result.settings == settings and result.rate() == settings.start_rate
   }
@@ -88,6 +93,7 @@ export fn Shaper.new(settings: Settings) -> Shaper fails BadSettings {
 
 // Queues a packet that arrived at `now`.
 export fn Shaper.enqueue(edit self, packet: Packet, now: Micros) -> Arrival {
+  claim @settings == old @settings
   claim match result {
     :queued => moved(old self, self, packet, none)
     :displaced(older) => moved(old self, self, packet, older)
@@ -120,6 +126,7 @@ export fn Shaper.enqueue(edit self, packet: Packet, now: Micros) -> Arrival {
 
 // Says what to do at `now`. Keep calling it until it says `wait_until` or `idle`.
 export fn Shaper.next(edit self, now: Micros) -> Step {
+  claim @settings == old @settings
   claim match result {
     :send(packet) | :drop(packet) => moved(old self, self, none, packet)
     else => moved(old self, self, none, none)
@@ -168,6 +175,7 @@ export fn Shaper.next(edit self, now: Micros) -> Step {
 // Takes a round trip that ended at `now`, and may change the rate, so call `next` afterward. Time
 // it from when its packet left the shaper. Give each server that you measure its own number.
 export fn Shaper.report_round_trip(edit self, server: u8, round_trip: u32, now: Micros) {
+  claim @settings == old @settings
   claim moved(old self, self, none, none)
   claim paced(old self, self, now, 0) and charged(old self, self, none)
 
@@ -198,6 +206,7 @@ export fn Shaper.rate(self) -> Int {
 // Hands back a waiting packet to be dropped, whatever the rate, or none if nothing is queued. To
 // get all of your buffers back before you free the shaper, call this until it returns none.
 export fn Shaper.discard(edit self) -> Packet? {
+  claim @settings == old @settings
   claim moved(old self, self, none, result)
   claim (result is none) == (old self).is_empty()
   claim @pacer == old @pacer and charged(old self, self, none)
@@ -210,6 +219,7 @@ export fn Shaper.discard(edit self) -> Packet? {
 fn Shaper.remove_first(edit self, is_sent: Bool) -> Packet {
   proved require @first() is some(packet) and (not is_sent or @pacer.can_afford(packet.size))
 
+  claim @settings == old @settings
   claim result == (old self).first() and moved(old self, self, none, result)
   claim charged(old self, self, if is_sent { result } else { none })
   claim @pacer.now == old @pacer.now and @pacer.rate == old @pacer.rate
