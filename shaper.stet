@@ -107,7 +107,20 @@ export fn Shaper.enqueue(edit self, packet: Packet, now: Micros) -> Arrival {
     == (packet.station < @settings.station_count
       and 0 < packet.size <= @settings.max_packet_size
       and (old @stations)[packet.station].packet_count < @settings.queue_limit)
-  claim if result is :displaced(older) { older.station == packet.station }
+  claim (result is :unknown_station) == (packet.station >= @settings.station_count)
+  claim (result is :bad_size)
+    == (packet.station < @settings.station_count
+      and not 0 < packet.size <= @settings.max_packet_size)
+
+  // A full station's longest flow pays for the room, but never with its only packet.
+  claim if result is :displaced(older) {
+    spec length = (old self).waiting(older.station, older.flow).size
+    older.station == packet.station
+      and length > 1
+      and (old self).flows_are_within(packet.station, length)
+  }
+
+  claim if result is :queue_full { (old self).flows_are_within(packet.station, 1) }
 
   @pacer.advance(now)
   if packet.station >= @stations.size { return :unknown_station }

@@ -71,11 +71,22 @@ pub fn Station.shed(edit self) -> Packet? {
   }
 
   claim @is_empty() == (old self).is_empty()
+  claim if result is some(packet) { (old self).packets(packet.flow).size > 1 }
+  claim every id: u64 {
+    (old self).packets(id).size
+      <= if result is some(packet) { (old self).packets(packet.flow).size } else { 1 }
+  }
 
   var longest: u64? = none, most_packets = 1
   for id, flow in @flows {
     invariant most_packets >= 1
-    invariant if longest is some(chosen) { @packets(chosen).size > 1 }
+    invariant if longest is some(chosen) {
+      @packets(chosen).size == most_packets > 1
+    } else {
+      most_packets == 1
+    }
+
+    invariant every other: u64 { _rest.has(other) or @packets(other).size <= most_packets }
 
     if flow.packet_count() > most_packets { (longest, most_packets) = (id, flow.packet_count()) }
   }

@@ -19,6 +19,11 @@ pub spec fn Shaper.is_empty(self) -> Bool {
   }
 }
 
+// Says that none of a station's flows has more than `length` packets waiting.
+pub spec fn Shaper.flows_are_within(self, station: u16, length: Int) -> Bool {
+  every flow: u64 { @waiting(station, flow).size <= length }
+}
+
 // **Order, and exactly once.** Says that a call put `added` at the back of its flow, took `removed`
 // from the front of its flow, and did nothing else to any flow.
 pub spec fn moved(before: Shaper, after: Shaper, added: Packet?, removed: Packet?) -> Bool {
