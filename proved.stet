@@ -71,6 +71,37 @@ pub fn shares_evenly(edit shaper: Shaper, calls: [Call], busy: u16, rival: u16) 
   proof_only(not was_always_busy or lead <= 4 * full)
 }
 
+// In any run throughout which an uploader has packets waiting, a player saves up the bytes that the
+// uploader is sent beyond it. It starts two full packets short, and can save one at most. While it
+// has any saved, the uploader is sent nothing until the player's packets have gone.
+pub fn games_go_first(
+  edit shaper: Shaper,
+  calls: [Call],
+  player: u16,
+  uploader: u16,
+) -> ProofOnly<Bool> {
+  claim result
+
+  spec full = Int(shaper.settings.max_packet_size)
+  spec var saved = -2 * full, was_always_busy = true, was_overtaken = false
+  for call in calls {
+    invariant full == shaper.settings.max_packet_size
+    invariant not was_always_busy
+      or not shaper.has_packets(uploader)
+      or saved <= shaper.position(uploader) - shaper.position(player)
+    invariant saved <= full
+    invariant not was_always_busy or not was_overtaken
+
+    spec was_always_busy = was_always_busy and shaper.has_packets(uploader)
+    spec is_owed_a_turn = saved > 0 and shaper.has_packets(player)
+    sent = make(edit shaper, call)
+    spec was_overtaken = was_overtaken or (is_owed_a_turn and sent?.station == uploader)
+    spec saved = min(saved + bytes_for(sent, uploader) - bytes_for(sent, player), full)
+  }
+
+  proof_only(not was_always_busy or not was_overtaken)
+}
+
 // After `wait_until`, the packet whose turn it is leaves at exactly that time, and no sooner.
 pub fn is_punctual(edit shaper: Shaper, now: Micros, later: Micros) -> Bool {
   claim result

@@ -129,6 +129,18 @@ pub fn Rota.end_turn(edit self, bytes: u32, has_more: Bool) {
     }
   }
 
+  // A rest moves a member on, but only to a head start behind those that are waiting.
+  claim if (old self).is_level() {
+    every member: u64 {
+      every busy: u64 {
+        @position(member) == (old self).position(member)
+          or (old self).first() == member
+          or not (old self).is_waiting(busy)
+          or @position(member) <= (old self).position(busy) - @max_size
+      }
+    }
+  }
+
   turn = @line.pop(goes_before) else never
   prove @line.items().count(other => other.member == turn.member) == 0
   prove every other in @line.items() { other.member != turn.member }

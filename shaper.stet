@@ -100,7 +100,7 @@ export fn Shaper.enqueue(edit self, packet: Packet, now: Micros) -> Arrival {
     else => moved(old self, self, none, none)
   }
 
-  claim paced(old self, self, now, 0) and charged(old self, self, none)
+  claim paced(old self, self, now, 0) and charged(old self, self, none) and rested(old self, self)
 
   // A good packet is queued if its own station has room, and never costs another station one.
   claim (result is :queued)
@@ -166,6 +166,8 @@ export fn Shaper.next(edit self, now: Micros) -> Step {
   claim @rate() == (old self).rate()
   claim paced(old self, self, now, if result is :send(packet) { packet.size } else { 0 })
   claim charged(old self, self, if result is :send(packet) { packet } else { none })
+  claim rested(old self, self)
+  claim if result is :send(packet) { (old self).is_furthest_behind(packet.station) }
 
   // A flow with a short queue, as a game has, loses nothing here.
   claim if result is :drop(packet) {
@@ -190,7 +192,7 @@ export fn Shaper.next(edit self, now: Micros) -> Step {
 export fn Shaper.report_round_trip(edit self, server: u8, round_trip: u32, now: Micros) {
   claim @settings == old @settings
   claim moved(old self, self, none, none)
-  claim paced(old self, self, now, 0) and charged(old self, self, none)
+  claim paced(old self, self, now, 0) and charged(old self, self, none) and rested(old self, self)
 
   @pacer.advance(now)
   is_at_min_rate = @speed.rate == @speed.min_rate
@@ -222,7 +224,7 @@ export fn Shaper.discard(edit self) -> Packet? {
   claim @settings == old @settings
   claim moved(old self, self, none, result)
   claim (result is none) == (old self).is_empty()
-  claim @pacer == old @pacer and charged(old self, self, none)
+  claim @pacer == old @pacer and charged(old self, self, none) and rested(old self, self)
 
   if @rota.first() is none { return none }
   @remove_first(is_sent: false)
@@ -234,7 +236,7 @@ fn Shaper.remove_first(edit self, is_sent: Bool) -> Packet {
 
   claim @settings == old @settings
   claim result == (old self).first() and moved(old self, self, none, result)
-  claim charged(old self, self, if is_sent { result } else { none })
+  claim charged(old self, self, if is_sent { result } else { none }) and rested(old self, self)
   claim @pacer.now == old @pacer.now and @pacer.rate == old @pacer.rate
   claim @pacer.credit == old @pacer.credit - if is_sent { result.size * 8_000_000 } else { 0 }
 

@@ -51,6 +51,12 @@ pub spec fn Shaper.has_packets(self, station: u16) -> Bool {
 // How far a station has got in the rota, in bytes. The lowest that has packets goes next.
 pub spec fn Shaper.position(self, station: u16) -> Int { @rota.position(station) }
 
+pub spec fn Shaper.is_furthest_behind(self, station: u16) -> Bool {
+  every other: u16 {
+    not @has_packets(other) or @position(station) <= @position(other)
+  }
+}
+
 // **Shares.** Says that a call moved a busy station on by just the bytes that it was sent, and
 // moved no other back.
 pub spec fn charged(before: Shaper, after: Shaper, sent: Packet?) -> Bool {
@@ -60,6 +66,19 @@ pub spec fn charged(before: Shaper, after: Shaper, sent: Packet?) -> Bool {
       step == bytes_for(sent, station)
     } else {
       step >= 0 and bytes_for(sent, station) == 0
+    }
+  }
+}
+
+// **Games first.** Says that a call left a resting station where it was, or else a full packet or
+// more behind each busy one.
+pub spec fn rested(before: Shaper, after: Shaper) -> Bool {
+  every resting: u16 {
+    every busy: u16 {
+      before.has_packets(resting)
+        or not before.has_packets(busy)
+        or after.position(resting)
+          <= max(before.position(resting), before.position(busy) - before.settings.max_packet_size)
     }
   }
 }
