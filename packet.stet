@@ -19,3 +19,8 @@ pub spec fn part_in(packet: Packet?, station: u16, flow: u64) -> [Packet] {
 pub spec fn bytes_for(packet: Packet?, station: u16) -> Int {
   if packet is some(it) and it.station == station { it.size } else { 0 }
 }
+
+// The packet's size if it's in this flow, and otherwise 0.
+pub spec fn bytes_in(packet: Packet?, station: u16, flow: u64) -> Int {
+  if packet is some(it) and it.station == station and it.flow == flow { it.size } else { 0 }
+}

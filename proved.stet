@@ -1,7 +1,7 @@
 // The rules that span many calls. Each function makes real calls on a shaper that may be in any
 // state, and claims what comes of them. None of this is built into the library.
 
-import ./packet { Packet, bytes_for }
+import ./packet { Packet, bytes_for, bytes_in }
 import ./shaper { Shaper }
 import ./units { Micros }
 
@@ -69,6 +69,44 @@ pub fn shares_evenly(edit shaper: Shaper, calls: [Call], busy: u16, rival: u16) 
   }
 
   proof_only(not was_always_busy or lead <= 4 * full)
+}
+
+// In any run throughout which two flows of a station have packets waiting, once one has had a turn,
+// its rival is sent no more than two full packets beyond it.
+pub fn flows_share_evenly(
+  edit shaper: Shaper,
+  calls: [Call],
+  station: u16,
+  flow: u64,
+  rival: u64,
+) -> ProofOnly<Bool> {
+  claim result
+
+  spec full = shaper.settings.max_packet_size
+  spec var lead = 0, has_had_a_turn = false, were_always_busy = true
+  for call in calls {
+    invariant full == shaper.settings.max_packet_size
+    invariant has_had_a_turn or lead == 0
+    invariant not were_always_busy or lead <= 2 * full
+    invariant not (were_always_busy and has_had_a_turn and has_both(shaper, station, flow, rival))
+      or lead <= shaper.flow_position(station, rival) - shaper.flow_position(station, flow) + full
+
+    spec were_always_busy = were_always_busy and has_both(shaper, station, flow, rival)
+    sent = make(edit shaper, call)
+    spec lead += if has_had_a_turn {
+      bytes_in(sent, station, rival) - bytes_in(sent, station, flow)
+    } else {
+      0
+    }
+
+    spec has_had_a_turn = has_had_a_turn or bytes_in(sent, station, flow) > 0
+  }
+
+  proof_only(not were_always_busy or lead <= 2 * full)
+}
+
+spec fn has_both(shaper: Shaper, station: u16, flow: u64, rival: u64) -> Bool {
+  shaper.waiting(station, flow).size > 0 and shaper.waiting(station, rival).size > 0
 }
 
 // In any run throughout which an uploader has packets waiting, a player saves up the bytes that the

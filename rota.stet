@@ -43,11 +43,8 @@ const spare_accounts = 64
 // A member's position, or the one that it would get if it joined now.
 pub spec fn Rota.position(self, member: u64) -> Int {
   head_start = @front - @max_size
-  if @accounts.get(member) is some(account) {
-    max(account.position, head_start)
-  } else {
-    head_start
-  }
+  account = @accounts.get(member) else return head_start
+  if account.is_waiting { account.position } else { max(account.position, head_start) }
 }
 
 // No waiting member has been left more than a head start behind. Only a sweep can end this.
@@ -116,6 +113,12 @@ pub fn Rota.end_turn(edit self, bytes: u32, has_more: Bool) {
   }
 
   claim if (old self).is_level() { @is_level() }
+  claim every member: u64 {
+    not @is_waiting(member)
+      or @position(member)
+        == (old self).position(member) + if (old self).first() == member { bytes } else { 0 }
+  }
+
   claim if (old self).is_level() {
     every member: u64 {
       spec moved = @position(member) - (old self).position(member)
@@ -158,6 +161,9 @@ pub fn Rota.end_turn(edit self, bytes: u32, has_more: Bool) {
 pub fn Rota.sweep(edit self) {
   claim @max_size == old @max_size
   claim every member: u64 { @is_waiting(member) == (old self).is_waiting(member) }
+  claim every member: u64 {
+    not @is_waiting(member) or @position(member) == (old self).position(member)
+  }
 
   if @accounts.size < 2 * @line.size + spare_accounts { return }
 

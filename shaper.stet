@@ -6,7 +6,7 @@ must only panic explicitly
 import ./baseline { Baseline }
 import ./line_speed { LineSpeed }
 import ./pacer { Pacer }
-import ./packet { Packet, bytes_for, part_in }
+import ./packet { Packet, bytes_for, bytes_in, part_in }
 import ./probe { Probe }
 import ./rota { Rota }
 import ./settings { BadSettings, Settings }
@@ -101,6 +101,7 @@ export fn Shaper.enqueue(edit self, packet: Packet, now: Micros) -> Arrival {
   }
 
   claim paced(old self, self, now, 0) and charged(old self, self, none) and rested(old self, self)
+  claim charged_flows(old self, self, none)
 
   // A good packet is queued if its own station has room, and never costs another station one.
   claim (result is :queued)
@@ -166,8 +167,11 @@ export fn Shaper.next(edit self, now: Micros) -> Step {
   claim @rate() == (old self).rate()
   claim paced(old self, self, now, if result is :send(packet) { packet.size } else { 0 })
   claim charged(old self, self, if result is :send(packet) { packet } else { none })
+  claim charged_flows(old self, self, if result is :send(packet) { packet } else { none })
   claim rested(old self, self)
-  claim if result is :send(packet) { (old self).is_furthest_behind(packet.station) }
+  claim if result is :send(packet) {
+    (old self).is_furthest_behind(packet.station) and (old self).is_turn_of_flow(packet)
+  }
 
   // A flow with a short queue, as a game has, loses nothing here.
   claim if result is :drop(packet) {
@@ -193,6 +197,7 @@ export fn Shaper.report_round_trip(edit self, server: u8, round_trip: u32, now: 
   claim @settings == old @settings
   claim moved(old self, self, none, none)
   claim paced(old self, self, now, 0) and charged(old self, self, none) and rested(old self, self)
+  claim charged_flows(old self, self, none)
 
   @pacer.advance(now)
   is_at_min_rate = @speed.rate == @speed.min_rate
@@ -225,6 +230,7 @@ export fn Shaper.discard(edit self) -> Packet? {
   claim moved(old self, self, none, result)
   claim (result is none) == (old self).is_empty()
   claim @pacer == old @pacer and charged(old self, self, none) and rested(old self, self)
+  claim charged_flows(old self, self, none)
 
   if @rota.first() is none { return none }
   @remove_first(is_sent: false)
@@ -237,6 +243,7 @@ fn Shaper.remove_first(edit self, is_sent: Bool) -> Packet {
   claim @settings == old @settings
   claim result == (old self).first() and moved(old self, self, none, result)
   claim charged(old self, self, if is_sent { result } else { none }) and rested(old self, self)
+  claim charged_flows(old self, self, if is_sent { result } else { none })
   claim @pacer.now == old @pacer.now and @pacer.rate == old @pacer.rate
   claim @pacer.credit == old @pacer.credit - if is_sent { result.size * 8_000_000 } else { 0 }
 

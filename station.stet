@@ -34,6 +34,20 @@ pub spec fn Station.is_without(self, packet: Packet, before: Station) -> Bool {
     }
 }
 
+// How far a flow has got in the rota, in bytes. The lowest that has packets goes next.
+pub spec fn Station.position(self, id: u64) -> Int { @rota.position(id) }
+
+// Says that each flow which has kept waiting since `before` has moved on by just what it was sent.
+pub spec fn Station.has_charged(self, sent: Packet?, before: Station) -> Bool {
+  every id: u64 {
+    before.packets(id).size == 0
+      or @packets(id).size == 0
+      or @position(id)
+        == before.position(id)
+          + if sent is some(packet) and packet.flow == id { packet.size } else { 0 }
+  }
+}
+
 pub fn Station.new(max_packet_size: u32) -> Station {
   claim result.is_empty()
     and result.packet_count == 0
@@ -51,7 +65,7 @@ pub fn Station.add(edit self, packet: Packet, now: Micros) {
     @packets(id) == (old self).packets(id) + if id == packet.flow { [packet] } else { [] }
   }
 
-  claim not @is_empty() and @packet_count == old @packet_count + 1
+  claim not @is_empty() and @packet_count == old @packet_count + 1 and @has_charged(none, old self)
   claim @max_packet_size() == (old self).max_packet_size()
 
   @flows.get_or_insert(packet.flow, Flow.new()).add(packet, now)
@@ -70,7 +84,7 @@ pub fn Station.shed(edit self) -> Packet? {
     identical(self, old self)
   }
 
-  claim @is_empty() == (old self).is_empty()
+  claim @is_empty() == (old self).is_empty() and identical(@rota, old @rota)
   claim if result is some(packet) { (old self).packets(packet.flow).size > 1 }
   claim every id: u64 {
     (old self).packets(id).size
@@ -107,6 +121,9 @@ pub fn Station.first(self) -> Packet {
   proved require not @is_empty()
 
   claim result.size <= @max_packet_size()
+  claim every id: u64 {
+    @packets(id).size == 0 or @position(result.flow) <= @position(id)
+  }
 
   @flows[@first_flow()].first()
 }
@@ -117,7 +134,7 @@ pub fn Station.should_drop_first(edit self, now: Micros) -> Bool {
 
   claim every id: u64 { @packets(id) == (old self).packets(id) }
   claim @packet_count == old @packet_count and not @is_empty() and @first() == (old self).first()
-  claim @max_packet_size() == (old self).max_packet_size()
+  claim identical(@rota, old @rota)
   claim if result {
     @packets(@first().flow).sum(packet => packet.size) - @first().size > @max_packet_size()
   }
@@ -131,6 +148,7 @@ pub fn Station.remove_first(edit self, is_sent: Bool) -> Packet {
   proved require not @is_empty()
 
   claim result == (old self).first() and @is_without(result, old self)
+  claim @has_charged(if is_sent { result } else { none }, old self)
 
   id = @first_flow()
   edit flow = @flows[id]

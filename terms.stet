@@ -82,3 +82,29 @@ pub spec fn rested(before: Shaper, after: Shaper) -> Bool {
     }
   }
 }
+
+// How far a flow has got in its station's rota, in bytes.
+pub spec fn Shaper.flow_position(self, station: u16, flow: u64) -> Int {
+  if station < @stations.size { @stations[station].position(flow) } else { 0 }
+}
+
+// **Flows' shares.** Says that a call moved each flow that kept waiting on by just the bytes that
+// it was sent.
+pub spec fn charged_flows(before: Shaper, after: Shaper, sent: Packet?) -> Bool {
+  every station: u16 {
+    every flow: u64 {
+      before.waiting(station, flow).size == 0
+        or after.waiting(station, flow).size == 0
+        or after.flow_position(station, flow)
+          == before.flow_position(station, flow) + bytes_in(sent, station, flow)
+    }
+  }
+}
+
+// Says that no flow which is waiting at the packet's station is behind the packet's own.
+pub spec fn Shaper.is_turn_of_flow(self, packet: Packet) -> Bool {
+  every flow: u64 {
+    @waiting(packet.station, flow).size == 0
+      or @flow_position(packet.station, packet.flow) <= @flow_position(packet.station, flow)
+  }
+}
