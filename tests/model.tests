@@ -2,29 +2,40 @@
 
 import random
 import /packet { Packet }
-import /settings { Settings, default_settings }
+import /settings { Settings }
 import /shaper { Shaper }
 
-const station_count = 3
-const full = 1500
-const burst = 2000
-const queue_limit = 20
+const most_stations = 5
 
 // A packet that was sent, with all that the rate had allowed up to then, in millionths of a bit.
-type Release { bytes: Int, allowed: Int }
+type Release { bytes: Int, allowed: i128 }
 
 type Model {
+  settings: Settings,
   // In the order that they arrived.
   waiting: List<Packet> = [],
   releases: List<Release> = [],
+  // The latest time that the shaper has been given.
   now: Int = 0,
-  allowed: Int = 0,
+  allowed: i128 = 0,
+  // What may be sent at once, in millionths of a bit.
+  credit: i128,
   // `lead[a][b]` is the most that a has been sent beyond b, over any time up to now in which b has
   // always had packets waiting.
-  lead: [[Int; station_count]; station_count] = [[0; station_count]; station_count],
+  lead: [[Int; most_stations]; most_stations] = [[0; most_stations]; most_stations],
 }
 
+fn microbits(bytes: Int) -> i128 { i128(bytes) * 8_000_000 }
+
 fn Model.count_at(self, station: Int) -> Int { @waiting.count(packet => packet.station == station) }
+
+// No time passes while the clock is behind.
+fn Model.read_clock(edit self, clock: Int, rate: Int) {
+  earned = i128(max(clock - @now, 0)) * i128(rate)
+  @now = max(@now, clock)
+  @allowed += earned
+  @credit = min(@credit + earned, microbits(@settings.burst))
+}
 
 // A packet that's handed back has to be the oldest of its flow that hasn't been handed back yet.
 fn Model.hand_back(edit self, packet: Packet) {
@@ -34,27 +45,52 @@ fn Model.hand_back(edit self, packet: Packet) {
 }
 
 fn Model.check_rate(edit self, packet: Packet) {
+  @credit -= microbits(packet.size)
   @releases.push(Release { bytes: packet.size, allowed: @allowed })
   var bytes = 0
   for release in reverse @releases {
     bytes += release.bytes
-    expect (bytes - burst) * 8_000_000 <= @allowed - release.allowed
+    expect microbits(bytes - @settings.burst) <= @allowed - release.allowed
   }
 }
 
 fn Model.check_shares(edit self, packet: Packet) {
   sender = Int(packet.station)
-  for other in 0..station_count {
+  for other in 0..most_stations {
     if other == sender { continue }
     @lead[other][sender] = max(@lead[other][sender] - packet.size, 0)
     @lead[sender][other] = if @count_at(other) > 0 { @lead[sender][other] + packet.size } else { 0 }
-    expect @lead[sender][other] <= 4 * full
+    expect @lead[sender][other] <= 4 * Int(@settings.max_packet_size)
   }
 }
 
-fn Model.offer(edit self, edit shaper: Shaper, packet: Packet) {
-  is_full = @count_at(packet.station) == queue_limit
-  match shaper.enqueue(packet, @now) {
+// A packet has to leave at the time that was given, which is the first that the rate allows.
+fn Model.check_wait(self, shaper: Shaper, time: Int) {
+  var early = copy shaper, punctual = copy shaper
+  expect time > @now and early.next(time - 1) == :wait_until(time)
+  size = match punctual.next(time) {
+    :send(packet) | :drop(packet) => packet.size
+    else => panic("nothing left at the time that was given")
+  }
+
+  expect @credit + i128(time - 1 - @now) * i128(shaper.rate()) < microbits(size)
+}
+
+fn Model.offer(edit self, edit shaper: Shaper, packet: Packet, clock: Int) {
+  @read_clock(clock, shaper.rate())
+  arrival = shaper.enqueue(packet, clock)
+  if packet.station >= @settings.station_count {
+    expect arrival == :unknown_station
+    return
+  }
+
+  if packet.size == 0 or packet.size > @settings.max_packet_size {
+    expect arrival == :bad_size
+    return
+  }
+
+  is_full = @count_at(packet.station) == @settings.queue_limit
+  match arrival {
     :queued => expect not is_full
     :displaced(older) => {
       expect is_full and older.station == packet.station
@@ -73,56 +109,91 @@ fn Model.offer(edit self, edit shaper: Shaper, packet: Packet) {
   @waiting.push(packet)
 }
 
-fn Model.ask(edit self, edit shaper: Shaper) {
-  match shaper.next(@now) {
+fn Model.ask(edit self, edit shaper: Shaper, clock: Int) {
+  @read_clock(clock, shaper.rate())
+  match shaper.next(clock) {
     :send(packet) => {
       @hand_back(packet)
       @check_rate(packet)
       @check_shares(packet)
     }
     :drop(packet) => @hand_back(packet)
-    :wait_until(time) => {
-      var early = copy shaper, punctual = copy shaper
-      expect time > @now and early.next(time - 1) == :wait_until(time)
-      expect punctual.next(time) is :send(_) | :drop(_)
-    }
+    :wait_until(time) => @check_wait(shaper, time)
     :idle => expect @waiting.is_empty()
   }
 }
 
-test "random calls keep order, shares and the rate, and lose no packet" (seed: u32) {
-  var rng = random.new(seed), model = Model {}
-  var shaper = Shaper.new(Settings {
-    ..default_settings(station_count, 100_000, 4_000_000),
-    start_rate: 2_000_000,
-    max_packet_size: full,
-    burst,
-    queue_limit,
-  })
+fn Model.report(edit self, edit shaper: Shaper, server: u8, round_trip: u32, clock: Int) {
+  @read_clock(clock, shaper.rate())
+  shaper.report_round_trip(server, round_trip, clock)
+  expect @settings.min_rate <= shaper.rate() <= @settings.max_rate
+}
 
-  flow_counts = [1, 4, 1000]
+fn draw(edit rng: random.Rng, choices: [Int]) -> Int { choices[rng.below(choices.size)] }
+
+fn draw_settings(edit rng: random.Rng) -> Settings {
+  min_rate = draw(edit rng, [1, 100_000, 100_000, 2_000_000, 25_000_000_000])
+  max_rate = min_rate * draw(edit rng, [1, 2, 40, 40])
+  full = draw(edit rng, [1, 64, 1500, 1500, 65_535])
+  Settings {
+    station_count: u16(1 + rng.below(most_stations)),
+    min_rate,
+    start_rate: min_rate + rng.below(max_rate - min_rate + 1),
+    max_rate,
+    delay_target: u32(draw(edit rng, [0, 15_000, 15_000, 100_000])),
+    max_packet_size: u32(full),
+    burst: u32(full + draw(edit rng, [0, 500, 20 * full])),
+    queue_limit: u32(draw(edit rng, [1, 3, 20, 20, 200])),
+  }
+}
+
+// One in fifty or so is from no station, or has a size that's refused.
+fn draw_packet(edit rng: random.Rng, id: Int, settings: Settings, flow_counts: [Int]) -> Packet {
+  full = Int(settings.max_packet_size)
+  station = if rng.below(100) == 0 {
+    Int(settings.station_count)
+  } else {
+    rng.below(settings.station_count)
+  }
+
+  sizes = if rng.below(100) == 0 {
+    [0, 0, full + 1, Int(u32.max_value())]
+  } else {
+    [1, 1 + full / 15, full, 1 + rng.below(full)]
+  }
+
+  Packet {
+    id: u64(id),
+    flow: u64(rng.below(flow_counts[station])),
+    size: u32(draw(edit rng, sizes)),
+    station: u16(station),
+  }
+}
+
+test "random calls keep order, shares and the rate, and lose no packet" (seed: u32) {
+  var rng = random.new(seed)
+  settings = draw_settings(edit rng)
+  var shaper = Shaper.new(settings), model = Model { settings, credit: microbits(settings.burst) }
+
+  flow_counts = List.filled_by(most_stations + 1, _ => draw(edit rng, [1, 4, 4, 1000]))
   arrivals = 10 + rng.below(40)
+  packet_time = Int(settings.max_packet_size) * 8_000_000 / settings.start_rate
+  longest_step = 2 + draw(edit rng, [20_000, packet_time, 4 * packet_time])
+  var clock = draw(edit rng, [0, 1_800_000_000_000_000, (1 << 62) - (1 << 56)])
   for id in 0..1500 {
     choice = rng.below(100)
     if choice < arrivals {
-      station = rng.below(station_count)
-      flow = rng.below(flow_counts[station])
-      size = [1, 100, full, 1 + rng.below(full)][rng.below(4)]
-      model.offer(edit shaper, Packet {
-        id: u64(id),
-        flow: u64(flow),
-        size: u32(size),
-        station: u16(station),
-      })
-    } else if choice < 80 {
-      model.ask(edit shaper)
+      model.offer(edit shaper, draw_packet(edit rng, id, settings, flow_counts), clock)
+    } else if choice < 79 {
+      model.ask(edit shaper, clock)
+    } else if choice < 93 {
+      // A long pause lets a probe begin.
+      clock += if rng.below(50) == 0 { 20_000_000 } else { rng.below(longest_step) }
     } else if choice < 94 {
-      elapsed = rng.below(20_000)
-      model.now += elapsed
-      model.allowed += elapsed * shaper.rate()
+      clock = max(clock - rng.below(4 * longest_step), 0)
     } else if choice < 99 {
-      shaper.report_round_trip(0, u32(20_000 + rng.below(3) * rng.below(200_000)), model.now)
-      expect 100_000 <= shaper.rate() <= 4_000_000
+      round_trip = 20_000 + rng.below(3) * rng.below(200_000)
+      model.report(edit shaper, u8(rng.below(2)), u32(round_trip), clock)
     } else if shaper.discard() is some(packet) {
       model.hand_back(packet)
     }
