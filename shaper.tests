@@ -82,6 +82,27 @@ test "a game goes before its own station's uploads" {
   expect shaper.send(1)[0].flow == 99
 }
 
+test "a game still goes before its own station's uploads while other flows come and go" {
+  var shaper = Shaper.new(Settings { ..cafe_settings(), queue_limit: 100_000 })
+  for flow in 0..3 { shaper.fill(station: 0, flow, count: 10_000) }
+  for lookup in 100..400 {
+    _ = shaper.send(7)
+    for flow in [lookup, 99] { shaper.fill(station: 0, flow, count: 1, size: 100) }
+    expect shaper.send(2).map(sent => Int(sent.flow)) == [lookup, 99]
+  }
+}
+
+test "a station that keeps opening flows doesn't starve its own upload" {
+  var shaper = Shaper.new(Settings { ..cafe_settings(), queue_limit: 100_000 })
+  shaper.fill(station: 0, flow: 0, count: 1000)
+  var last_sent_at = 0
+  for newcomer in 1..3000 {
+    shaper.fill(station: 0, flow: newcomer, count: 1, size: 60)
+    while shaper.send(1)[0].flow == 0 { last_sent_at = newcomer }
+    expect newcomer - last_sent_at <= 140
+  }
+}
+
 test "a queue that stays long loses packets, which cost its station nothing" {
   var shaper = Shaper.new(cafe_settings())
   shaper.fill(station: 0, flow: 0, count: 1000)

@@ -4,8 +4,7 @@ import random
 import /packet { Packet }
 import /settings { Settings }
 import /shaper { Shaper }
-
-const most_stations = 5
+import ./turns { Turns, most_members }
 
 // A packet that was sent, with all that the rate had allowed up to then, in millionths of a bit.
 type Release { bytes: Int, allowed: i128 }
@@ -20,9 +19,20 @@ type Model {
   allowed: i128 = 0,
   // What may be sent at once, in millionths of a bit.
   credit: i128,
-  // `lead[a][b]` is the most that a has been sent beyond b, over any time up to now in which b has
-  // always had packets waiting.
-  lead: [[Int; most_stations]; most_stations] = [[0; most_stations]; most_stations],
+  stations: Turns,
+  // The turns of each station's flows. A station with many has none, since forgetting its finished
+  // flows changes their order a little.
+  flows: List<Turns?>,
+}
+
+fn Model.new(settings: Settings, flow_counts: [Int]) -> Model {
+  turns = Turns.new(settings.max_packet_size)
+  Model {
+    settings,
+    credit: microbits(settings.burst),
+    stations: turns,
+    flows: flow_counts.map(count => if count <= most_members { turns } else { none }),
+  }
 }
 
 fn microbits(bytes: Int) -> i128 { i128(bytes) * 8_000_000 }
@@ -42,6 +52,8 @@ fn Model.hand_back(edit self, packet: Packet) {
   index =
     @waiting.find_where(other => other.station == packet.station and other.flow == packet.flow)
   expect index is some(at) and @waiting.remove(at) == packet
+  @stations.remove(packet.station)
+  if edit @flows[packet.station] is some(flows) { flows.remove(Int(packet.flow)) }
 }
 
 fn Model.check_rate(edit self, packet: Packet) {
@@ -54,14 +66,9 @@ fn Model.check_rate(edit self, packet: Packet) {
   }
 }
 
-fn Model.check_shares(edit self, packet: Packet) {
-  sender = Int(packet.station)
-  for other in 0..most_stations {
-    if other == sender { continue }
-    @lead[other][sender] = max(@lead[other][sender] - packet.size, 0)
-    @lead[sender][other] = if @count_at(other) > 0 { @lead[sender][other] + packet.size } else { 0 }
-    expect @lead[sender][other] <= 4 * Int(@settings.max_packet_size)
-  }
+fn Model.check_turn(edit self, packet: Packet) {
+  @stations.check_sent(packet.station, packet.size)
+  if edit @flows[packet.station] is some(flows) { flows.check_sent(Int(packet.flow), packet.size) }
 }
 
 // A packet has to leave at the time that was given, which is the first that the rate allows.
@@ -102,11 +109,9 @@ fn Model.offer(edit self, edit shaper: Shaper, packet: Packet, clock: Int) {
     }
   }
 
-  if @count_at(packet.station) == 0 {
-    for edit leads in @lead { leads[packet.station] = 0 }
-  }
-
   @waiting.push(packet)
+  @stations.add(packet.station)
+  if edit @flows[packet.station] is some(flows) { flows.add(Int(packet.flow)) }
 }
 
 fn Model.ask(edit self, edit shaper: Shaper, clock: Int) {
@@ -115,7 +120,7 @@ fn Model.ask(edit self, edit shaper: Shaper, clock: Int) {
     :send(packet) => {
       @hand_back(packet)
       @check_rate(packet)
-      @check_shares(packet)
+      @check_turn(packet)
     }
     :drop(packet) => @hand_back(packet)
     :wait_until(time) => @check_wait(shaper, time)
@@ -136,7 +141,7 @@ fn draw_settings(edit rng: random.Rng) -> Settings {
   max_rate = min_rate * draw(edit rng, [1, 2, 40, 40])
   full = draw(edit rng, [1, 64, 1500, 1500, 65_535])
   Settings {
-    station_count: u16(1 + rng.below(most_stations)),
+    station_count: u16(1 + rng.below(most_members)),
     min_rate,
     start_rate: min_rate + rng.below(max_rate - min_rate + 1),
     max_rate,
@@ -147,13 +152,16 @@ fn draw_settings(edit rng: random.Rng) -> Settings {
   }
 }
 
+// Low numbers are drawn most, so that some stations and flows are busy while others are light.
+fn draw_member(edit rng: random.Rng, count: Int) -> Int { rng.below(1 + rng.below(count)) }
+
 // One in fifty or so is from no station, or has a size that's refused.
 fn draw_packet(edit rng: random.Rng, id: Int, settings: Settings, flow_counts: [Int]) -> Packet {
   full = Int(settings.max_packet_size)
   station = if rng.below(100) == 0 {
     Int(settings.station_count)
   } else {
-    rng.below(settings.station_count)
+    draw_member(edit rng, settings.station_count)
   }
 
   sizes = if rng.below(100) == 0 {
@@ -164,18 +172,18 @@ fn draw_packet(edit rng: random.Rng, id: Int, settings: Settings, flow_counts: [
 
   Packet {
     id: u64(id),
-    flow: u64(rng.below(flow_counts[station])),
+    flow: u64(draw_member(edit rng, flow_counts[station])),
     size: u32(draw(edit rng, sizes)),
     station: u16(station),
   }
 }
 
-test "random calls keep order, shares and the rate, and lose no packet" (seed: u32) {
+test "random calls keep order, turns and the rate, and lose no packet" (seed: u32) {
   var rng = random.new(seed)
   settings = draw_settings(edit rng)
-  var shaper = Shaper.new(settings), model = Model { settings, credit: microbits(settings.burst) }
+  flow_counts = List.filled_by(most_members + 1, _ => draw(edit rng, [1, 4, 4, 1000]))
+  var shaper = Shaper.new(settings), model = Model.new(settings, flow_counts)
 
-  flow_counts = List.filled_by(most_stations + 1, _ => draw(edit rng, [1, 4, 4, 1000]))
   arrivals = 10 + rng.below(40)
   packet_time = Int(settings.max_packet_size) * 8_000_000 / settings.start_rate
   longest_step = 2 + draw(edit rng, [20_000, packet_time, 4 * packet_time])
