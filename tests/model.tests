@@ -9,10 +9,15 @@ import ./turns { Turns, most_members }
 // A packet that was sent, with all that the rate had allowed up to then, in millionths of a bit.
 type Release { bytes: Int, allowed: i128 }
 
+// A flow whose packets have all left from a long queue, since this time.
+type LongQueue { since: Int, last_drop_at: Int? = none }
+
 type Model {
   settings: Settings,
   // In the order that they arrived.
   waiting: List<Packet> = [],
+  arrival_times: Map<u64, Int> = Map(),
+  long_queues: Map<(u16, u64), LongQueue> = Map(),
   releases: List<Release> = [],
   // The latest time that the shaper has been given.
   now: Int = 0,
@@ -39,6 +44,20 @@ fn microbits(bytes: Int) -> i128 { i128(bytes) * 8_000_000 }
 
 fn Model.count_at(self, station: Int) -> Int { @waiting.count(packet => packet.station == station) }
 
+fn Model.flow_of(self, packet: Packet) -> List<Packet> {
+  @waiting.filter(other => other.station == packet.station and other.flow == packet.flow)
+}
+
+// The most packets that any flow of this station has waiting.
+fn Model.longest_at(self, station: Int) -> Int {
+  var lengths = Map<u64, Int>()
+  for packet in @waiting {
+    if packet.station == station { lengths.increment(packet.flow) }
+  }
+
+  lengths.values().max() else 0
+}
+
 // No time passes while the clock is behind.
 fn Model.read_clock(edit self, clock: Int, rate: Int) {
   earned = i128(max(clock - @now, 0)) * i128(rate)
@@ -54,6 +73,7 @@ fn Model.hand_back(edit self, packet: Packet) {
   expect index is some(at) and @waiting.remove(at) == packet
   @stations.remove(packet.station)
   if edit @flows[packet.station] is some(flows) { flows.remove(Int(packet.flow)) }
+  if @flow_of(packet).is_empty() { @long_queues.swap_remove((packet.station, packet.flow)) }
 }
 
 fn Model.check_rate(edit self, packet: Packet) {
@@ -69,6 +89,23 @@ fn Model.check_rate(edit self, packet: Packet) {
 fn Model.check_turn(edit self, packet: Packet) {
   @stations.check_sent(packet.station, packet.size)
   if edit @flows[packet.station] is some(flows) { flows.check_sent(Int(packet.flow), packet.size) }
+}
+
+// A flow first loses a packet when its queue has been long for 100 ms, and then at least that
+// often.
+fn Model.check_drop(edit self, packet: Packet, is_dropped: Bool) {
+  flow = (packet.station, packet.flow)
+  bytes_behind = @flow_of(packet).sum(behind => Int(behind.size))
+  if @now - @arrival_times[packet.id] < 5000 or bytes_behind <= @settings.max_packet_size {
+    @long_queues.swap_remove(flow)
+    expect not is_dropped
+    return
+  }
+
+  edit queue = @long_queues.get_or_insert(flow, LongQueue { since: @now })
+  is_due = @now - (queue.last_drop_at else queue.since) >= 100_000
+  expect is_dropped == is_due or (is_dropped and queue.last_drop_at is not none)
+  if is_dropped { queue.last_drop_at = @now }
 }
 
 // A packet has to leave at the time that was given, which is the first that the rate allows.
@@ -101,15 +138,17 @@ fn Model.offer(edit self, edit shaper: Shaper, packet: Packet, clock: Int) {
     :queued => expect not is_full
     :displaced(older) => {
       expect is_full and older.station == packet.station
+      expect @flow_of(older).size == @longest_at(packet.station) > 1
       @hand_back(older)
     }
     refusal => {
-      expect is_full and refusal == :queue_full
+      expect is_full and refusal == :queue_full and @longest_at(packet.station) == 1
       return
     }
   }
 
   @waiting.push(packet)
+  @arrival_times[packet.id] = @now
   @stations.add(packet.station)
   if edit @flows[packet.station] is some(flows) { flows.add(Int(packet.flow)) }
 }
@@ -121,8 +160,12 @@ fn Model.ask(edit self, edit shaper: Shaper, clock: Int) {
       @hand_back(packet)
       @check_rate(packet)
       @check_turn(packet)
+      @check_drop(packet, is_dropped: false)
     }
-    :drop(packet) => @hand_back(packet)
+    :drop(packet) => {
+      @hand_back(packet)
+      @check_drop(packet, is_dropped: true)
+    }
     :wait_until(time) => @check_wait(shaper, time)
     :idle => expect @waiting.is_empty()
   }
@@ -178,7 +221,7 @@ fn draw_packet(edit rng: random.Rng, id: Int, settings: Settings, flow_counts: [
   }
 }
 
-test "random calls keep order, turns and the rate, and lose no packet" (seed: u32) {
+test "random calls keep order, turns and the rate, and drop only what they should" (seed: u32) {
   var rng = random.new(seed)
   settings = draw_settings(edit rng)
   flow_counts = List.filled_by(most_members + 1, _ => draw(edit rng, [1, 4, 4, 1000]))
