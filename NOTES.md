@@ -37,5 +37,6 @@ None.
 - Three round trips in a row over `delay_target`, across at least 50 ms, cut the rate by a tenth to a
   half, unless the delay is already falling. Those that left before the last cut don't count.
 - While delay is at most half of `delay_target` and three quarters of the rate is used, the rate
-  rises by 0.5% to 5% each 100 ms. On an idle line it doesn't rise.
+  rises by 0.5% to 5% each 100 ms. On an idle line it doesn't rise. If only some round trips are
+  that quick, it still rises about once a second.
 - If the caller's clock steps back, no time passes until it has caught up.

@@ -19,11 +19,11 @@ the line changes speed, and in the last phase the route gets longer.
     plain        16    100      1.9     13.7     174.7    197.1      8
     plain         8    100      0.7      6.9     375.9    394.8      0
     plain         8    100      0.8      6.8     338.5    394.4      1
-    shaped       10     84      3.8      4.2       0.9     14.5      0
-    shaped        3     96      1.2      1.3       3.5     18.5      0
-    shaped       16     83      6.1      6.8       0.5     14.2      0
-    shaped        8     95      3.4      3.8       1.4     18.1      0
-    shaped        8     77      2.6      3.2       0.9     13.2      0
+    shaped       10     85      3.8      4.3       0.9     14.4      0
+    shaped        3     96      1.2      1.3       3.7     21.0      0
+    shaped       16     83      5.9      6.9       0.5     13.2      0
+    shaped        8     95      3.4      3.8       1.4     17.6      0
+    shaped        8     77      2.6      3.2       0.9     14.5      0
 
 ## Call it
 ```c

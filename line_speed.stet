@@ -18,6 +18,11 @@ const raise_period = 100_000
 const min_raise = 5
 const max_raise = 50
 
+// A period that ends with a round trip of over half the target earns no raise. Pings that keep in
+// step with the packets could end every period that way, so after this long only a quick one ends
+// it.
+const max_slow_time = 1_000_000
+
 type Thousandths = Int where min_raise <= it <= max_raise
 
 // Round trips in a row that were all late.
@@ -37,6 +42,8 @@ pub type LineSpeed {
   raise: Thousandths = min_raise,
   period_start: Micros = 0,
   bytes_in_period: Int = 0,
+  // When a quick round trip last ended a period.
+  quick_at: Micros = 0,
 } where min_rate <= rate <= max_rate
 
 pub fn LineSpeed.new(
@@ -98,10 +105,14 @@ fn LineSpeed.observe_prompt(edit self, delay: u32, now: Micros) {
   (@late_run, @earlier_delay) = (none, 0)
   if now - @period_start < raise_period { return }
 
+  is_quick = delay <= @delay_target / 2
+  if is_quick { @quick_at = now }
+  if now - @quick_at >= max_slow_time { return }
+
   // A rate that isn't being used hasn't been tried, so a quiet line is no reason to raise it.
   allowed = i128(@rate) * i128(now - @period_start)
   is_in_use = i128(@bytes_in_period) * microbits_per_byte >= allowed - allowed / 4
-  if is_in_use and delay <= @delay_target / 2 {
+  if is_in_use and is_quick {
     @rate = min(@rate + (@rate * @raise).ceil_div(1000), @max_rate)
     @raise = min(@raise + 1, max_raise)
   }

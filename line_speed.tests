@@ -55,6 +55,12 @@ test "the rate rises slowly at first and then faster, but only while it's used" 
   expect line.see([0, 0]) == 8_040_000 and line.see([0, 0]) == 8_088_240
 }
 
+test "the rate rises even if each 100 ms ends with a round trip that's a little slow" {
+  var line = new_line()
+  for _ in 0..100 { _ = line.see([0, 8]) }
+  expect line.speed.rate == 20_000_000
+}
+
 test "the rate reaches both of its limits, and stays within them" {
   var line = new_line()
   expect line.see(List.filled(200, 300)) == 1_000_000

@@ -27,6 +27,10 @@ pub data Cafe {
   start_rate: Int = min_rate,
   // The bytes that are in the modem when the shaper starts.
   backlog: Int = 0,
+  // Each round trip takes less than this much longer, at random.
+  jitter: Int = 2 * ms,
+  delay_target: Int = 15 * ms,
+  ping_gap: Int = 50 * ms,
 }
 
 // What the customers got. Lag is a game packet's time in the shaper and the modem.
@@ -37,6 +41,8 @@ pub data Outcome {
   percent_used: Int,
   // The speed of each station with uploads, and then of the stream's.
   speeds: List<Int>,
+  // The longest time for which the rate stayed at `min_rate`.
+  longest_at_min_rate: Int,
 }
 
 const players = 4
@@ -44,7 +50,6 @@ const game_size = 100
 const ping_size = 64
 const stream_size = 1400
 const upload_size = 1500
-const jitter = 2 * ms
 
 type Upload { station: Int, window: F64 = 2.0, in_flight: Int = 0, cut_at: Int = -1 }
 
@@ -80,10 +85,12 @@ pub fn Cafe.measure(self, start: Int, end: Int) -> Outcome {
   while run.now < start { run.tick() }
 
   (run.lags, run.games_lost, run.bytes) = ([], 0, run.bytes.map(_ => 0))
-  var capacity = 0
+  var capacity = 0, above_min_rate_at = start, longest_at_min_rate = 0
   while run.now < end {
     capacity += @phase_at(run.now).speed / 1000
     run.tick()
+    if run.shaper.rate() > min_rate { above_min_rate_at = run.now }
+    longest_at_min_rate = max(longest_at_min_rate, run.now - above_min_rate_at)
   }
 
   lags = run.lags.sorted()
@@ -93,6 +100,7 @@ pub fn Cafe.measure(self, start: Int, end: Int) -> Outcome {
     games_lost: run.games_lost,
     percent_used: 100 * 8 * run.bytes.sum() / capacity,
     speeds: run.bytes[players..].map(bytes => bytes * 8 * second / (end - start)),
+    longest_at_min_rate,
   }
 }
 
@@ -107,6 +115,7 @@ fn Run.new(cafe: Cafe) -> Run {
     shaper: Shaper.new(Settings {
       ..default_settings(u16(station_count), min_rate, max_rate),
       start_rate: cafe.start_rate,
+      delay_target: u32(cafe.delay_target),
     }),
     rng: random.new(1),
     uploads: [],
@@ -142,8 +151,8 @@ fn Run.tick(edit self) {
     }
   }
 
-  if @now % (50 * ms) == 0 {
-    @send(@new_packet(0, @now / (50 * ms) % @cafe.servers, ping_size))
+  if @now % @cafe.ping_gap == 0 {
+    @send(@new_packet(0, @now / @cafe.ping_gap % @cafe.servers, ping_size))
   }
 
   @run_line()
@@ -220,7 +229,7 @@ fn Run.lose(edit self, packet: Packet) {
 
 fn Run.reply(edit self, packet: Packet, left_at: Int, is_lost: Bool) {
   further = if packet.size == ping_size { Int(packet.flow) * 10 * ms } else { 0 }
-  due = left_at + @cafe.phase_at(@now).route + further + @rng.below(jitter)
+  due = left_at + @cafe.phase_at(@now).route + further + @rng.below(@cafe.jitter)
   @replies.push(Reply { due, packet, is_lost }, is_sooner)
 }
 

@@ -19,6 +19,7 @@ fn expect_well(outcome: Outcome, nine_in_ten_limit: Int = 30 * ms) {
   expect outcome.nine_in_ten_lag < nine_in_ten_limit
   expect outcome.games_lost == 0
   expect outcome.percent_used >= 85
+  expect outcome.longest_at_min_rate < 2 * second
 }
 
 test "games are quick again after a dip" {
@@ -114,6 +115,25 @@ test "a long queue is drained even if its baseline was learned part of the way u
 
   cafe = Cafe { phases, buffer: 2_000_000, uploads: ten_stations, stream: 25_000_000 }
   expect_well(cafe.measure(217 * second, 277 * second))
+}
+
+test "the rate leaves its lowest even if the pings keep in step with the packets" {
+  // With 10 ms between pings, the one that ends each 100 ms waits behind a full packet.
+  phases: List<Phase> = [
+    Phase { start: 0, speed: 1_000_000, route: 24 * ms },
+    Phase { start: 20 * second, speed: 3_000_000, route: 24 * ms },
+  ]
+
+  cafe = Cafe {
+    phases,
+    buffer: 64_000,
+    uploads: ten_stations,
+    jitter: 17,
+    delay_target: 5 * ms,
+    ping_gap: each(5, 10, 20, 25, 50) * ms,
+  }
+
+  expect_well(cafe.measure(80 * second, 140 * second))
 }
 
 fn draw(edit rng: random.Rng, choices: [Int]) -> Int { choices[rng.below(choices.size)] }
