@@ -32,7 +32,8 @@ None.
   At `min_rate` that's the last two to four seconds, so a longer route causes a dip and is then learned.
 - A probe ends when two round trips that left during it, 6 times `delay_target` or more apart, aren't
   late, and no baseline has fallen between them. Each fall cuts the rate that it goes back to, as that
-  much delay would. There's no probe in the 20 seconds after the first round trip.
+  much delay would, and makes it wait for one more round trip for each other server, up to seven.
+  There's no probe in the 20 seconds after the first round trip.
 - A server that's first heard from while the rate is above `min_rate` gets one probe.
 - Three round trips in a row over `delay_target`, across at least 50 ms, cut the rate by a tenth to a
   half, unless the delay is already falling. Those that left before the last cut don't count.

@@ -17,6 +17,11 @@ const probes_per_shift = 6
 // jitter.
 const patience = 6
 
+// A queue that was in one server's baseline is likely in the others', whose round trips would then
+// look prompt as it filled again. So after a fall, a probe waits for a round trip for each other
+// server. With many, each is heard so seldom that waiting for them all would waste the line.
+const most_awaited = 7
+
 type Phase =
   // No round trip has been reported yet.
   | unstarted
@@ -27,7 +32,13 @@ type Phase =
   // Round trips have got no shorter since the one that left at this time.
   | watching(Micros)
 
-pub type Probe { pub readonly delay_target: u32, phase: Phase = :unstarted, owed: Size = 0 }
+pub type Probe {
+  pub readonly delay_target: u32,
+  phase: Phase = :unstarted,
+  owed: Size = 0,
+  // The round trips that this probe still has to hear before it may end.
+  awaited: Int where 0 <= it <= most_awaited = 0,
+}
 
 pub fn Probe.new(delay_target: u32) -> Probe { Probe { delay_target } }
 
@@ -36,8 +47,18 @@ pub fn Probe.is_holding(self) -> Bool { @phase is :slowing(_) | :watching(_) }
 pub fn Probe.ask_for_one(edit self) { @owed = max(@owed, 1) }
 
 // Takes a round trip that ended at `now`, with its delay and the shift that it gave its baseline.
-pub fn Probe.observe(edit self, round_trip: u32, delay: u32, shift: Int, now: Micros) {
+pub fn Probe.observe(
+  edit self,
+  round_trip: u32,
+  delay: u32,
+  shift: Int,
+  servers: Size,
+  now: Micros,
+) {
   if shift != 0 { @owed = probes_per_shift }
+
+  has_found_queue = @is_holding() and shift < 0
+  @awaited = (if has_found_queue { servers - 1 } else { @awaited - 1 }).clamp(0, most_awaited)
 
   left_at = now - round_trip
   is_late = delay > @delay_target
@@ -49,7 +70,7 @@ pub fn Probe.observe(edit self, round_trip: u32, delay: u32, shift: Int, now: Mi
     :slowing(since) => if left_at >= since and not is_late { @phase = :watching(left_at) }
     :watching(since) => if shift < 0 {
       @phase = :watching(max(left_at, since))
-    } else if not is_late and left_at - since >= patience * Int(@delay_target) {
+    } else if @awaited == 0 and not is_late and left_at - since >= patience * Int(@delay_target) {
       @phase = :resting(now)
     }
   }

@@ -1,12 +1,12 @@
 // Round trips that take 30 ms, and end 50 ms apart.
-type Pings { probe: Probe, now: Micros = 0 }
+type Pings { probe: Probe, servers: Size = 1, now: Micros = 0 }
 
 fn new_pings() -> Pings { Pings { probe: Probe.new(delay_target: 15_000) } }
 
 // Reports a round trip, and says whether the lowest rate is then held.
 fn Pings.see(edit self, shift: Int = 0, delay: u32 = 0) -> Bool {
   @now += 50_000
-  @probe.observe(30_000, delay, shift, @now)
+  @probe.observe(30_000, delay, shift, @servers, @now)
   @probe.is_holding()
 }
 
@@ -51,6 +51,19 @@ test "a probe goes on while round trips get shorter" {
   for _ in 0..100 { expect pings.see(shift: -8000) and pings.see() }
 
   expect not pings.see()
+}
+
+test "a probe that finds a queue waits to hear from each other server, or from seven" {
+  (servers, more) = each((4, 3), (8, 7), (100, 7))
+  var pings = Pings { ..holding_pings(), servers }
+  expect pings.see(shift: -8000)
+  for _ in 1..more { expect pings.see() }
+  expect not pings.see()
+}
+
+test "a probe that finds nothing is as short with many servers" {
+  var pings = Pings { ..holding_pings(), servers: 100 }
+  expect pings.see() and pings.see() and not pings.see()
 }
 
 test "a probe doesn't end as a draining queue passes the baseline" {

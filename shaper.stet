@@ -212,7 +212,7 @@ export fn Shaper.report_round_trip(edit self, server: u8, round_trip: u32, now: 
 
   // A baseline that falls during a probe had a queue in it, so the rate before was too high.
   if @probe.is_holding() and shift < 0 { @speed.cut(-shift, @pacer.now) }
-  @probe.observe(round_trip, delay, shift, @pacer.now)
+  @probe.observe(round_trip, delay, shift, @baselines.size, @pacer.now)
   @pacer.set_rate(if @probe.is_holding() { @speed.min_rate } else { @speed.rate })
 }
 

@@ -136,6 +136,23 @@ test "the rate leaves its lowest even if the pings keep in step with the packets
   expect_well(cafe.measure(80 * second, 140 * second))
 }
 
+test "a queue isn't left in the baselines of servers that a short probe would miss" {
+  cafe = Cafe {
+    phases: [
+      Phase { start: 0, speed: 1_796_014, route: 16 * ms },
+      Phase { start: 52 * ms, speed: 4_436_110, route: 16 * ms },
+    ],
+    buffer: 64_000,
+    uploads: [1, 100],
+    servers: 4,
+    start_rate: max_rate,
+    jitter: 4289,
+    ping_gap: 108 * ms,
+  }
+
+  expect_well(cafe.measure(60 * second, 120 * second))
+}
+
 fn draw(edit rng: random.Rng, choices: [Int]) -> Int { choices[rng.below(choices.size)] }
 
 fn draw_route(edit rng: random.Rng) -> Int { (10 + rng.below(140)) * ms }
