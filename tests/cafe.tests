@@ -11,9 +11,10 @@ pub const ms = 1000
 pub const second = 1000 * ms
 pub const min_rate = 2_000_000
 pub const max_rate = 20_000_000
+pub const games_per_second = 250
 
 // How the line is from `start` on. `route` is the round trip with no queue.
-pub data Phase { start: Int, speed: Int, route: Int = 30 * ms }
+pub data Phase { start: Int, speed: Int, route: Int = 30 * ms, loses_pings: Bool = false }
 
 pub data Cafe {
   phases: List<Phase>,
@@ -38,6 +39,9 @@ pub data Outcome {
   median_lag: Int,
   nine_in_ten_lag: Int,
   games_lost: Int,
+  // What the shaper itself did to games, whatever the modem did.
+  games_dropped: Int,
+  longest_game_wait: Int,
   percent_used: Int,
   // The speed of each station with uploads, and then of the stream's.
   speeds: List<Int>,
@@ -76,6 +80,8 @@ type Run {
   // These count from when the measuring starts.
   lags: List<Int> = [],
   games_lost: Int = 0,
+  games_dropped: Int = 0,
+  longest_game_wait: Int = 0,
   bytes: List<Int>,
 }
 
@@ -85,6 +91,7 @@ pub fn Cafe.measure(self, start: Int, end: Int) -> Outcome {
   while run.now < start { run.tick() }
 
   (run.lags, run.games_lost, run.bytes) = ([], 0, run.bytes.map(_ => 0))
+  (run.games_dropped, run.longest_game_wait) = (0, 0)
   var capacity = 0, above_min_rate_at = start, longest_at_min_rate = 0
   while run.now < end {
     capacity += @phase_at(run.now).speed / 1000
@@ -98,6 +105,8 @@ pub fn Cafe.measure(self, start: Int, end: Int) -> Outcome {
     median_lag: lags[lags.size / 2],
     nine_in_ten_lag: lags[lags.size * 9 / 10],
     games_lost: run.games_lost,
+    games_dropped: run.games_dropped,
+    longest_game_wait: run.longest_game_wait,
     percent_used: 100 * 8 * run.bytes.sum() / capacity,
     speeds: run.bytes[players..].map(bytes => bytes * 8 * second / (end - start)),
     longest_at_min_rate,
@@ -137,7 +146,8 @@ fn Run.tick(edit self) {
     @hear(@replies.pop(is_sooner) else never)
   }
 
-  if @now % (4 * ms) == 0 { @offer(@now / (4 * ms) % players, 0, game_size) }
+  game_gap = second / games_per_second
+  if @now % game_gap == 0 { @offer(@now / game_gap % players, 0, game_size) }
   while @stream_sent * stream_size * 8 * second < @cafe.stream * @now {
     @offer(@bytes.size - 1, 0, stream_size)
     @stream_sent += 1
@@ -146,12 +156,12 @@ fn Run.tick(edit self) {
   loop {
     match @shaper.next(@now) {
       :send(packet) => @send(packet)
-      :drop(packet) => @lose(packet)
+      :drop(packet) => @drop(packet)
       :wait_until(_) | :idle => break
     }
   }
 
-  if @now % @cafe.ping_gap == 0 {
+  if @now % @cafe.ping_gap == 0 and not @cafe.phase_at(@now).loses_pings {
     @send(@new_packet(0, @now / @cafe.ping_gap % @cafe.servers, ping_size))
   }
 
@@ -201,12 +211,21 @@ fn Run.offer(edit self, station: Int, flow: Int, size: Int) {
   packet = @new_packet(station, flow, size)
   match @shaper.enqueue(packet, @now) {
     :queued => {}
-    :displaced(older) => @lose(older)
-    else => @lose(packet)
+    :displaced(older) => @drop(older)
+    else => @drop(packet)
   }
 }
 
+fn Run.drop(edit self, packet: Packet) {
+  if packet.size == game_size { @games_dropped += 1 }
+  @lose(packet)
+}
+
 fn Run.send(edit self, packet: Packet) {
+  if packet.size == game_size {
+    @longest_game_wait = max(@longest_game_wait, @now - Int(packet.id))
+  }
+
   last_bit = @bits_accepted + packet.size * 8
   if last_bit - @bits_carried > @cafe.buffer * 8 { return @lose(packet) }
 

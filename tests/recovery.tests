@@ -1,7 +1,7 @@
 // Whatever the line has been through, the cafe is well again a minute later.
 
 import random
-import ./cafe { Cafe, Outcome, Phase, max_rate, min_rate, ms, second }
+import ./cafe { Cafe, Outcome, Phase, games_per_second, max_rate, min_rate, ms, second }
 
 const ten_stations: List<Int> = List.filled(10, 4)
 
@@ -153,6 +153,17 @@ test "a queue isn't left in the baselines of servers that a short probe would mi
   expect_well(cafe.measure(60 * second, 120 * second))
 }
 
+test "a queue that built while no ping came back is drained once they do" {
+  phases: List<Phase> = [
+    Phase { start: 0, speed: 20_000_000 },
+    Phase { start: 30 * second, speed: 3_000_000, loses_pings: true },
+    Phase { start: each(35, 130) * second, speed: 3_000_000 },
+  ]
+
+  cafe = Cafe { phases, buffer: each(64_000, 2_000_000), uploads: ten_stations, stream: 25_000_000 }
+  expect_well(cafe.measure(phases[2].start + 60 * second, phases[2].start + 120 * second))
+}
+
 fn draw(edit rng: random.Rng, choices: [Int]) -> Int { choices[rng.below(choices.size)] }
 
 fn draw_route(edit rng: random.Rng) -> Int { (10 + rng.below(140)) * ms }
@@ -199,4 +210,41 @@ test "a minute after any spell, games are quick and the line is used and shared"
 
   expect_well(outcome, nine_in_ten_limit)
   expect outcome.speeds[0] * 100 >= outcome.speeds[1] * percent_of_rival
+}
+
+// Pings are from 5 to 500 ms apart, and the target is at least twice the jitter, as the owner is
+// told.
+fn draw_measuring(seed: u32) -> Cafe {
+  var rng = random.new(Int(seed) + (1 << 32)), cafe = draw_cafe(seed)
+  cafe.delay_target = draw(edit rng, [5, 15, 15, 30]) * ms
+  cafe.jitter = 1 + rng.below(cafe.delay_target / 2)
+  least_gap = draw(edit rng, [5, 25, 50, 100, 250])
+  cafe.ping_gap = (least_gap + rng.below(least_gap + 1)) * ms
+
+  // A modem that holds less than the target can't show a queue, which README.md gives as a limit.
+  cafe.buffer = max(cafe.buffer, cafe.delay_target * max_rate / (8 * second) * 3 / 2)
+  cafe
+}
+
+test "a spell passes whatever the jitter is, with from 2 to 200 pings a second" (seed: u32) {
+  cafe = draw_measuring(seed)
+  back = cafe.phases[cafe.phases.size - 1]
+  outcome = cafe.measure(back.start + 60 * second, back.start + 120 * second)
+
+  // A queue grows until three pings are over the target, and may just fill a small modem by then.
+  expect outcome.median_lag < max(cafe.delay_target, 10 * ms)
+  expect outcome.nine_in_ten_lag < 30 * ms + 2 * cafe.delay_target
+  expect outcome.games_lost <= games_per_second * 60 / 500
+  expect outcome.percent_used >= 85
+  expect outcome.longest_at_min_rate < 2 * second
+}
+
+test "even during a spell, the shaper itself drops no game and holds none for long" (seed: u32) {
+  cafe = draw_measuring(seed)
+  outcome = cafe.measure(0, cafe.phases[cafe.phases.size - 1].start + 30 * second)
+  expect outcome.games_dropped == 0
+
+  // Uploads that start again after an outage are light at first, so eleven may each send two
+  // packets.
+  expect outcome.longest_game_wait <= 11 * 2 * 6 * ms
 }
