@@ -12,6 +12,7 @@ pub const second = 1000 * ms
 pub const min_rate = 2_000_000
 pub const max_rate = 20_000_000
 pub const games_per_second = 250
+pub const ten_stations: List<Int> = List.filled(10, 4)
 
 // How the line is from `start` on. `route` is the round trip with no queue.
 pub data Phase { start: Int, speed: Int, route: Int = 30 * ms, loses_pings: Bool = false }
@@ -48,6 +49,10 @@ pub data Outcome {
   // The longest time for which the rate stayed at `min_rate`.
   longest_at_min_rate: Int,
 }
+
+pub fn draw(edit rng: random.Rng, choices: [Int]) -> Int { choices[rng.below(choices.size)] }
+
+pub fn draw_route(edit rng: random.Rng) -> Int { (10 + rng.below(140)) * ms }
 
 const players = 4
 const game_size = 100

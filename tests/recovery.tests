@@ -1,9 +1,10 @@
 // Whatever the line has been through, the cafe is well again a minute later.
 
 import random
-import ./cafe { Cafe, Outcome, Phase, games_per_second, max_rate, min_rate, ms, second }
-
-const ten_stations: List<Int> = List.filled(10, 4)
+import ./cafe {
+  Cafe, Outcome, Phase, draw, draw_route, games_per_second, max_rate, min_rate, ms, second,
+  ten_stations,
+}
 
 // The line is under the lowest rate from second 30 to second 60.
 fn dip(speed: Int) -> List<Phase> {
@@ -163,10 +164,6 @@ test "a queue that built while no ping came back is drained once they do" {
   cafe = Cafe { phases, buffer: each(64_000, 2_000_000), uploads: ten_stations, stream: 25_000_000 }
   expect_well(cafe.measure(phases[2].start + 60 * second, phases[2].start + 120 * second))
 }
-
-fn draw(edit rng: random.Rng, choices: [Int]) -> Int { choices[rng.below(choices.size)] }
-
-fn draw_route(edit rng: random.Rng) -> Int { (10 + rng.below(140)) * ms }
 
 // A spell is any run of speeds and routes, from an outage to a fast line, and the shaper may start
 // in the middle of it. The last phase is the line's return.
