@@ -12,9 +12,9 @@ const long_window = 20_000_000
 const short_window = 2_000_000
 
 pub type Baseline {
-  least: u32,
-  least_in_window: u32,
-  window_start: Micros,
+  pub readonly least: u32,
+  pub readonly least_in_window: u32,
+  pub readonly window_start: Micros,
   // What `least` was at its last shift, so that a slow drift adds up to one.
   least_at_shift: u32,
 }

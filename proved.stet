@@ -5,6 +5,8 @@ import ./packet { Packet, bytes_for, bytes_in }
 import ./shaper { Shaper }
 import ./units { Micros }
 
+part steering
+
 // Each way in which a caller can change a shaper.
 pub type Call = enqueue(Packet, Micros) | next(Micros) | report(u8, u32, Micros) | discard
 

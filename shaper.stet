@@ -47,13 +47,14 @@ pub type Shaper {
   pub readonly pacer: Pacer,
   // Its rate is the pacer's, except during a probe.
   speed: LineSpeed,
-  baselines: Map<u8, Baseline> = Map(),
+  pub readonly baselines: Map<u8, Baseline> = Map(),
   probe: Probe,
 }
   claim @rota.max_size == @settings.max_packet_size <= @pacer.burst == @settings.burst
   claim @speed.min_rate == @settings.min_rate and @speed.max_rate == @settings.max_rate
   claim @speed.delay_target == @probe.delay_target == @settings.delay_target
   claim @pacer.rate == if @probe.is_holding() { @speed.min_rate } else { @speed.rate }
+  claim every _, baseline in @baselines { baseline.window_start <= @pacer.now }
   claim @stations.size == @settings.station_count and @rota.is_level()
   claim every number: u64 {
     @rota.is_waiting(number) == (number < @stations.size and not @stations[number].is_empty())
@@ -101,7 +102,7 @@ export fn Shaper.enqueue(edit self, packet: Packet, now: Micros) -> Arrival {
   }
 
   claim paced(old self, self, now, 0) and charged(old self, self, none) and rested(old self, self)
-  claim charged_flows(old self, self, none)
+  claim charged_flows(old self, self, none) and learned_nothing(old self, self)
 
   // A good packet is queued if its own station has room, and never costs another station one.
   claim (result is :queued)
@@ -164,7 +165,7 @@ export fn Shaper.next(edit self, now: Micros) -> Step {
     }
   }
 
-  claim @rate() == (old self).rate()
+  claim @rate() == (old self).rate() and learned_nothing(old self, self)
   claim paced(old self, self, now, if result is :send(packet) { packet.size } else { 0 })
   claim charged(old self, self, if result is :send(packet) { packet } else { none })
   claim charged_flows(old self, self, if result is :send(packet) { packet } else { none })
@@ -230,7 +231,7 @@ export fn Shaper.discard(edit self) -> Packet? {
   claim moved(old self, self, none, result)
   claim (result is none) == (old self).is_empty()
   claim @pacer == old @pacer and charged(old self, self, none) and rested(old self, self)
-  claim charged_flows(old self, self, none)
+  claim charged_flows(old self, self, none) and learned_nothing(old self, self)
 
   if @rota.first() is none { return none }
   @remove_first(is_sent: false)
@@ -244,6 +245,7 @@ fn Shaper.remove_first(edit self, is_sent: Bool) -> Packet {
   claim result == (old self).first() and moved(old self, self, none, result)
   claim charged(old self, self, if is_sent { result } else { none }) and rested(old self, self)
   claim charged_flows(old self, self, if is_sent { result } else { none })
+  claim learned_nothing(old self, self)
   claim @pacer.now == old @pacer.now and @pacer.rate == old @pacer.rate
   claim @pacer.credit == old @pacer.credit - if is_sent { result.size * 8_000_000 } else { 0 }
 

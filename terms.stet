@@ -108,3 +108,8 @@ pub spec fn Shaper.is_turn_of_flow(self, packet: Packet) -> Bool {
       or @flow_position(packet.station, packet.flow) <= @flow_position(packet.station, flow)
   }
 }
+
+// **Steering.** Says that a call left alone what the round trips have shown.
+pub spec fn learned_nothing(before: Shaper, after: Shaper) -> Bool {
+  identical(after.baselines, before.baselines)
+}
