@@ -16,7 +16,7 @@ pub type Baseline {
   pub readonly least_in_window: u32,
   pub readonly window_start: Micros,
   // What `least` was at its last shift, so that a slow drift adds up to one.
-  least_at_shift: u32,
+  pub readonly least_at_shift: u32,
 }
 
 pub fn Baseline.new(round_trip: u32, now: Micros) -> Baseline {

@@ -22,7 +22,7 @@ const patience = 6
 // server. With many, each is heard so seldom that waiting for them all would waste the line.
 const most_awaited = 7
 
-type Phase =
+pub type Phase =
   // No round trip has been reported yet.
   | unstarted
   // There's been no probe since this time.
@@ -34,15 +34,22 @@ type Phase =
 
 pub type Probe {
   pub readonly delay_target: u32,
-  phase: Phase = :unstarted,
+  pub readonly phase: Phase = :unstarted,
   owed: Size = 0,
   // The round trips that this probe still has to hear before it may end.
-  awaited: Int where 0 <= it <= most_awaited = 0,
+  pub readonly awaited: Int where 0 <= it <= most_awaited = 0,
 }
 
 pub fn Probe.new(delay_target: u32) -> Probe { Probe { delay_target } }
 
 pub fn Probe.is_holding(self) -> Bool { @phase is :slowing(_) | :watching(_) }
+
+pub spec fn Probe.is_no_later_than(self, now: Micros) -> Bool {
+  match @phase {
+    :unstarted => true
+    :resting(since) | :slowing(since) | :watching(since) => since <= now
+  }
+}
 
 pub fn Probe.ask_for_one(edit self) { @owed = max(@owed, 1) }
 

@@ -48,12 +48,13 @@ pub type Shaper {
   // Its rate is the pacer's, except during a probe.
   speed: LineSpeed,
   pub readonly baselines: Map<u8, Baseline> = Map(),
-  probe: Probe,
+  pub readonly probe: Probe,
 }
   claim @rota.max_size == @settings.max_packet_size <= @pacer.burst == @settings.burst
   claim @speed.min_rate == @settings.min_rate and @speed.max_rate == @settings.max_rate
   claim @speed.delay_target == @probe.delay_target == @settings.delay_target
   claim @pacer.rate == if @probe.is_holding() { @speed.min_rate } else { @speed.rate }
+  claim @probe.is_no_later_than(@pacer.now)
   claim every _, baseline in @baselines { baseline.window_start <= @pacer.now }
   claim @stations.size == @settings.station_count and @rota.is_level()
   claim every number: u64 {

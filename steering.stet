@@ -41,3 +41,56 @@ pub fn learns_a_longer_route(
     not is_longer or heard_at < start + 41 * second or shaper.baselines[server].least >= least
   )
 }
+
+// Round trips to one server, which are reported at most `gap` apart.
+pub data SteadyLine { server: u8, least: u32, gap: Int } where 0 <= gap <= second
+
+// Says that a probe which was under way at `from` will be over in time, if the line stays steady.
+spec fn is_ending(shaper: Shaper, line: SteadyLine, from: Int, heard_at: Int) -> Bool {
+  target = Int(shaper.settings.delay_target)
+  longest = line.least + target / 2
+  watch_time = 6 * target + longest + 8 * line.gap
+
+  // The baseline can fall just once more, which starts the watching again.
+  baseline = shaper.baselines.get(line.server) else return false
+  may_fall = baseline.least_at_shift > longest
+  deadline = from + longest + line.gap + if may_fall { watch_time } else { 2 * watch_time }
+  match shaper.probe.phase {
+    :slowing(since) => since <= from and heard_at <= from + longest
+    :watching(since) => since + 6 * target + longest + line.gap <= deadline
+      and heard_at + (shaper.probe.awaited + 1) * line.gap <= deadline
+    :unstarted | :resting(_) => true
+  }
+}
+
+// Say that round trips go to one server, and differ by at most half of `delay_target`. From 41
+// seconds on, no probe lasts longer than 3 round trips, 12 times `delay_target` and 17 gaps.
+pub fn ends_each_probe(edit shaper: Shaper, calls: [Call], line: SteadyLine) -> ProofOnly<Bool> {
+  claim result
+
+  spec target = Int(shaper.settings.delay_target)
+  spec longest = line.least + target / 2
+  spec start = shaper.pacer.now
+  spec var heard_at = start, held_from = start, is_steady = true
+  for call in calls {
+    invariant target == shaper.settings.delay_target
+    invariant start <= held_from <= heard_at <= shaper.pacer.now
+    invariant not is_steady or is_learning(shaper, line.server, line.least, start, heard_at)
+    invariant not is_steady or heard_at == start or shaper.baselines[line.server].least <= longest
+    invariant not is_steady or heard_at == start or is_ending(shaper, line, held_from, heard_at)
+    invariant not is_steady or heard_at - held_from <= 3 * longest + 12 * target + 17 * line.gap
+
+    spec is_timed = shaper.probe.is_holding() and heard_at >= start + 41 * second
+    _ = make(edit shaper, call)
+    if call is :report(server, round_trip, _) {
+      spec is_steady = is_steady
+        and server == line.server
+        and line.least <= round_trip <= longest
+        and shaper.pacer.now - heard_at <= line.gap
+      spec heard_at = shaper.pacer.now
+      spec held_from = if is_timed { held_from } else { heard_at }
+    }
+  }
+
+  proof_only(not is_steady or heard_at - held_from <= 3 * longest + 12 * target + 17 * line.gap)
+}

@@ -111,5 +111,5 @@ pub spec fn Shaper.is_turn_of_flow(self, packet: Packet) -> Bool {
 
 // **Steering.** Says that a call left alone what the round trips have shown.
 pub spec fn learned_nothing(before: Shaper, after: Shaper) -> Bool {
-  identical(after.baselines, before.baselines)
+  identical(after.baselines, before.baselines) and identical(after.probe, before.probe)
 }
