@@ -26,7 +26,7 @@ const max_slow_time = 1_000_000
 type Thousandths = Int where min_raise <= it <= max_raise
 
 // Round trips in a row that were all late.
-type LateRun { count: Size, since: Micros, least_delay: u32 }
+pub data LateRun { count: Size, since: Micros, least_delay: u32 }
 
 pub type LineSpeed {
   pub readonly rate: BitsPerSecond,
@@ -34,14 +34,14 @@ pub type LineSpeed {
   pub readonly max_rate: BitsPerSecond,
   pub readonly delay_target: u32,
 
-  late_run: LateRun? = none,
+  pub readonly late_run: LateRun? = none,
   // The delay before this run of late round trips, which shows whether the queue is draining.
-  earlier_delay: u32 = 0,
-  cut_at: Micros? = none,
+  pub readonly earlier_delay: u32 = 0,
+  pub readonly cut_at: Micros? = none,
 
   raise: Thousandths = min_raise,
-  period_start: Micros = 0,
-  bytes_in_period: Int = 0,
+  pub readonly period_start: Micros = 0,
+  pub readonly bytes_in_period: Int = 0,
   // When a quick round trip last ended a period.
   quick_at: Micros = 0,
 } where min_rate <= rate <= max_rate
@@ -55,6 +55,16 @@ pub fn LineSpeed.new(
   require min_rate <= rate <= max_rate
 
   LineSpeed { rate, min_rate, max_rate, delay_target }
+}
+
+pub spec fn LineSpeed.is_no_later_than(self, now: Micros) -> Bool {
+  @period_start <= now and (@cut_at else now) <= now and (@late_run?.since else now) <= now
+}
+
+// Says that this is `before` with `bytes` more sent.
+pub spec fn LineSpeed.has_counted(self, bytes: Int, before: LineSpeed) -> Bool {
+  @bytes_in_period == before.bytes_in_period + bytes
+    and identical(self, LineSpeed { ..before, bytes_in_period: @bytes_in_period })
 }
 
 pub fn LineSpeed.count_sent(edit self, bytes: u32) {

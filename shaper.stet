@@ -46,7 +46,7 @@ pub type Shaper {
   rota: Rota,
   pub readonly pacer: Pacer,
   // Its rate is the pacer's, except during a probe.
-  speed: LineSpeed,
+  pub readonly speed: LineSpeed,
   pub readonly baselines: Map<u8, Baseline> = Map(),
   pub readonly probe: Probe,
 }
@@ -54,7 +54,7 @@ pub type Shaper {
   claim @speed.min_rate == @settings.min_rate and @speed.max_rate == @settings.max_rate
   claim @speed.delay_target == @probe.delay_target == @settings.delay_target
   claim @pacer.rate == if @probe.is_holding() { @speed.min_rate } else { @speed.rate }
-  claim @probe.is_no_later_than(@pacer.now)
+  claim @speed.is_no_later_than(@pacer.now) and @probe.is_no_later_than(@pacer.now)
   claim every _, baseline in @baselines { baseline.window_start <= @pacer.now }
   claim @stations.size == @settings.station_count and @rota.is_level()
   claim every number: u64 {
@@ -103,7 +103,7 @@ export fn Shaper.enqueue(edit self, packet: Packet, now: Micros) -> Arrival {
   }
 
   claim paced(old self, self, now, 0) and charged(old self, self, none) and rested(old self, self)
-  claim charged_flows(old self, self, none) and learned_nothing(old self, self)
+  claim charged_flows(old self, self, none) and only_counted(old self, self, 0)
 
   // A good packet is queued if its own station has room, and never costs another station one.
   claim (result is :queued)
@@ -166,7 +166,8 @@ export fn Shaper.next(edit self, now: Micros) -> Step {
     }
   }
 
-  claim @rate() == (old self).rate() and learned_nothing(old self, self)
+  claim @rate() == (old self).rate()
+  claim only_counted(old self, self, if result is :send(packet) { packet.size } else { 0 })
   claim paced(old self, self, now, if result is :send(packet) { packet.size } else { 0 })
   claim charged(old self, self, if result is :send(packet) { packet } else { none })
   claim charged_flows(old self, self, if result is :send(packet) { packet } else { none })
@@ -232,7 +233,7 @@ export fn Shaper.discard(edit self) -> Packet? {
   claim moved(old self, self, none, result)
   claim (result is none) == (old self).is_empty()
   claim @pacer == old @pacer and charged(old self, self, none) and rested(old self, self)
-  claim charged_flows(old self, self, none) and learned_nothing(old self, self)
+  claim charged_flows(old self, self, none) and only_counted(old self, self, 0)
 
   if @rota.first() is none { return none }
   @remove_first(is_sent: false)
@@ -246,7 +247,7 @@ fn Shaper.remove_first(edit self, is_sent: Bool) -> Packet {
   claim result == (old self).first() and moved(old self, self, none, result)
   claim charged(old self, self, if is_sent { result } else { none }) and rested(old self, self)
   claim charged_flows(old self, self, if is_sent { result } else { none })
-  claim learned_nothing(old self, self)
+  claim only_counted(old self, self, if is_sent { result.size } else { 0 })
   claim @pacer.now == old @pacer.now and @pacer.rate == old @pacer.rate
   claim @pacer.credit == old @pacer.credit - if is_sent { result.size * 8_000_000 } else { 0 }
 

@@ -94,3 +94,61 @@ pub fn ends_each_probe(edit shaper: Shaper, calls: [Call], line: SteadyLine) -> 
 
   proof_only(not is_steady or heard_at - held_from <= 3 * longest + 12 * target + 17 * line.gap)
 }
+
+// The delay of the round trip that was just reported.
+spec fn delay_of(shaper: Shaper, server: u8, round_trip: u32) -> Int {
+  round_trip - (shaper.baselines.get(server)?.least else round_trip)
+}
+
+// Says that a round trip which is about to be reported left after the last cut.
+spec fn is_fresh(shaper: Shaper, call: Call) -> Bool {
+  :report(_, round_trip, now) = call else return true
+  cut_at = shaper.speed.cut_at else return true
+  max(now, shaper.pacer.now) - round_trip >= cut_at
+}
+
+// Say that there's no probe, that fresh round trips come at most `gap` apart with at most half of
+// `delay_target` of delay, and that three quarters of the rate is used between them. In 200 ms and
+// a gap, the rate rises by 0.5% or more, or reaches `max_rate`.
+pub fn raises_the_rate(edit shaper: Shaper, calls: [Call], gap: Micros) -> ProofOnly<Bool> {
+  claim result
+
+  spec start = shaper.pacer.now
+  spec first_rate = shaper.rate()
+  spec goal = min(first_rate + first_rate.ceil_div(200), shaper.settings.max_rate)
+  spec var heard_at = start, bytes_since = 0, is_clear = not shaper.probe.is_holding()
+  for call in calls {
+    invariant start <= heard_at <= shaper.pacer.now and goal <= shaper.settings.max_rate
+    invariant not is_clear or not shaper.probe.is_holding()
+    invariant not is_clear
+      or shaper.rate() >= goal
+      or (shaper.rate() == first_rate
+        and shaper.speed.period_start <= min(heard_at, start + 100_000 + gap)
+        and (heard_at == start or heard_at - shaper.speed.period_start < 100_000)
+        and (shaper.speed.period_start <= start
+          or is_in_use(
+            shaper.speed.bytes_in_period - bytes_since,
+            first_rate,
+            heard_at - shaper.speed.period_start,
+          )))
+
+    spec is_clear = is_clear and is_fresh(shaper, call)
+    sent = make(edit shaper, call)
+    spec bytes_since += sent?.size else 0
+    if call is :report(server, round_trip, _) {
+      spec is_clear = is_clear
+        and not shaper.probe.is_holding()
+        and delay_of(shaper, server, round_trip) <= shaper.settings.delay_target / 2
+        and shaper.pacer.now - heard_at <= gap
+        and is_in_use(bytes_since, first_rate, shaper.pacer.now - heard_at)
+      spec heard_at = shaper.pacer.now
+      spec bytes_since = 0
+    }
+  }
+
+  proof_only(not is_clear or heard_at < start + 200_000 + gap or shaper.rate() >= goal)
+}
+
+spec fn is_in_use(bytes: Int, rate: Int, time: Int) -> Bool {
+  4 * bytes * 8_000_000 >= 3 * rate * time
+}

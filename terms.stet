@@ -109,7 +109,10 @@ pub spec fn Shaper.is_turn_of_flow(self, packet: Packet) -> Bool {
   }
 }
 
-// **Steering.** Says that a call left alone what the round trips have shown.
-pub spec fn learned_nothing(before: Shaper, after: Shaper) -> Bool {
-  identical(after.baselines, before.baselines) and identical(after.probe, before.probe)
+// **Steering.** Says that a call counted `bytes` as sent, and left alone all else that steers the
+// rate.
+pub spec fn only_counted(before: Shaper, after: Shaper, bytes: Int) -> Bool {
+  after.speed.has_counted(bytes, before.speed)
+    and identical(after.baselines, before.baselines)
+    and identical(after.probe, before.probe)
 }
