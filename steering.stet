@@ -152,3 +152,49 @@ pub fn raises_the_rate(edit shaper: Shaper, calls: [Call], gap: Micros) -> Proof
 spec fn is_in_use(bytes: Int, rate: Int, time: Int) -> Bool {
   4 * bytes * 8_000_000 >= 3 * rate * time
 }
+
+// Says that the rate will be cut by the sixth late round trip, when there have been `count`. Three
+// may go to end a run that began earlier, or whose delay is less than it once was.
+spec fn is_cutting(shaper: Shaper, count: Int, heard_at: Int, last_delay: Int) -> Bool {
+  earlier_delay = shaper.speed.earlier_delay
+  run = shaper.speed.late_run else return count == 0 or (count <= 3 and earlier_delay <= last_delay)
+  is_in_first_run =
+    count <= min(run.count, 2) and run.since + 25_000 * max(count - 1, 0) <= heard_at
+  is_in_second_run = 1 <= run.count <= 2
+    and count <= run.count + 3
+    and run.since + 25_000 * (run.count - 1) <= heard_at
+    and earlier_delay <= run.least_delay <= last_delay
+  count == 0 or is_in_first_run or is_in_second_run
+}
+
+// Six fresh round trips in a row that are late, 25 ms or more apart, and whose delay doesn't fall,
+// cut the rate by a tenth or more, or to `min_rate`. In a probe, that's the rate that it goes back
+// to.
+pub fn cuts_the_rate(edit shaper: Shaper, calls: [Call]) -> ProofOnly<Bool> {
+  claim result
+
+  spec goal = max(shaper.speed.rate * 9 / 10, shaper.settings.min_rate)
+  spec var heard_at = shaper.pacer.now, count = 0, last_delay = 0, is_building = true
+  for call in calls {
+    invariant count >= 0 and heard_at <= shaper.pacer.now and goal >= shaper.settings.min_rate
+    invariant not is_building or shaper.speed.rate * 9 / 10 <= goal
+    invariant not is_building
+      or shaper.speed.rate <= goal
+      or is_cutting(shaper, count, heard_at, last_delay)
+
+    spec is_building = is_building and (shaper.speed.rate <= goal or is_fresh(shaper, call))
+    _ = make(edit shaper, call)
+    if call is :report(server, round_trip, _) {
+      spec delay = delay_of(shaper, server, round_trip)
+      spec is_building = is_building
+        and delay > shaper.settings.delay_target
+        and delay >= last_delay
+        and (count == 0 or shaper.pacer.now - heard_at >= 25_000)
+      spec heard_at = shaper.pacer.now
+      spec last_delay = delay
+      spec count += 1
+    }
+  }
+
+  proof_only(not is_building or count < 6 or shaper.rate() <= shaper.speed.rate <= goal)
+}
