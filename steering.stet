@@ -95,6 +95,30 @@ pub fn ends_each_probe(edit shaper: Shaper, calls: [Call], line: SteadyLine) -> 
   proof_only(not is_steady or heard_at - held_from <= 3 * longest + 12 * target + 17 * line.gap)
 }
 
+// After a probe has ended, the next doesn't begin for 20 seconds.
+pub fn rests_between_probes(edit shaper: Shaper, calls: [Call]) -> ProofOnly<Bool> {
+  claim result
+
+  spec var has_ended = false, ended_at = 0, has_rested = true
+  for call in calls {
+    invariant has_rested
+    invariant not has_ended
+      or shaper.probe.is_holding()
+      or (shaper.probe.phase is :resting(since) and since == ended_at)
+
+    spec was_holding = shaper.probe.is_holding()
+    _ = make(edit shaper, call)
+    spec begins = shaper.probe.is_holding() and not was_holding
+    spec ends = was_holding and not shaper.probe.is_holding()
+    spec has_rested =
+      has_rested and not (begins and has_ended and shaper.pacer.now - ended_at < 20 * second)
+    spec has_ended = has_ended or ends
+    spec ended_at = if ends { shaper.pacer.now } else { ended_at }
+  }
+
+  proof_only(has_rested)
+}
+
 // The delay of the round trip that was just reported.
 spec fn delay_of(shaper: Shaper, server: u8, round_trip: u32) -> Int {
   round_trip - (shaper.baselines.get(server)?.least else round_trip)
