@@ -150,3 +150,23 @@ pub fn is_punctual(edit shaper: Shaper, now: Micros, later: Micros) -> Bool {
   step = shaper.next(later)
   time > now and if later < time { step == :wait_until(time) } else { step is :send(_) | :drop(_) }
 }
+
+// A call whose clock has stepped back does just what it would have at the latest time so far.
+pub fn ignores_a_step_back(shaper: Shaper, call: Call) -> ProofOnly<Bool> {
+  claim result
+
+  var behind = copy shaper, latest = copy shaper
+  time = shaper.pacer.now
+  same_answer = match call {
+    :enqueue(packet, now) => behind.enqueue(packet, min(now, time)) == latest.enqueue(packet, time)
+    :next(now) => behind.next(min(now, time)) == latest.next(time)
+    :report(server, round_trip, now) => {
+      behind.report_round_trip(server, round_trip, min(now, time))
+      latest.report_round_trip(server, round_trip, time)
+      true
+    }
+    :discard => true
+  }
+
+  proof_only(same_answer and identical(behind, latest))
+}
