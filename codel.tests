@@ -40,3 +40,22 @@ test "a queue that's soon long again resumes its pace of drops, and one that's l
   expect drops(edit codel, start, start + 300, waited: 5000)[..2]
     == [start + 100, start + 100 + gap]
 }
+
+test "a queue is soon long again if its next drop is within 1.6 seconds of its last" {
+  // The last drop of the first run is due just after 5,378 ms.
+  (start, gap) = each((6878, 50), (6879, 100))
+  var codel = Codel.new()
+  expect drops(edit codel, 5000, 5400, waited: 5000).size == 5
+  _ = drops(edit codel, 5400, start, waited: 0)
+  expect drops(edit codel, start, start + 300, waited: 5000)[..2]
+    == [start + 100, start + 100 + gap]
+}
+
+test "a relapse that took one drop to end starts the next slowly" {
+  var codel = Codel.new()
+  _ = drops(edit codel, 0, 400, waited: 5000)
+  _ = drops(edit codel, 400, 500, waited: 0)
+  expect drops(edit codel, 500, 610, waited: 5000) == [600]
+  _ = drops(edit codel, 610, 700, waited: 0)
+  expect drops(edit codel, 700, 910, waited: 5000) == [800, 900]
+}

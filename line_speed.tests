@@ -66,3 +66,57 @@ test "the rate reaches both of its limits, and stays within them" {
   expect line.see(List.filled(200, 300)) == 1_000_000
   expect line.see(List.filled(200, 0)) == 20_000_000
 }
+
+test "late round trips have to span 50 ms" {
+  (span, rate) = each((49_999, start_rate), (50_000, 7_200_000))
+  var line = new_line()
+  for now in [0, 1, span] { line.speed.observe(40_000, 20_000, 1_000_000 + now) }
+  expect line.speed.rate == rate
+}
+
+test "a queue is only draining if its delay has fallen by more than an eighth" {
+  (delay, rate) = each((69, 6_400_000), (70, 5_280_000))
+  var line = new_line()
+  expect line.see([80, 80, 80, 80]) == 6_400_000
+  expect line.see([delay, delay, delay]) == rate
+}
+
+test "a queue that peaked after a cut is draining once it's under that peak" {
+  var line = new_line()
+  expect line.see([40, 40, 40, 200, 200, 200, 200]) == 7_200_000
+  expect line.see([150, 150, 150]) == 7_200_000
+}
+
+test "a new queue is cut for, even if it's shorter than the last" {
+  var line = new_line()
+  expect line.see([100, 100, 100, 15, 40, 40, 40]) == 5_400_000
+}
+
+test "a raise takes 100 ms, three quarters of the rate and at most half the target" {
+  (now, bytes, delay, rate) = each(
+    (100_000, 75_000, 7500, 8_040_000),
+    (99_999, 75_000, 7500, start_rate),
+    (100_000, 74_999, 7500, start_rate),
+    (100_000, 75_000, 7501, start_rate),
+  )
+
+  var line = new_line()
+  line.speed.count_sent(u32(bytes))
+  line.speed.observe(30_000, u32(delay), now)
+  expect line.speed.rate == rate
+}
+
+test "raises grow to 5%, and start again at 0.5% 100 ms after a cut" {
+  var line = Line { speed: LineSpeed.new(start_rate, 1, 1_000_000_000, delay_target: 15_000) }
+  fast = line.see(List.filled(120, 0))
+  expect line.see([0, 0]) == fast + fast.ceil_div(20)
+
+  cut = line.see([16, 16, 16])
+  expect line.see([0]) == cut and line.see([0]) == cut + cut.ceil_div(200)
+}
+
+test "for the first second, a period that ends with a slow round trip earns no raise" {
+  var line = new_line()
+  for _ in 0..10 { expect line.see([0, 8]) == start_rate }
+  expect line.see([0]) == 8_040_000
+}

@@ -62,7 +62,9 @@ test "a probe that finds a queue waits to hear from each other server, or from s
 }
 
 test "a probe that finds nothing is as short with many servers" {
-  var pings = Pings { ..holding_pings(), servers: 100 }
+  var pings = Pings { ..new_pings(), servers: 100 }
+  _ = pings.probe_times()
+  expect pings.see(shift: -8000)
   expect pings.see() and pings.see() and not pings.see()
 }
 
@@ -71,4 +73,21 @@ test "a probe doesn't end as a draining queue passes the baseline" {
   for _ in 0..100 { expect pings.see(delay: 15_001) }
   expect pings.see(delay: 15_000) and pings.see(delay: 7000)
   expect not pings.see()
+}
+
+test "a probe ends only on a round trip that isn't late, and left 90 ms after the first in it" {
+  (gap, delay, is_over) = each((90_000, 15_000, true), (89_999, 0, false), (90_000, 15_001, false))
+  var pings = holding_pings()
+
+  // The first of these left just before the probe began.
+  for now in [29_999, 30_000] { pings.probe.observe(30_000, 0, 0, 1, pings.now + now) }
+  pings.probe.observe(30_000, u32(delay), 0, 1, pings.now + 30_000 + gap)
+  expect pings.probe.is_holding() == not is_over
+}
+
+test "asking for one probe doesn't cancel those that a shift is owed" {
+  var pings = new_pings()
+  _ = pings.see(shift: 8000)
+  pings.probe.ask_for_one()
+  expect pings.probe_times().size == 6
 }

@@ -91,3 +91,13 @@ test "sweeping doesn't cost a light member its lead" {
     }
   }
 }
+
+test "sweeping doesn't put the last of a waiting crowd behind the first's second turn" {
+  var rota = Rota.new(full)
+  for member in 0..1000 {
+    rota.sweep()
+    rota.join(u64(member))
+  }
+
+  expect serve(edit rota, List.filled(1000, u32(full)), 1000).all(total => total == full)
+}

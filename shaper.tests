@@ -172,6 +172,55 @@ test "a probe gives the rate back, less a cut for any queue that it found" {
   expect shaper.rate() == rate_after
 }
 
+// Reports a server's round trip every 50 ms, and says whether a probe was seen.
+fn Shaper.ping(edit self, round_trip: u32, count: Int, server: u8 = 0) -> Bool {
+  var has_probed = false
+  for _ in 0..count {
+    @report_round_trip(server, round_trip, @pacer.now + 50_000)
+    has_probed = has_probed or @probe.is_holding()
+  }
+
+  has_probed
+}
+
+fn at_min_rate() -> Shaper {
+  Shaper.new(Settings { ..cafe_settings(), start_rate: rate / 8 })
+}
+
+test "a new server is only probed for if the rate is above the lowest" {
+  var fast = Shaper.new(cafe_settings()), slow = at_min_rate()
+  expect fast.ping(30_000, count: 1000) and not slow.ping(30_000, count: 1000)
+}
+
+test "a baseline that moves by more than half the target is probed" {
+  (round_trip, is_probed) = each((22_500, false), (22_499, true), (37_500, false), (37_501, true))
+  var shaper = at_min_rate()
+  _ = shaper.ping(30_000, count: 1)
+  expect shaper.ping(u32(round_trip), count: 1000) == is_probed
+}
+
+test "a longer route is learned in four seconds at the lowest rate, but not in a probe" {
+  var slow = at_min_rate(), probing = Shaper.new(cafe_settings())
+  _ = slow.ping(30_000, count: 1)
+  _ = slow.ping(40_000, count: 80)
+  expect slow.baselines[0].least == 40_000
+
+  while not probing.ping(30_000, count: 1) {}
+  for _ in 0..2 {
+    probing.report_round_trip(0, 50_000, probing.pacer.now + 2_000_000)
+  }
+
+  expect probing.probe.is_holding() and probing.baselines[0].least == 30_000
+}
+
+test "a probe that finds a queue goes on for a round trip for each other server" {
+  var shaper = Shaper.new(cafe_settings())
+  for server in 1..6 { _ = shaper.ping(40_000, count: 1, u8(server)) }
+  while not shaper.ping(40_000, count: 1) {}
+  for _ in 0..5 { expect shaper.ping(30_000, count: 1) }
+  expect not shaper.ping(30_000, count: 1)
+}
+
 test "discarding hands back every waiting packet at once" {
   var shaper = Shaper.new(cafe_settings())
   shaper.fill(station: 3, flow: 0, count: 3)
@@ -199,4 +248,17 @@ test "settings that can't work are refused" {
 
   (min_rate, max_rate) = each((0, 1), (-1, -1), (2, 1), (1, Int.max_value()))
   expect Shaper.new(default_settings(1, min_rate, max_rate)) fails :bad_rates
+}
+
+test "the default settings are the ones that the owner is told" {
+  expect default_settings(30, 2_000_000, 20_000_000) == Settings {
+    station_count: 30,
+    min_rate: 2_000_000,
+    start_rate: 2_000_000,
+    max_rate: 20_000_000,
+    delay_target: 15_000,
+    max_packet_size: 1514,
+    burst: 1514 + 2500,
+    queue_limit: 1000,
+  }
 }
