@@ -93,7 +93,6 @@ pub fn Station.shed(edit self) -> Packet? {
 
   var longest: u64? = none, most_packets = 1
   for id, flow in @flows {
-    invariant most_packets >= 1
     invariant if longest is some(chosen) {
       @packets(chosen).size == most_packets > 1
     } else {

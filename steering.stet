@@ -73,12 +73,10 @@ pub fn ends_each_probe(edit shaper: Shaper, calls: [Call], line: SteadyLine) -> 
   spec start = shaper.pacer.now
   spec var heard_at = start, held_from = start, is_steady = true
   for call in calls {
-    invariant target == shaper.settings.delay_target
     invariant start <= held_from <= heard_at <= shaper.pacer.now
     invariant not is_steady or is_learning(shaper, line.server, line.least, start, heard_at)
     invariant not is_steady or heard_at == start or shaper.baselines[line.server].least <= longest
     invariant not is_steady or heard_at == start or is_ending(shaper, line, held_from, heard_at)
-    invariant not is_steady or heard_at - held_from <= 3 * longest + 12 * target + 17 * line.gap
 
     spec is_timed = shaper.probe.is_holding() and heard_at >= start + 41 * second
     _ = make(edit shaper, call)
