@@ -1,7 +1,11 @@
 # Notes
 
 ## Open questions about the spec
-None.
+- Should the shaper act when round trips stop coming? Today it keeps its rate, since a dead server
+  looks the same as a modem so full that it loses every ping. So rules 7 to 9 only hold while pings
+  come back, and a probe that loses them holds `min_rate` until they resume.
+- Should the caller be able to report loss? A modem that holds less than `delay_target` overflows
+  before any round trip is late, so the rate isn't cut and games can lose packets there.
 
 ## Rules that must always hold
 1. Opening more flows never earns a station a larger share.
@@ -20,6 +24,9 @@ None.
 - Shares are equal, and are counted in bytes sent. What one station leaves unused goes to the rest.
 - A flow or a station is light if it uses less than its share. It may go first for up to one full
   packet's bytes, and earns that back as the others are served.
+- An upload that has just started is light too, so its first two or three packets may go before a game.
+- Once a station has had over 64 flows, it forgets the finished ones from time to time. That may let
+  its uploads go before a light flow for a turn, so that a stream of new flows can't starve them.
 - A light flow goes first within its own station, and a light station goes first on the line. So a
   customer who plays and uploads on one PC waits for that PC's turn.
 - The same flow number at two stations is two flows.

@@ -62,11 +62,14 @@ int main(void) {
 | `shaper_Shaper_rate` | To read the current rate, in bits per second. |
 | `shaper_Shaper_discard` | At shutdown, until it has handed back every waiting packet. |
 
-- **Report about 20 round trips a second,** such as pings that go straight to the modem. With fewer,
-  the rate follows the line more slowly. While there are none it stays where it is, even in a probe.
+- **Report about 20 round trips a second,** such as pings that go straight to the modem, to no more
+  than eight servers. With fewer pings or more servers, the rate follows the line more slowly. While
+  there are none it stays where it is, even in a probe.
 - **Choose a `min_rate` that the line is seldom under.** While it is, the modem's queue fills and
   games lag. Once the line is back at 1.5 times `min_rate`, the shaper recovers within a minute.
 - **On a jittery line, raise `delay_target`** from 15 ms to twice the jitter, or the rate stays low.
+  Count the time that a full packet takes on the line as jitter. The modem has to hold well over
+  `delay_target` of packets, or it overflows before the shaper sees any delay.
 - **Number stations by something that a customer can't change,** such as a switch port, since each
   number gets a share.
 - Use a shaper from one thread at a time. A time below 0 or above 2^62 stops the program, and so does
@@ -82,31 +85,62 @@ until round trips stop getting shorter, so **a delay that doesn't shrink at `min
 
 - **Its limit.** A spell's end shows as shorter round trips. If the route grows by just as much at
   that moment, and the spell had been steady for so long that the probes have stopped (100 seconds
-  or more), the queue stays hidden until the baseline next moves.
+  or more), the queue stays hidden until the baseline next moves. So does a queue that forms just as
+  the route gets shorter by as much.
 - **A very large buffer can take over a minute to drain.** That's one of more than about 8 seconds
-  at `min_rate`, which is 2 MB at 2 Mbit/s.
+  at `min_rate`, which is 2 MB at 2 Mbit/s. After a fall from 20 to 3 Mbit/s, games can lag for 45
+  seconds with that buffer, and for under ten with one of 400 KB.
 - **Its cost.** A probe that finds nothing lasts about 150 ms and a round trip, and then the rate is
   as it was. That costs about 1% of the line for those two minutes. A lone upload to a far server
   can lose half its speed for that time, since each probe may cost it a packet. A steady line is
   seldom probed.
 
 ## What's proved
-These hold for any settings and any calls. The rules that span many calls are in proved.stet.
+These hold for any settings and any calls. The rules that span many calls are in proved.stet and
+steering.stet.
 - **Order, and exactly once.** A queued packet joins the back of its flow. It leaves only from the
   front, in a call that hands it back to you, and nothing else is ever handed back.
 - **Shares.** Over any time in which a station always has packets waiting, no other station is sent
   more than four full-size packets beyond it, however many flows either one opens.
+- **Games first.** While an uploader always has packets waiting, each other station saves up the
+  bytes that the uploader is sent beyond it. It starts two full packets short, and can save one at
+  most. While it has any saved, its packets go before that uploader's.
+- **Flows' shares.** While two flows of a station always have packets waiting, from when one has had
+  a turn, the other is sent no more than two full packets beyond it.
 - **Rate.** Over any run of calls, the bytes that are sent never exceed the burst plus what the rate
   allowed from moment to moment. The rate stays from `min_rate` to `max_rate`.
 - **No needless waits.** `next` says `idle` only when nothing is queued. `wait_until` is the first
   microsecond at which the rate allows the packet whose turn it is.
-- **Drops.** A valid packet is queued whenever its own station has room, and never displaces another
-  station's. `next` only drops a packet that has more than a full packet's bytes behind it in its flow.
+- **Drops.** A valid packet is queued whenever its own station has room. If not, it displaces the
+  oldest packet of that station's longest flow, and is refused only if each flow has just one. `next`
+  only drops a packet that has more than a full packet's bytes behind it in its flow.
+- **Settings and the clock.** Settings are refused just when the header says, and no call changes
+  them. A call whose clock has stepped back does what it would have at the latest time so far.
 - **No panics,** unless a count of bytes or packets passes 2^56, apart from the stops named above.
 
+The next four say how the rate answers the round trips that you report. They don't say what a real
+line does in return. The first two leave out round trips that left before the last cut.
+- **It falls.** Six round trips in a row that are 25 ms or more apart, and whose delay is over
+  `delay_target` and isn't falling, cut the rate by a tenth or more, or to `min_rate`.
+- **It rises.** Outside a probe, while every delay is at most half of `delay_target` and three
+  quarters of the rate is used between reports, it rises by 0.5% or more, or to `max_rate`, by the
+  first report after 200 ms and the longest gap between them.
+- **A longer route is learned.** If a server is reported at least once a second, then after 41 seconds
+  its baseline is no shorter than its shortest round trip in that time.
+- **Probes end, and are 20 seconds or more apart.** Say that one server is reported, at least once a
+  second, and its round trips have stayed within half of `delay_target` of each other for 41 seconds.
+  While they still do, no probe lasts longer than 3 round trips, 12 times `delay_target` and 17 gaps
+  between reports. That's 1.2 seconds with the defaults, a 30 ms route and 20 pings a second.
+
 ## What's only tested
-That light flows and stations go first, that a station's flows share its bytes evenly, when a long
-queue loses packets, which flow a full queue drops from, that finished flows are forgotten, which
-settings are refused, how the rate follows the line, and that it recovers after a bad spell or a
-longer route. Those last two have only met simulated lines, as in tests/recovery.tests.
-The C programs are only tested too, by test/hosts.sh.
+- **By random calls against a plain record** (tests/model.tests), with drawn settings: when a long
+  queue loses packets, that a light flow goes first within its station, and that flows share evenly
+  before their first turn or across a rest. Those last two are checked at stations with a few flows.
+- **By examples:** a station whose flows keep changing, that finished flows are forgotten, which
+  reason is given for bad settings, how long a baseline remembers a short round trip, when a probe
+  begins, and the exact size and time of each cut and raise.
+- **On simulated lines only:** that games are quick and the line is used as its speed changes
+  (tests/tracking.tests), and a minute after a bad spell or a longer route (tests/recovery.tests).
+  The spells have from 2 to 200 pings a second, one or four servers, and up to 15 ms of jitter. That
+  probes end with several servers is only tested there.
+- **The C programs,** by test/hosts.sh.
