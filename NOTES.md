@@ -24,7 +24,7 @@
 - Shares are equal, and are counted in bytes sent. What one station leaves unused goes to the rest.
 - A flow or a station is light if it uses less than its share. It may go first for up to one full
   packet's bytes, and earns that back as the others are served.
-- An upload that has just started is light too, so its first two or three packets may go before a game.
+- An upload that has just started is light too, so up to three of its full packets may go before a game.
 - Once a station has had over 64 flows, it forgets the finished ones from time to time. That may let
   its uploads go before a light flow for a turn, so that a stream of new flows can't starve them.
 - A light flow goes first within its own station, and a light station goes first on the line. So a
