@@ -165,6 +165,16 @@ test "a queue that built while no ping came back is drained once they do" {
   expect_well(cafe.measure(phases[2].start + 60 * second, phases[2].start + 120 * second))
 }
 
+test "a queue is drained on a line that falls to just over the lowest rate" {
+  phases: List<Phase> = [
+    Phase { start: 0, speed: 20_000_000 },
+    Phase { start: 50 * second, speed: each(2_100_000, 2_200_000) },
+  ]
+
+  cafe = Cafe { phases, buffer: 400_000, uploads: ten_stations }
+  expect_well(cafe.measure(110 * second, 170 * second))
+}
+
 // A spell is any run of speeds and routes, from an outage to a fast line, and the shaper may start
 // in the middle of it. The last phase is the line's return.
 fn draw_cafe(seed: u32) -> Cafe {
