@@ -246,6 +246,21 @@ test "a spell passes whatever the jitter is, with from 2 to 200 pings a second" 
   expect outcome.longest_at_min_rate < 2 * second
 }
 
+test "no queue stays on a line that's a tenth or more over the lowest rate" (seed: u32) {
+  var rng = random.new(Int(seed) + (2 << 32)), cafe = draw_cafe(seed)
+  cafe.jitter = 1 + rng.below(cafe.delay_target / 2)
+  spare = min_rate / 10 + rng.below(draw(edit rng, [1, min_rate / 10, min_rate * 4 / 10]))
+  edit back = cafe.phases[cafe.phases.size - 1]
+  back.speed = min_rate + spare
+
+  // Only what the line has to spare can drain the modem.
+  drained_at = back.start + 60 * second + cafe.buffer * 8 * second / spare
+  outcome = cafe.measure(drained_at, drained_at + 60 * second)
+  expect outcome.median_lag < 10 * ms and outcome.nine_in_ten_lag < 35 * ms
+  expect outcome.games_lost == 0
+  expect outcome.percent_used >= 85
+}
+
 test "even during a spell, the shaper itself drops no game and holds none for long" (seed: u32) {
   cafe = draw_measuring(seed)
   outcome = cafe.measure(0, cafe.phases[cafe.phases.size - 1].start + 30 * second)
