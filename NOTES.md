@@ -17,7 +17,8 @@
 7. The rate falls when delay builds upstream, comes back when the line does, and stays within the
    owner's limits.
 8. A bad spell on the line doesn't leave games lagging after it has passed. Once the line is back at
-   1.5 times `min_rate` or more, the shaper recovers within a minute, whatever customers send.
+   1.5 times `min_rate` or more, the shaper recovers within a minute, whatever customers send. From
+   1.1 times, it may also take as long as the line needs to drain the modem.
 9. A longer route doesn't leave the line underused for good.
 
 ## Other rules
@@ -38,9 +39,10 @@
 - Delay is what a round trip takes beyond the least that its server took in the last 20 to 40 seconds.
   At `min_rate` that's the last two to four seconds, so a longer route causes a dip and is then learned.
 - A probe ends when two round trips that left during it, 6 times `delay_target` or more apart, aren't
-  late, and no baseline has fallen between them. Each fall cuts the rate that it goes back to, as that
-  much delay would, and makes it wait for one more round trip for each other server, up to seven.
-  There's no probe in the 20 seconds after the first round trip.
+  late, and no baseline has fallen between them. That's 24 times if any has fallen since the last probe.
+- Each fall in a probe cuts the rate that it goes back to, as that much delay would, and makes it wait
+  for one more round trip for each other server, up to seven.
+- There's no probe in the 20 seconds after the first round trip.
 - A server that's first heard from while the rate is above `min_rate` gets one probe.
 - Three round trips in a row over `delay_target`, across at least 50 ms, cut the rate by a tenth to a
   half, unless the delay is already falling. Those that left before the last cut don't count.

@@ -65,8 +65,10 @@ int main(void) {
 - **Report about 20 round trips a second,** such as pings that go straight to the modem, to no more
   than eight servers. With fewer pings or more servers, the rate follows the line more slowly. While
   there are none it stays where it is, even in a probe.
-- **Choose a `min_rate` that the line is seldom under.** While it is, the modem's queue fills and
-  games lag. Once the line is back at 1.5 times `min_rate`, the shaper recovers within a minute.
+- **Choose a `min_rate` that's well under the line's usual worst.** While the line is under 1.1 times
+  `min_rate`, the modem's queue may stay full, so games lag and shares are lost. Once it's back at 1.5
+  times, the shaper recovers within a minute. In between, add the time that the line's spare speed
+  takes to drain the modem.
 - **On a jittery line, raise `delay_target`** from 15 ms to twice the jitter, or the rate stays low.
   Count the time that a full packet takes on the line as jitter. The modem has to hold well over
   `delay_target` of packets, or it overflows before the shaper sees any delay.
@@ -91,9 +93,9 @@ until round trips stop getting shorter, so **a delay that doesn't shrink at `min
   at `min_rate`, which is 2 MB at 2 Mbit/s. After a fall from 20 to 3 Mbit/s, games can lag for 45
   seconds with that buffer, and for under ten with one of 400 KB.
 - **Its cost.** A probe that finds nothing lasts about 150 ms and a round trip, and then the rate is
-  as it was. That costs about 1% of the line for those two minutes. A lone upload to a far server
-  can lose half its speed for that time, since each probe may cost it a packet. A steady line is
-  seldom probed.
+  as it was. The first after a baseline has fallen lasts 270 ms more. That costs about 1% of the line
+  for those two minutes. A lone upload to a far server can lose half its speed for that time, since
+  each probe may cost it a packet. A steady line is seldom probed.
 
 ## What's proved
 These hold for any settings and any calls. The rules that span many calls are in proved.stet and
@@ -129,8 +131,8 @@ line does in return. The first two leave out round trips that left before the la
   its baseline is no shorter than its shortest round trip in that time.
 - **Probes end, and are 20 seconds or more apart.** Say that one server is reported, at least once a
   second, and its round trips have stayed within half of `delay_target` of each other for 41 seconds.
-  While they still do, no probe lasts longer than 3 round trips, 12 times `delay_target` and 17 gaps
-  between reports. That's 1.2 seconds with the defaults, a 30 ms route and 20 pings a second.
+  While they still do, no probe lasts longer than 3 round trips, 48 times `delay_target` and 17 gaps
+  between reports. That's 1.7 seconds with the defaults, a 30 ms route and 20 pings a second.
 
 ## What's only tested
 - **By random calls against a plain record** (tests/model.tests), with drawn settings: when a long

@@ -17,6 +17,11 @@ const probes_per_shift = 6
 // jitter.
 const patience = 6
 
+// On a line of 1.1 times the lowest rate, it falls by only an eleventh. Waiting this long in every
+// probe would waste a healthy line, so it's kept for when a baseline has just fallen, as one does
+// whenever some of a queue drains.
+const patience_after_fall = 24
+
 // A queue that was in one server's baseline is likely in the others', whose round trips would then
 // look prompt as it filled again. So after a fall, a probe waits for a round trip for each other
 // server. With many, each is heard so seldom that waiting for them all would waste the line.
@@ -36,6 +41,8 @@ pub type Probe {
   pub readonly delay_target: u32,
   pub readonly phase: Phase = :unstarted,
   owed: Size = 0,
+  // Whether a baseline has fallen since the last probe ended.
+  has_seen_fall: Bool = false,
   // The round trips that this probe still has to hear before it may end.
   pub readonly awaited: Int where 0 <= it <= most_awaited = 0,
 }
@@ -63,6 +70,7 @@ pub fn Probe.observe(
   now: Micros,
 ) {
   if shift != 0 { @owed = probes_per_shift }
+  if shift < 0 { @has_seen_fall = true }
 
   has_found_queue = @is_holding() and shift < 0
   @awaited = (if has_found_queue { servers - 1 } else { @awaited - 1 }).clamp(0, most_awaited)
@@ -77,8 +85,13 @@ pub fn Probe.observe(
     :slowing(since) => if left_at >= since and not is_late { @phase = :watching(left_at) }
     :watching(since) => if shift < 0 {
       @phase = :watching(max(left_at, since))
-    } else if @awaited == 0 and not is_late and left_at - since >= patience * Int(@delay_target) {
-      @phase = :resting(now)
+    } else if @awaited == 0 and not is_late and left_at - since >= @watch_time() {
+      (@phase, @has_seen_fall) = (:resting(now), false)
     }
   }
+}
+
+// How long round trips have to get no shorter for a probe to end.
+fn Probe.watch_time(self) -> Int {
+  Int(@delay_target) * if @has_seen_fall { patience_after_fall } else { patience }
 }

@@ -1,11 +1,11 @@
-// Round trips that take 30 ms, and end 50 ms apart.
-type Pings { probe: Probe, servers: Size = 1, now: Micros = 0 }
+// Round trips that take 30 ms, and end `gap` apart.
+type Pings { probe: Probe, servers: Size = 1, gap: Micros = 50_000, now: Micros = 0 }
 
 fn new_pings() -> Pings { Pings { probe: Probe.new(delay_target: 15_000) } }
 
 // Reports a round trip, and says whether the lowest rate is then held.
 fn Pings.see(edit self, shift: Int = 0, delay: u32 = 0) -> Bool {
-  @now += 50_000
+  @now += @gap
   @probe.observe(30_000, delay, shift, @servers, @now)
   @probe.is_holding()
 }
@@ -35,8 +35,9 @@ test "a baseline that stays put is never probed" {
 
 test "a shift either way is probed six times, 20 seconds apart" {
   var pings = new_pings()
-  expect not pings.see(shift: each(-8000, 8000))
-  expect pings.probe_times() == [20, 40, 60, 80, 100, 120]
+  (shift, last) = each((-8000, 121), (8000, 120))
+  expect not pings.see(shift)
+  expect pings.probe_times() == [20, 40, 60, 80, 100, last]
   expect pings.see(shift: 8000)
 }
 
@@ -48,14 +49,32 @@ test "a probe ends once round trips that left 90 ms apart in it are no shorter" 
 
 test "a probe goes on while round trips get shorter" {
   var pings = holding_pings()
-  for _ in 0..100 { expect pings.see(shift: -8000) and pings.see() }
+  for _ in 0..100 {
+    expect pings.see(shift: -8000)
+    for _ in 0..7 { expect pings.see() }
+  }
 
   expect not pings.see()
 }
 
+test "after a fall, one probe waits for 360 ms, and the next for 90 again" {
+  (gap, is_over) = each((360_000, true), (359_999, false))
+  var pings = new_pings()
+  _ = pings.see(shift: -8000)
+  while not pings.see() {}
+  expect pings.see()
+  pings.gap = gap
+  expect pings.see() == not is_over
+
+  pings.gap = 90_000
+  while pings.see() {}
+  while not pings.see() {}
+  expect pings.see() and not pings.see()
+}
+
 test "a probe that finds a queue waits to hear from each other server, or from seven" {
   (servers, more) = each((4, 3), (8, 7), (100, 7))
-  var pings = Pings { ..holding_pings(), servers }
+  var pings = Pings { ..holding_pings(), servers, gap: 200_000 }
   expect pings.see(shift: -8000)
   for _ in 1..more { expect pings.see() }
   expect not pings.see()
@@ -64,7 +83,7 @@ test "a probe that finds a queue waits to hear from each other server, or from s
 test "a probe that finds nothing is as short with many servers" {
   var pings = Pings { ..new_pings(), servers: 100 }
   _ = pings.probe_times()
-  expect pings.see(shift: -8000)
+  expect pings.see(shift: 8000)
   expect pings.see() and pings.see() and not pings.see()
 }
 

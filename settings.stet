@@ -5,8 +5,8 @@ import ./units { BitsPerSecond, highest_rate }
 pub data Settings {
   // Stations are numbered from 0 up to one less than this.
   station_count: u16,
-  // The rate stays from `min_rate` to `max_rate`, in bits per second. Choose a `min_rate` that the
-  // line is seldom under, and a `max_rate` that's near its best.
+  // The rate stays from `min_rate` to `max_rate`, in bits per second. Choose a `min_rate` that's
+  // well under the line's usual worst, and a `max_rate` that's near its best.
   min_rate: Int,
   start_rate: Int,
   max_rate: Int,

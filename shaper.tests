@@ -165,7 +165,7 @@ test "a probe gives the rate back, less a cut for any queue that it found" {
   shaper.report_round_trip(server: 0, round_trip: 230_000, now: 20_000_000)
   expect shaper.rate() == shaper.settings.min_rate
 
-  for i in 1..=10 {
+  for i in 1..=11 {
     shaper.report_round_trip(server: 0, round_trip: u32(round_trip), now: 20_000_000 + i * 50_000)
   }
 
@@ -217,8 +217,10 @@ test "a probe that finds a queue goes on for a round trip for each other server"
   var shaper = Shaper.new(cafe_settings())
   for server in 1..6 { _ = shaper.ping(40_000, count: 1, u8(server)) }
   while not shaper.ping(40_000, count: 1) {}
-  for _ in 0..5 { expect shaper.ping(30_000, count: 1) }
-  expect not shaper.ping(30_000, count: 1)
+  for heard in 0..=5 {
+    shaper.report_round_trip(0, 30_000, shaper.pacer.now + 200_000)
+    expect shaper.probe.is_holding() == (heard < 5)
+  }
 }
 
 test "discarding hands back every waiting packet at once" {

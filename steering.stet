@@ -49,7 +49,7 @@ pub data SteadyLine { server: u8, least: u32, gap: Int } where 0 <= gap <= secon
 spec fn is_ending(shaper: Shaper, line: SteadyLine, from: Int, heard_at: Int) -> Bool {
   target = Int(shaper.settings.delay_target)
   longest = line.least + target / 2
-  watch_time = 6 * target + longest + 8 * line.gap
+  watch_time = 24 * target + longest + 8 * line.gap
 
   // The baseline can fall just once more, which starts the watching again.
   baseline = shaper.baselines.get(line.server) else return false
@@ -57,14 +57,14 @@ spec fn is_ending(shaper: Shaper, line: SteadyLine, from: Int, heard_at: Int) ->
   deadline = from + longest + line.gap + if may_fall { watch_time } else { 2 * watch_time }
   match shaper.probe.phase {
     :slowing(since) => since <= from and heard_at <= from + longest
-    :watching(since) => since + 6 * target + longest + line.gap <= deadline
+    :watching(since) => since + 24 * target + longest + line.gap <= deadline
       and heard_at + (shaper.probe.awaited + 1) * line.gap <= deadline
     :unstarted | :resting(_) => true
   }
 }
 
 // Say that round trips go to one server, and differ by at most half of `delay_target`. From 41
-// seconds on, no probe lasts longer than 3 round trips, 12 times `delay_target` and 17 gaps.
+// seconds on, no probe lasts longer than 3 round trips, 48 times `delay_target` and 17 gaps.
 pub fn ends_each_probe(edit shaper: Shaper, calls: [Call], line: SteadyLine) -> ProofOnly<Bool> {
   claim result
 
@@ -90,7 +90,7 @@ pub fn ends_each_probe(edit shaper: Shaper, calls: [Call], line: SteadyLine) -> 
     }
   }
 
-  proof_only(not is_steady or heard_at - held_from <= 3 * longest + 12 * target + 17 * line.gap)
+  proof_only(not is_steady or heard_at - held_from <= 3 * longest + 48 * target + 17 * line.gap)
 }
 
 // After a probe has ended, the next doesn't begin for 20 seconds.

@@ -15,6 +15,9 @@ fn dip(speed: Int) -> List<Phase> {
   ]
 }
 
+// The lag that nine in ten games are under on a route of over 120 ms, which shows a queue later.
+const long_route_limit = 35 * ms
+
 fn expect_well(outcome: Outcome, nine_in_ten_limit: Int = 30 * ms) {
   expect outcome.median_lag < 10 * ms
   expect outcome.nine_in_ten_lag < nine_in_ten_limit
@@ -91,7 +94,7 @@ test "a spell passes even if the route grows by just what the line's return take
   ]
 
   cafe = Cafe { phases, buffer: 64_000, uploads: ten_stations, stream: 5_000_000 }
-  expect_well(cafe.measure(150 * second, 210 * second))
+  expect_well(cafe.measure(150 * second, 210 * second), long_route_limit)
 }
 
 test "a route that's a little longer after a dip doesn't leave the rate low" {
@@ -208,9 +211,9 @@ test "a minute after any spell, games are quick and the line is used and shared"
   back = cafe.phases[cafe.phases.size - 1]
   outcome = cafe.measure(back.start + 60 * second, back.start + 120 * second)
 
-  // Even with no spell, a long route shows a queue later, and a lone upload is slower to fill it.
+  // Even with no spell, a lone upload is slower to fill a long route.
   (nine_in_ten_limit, percent_of_rival) = if back.route > 120 * ms {
-    (35 * ms, 33)
+    (long_route_limit, 33)
   } else {
     (30 * ms, 60)
   }
@@ -256,7 +259,7 @@ test "no queue stays on a line that's a tenth or more over the lowest rate" (see
   // Only what the line has to spare can drain the modem.
   drained_at = back.start + 60 * second + cafe.buffer * 8 * second / spare
   outcome = cafe.measure(drained_at, drained_at + 60 * second)
-  expect outcome.median_lag < 10 * ms and outcome.nine_in_ten_lag < 35 * ms
+  expect outcome.median_lag < 10 * ms and outcome.nine_in_ten_lag < long_route_limit
   expect outcome.games_lost == 0
   expect outcome.percent_used >= 85
 }
