@@ -223,6 +223,15 @@ test "a probe that finds a queue goes on for a round trip for each other server"
   }
 }
 
+test "the rate rises while an upload waits, even if it's too low to send a packet" {
+  var shaper = Shaper.new(default_settings(1, min_rate: 1, max_rate: 20_000_000))
+  shaper.fill(station: 0, flow: 0, count: 10)
+  expect shaper.next(0) is :send(_) and shaper.next(0) is :send(_)
+  expect shaper.next(0) is :wait_until(_)
+  _ = shaper.ping(30_000, count: 600)
+  expect shaper.next(shaper.pacer.now) is :send(_)
+}
+
 test "discarding hands back every waiting packet at once" {
   var shaper = Shaper.new(cafe_settings())
   shaper.fill(station: 3, flow: 0, count: 3)
