@@ -2,6 +2,9 @@
 // after.
 
 import random
+import /packet { Packet }
+import /settings { Settings, default_settings }
+import /shaper { Shaper }
 import ./cafe {
   Cafe, Phase, draw, draw_route, games_per_second, max_rate, ms, second, ten_stations,
 }
@@ -57,4 +60,29 @@ test "ten seconds after the speed leaps up or down, games are quick and the line
   expect outcome.median_lag < 10 * ms and outcome.nine_in_ten_lag < 40 * ms
   expect outcome.games_lost == 0
   expect outcome.percent_used >= 85
+}
+
+test "an upload takes a clear line to the highest rate within a minute, from any lowest rate" (
+  seed: u32,
+) {
+  var rng = random.new(seed)
+  lowest = 1 + rng.below(draw(edit rng, [1, 100, 10_000, 1_000_000]))
+  size = u32(draw(edit rng, [576, 1500, 1500, 65_535]))
+  ping_gap = (5 + rng.below(70)) * ms
+  var shaper = Shaper.new(Settings {
+    ..default_settings(1, lowest, max_rate),
+    max_packet_size: size,
+    burst: size + 2500,
+  })
+
+  // The upload always has one packet waiting.
+  packet = Packet { id: 0, flow: 0, size, station: 0 }
+  _ = shaper.enqueue(packet, 0)
+  var now = 0
+  while shaper.rate() < max_rate {
+    now += ms
+    expect now < 60 * second
+    if now % ping_gap == 0 { shaper.report_round_trip(0, u32(30 * ms), now) }
+    while shaper.next(now) is :send(_) { _ = shaper.enqueue(packet, now) }
+  }
 }
