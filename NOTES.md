@@ -48,5 +48,5 @@
   half, unless the delay is already falling. Those that left before the last cut don't count.
 - While delay is at most half of `delay_target` and three quarters of the rate is used, the rate
   rises by 0.5% to 5% each 100 ms. On an idle line it doesn't rise. If only some round trips are
-  that quick, it still rises about once a second.
+  that quick, it still rises about once a second. A packet that's waiting for the rate counts as used.
 - If the caller's clock steps back, no time passes until it has caught up.

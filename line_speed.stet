@@ -71,8 +71,9 @@ pub fn LineSpeed.count_sent(edit self, bytes: u32) {
   @bytes_in_period = add_bytes(@bytes_in_period, bytes)
 }
 
-// Takes a round trip that ended at `now`, of which `delay` was spent in queues.
-pub fn LineSpeed.observe(edit self, round_trip: u32, delay: u32, now: Micros) {
+// Takes a round trip that ended at `now`, of which `delay` was spent in queues. `held_back` is the
+// size of a packet that's waiting for the rate, if any.
+pub fn LineSpeed.observe(edit self, round_trip: u32, delay: u32, now: Micros, held_back: u32 = 0) {
   // A late round trip never raises the rate or takes more than half, and no other lowers it.
   claim if delay > @delay_target { old @rate / 2 <= @rate <= old @rate } else { @rate >= old @rate }
 
@@ -82,7 +83,7 @@ pub fn LineSpeed.observe(edit self, round_trip: u32, delay: u32, now: Micros) {
   } else if delay > @delay_target {
     @observe_late(delay, now)
   } else {
-    @observe_prompt(delay, now)
+    @observe_prompt(delay, now, held_back)
   }
 }
 
@@ -111,7 +112,7 @@ fn LineSpeed.observe_late(edit self, delay: u32, now: Micros) {
   (@period_start, @bytes_in_period) = (now, 0)
 }
 
-fn LineSpeed.observe_prompt(edit self, delay: u32, now: Micros) {
+fn LineSpeed.observe_prompt(edit self, delay: u32, now: Micros, held_back: u32) {
   (@late_run, @earlier_delay) = (none, 0)
   if now - @period_start < raise_period { return }
 
@@ -119,9 +120,11 @@ fn LineSpeed.observe_prompt(edit self, delay: u32, now: Micros) {
   if is_quick { @quick_at = now }
   if now - @quick_at >= max_slow_time { return }
 
-  // A rate that isn't being used hasn't been tried, so a quiet line is no reason to raise it.
+  // A rate that isn't being used hasn't been tried, so a quiet line is no reason to raise it. A
+  // packet that's held back uses it too, since at a low rate whole periods pass with none sent.
+  used = (i128(@bytes_in_period) + i128(held_back)) * microbits_per_byte
   allowed = i128(@rate) * i128(now - @period_start)
-  is_in_use = i128(@bytes_in_period) * microbits_per_byte >= allowed - allowed / 4
+  is_in_use = used >= allowed - allowed / 4
   if is_in_use and is_quick {
     @rate = min(@rate + (@rate * @raise).ceil_div(1000), @max_rate)
     @raise = min(@raise + 1, max_raise)

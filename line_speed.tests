@@ -106,6 +106,14 @@ test "a raise takes 100 ms, three quarters of the rate and at most half the targ
   expect line.speed.rate == rate
 }
 
+test "a packet that's held back counts toward the three quarters" {
+  (held_back, rate) = each((1500, 8_040_000), (1499, start_rate))
+  var line = new_line()
+  line.speed.count_sent(73_500)
+  line.speed.observe(30_000, 0, 100_000, u32(held_back))
+  expect line.speed.rate == rate
+}
+
 test "raises grow to 5%, and start again at 0.5% 100 ms after a cut" {
   var line = Line { speed: LineSpeed.new(start_rate, 1, 1_000_000_000, delay_target: 15_000) }
   fast = line.see(List.filled(120, 0))

@@ -211,7 +211,7 @@ export fn Shaper.report_round_trip(edit self, server: u8, round_trip: u32, now: 
   edit baseline = @baselines.get_or_insert(server, Baseline.new(round_trip, @pacer.now))
   delay = baseline.observe(round_trip, is_at_min_rate, @pacer.now)
   shift = baseline.take_shift(jitter: @speed.delay_target / 2)
-  @speed.observe(round_trip, delay, @pacer.now)
+  @speed.observe(round_trip, delay, @pacer.now, @held_back())
 
   // A baseline that falls during a probe had a queue in it, so the rate before was too high.
   if @probe.is_holding() and shift < 0 { @speed.cut(-shift, @pacer.now) }
@@ -237,6 +237,13 @@ export fn Shaper.discard(edit self) -> Packet? {
 
   if @rota.first() is none { return none }
   @remove_first(is_sent: false)
+}
+
+// Returns the size of the packet whose turn it is if it has to wait for the rate, and otherwise 0.
+fn Shaper.held_back(self) -> u32 {
+  number = @rota.first() else return 0
+  size = @stations[Int(number)].first().size
+  if @pacer.ready_at(size) > @pacer.now { size } else { 0 }
 }
 
 // Removes the packet whose turn it is. One that's dropped uses none of the rate or of a share.

@@ -232,6 +232,13 @@ test "the rate rises while an upload waits, even if it's too low to send a packe
   expect shaper.next(shaper.pacer.now) is :send(_)
 }
 
+test "a low rate doesn't rise for packets that needn't wait for it" {
+  var shaper = Shaper.new(default_settings(1, min_rate: 64_000, max_rate: 20_000_000))
+  shaper.fill(station: 0, flow: 0, count: each(0, 10))
+  _ = shaper.ping(30_000, count: 600)
+  expect shaper.rate() == 64_000
+}
+
 test "discarding hands back every waiting packet at once" {
   var shaper = Shaper.new(cafe_settings())
   shaper.fill(station: 3, flow: 0, count: 3)
