@@ -6,6 +6,13 @@
   come back, and a probe that loses them holds `min_rate` until they resume.
 - Should the caller be able to report loss? A modem that holds less than `delay_target` overflows
   before any round trip is late, so the rate isn't cut and games can lose packets there.
+- Does rule 1 cover a share that a lone upload leaves unused? Today it goes to the others. Each drop
+  slows that upload until its queue empties, so beside a station with 30 uploads it gets 86% to 100%
+  as much on a 30 ms route, and 60% to 85% on one of 150 ms. Letting its queue stay longer may help.
+- Should a queue of one-packet flows be dropped from? Today it isn't, so a PC that floods new flows
+  has its own game's packets refused. Other stations aren't affected.
+- Should games go before uploads that have just started? Today they don't, so when 30 stations start
+  together at 2 Mbit/s, a game waits once for about 160 ms.
 
 ## Rules that must always hold
 1. Opening more flows never earns a station a larger share.

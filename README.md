@@ -62,13 +62,18 @@ int main(void) {
 | `shaper_Shaper_rate` | To read the current rate, in bits per second. |
 | `shaper_Shaper_discard` | At shutdown, until it has handed back every waiting packet. |
 
-- **Report about 20 round trips a second,** such as pings that go straight to the modem, to no more
-  than eight servers. With fewer pings or more servers, the rate follows the line more slowly. While
-  there are none it stays where it is, even in a probe.
+- **Report about 20 round trips a second,** such as pings that skip the shaper's queue, to no more than
+  eight nearby servers. With fewer pings, more servers or routes of over 150 ms, the rate follows the
+  line more slowly.
+- **Every server has to be beyond the line.** Don't ping the modem itself, since its quick answers
+  would keep the rate from ever falling.
+- **Report a round trip however late it is.** A full modem can hold a ping for many seconds. While
+  none is reported the rate stays where it is, even in a probe, so a timeout can make lag last.
 - **Choose a `min_rate` that's well under the line's usual worst.** While the line is under 1.1 times
   `min_rate`, the modem's queue may stay full, so games lag and shares are lost. Once it's back at 1.5
   times, the shaper recovers within a minute. In between, add the time that the line's spare speed
-  takes to drain the modem.
+  takes to drain the modem. Leave it high enough for everyone's games, since the rate dips to it when
+  a route gets longer.
 - **On a jittery line, raise `delay_target`** from 15 ms to twice the jitter, or the rate stays low.
   Count the time that a full packet takes on the line as jitter. The modem has to hold well over
   `delay_target` of packets, or it overflows before the shaper sees any delay.
@@ -78,6 +83,7 @@ int main(void) {
   running out of memory. The header, dist/c/shaper.h, describes each setting.
 
 A packet costs about 0.1 µs in a cafe of 60 stations, and 1 to 2 µs in the floods of hosts/c/load.c.
+A flood of many flows costs more as `queue_limit` grows, about 12 µs a packet at 10,000.
 
 ## A queue or a longer route?
 A full modem and a longer route both add a steady delay. The shaper takes it for a route, and then
@@ -103,7 +109,9 @@ steering.stet.
 - **Order, and exactly once.** A queued packet joins the back of its flow. It leaves only from the
   front, in a call that hands it back to you, and nothing else is ever handed back.
 - **Shares.** Over any time in which a station always has packets waiting, no other station is sent
-  more than four full-size packets beyond it, however many flows either one opens.
+  more than four full-size packets beyond it, however many flows either one opens. A lone
+  upload that slows down on loss doesn't always have packets waiting, so it can still get less than a
+  station with many.
 - **Games first.** While an uploader always has packets waiting, each other station saves up the
   bytes that the uploader is sent beyond it. It starts two full packets short, and can save one at
   most. While it has any saved, its packets go before that uploader's.
@@ -140,9 +148,10 @@ line does in return. The first two leave out round trips that left before the la
   before their first turn or across a rest. Those last two are checked at stations with a few flows.
 - **By examples:** a station whose flows keep changing, that finished flows are forgotten, which
   reason is given for bad settings, how long a baseline remembers a short round trip, when a probe
-  begins, and the exact size and time of each cut and raise.
+  begins, that it goes on while a queue drains, and the exact size and time of each cut and raise.
 - **On simulated lines only:** that games are quick and the line is used as its speed changes
   (tests/tracking.tests), and a minute after a bad spell or a longer route (tests/recovery.tests).
   The spells have from 2 to 200 pings a second, one or four servers, and up to 15 ms of jitter. That
-  probes end with several servers is only tested there.
+  probes end with several servers is only tested there, and so is that the rate rises when it's too
+  low to send a packet between reports.
 - **The C programs,** by test/hosts.sh.

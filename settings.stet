@@ -18,7 +18,8 @@ pub data Settings {
   // The bytes that may leave at once. It has to hold the largest packet, and to fill the line it
   // also has to cover the time by which the caller wakes late.
   burst: u32,
-  // The most packets that each station may have waiting.
+  // The most packets that each station may have waiting. A packet that finds them full takes time
+  // in proportion to its station's flows.
   queue_limit: u32,
 }
 

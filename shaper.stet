@@ -195,7 +195,8 @@ export fn Shaper.next(edit self, now: Micros) -> Step {
 }
 
 // Takes a round trip that ended at `now`, and may change the rate, so call `next` afterward. Time
-// it from when its packet left the shaper. Give each server that you measure its own number.
+// it from when its packet left the shaper. Give each server that you measure its own number, and
+// only measure servers that are beyond the line.
 export fn Shaper.report_round_trip(edit self, server: u8, round_trip: u32, now: Micros) {
   claim @settings == old @settings
   claim moved(old self, self, none, none)
