@@ -239,6 +239,63 @@ test "a low rate doesn't rise for packets that needn't wait for it" {
   expect shaper.rate() == 64_000
 }
 
+fn at_ten_megabits() -> Shaper {
+  Shaper.new(Settings { ..default_settings(1, 2_000_000, 20_000_000), start_rate: 10_000_000 })
+}
+
+// Asks an empty shaper what to send, and returns its rate after that.
+fn Shaper.rate_after_asking(edit self, now: Micros) -> Int {
+  expect @next(now) == :idle
+  @rate()
+}
+
+test "three seconds with no report from any server take the rate to its lowest" {
+  var shaper = at_ten_megabits()
+  shaper.report_round_trip(server: 0, round_trip: 30_000, now: 1_000_000)
+  shaper.report_round_trip(server: 1, round_trip: 30_000, now: 3_000_000)
+  expect shaper.rate_after_asking(5_999_999) == 10_000_000
+  expect shaper.rate_after_asking(6_000_000) == 2_000_000
+  shaper.report_round_trip(server: 0, round_trip: 30_000, now: 7_000_000)
+  expect shaper.rate() == 2_000_000
+}
+
+test "a shaper that has never had a report keeps its starting rate" {
+  var shaper = at_ten_megabits()
+  expect shaper.rate_after_asking(600_000_000) == 10_000_000
+}
+
+test "a silence in which nobody asks what to send leaves the rate alone" {
+  var shaper = at_ten_megabits()
+  for now in [1_000_000, 10_000_000] { shaper.report_round_trip(0, 30_000, now) }
+  expect shaper.rate_after_asking(10_000_000) == 10_000_000
+}
+
+test "a send time that was given before a silence stays good" {
+  var shaper = at_ten_megabits(), now = 3_999_900, times = List<Int>()
+  shaper.report_round_trip(server: 0, round_trip: 30_000, now: 1_000_000)
+  for id in 0..5 { expect shaper.enqueue(packet(0, 0, id: id), now) == :queued }
+  loop {
+    match shaper.next(now) {
+      :send(_) => times.push(now)
+      :drop(_) => panic("a packet was dropped")
+      :wait_until(time) => now = time
+      :idle => break
+    }
+  }
+
+  expect times == [3_999_900, 3_999_900, 4_000_289, 4_006_288, 4_012_288]
+}
+
+test "a probe that was under way in a silence doesn't bring the old rate back" {
+  var shaper = at_ten_megabits()
+  for now in 1_000_000..=21_000_000 by 50_000 { shaper.report_round_trip(0, 30_000, now) }
+  expect shaper.probe.is_holding()
+  expect shaper.rate_after_asking(24_000_000) == 2_000_000
+
+  for i in 0..40 { shaper.report_round_trip(0, 30_000, 26_000_000 + i * 50_000) }
+  expect not shaper.probe.is_holding() and shaper.rate() == 2_000_000
+}
+
 test "discarding hands back every waiting packet at once" {
   var shaper = Shaper.new(cafe_settings())
   shaper.fill(station: 3, flow: 0, count: 3)

@@ -33,6 +33,8 @@ pub data Cafe {
   jitter: Int = 2 * ms,
   delay_target: Int = 15 * ms,
   ping_gap: Int = 50 * ms,
+  // A ping that takes longer than this is never reported.
+  ping_timeout: Int? = none,
 }
 
 // What the customers got. Lag is a game packet's time in the shaper and the modem.
@@ -187,7 +189,9 @@ fn Run.run_line(edit self) {
 fn Run.hear(edit self, reply: Reply) {
   sent_at = Int(reply.packet.id)
   if reply.packet.size == ping_size {
-    return @shaper.report_round_trip(u8(reply.packet.flow), u32(reply.due - sent_at), @now)
+    round_trip = reply.due - sent_at
+    if @cafe.ping_timeout is some(timeout) and round_trip > timeout { return }
+    return @shaper.report_round_trip(u8(reply.packet.flow), u32(round_trip), @now)
   }
 
   edit upload = @uploads[Int(reply.packet.flow)]

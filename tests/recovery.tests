@@ -178,6 +178,42 @@ test "a queue is drained on a line that falls to just over the lowest rate" {
   expect_well(cafe.measure(110 * second, 170 * second))
 }
 
+const steep_fall: List<Phase> = [
+  Phase { start: 0, speed: 20_000_000 },
+  Phase { start: 40 * second, speed: 3_000_000 },
+]
+
+test "a queue is drained even if it makes every ping time out" {
+  cafe = Cafe { phases: steep_fall, buffer: 1_000_000, uploads: ten_stations, ping_timeout: second }
+  expect_well(cafe.measure(100 * second, 160 * second))
+}
+
+test "one upload gets its share again after pings time out, beside a stream that ignores loss" {
+  cafe = Cafe {
+    phases: steep_fall,
+    buffer: 400_000,
+    uploads: [1],
+    stream: 15_000_000,
+    ping_timeout: 900 * ms,
+  }
+
+  outcome = cafe.measure(100 * second, 160 * second)
+  expect_well(outcome)
+  expect outcome.speeds.all(speed => speed >= 1_000_000)
+}
+
+test "a healthy line is held at the lowest rate while no ping comes back, and is then used again" {
+  phases: List<Phase> = [
+    Phase { start: 0, speed: 10_000_000 },
+    Phase { start: 40 * second, speed: 10_000_000, loses_pings: true },
+    Phase { start: 80 * second, speed: 10_000_000 },
+  ]
+
+  cafe = Cafe { phases, buffer: 400_000, uploads: [1, 8] }
+  expect cafe.measure(44 * second, 80 * second).longest_at_min_rate == 36 * second
+  expect_well(cafe.measure(100 * second, 160 * second))
+}
+
 // A spell is any run of speeds and routes, from an outage to a fast line, and the shaper may start
 // in the middle of it. The last phase is the line's return.
 fn draw_cafe(seed: u32) -> Cafe {
