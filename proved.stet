@@ -2,6 +2,7 @@
 // state, and claims what comes of them. None of this is built into the library.
 
 import ./packet { Packet, bytes_for, bytes_in }
+import ./settings { Settings }
 import ./shaper { Shaper }
 import ./units { Micros }
 

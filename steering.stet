@@ -1,5 +1,5 @@
-// The rules on how round trips steer the rate. As in proved.stet, the shaper may start in any
-// state, and any other calls may come between the reports.
+// The rules on how round trips steer the rate. As in proved.stet, a shaper that's passed in may
+// start in any state, and any other calls may come between the reports.
 
 part of proved
 
@@ -219,4 +219,32 @@ pub fn cuts_the_rate(edit shaper: Shaper, calls: [Call]) -> ProofOnly<Bool> {
   }
 
   proof_only(not is_building or count < 6 or shaper.rate() <= shaper.speed.rate <= goal)
+}
+
+// Once any round trip has been reported, three seconds with none is a silence. From the first
+// `next` in one until the next report, the rate is `min_rate`, and so is the one that a probe would
+// go back to. At any other time, only a report changes the rate.
+pub fn falls_in_a_silence(settings: Settings, calls: [Call]) -> ProofOnly<Bool> {
+  claim result
+
+  var shaper = Shaper.new(settings) catch _ { return proof_only(true) }
+  spec var latest = 0, was_heard = false, heard_at = 0, has_fallen = false, is_right = true
+  for call in calls {
+    spec rate_before = shaper.rate()
+    _ = make(edit shaper, call)
+    spec latest = max(call.time() else latest, latest)
+    spec is_report = call is :report(_, _, _)
+    spec was_heard = was_heard or is_report
+    spec heard_at = if is_report { latest } else { heard_at }
+    spec is_silent = was_heard and latest - heard_at >= 3 * second
+    spec has_fallen = is_silent and (has_fallen or call is :next(_))
+    spec is_right = is_right
+      and if has_fallen {
+        shaper.rate() == settings.min_rate and shaper.speed.rate == settings.min_rate
+      } else {
+        is_report or shaper.rate() == rate_before
+      }
+  }
+
+  proof_only(is_right)
 }

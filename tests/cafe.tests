@@ -50,6 +50,8 @@ pub data Outcome {
   speeds: List<Int>,
   // The longest time for which the rate stayed at `min_rate`.
   longest_at_min_rate: Int,
+  // Whether any ping has been reported since the shaper started.
+  was_heard: Bool,
 }
 
 pub fn draw(edit rng: random.Rng, choices: [Int]) -> Int { choices[rng.below(choices.size)] }
@@ -83,6 +85,7 @@ type Run {
   bits_carried: Int = 0,
   replies: Heap<Reply> = Heap(),
   stream_sent: Int = 0,
+  was_heard: Bool = false,
 
   // These count from when the measuring starts.
   lags: List<Int> = [],
@@ -117,6 +120,7 @@ pub fn Cafe.measure(self, start: Int, end: Int) -> Outcome {
     percent_used: 100 * 8 * run.bytes.sum() / capacity,
     speeds: run.bytes[players..].map(bytes => bytes * 8 * second / (end - start)),
     longest_at_min_rate,
+    was_heard: run.was_heard,
   }
 }
 
@@ -191,6 +195,7 @@ fn Run.hear(edit self, reply: Reply) {
   if reply.packet.size == ping_size {
     round_trip = reply.due - sent_at
     if @cafe.ping_timeout is some(timeout) and round_trip > timeout { return }
+    @was_heard = true
     return @shaper.report_round_trip(u8(reply.packet.flow), u32(round_trip), @now)
   }
 

@@ -6,6 +6,8 @@ import /settings { Settings }
 import /shaper { Shaper }
 import ./turns { Turns, most_members }
 
+const silence = 3_000_000
+
 // A packet that was sent, with all that the rate had allowed up to then, in millionths of a bit.
 type Release { bytes: Int, allowed: i128 }
 
@@ -21,6 +23,9 @@ type Model {
   releases: List<Release> = [],
   // The latest time that the shaper has been given.
   now: Int = 0,
+  heard_at: Int? = none,
+  // Only what a report does to this is taken from the shaper.
+  rate: Int,
   allowed: i128 = 0,
   // What may be sent at once, in millionths of a bit.
   credit: i128,
@@ -34,6 +39,7 @@ fn Model.new(settings: Settings, flow_counts: [Int]) -> Model {
   turns = Turns.new(settings.max_packet_size)
   Model {
     settings,
+    rate: settings.start_rate,
     credit: microbits(settings.burst),
     stations: turns,
     flows: flow_counts.map(count => if count <= most_members { turns } else { none }),
@@ -59,11 +65,20 @@ fn Model.longest_at(self, station: Int) -> Int {
 }
 
 // No time passes while the clock is behind.
-fn Model.read_clock(edit self, clock: Int, rate: Int) {
-  earned = i128(max(clock - @now, 0)) * i128(rate)
+fn Model.read_clock(edit self, clock: Int) {
+  earned = i128(max(clock - @now, 0)) * i128(@rate)
   @now = max(@now, clock)
   @allowed += earned
   @credit = min(@credit + earned, microbits(@settings.burst))
+}
+
+// The rate after the shaper is asked what to send at `time`.
+fn Model.rate_when_asked(self, time: Int) -> Int {
+  if @heard_at is some(heard_at) and time >= heard_at + silence {
+    @settings.min_rate
+  } else {
+    @rate
+  }
 }
 
 // A packet that's handed back has to be the oldest of its flow that hasn't been handed back yet.
@@ -111,17 +126,22 @@ fn Model.check_drop(edit self, packet: Packet, is_dropped: Bool) {
 // A packet has to leave at the time that was given, which is the first that the rate allows.
 fn Model.check_wait(self, shaper: Shaper, time: Int) {
   var early = copy shaper, punctual = copy shaper
-  expect time > @now and early.next(time - 1) == :wait_until(time)
   size = match punctual.next(time) {
     :send(packet) | :drop(packet) => packet.size
     else => panic("nothing left at the time that was given")
   }
 
-  expect @credit + i128(time - 1 - @now) * i128(shaper.rate()) < microbits(size)
+  missing = microbits(size) - @credit - i128(time - 1 - @now) * i128(@rate)
+  expect time > @now and 0 < missing <= i128(@rate)
+
+  // Asking early gives the same time, unless a silence has begun and the rest is earned more
+  // slowly.
+  rest = Int(missing).ceil_div(@rate_when_asked(time - 1))
+  expect early.next(time - 1) == :wait_until(time - 1 + rest)
 }
 
 fn Model.offer(edit self, edit shaper: Shaper, packet: Packet, clock: Int) {
-  @read_clock(clock, shaper.rate())
+  @read_clock(clock)
   arrival = shaper.enqueue(packet, clock)
   if packet.station >= @settings.station_count {
     expect arrival == :unknown_station
@@ -154,7 +174,8 @@ fn Model.offer(edit self, edit shaper: Shaper, packet: Packet, clock: Int) {
 }
 
 fn Model.ask(edit self, edit shaper: Shaper, clock: Int) {
-  @read_clock(clock, shaper.rate())
+  @read_clock(clock)
+  @rate = @rate_when_asked(@now)
   match shaper.next(clock) {
     :send(packet) => {
       @hand_back(packet)
@@ -172,9 +193,10 @@ fn Model.ask(edit self, edit shaper: Shaper, clock: Int) {
 }
 
 fn Model.report(edit self, edit shaper: Shaper, server: u8, round_trip: u32, clock: Int) {
-  @read_clock(clock, shaper.rate())
+  @read_clock(clock)
   shaper.report_round_trip(server, round_trip, clock)
-  expect @settings.min_rate <= shaper.rate() <= @settings.max_rate
+  (@heard_at, @rate) = (@now, shaper.rate())
+  expect @settings.min_rate <= @rate <= @settings.max_rate
 }
 
 fn draw(edit rng: random.Rng, choices: [Int]) -> Int { choices[rng.below(choices.size)] }
@@ -237,6 +259,9 @@ test "random calls keep order, turns and the rate, and drop only what they shoul
       model.offer(edit shaper, draw_packet(edit rng, id, settings, flow_counts), clock)
     } else if choice < 79 {
       model.ask(edit shaper, clock)
+    } else if choice < 80 and rng.below(4) == 0 and model.heard_at is some(heard_at) {
+      // This is the edge of a silence.
+      clock = heard_at + silence - draw(edit rng, [0, 1, rng.below(longest_step)]).clamp(0, silence)
     } else if choice < 93 {
       // A long pause lets a probe begin.
       clock += if rng.below(50) == 0 { 20_000_000 } else { rng.below(longest_step) }
@@ -248,6 +273,8 @@ test "random calls keep order, turns and the rate, and drop only what they shoul
     } else if shaper.discard() is some(packet) {
       model.hand_back(packet)
     }
+
+    expect shaper.rate() == model.rate
   }
 
   while shaper.discard() is some(packet) { model.hand_back(packet) }

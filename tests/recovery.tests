@@ -242,13 +242,9 @@ fn draw_cafe(seed: u32) -> Cafe {
   }
 }
 
-test "a minute after any spell, games are quick and the line is used and shared" (seed: u32) {
-  cafe = draw_cafe(seed)
-  back = cafe.phases[cafe.phases.size - 1]
-  outcome = cafe.measure(back.start + 60 * second, back.start + 120 * second)
-
+fn expect_well_and_shared(outcome: Outcome, route: Int) {
   // Even with no spell, a lone upload is slower to fill a long route.
-  (nine_in_ten_limit, percent_of_rival) = if back.route > 120 * ms {
+  (nine_in_ten_limit, percent_of_rival) = if route > 120 * ms {
     (long_route_limit, 33)
   } else {
     (30 * ms, 60)
@@ -256,6 +252,28 @@ test "a minute after any spell, games are quick and the line is used and shared"
 
   expect_well(outcome, nine_in_ten_limit)
   expect outcome.speeds[0] * 100 >= outcome.speeds[1] * percent_of_rival
+}
+
+test "a minute after any spell, games are quick and the line is used and shared" (seed: u32) {
+  cafe = draw_cafe(seed)
+  back = cafe.phases[cafe.phases.size - 1]
+  outcome = cafe.measure(back.start + 60 * second, back.start + 120 * second)
+  expect_well_and_shared(outcome, back.route)
+}
+
+test "any spell passes even if late pings time out, or some of it loses them all" (seed: u32) {
+  var rng = random.new(Int(seed) + (3 << 32)), cafe = draw_cafe(seed)
+  cafe.ping_timeout = (250 + rng.below(draw(edit rng, [750, 4750]))) * ms
+  for index in 0..cafe.phases.size - 1 { cafe.phases[index].loses_pings = rng.below(4) == 0 }
+  back = cafe.phases[cafe.phases.size - 1]
+  outcome = cafe.measure(back.start + 60 * second, back.start + 120 * second)
+
+  // A shaper that's never had a report has to keep its starting rate, even if that fills the modem.
+  if not outcome.was_heard and cafe.start_rate > back.speed {
+    expect outcome.longest_at_min_rate == 0
+  } else {
+    expect_well_and_shared(outcome, back.route)
+  }
 }
 
 // Pings are from 5 to 500 ms apart, and the target is at least twice the jitter, as the owner is
