@@ -1,9 +1,9 @@
 # Notes
 
 ## Open questions about the spec
-- Should the shaper act when round trips stop coming? Today it keeps its rate, since a dead server
-  looks the same as a modem so full that it loses every ping. So rules 7 to 9 only hold while pings
-  come back, and a probe that loses them holds `min_rate` until they resume.
+- Should a shaper that has never had a report slow down too? Today it keeps `start_rate`, as the
+  owner asked. So rule 8 fails if that's above the line's speed and the modem is so full from the
+  start that every ping times out. The default `start_rate` is safe.
 - Should the caller be able to report loss? A modem that holds less than `delay_target` overflows
   before any round trip is late, so the rate isn't cut and games can lose packets there.
 - Does rule 1 cover a share that a lone upload leaves unused? Today it goes to the others. Each drop
@@ -23,10 +23,13 @@
 6. The packet whose turn it is never waits longer than the rate requires.
 7. The rate falls when delay builds upstream, comes back when the line does, and stays within the
    owner's limits.
-8. A bad spell on the line doesn't leave games lagging after it has passed. Once the line is back at
-   1.5 times `min_rate` or more, the shaper recovers within a minute, whatever customers send. From
-   1.1 times, it may also take as long as the line needs to drain the modem.
+8. A bad spell on the line doesn't leave games lagging after it has passed, even when late pings
+   time out. Once the line is back at 1.5 times `min_rate` or more, the shaper recovers within a
+   minute, whatever customers send. From 1.1 times, it may also take as long as the line needs to
+   drain the modem.
 9. A longer route doesn't leave the line underused for good.
+10. Once my pings have stopped for three seconds, the shaper sends at `min_rate`, and it uses the line
+    again when they resume.
 
 ## Other rules
 - Shares are equal, and are counted in bytes sent. What one station leaves unused goes to the rest.
@@ -56,4 +59,7 @@
 - While delay is at most half of `delay_target` and three quarters of the rate is used, the rate
   rises by 0.5% to 5% each 100 ms. On an idle line it doesn't rise. If only some round trips are
   that quick, it still rises about once a second. A packet that's waiting for the rate counts as used.
-- If the caller's clock steps back, no time passes until it has caught up.
+- After the fall in a silence, raises start again at 0.5%, and only what's sent since counts as used.
+  A probe that was under way goes on when reports resume, and ends as usual.
+- If the caller's clock steps back, no time passes until it has caught up. That goes for timing a
+  silence too.

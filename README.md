@@ -62,13 +62,14 @@ int main(void) {
 | `shaper_Shaper_rate` | To read the current rate, in bits per second. |
 | `shaper_Shaper_discard` | At shutdown, until it has handed back every waiting packet. |
 
-- **Report about 20 round trips a second,** such as pings that skip the shaper's queue, to no more than
-  eight nearby servers. With fewer pings, more servers or routes of over 150 ms, the rate follows the
+- **Report about 20 round trips a second,** such as pings that skip the shaper's queue, to between
+  two and eight nearby servers. With fewer pings, more servers or routes of over 150 ms, the rate follows the
   line more slowly.
 - **Every server has to be beyond the line.** Don't ping the modem itself, since its quick answers
   would keep the rate from ever falling.
-- **Report a round trip however late it is.** A full modem can hold a ping for many seconds. While
-  none is reported the rate stays where it is, even in a probe, so a timeout can make lag last.
+- **Pings may time out.** Report each one that comes back, however late, and nothing for one that
+  doesn't. A timeout of a second is fine, since the shaper [slows down](#when-pings-stop) if they
+  all stop.
 - **Choose a `min_rate` that's well under the line's usual worst.** While the line is under 1.1 times
   `min_rate`, the modem's queue may stay full, so games lag and shares are lost. Once it's back at 1.5
   times, the shaper recovers within a minute. In between, add the time that the line's spare speed
@@ -84,6 +85,19 @@ int main(void) {
 
 A packet costs about 0.1 µs in a cafe of 60 stations, and 1 to 2 µs in the floods of hosts/c/load.c.
 A flood of many flows costs more as `queue_limit` grows, about 12 µs a packet at 10,000.
+
+## When pings stop
+Once any round trip has been reported, three seconds with no report from any server is a *silence*.
+A dead server looks just like a modem so full that every ping times out, and games come first. So
+**`next` lowers the rate to `min_rate` in a silence,** whether or not anything is queued. The rate
+stays there until reports resume, and then rises from there as usual, even if a probe was under way.
+
+- **Its price.** If all your servers die, uploads crawl at `min_rate`, so **ping at least two.**
+- **A send time that you were given stays good,** since time up to the call earns at the old rate.
+  But if you ask before that time and the rate falls, you're given a later one.
+- **A shaper that has never had a report keeps `start_rate` for ever.** If that's above the line's
+  speed and the modem is already full, no ping may ever beat its timeout, and games lag for good.
+  Leave `start_rate` at `min_rate` to rule that out.
 
 ## A queue or a longer route?
 A full modem and a longer route both add a steady delay. The shaper takes it for a route, and then
@@ -120,7 +134,10 @@ steering.stet.
 - **Rate.** Over any run of calls, the bytes that are sent never exceed the burst plus what the rate
   allowed from moment to moment. The rate stays from `min_rate` to `max_rate`.
 - **No needless waits.** `next` says `idle` only when nothing is queued. `wait_until` is the first
-  microsecond at which the rate allows the packet whose turn it is.
+  microsecond at which the current rate allows the packet whose turn it is. If your next call is
+  `next` at that time, the packet is handed back, even if a silence has begun.
+- **Silence.** From the first `next` in a silence until the next report, the rate is `min_rate`, and
+  so is the rate that a probe would go back to. At any other time, only a report changes the rate.
 - **Drops.** A valid packet is queued whenever its own station has room. If not, it displaces the
   oldest packet of that station's longest flow, and is refused only if each flow has just one. `next`
   only drops a packet that has more than a full packet's bytes behind it in its flow.
@@ -134,7 +151,8 @@ line does in return. The first two leave out round trips that left before the la
   `delay_target` and isn't falling, cut the rate by a tenth or more, or to `min_rate`.
 - **It rises.** Outside a probe, while every delay is at most half of `delay_target` and three
   quarters of the rate is used between reports, it rises by 0.5% or more, or to `max_rate`, by the
-  first report after 200 ms and the longest gap between them.
+  first report after 200 ms and the longest gap between them. That holds after a silence too, until
+  another lowers the rate.
 - **A longer route is learned.** If a server is reported at least once a second, then after 41 seconds
   its baseline is no shorter than its shortest round trip in that time.
 - **Probes end, and are 20 seconds or more apart.** Say that one server is reported, at least once a
@@ -151,7 +169,8 @@ line does in return. The first two leave out round trips that left before the la
   begins, that it goes on while a queue drains, and the exact size and time of each cut and raise.
 - **On simulated lines only:** that games are quick and the line is used as its speed changes
   (tests/tracking.tests), and a minute after a bad spell or a longer route (tests/recovery.tests).
-  The spells have from 2 to 200 pings a second, one or four servers, and up to 15 ms of jitter. That
-  probes end with several servers is only tested there, and so is that the rate rises when it's too
-  low to send a packet between reports.
+  The spells have from 2 to 200 pings a second, one or four servers, and up to 15 ms of jitter. Those
+  with ping timeouts, of 0.25 to 5 seconds, have 20 pings a second. That probes end with several
+  servers is only tested there, and so is that the rate rises when it's too low to send a packet
+  between reports.
 - **The C programs,** by test/hosts.sh.

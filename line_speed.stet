@@ -1,6 +1,6 @@
 // Follows the line's real speed, which only shows in the delay that builds when it's exceeded. The
 // rate is cut while round trips stay late, and is raised while they're prompt and the rate is in
-// use.
+// use. If they stop, it falls to its lowest.
 
 import ./units { BitsPerSecond, Micros, add_bytes, microbits_per_byte }
 
@@ -23,6 +23,10 @@ const max_raise = 50
 // it.
 const max_slow_time = 1_000_000
 
+// This long with no round trip is a silence. The servers may just be dead, but the modem may be so
+// full that every ping times out, and games come first.
+const min_silence = 3_000_000
+
 type Thousandths = Int where min_raise <= it <= max_raise
 
 // Round trips in a row that were all late.
@@ -38,6 +42,8 @@ pub type LineSpeed {
   // The delay before this run of late round trips, which shows whether the queue is draining.
   pub readonly earlier_delay: u32 = 0,
   pub readonly cut_at: Micros? = none,
+  // When the latest round trip ended.
+  pub readonly heard_at: Micros? = none,
 
   raise: Thousandths = min_raise,
   pub readonly period_start: Micros = 0,
@@ -77,6 +83,7 @@ pub fn LineSpeed.observe(edit self, round_trip: u32, delay: u32, now: Micros, he
   // A late round trip never raises the rate or takes more than half, and no other lowers it.
   claim if delay > @delay_target { old @rate / 2 <= @rate <= old @rate } else { @rate >= old @rate }
 
+  @heard_at = now
   if @cut_at is some(cut_at) and now - round_trip < cut_at {
     // It left before the last cut, so it can't show whether that was enough.
     @earlier_delay = delay
@@ -94,6 +101,17 @@ pub fn LineSpeed.cut(edit self, delay: Int, now: Micros) {
   excess = delay.clamp(drain_time / 10, drain_time / 2)
   @rate = max(@rate - (@rate * excess).ceil_div(drain_time), @min_rate)
   @cut_at = now
+}
+
+// Says whether there's a silence at `now` that the rate has yet to fall for.
+pub fn LineSpeed.must_fall(self, now: Micros) -> Bool {
+  @heard_at is some(heard_at) and now - heard_at >= min_silence and @rate > @min_rate
+}
+
+// Raises start again as they do after a cut, so what was sent at the old rate doesn't earn one.
+pub fn LineSpeed.fall(edit self, now: Micros) {
+  (@rate, @raise) = (@min_rate, min_raise)
+  (@period_start, @bytes_in_period) = (now, 0)
 }
 
 fn LineSpeed.observe_late(edit self, delay: u32, now: Micros) {

@@ -128,3 +128,19 @@ test "for the first second, a period that ends with a slow round trip earns no r
   for _ in 0..10 { expect line.see([0, 8]) == start_rate }
   expect line.see([0]) == 8_040_000
 }
+
+test "raises start again at 0.5% after a silence" {
+  var line = new_line()
+  _ = line.see(List.filled(20, 0))
+  line.now += 3_000_000
+  line.speed.fall(line.now)
+  expect line.see([0]) == 1_000_000 and line.see([0]) == 1_005_000
+}
+
+test "what was sent before the fall in a silence doesn't count as using the lowest rate" {
+  var line = new_line()
+  line.speed.count_sent(3_000_000)
+  line.now += 3_000_000
+  line.speed.fall(line.now)
+  expect line.see([0, 0], percent_used: 0) == 1_000_000
+}

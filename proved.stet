@@ -144,12 +144,20 @@ pub fn games_go_first(
 }
 
 // After `wait_until`, the packet whose turn it is leaves at exactly that time, and no sooner.
+// Asking early only puts it off if that lowers the rate, as it may in a silence.
 pub fn is_punctual(edit shaper: Shaper, now: Micros, later: Micros) -> Bool {
   claim result
 
   :wait_until(time) = shaper.next(now) else return true
+  rate = shaper.rate()
   step = shaper.next(later)
-  time > now and if later < time { step == :wait_until(time) } else { step is :send(_) | :drop(_) }
+  time > now
+    and if later < time {
+      step is :wait_until(new_time)
+        and (new_time == time or (shaper.rate() < rate and new_time > time))
+    } else {
+      step is :send(_) | :drop(_)
+    }
 }
 
 // A call whose clock has stepped back does just what it would have at the latest time so far.

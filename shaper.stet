@@ -140,7 +140,8 @@ export fn Shaper.enqueue(edit self, packet: Packet, now: Micros) -> Arrival {
   arrival
 }
 
-// Says what to do at `now`. Keep calling it until it says `wait_until` or `idle`.
+// Says what to do at `now`. Keep calling it until it says `wait_until` or `idle`. If the latest
+// round trip was reported three seconds ago or more, this lowers the rate to `min_rate`.
 export fn Shaper.next(edit self, now: Micros) -> Step {
   claim @settings == old @settings
   claim match result {
@@ -157,17 +158,24 @@ export fn Shaper.next(edit self, now: Micros) -> Step {
     :idle => (old self).first() is none
   }
 
+  // Time up to this call earns at the old rate, so a fall never puts off a packet that's due.
+  spec falls = (old @speed).must_fall(max(now, old @pacer.now))
   claim if (old self).first() is some(packet) {
     spec ready_at = (old @pacer).ready_at(packet.size)
     if ready_at > @pacer.now {
-      result == :wait_until(ready_at)
+      result is :wait_until(time) and (time == ready_at or (falls and time > ready_at))
     } else {
       result is :send(_) | :drop(_)
     }
   }
 
-  claim @rate() == (old self).rate()
-  claim only_counted(old self, self, if result is :send(packet) { packet.size } else { 0 })
+  claim @rate() == if falls { @settings.min_rate } else { (old self).rate() }
+  claim if falls {
+    only_fell(old self, self, if result is :send(packet) { packet.size } else { 0 })
+  } else {
+    only_counted(old self, self, if result is :send(packet) { packet.size } else { 0 })
+  }
+
   claim paced(old self, self, now, if result is :send(packet) { packet.size } else { 0 })
   claim charged(old self, self, if result is :send(packet) { packet } else { none })
   claim charged_flows(old self, self, if result is :send(packet) { packet } else { none })
@@ -182,6 +190,11 @@ export fn Shaper.next(edit self, now: Micros) -> Step {
   }
 
   @pacer.advance(now)
+  if @speed.must_fall(@pacer.now) {
+    @speed.fall(@pacer.now)
+    @pacer.set_rate(@speed.rate)
+  }
+
   number = @rota.first() else return :idle
   edit station = @stations[Int(number)]
   ready_at = @pacer.ready_at(station.first().size)

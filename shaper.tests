@@ -296,6 +296,32 @@ test "a probe that was under way in a silence doesn't bring the old rate back" {
   expect not shaper.probe.is_holding() and shaper.rate() == 2_000_000
 }
 
+test "only asking what to send lowers the rate in a silence" {
+  var shaper = at_ten_megabits()
+  shaper.report_round_trip(server: 0, round_trip: 30_000, now: 0)
+  expect shaper.enqueue(packet(0, 0), 3_000_000) == :queued and shaper.discard() is not none
+  expect shaper.rate() == 10_000_000
+
+  // The clock has stepped back, so it's still the time of the `enqueue`.
+  expect shaper.rate_after_asking(1) == 2_000_000
+}
+
+test "a report whose clock has stepped back counts from the latest time so far" {
+  var shaper = at_ten_megabits()
+  _ = shaper.next(5_000_000)
+  shaper.report_round_trip(server: 0, round_trip: 30_000, now: 1_000_000)
+  expect shaper.rate_after_asking(7_999_999) == 10_000_000
+  expect shaper.rate_after_asking(8_000_000) == 2_000_000
+}
+
+test "asking early in a silence puts a packet off, but keeps what it had earned" {
+  var shaper = Shaper.new(cafe_settings())
+  shaper.report_round_trip(server: 0, round_trip: 30_000, now: 0)
+  shaper.fill(station: 0, flow: 0, count: 2)
+  expect shaper.next(2_999_000) is :send(_) and shaper.next(2_999_000) == :wait_until(3_000_500)
+  expect shaper.next(3_000_000) == :wait_until(3_000_000 + 500 * 8)
+}
+
 test "discarding hands back every waiting packet at once" {
   var shaper = Shaper.new(cafe_settings())
   shaper.fill(station: 3, flow: 0, count: 3)

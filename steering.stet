@@ -129,9 +129,14 @@ spec fn is_fresh(shaper: Shaper, call: Call) -> Bool {
   max(now, shaper.pacer.now) - round_trip >= cut_at
 }
 
-// Say that there's no probe, that fresh round trips come at most `gap` apart with at most half of
-// `delay_target` of delay, and that three quarters of the rate is used between them. In 200 ms and
-// a gap, the rate rises by 0.5% or more, or reaches `max_rate`.
+// Says that a call which is about to be made will lower the rate for a silence.
+spec fn will_fall(shaper: Shaper, call: Call) -> Bool {
+  call is :next(now) and shaper.speed.must_fall(max(now, shaper.pacer.now))
+}
+
+// Say that there's no probe and no fall for a silence, that fresh round trips come at most `gap`
+// apart with at most half of `delay_target` of delay, and that three quarters of the rate is used
+// between them. In 200 ms and a gap, the rate rises by 0.5% or more, or reaches `max_rate`.
 pub fn raises_the_rate(edit shaper: Shaper, calls: [Call], gap: Micros) -> ProofOnly<Bool> {
   claim result
 
@@ -154,7 +159,7 @@ pub fn raises_the_rate(edit shaper: Shaper, calls: [Call], gap: Micros) -> Proof
             heard_at - shaper.speed.period_start,
           )))
 
-    spec is_clear = is_clear and is_fresh(shaper, call)
+    spec is_clear = is_clear and is_fresh(shaper, call) and not will_fall(shaper, call)
     sent = make(edit shaper, call)
     spec bytes_since += sent?.size else 0
     if call is :report(server, round_trip, _) {
@@ -230,6 +235,15 @@ pub fn falls_in_a_silence(settings: Settings, calls: [Call]) -> ProofOnly<Bool> 
   var shaper = Shaper.new(settings) catch _ { return proof_only(true) }
   spec var latest = 0, was_heard = false, heard_at = 0, has_fallen = false, is_right = true
   for call in calls {
+    invariant is_right and latest == shaper.pacer.now and shaper.settings == settings
+    invariant if shaper.speed.heard_at is some(time) {
+      was_heard and time == heard_at
+    } else {
+      not was_heard
+    }
+
+    invariant not has_fallen or shaper.speed.rate == settings.min_rate
+
     spec rate_before = shaper.rate()
     _ = make(edit shaper, call)
     spec latest = max(call.time() else latest, latest)

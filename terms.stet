@@ -116,3 +116,13 @@ pub spec fn only_counted(before: Shaper, after: Shaper, bytes: Int) -> Bool {
     and identical(after.baselines, before.baselines)
     and identical(after.probe, before.probe)
 }
+
+// Says that a call lowered the rate to `min_rate` and counted `bytes` as sent since, and left the
+// silence, the baselines and the probe as they were.
+pub spec fn only_fell(before: Shaper, after: Shaper, bytes: Int) -> Bool {
+  after.speed.rate == before.settings.min_rate
+    and after.speed.bytes_in_period == bytes
+    and after.speed.heard_at == before.speed.heard_at
+    and identical(after.baselines, before.baselines)
+    and identical(after.probe, before.probe)
+}

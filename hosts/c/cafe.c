@@ -44,7 +44,8 @@ static void ping_returned(int64_t round_trip, int64_t now) {
 
 static void run(const char *name) {
   while (world.now < (int64_t)PHASES * PHASE_LENGTH) {
-    // Pings go straight to the modem, so that they measure only the delay upstream.
+    // Pings go straight to the modem, so that they measure only the delay upstream. A real
+    // router pings at least two servers, since the rate falls to its lowest if none answers.
     if (world.now % (50 * MS) == 0) send_frame(new_frame(PING, 0, PING_SIZE));
     if (world.now >= wake_at) release(world.now);
     run_customers();

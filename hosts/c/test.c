@@ -52,8 +52,20 @@ static void test_bad_input_is_refused_without_stopping_the_program(void) {
   shaper_drop_Shaper(&shaper);
 }
 
+static void test_the_rate_falls_when_pings_stop(void) {
+  shaper_Settings settings = shaper_default_settings(2, RATE / 4, RATE);
+  settings.start_rate = RATE;
+  shaper_Shaper shaper = make(settings);
+  int64_t end = (int64_t)1 << 62;
+  shaper_Shaper_report_round_trip(&shaper, 0, 30000, end - 3000000);
+  EXPECT(shaper_Shaper_next(&shaper, end - 1).kind == shaper_Step_idle && shaper_Shaper_rate(&shaper) == RATE);
+  EXPECT(shaper_Shaper_next(&shaper, end).kind == shaper_Step_idle && shaper_Shaper_rate(&shaper) == RATE / 4);
+  shaper_drop_Shaper(&shaper);
+}
+
 int main(void) {
   test_packets_come_back_whole_and_on_time();
   test_bad_input_is_refused_without_stopping_the_program();
+  test_the_rate_falls_when_pings_stop();
   puts("passed");
 }
