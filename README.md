@@ -158,7 +158,9 @@ line does in return. The first two leave out round trips that left before the la
 - **Probes end, and are 20 seconds or more apart.** Say that one server is reported, at least once a
   second, and its round trips have stayed within half of `delay_target` of each other for 41 seconds.
   While they still do, no probe lasts longer than 3 round trips, 48 times `delay_target` and 17 gaps
-  between reports. That's 1.7 seconds with the defaults, a 30 ms route and 20 pings a second.
+  between reports. That's 1.7 seconds with the defaults, a 30 ms route and 20 pings a second. If no
+  baseline has fallen by more than half of `delay_target` since the last probe ended, it's 12 times,
+  and 1.2 seconds.
 
 ## What's only tested
 - **By random calls against a plain record** (tests/model.tests), with drawn settings: when a long

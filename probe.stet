@@ -42,7 +42,7 @@ pub type Probe {
   pub readonly phase: Phase = :unstarted,
   owed: Size = 0,
   // Whether a baseline has fallen since the last probe ended.
-  has_seen_fall: Bool = false,
+  pub readonly has_seen_fall: Bool = false,
   // The round trips that this probe still has to hear before it may end.
   pub readonly awaited: Int where 0 <= it <= most_awaited = 0,
 }

@@ -45,11 +45,18 @@ pub fn learns_a_longer_route(
 // Round trips to one server, which are reported at most `gap` apart.
 pub data SteadyLine { server: u8, least: u32, gap: Int } where 0 <= gap <= second
 
-// Says that a probe which was under way at `from` will be over in time, if the line stays steady.
-spec fn is_ending(shaper: Shaper, line: SteadyLine, from: Int, heard_at: Int) -> Bool {
+// Says that a probe which was under way at `from` will be over in time, if the line stays steady
+// and it watches for `patience` times the target.
+spec fn is_ending(
+  shaper: Shaper,
+  line: SteadyLine,
+  from: Int,
+  heard_at: Int,
+  patience: Int,
+) -> Bool {
   target = Int(shaper.settings.delay_target)
   longest = line.least + target / 2
-  watch_time = 24 * target + longest + 8 * line.gap
+  watch_time = patience * target + longest + 8 * line.gap
 
   // The baseline can fall just once more, which starts the watching again.
   baseline = shaper.baselines.get(line.server) else return false
@@ -57,14 +64,20 @@ spec fn is_ending(shaper: Shaper, line: SteadyLine, from: Int, heard_at: Int) ->
   deadline = from + longest + line.gap + if may_fall { watch_time } else { 2 * watch_time }
   match shaper.probe.phase {
     :slowing(since) => since <= from and heard_at <= from + longest
-    :watching(since) => since + 24 * target + longest + line.gap <= deadline
+    :watching(since) => since + patience * target + longest + line.gap <= deadline
       and heard_at + (shaper.probe.awaited + 1) * line.gap <= deadline
     :unstarted | :resting(_) => true
   }
 }
 
+// Where a server's baseline was when it last moved by more than half of `delay_target`.
+spec fn level_of(shaper: Shaper, server: u8) -> Int {
+  shaper.baselines.get(server)?.least_at_shift else 0
+}
+
 // Say that round trips go to one server, and differ by at most half of `delay_target`. From 41
-// seconds on, no probe lasts longer than 3 round trips, 48 times `delay_target` and 17 gaps.
+// seconds on, no probe lasts longer than 3 round trips, 48 times `delay_target` and 17 gaps. That's
+// 12 times, if no baseline has fallen since the last probe ended.
 pub fn ends_each_probe(edit shaper: Shaper, calls: [Call], line: SteadyLine) -> ProofOnly<Bool> {
   claim result
 
@@ -72,12 +85,21 @@ pub fn ends_each_probe(edit shaper: Shaper, calls: [Call], line: SteadyLine) -> 
   spec longest = line.least + target / 2
   spec start = shaper.pacer.now
   spec var heard_at = start, held_from = start, is_steady = true
+  spec var has_fallen = shaper.probe.has_seen_fall, targets = 12
   for call in calls {
     invariant start <= held_from <= heard_at <= shaper.pacer.now
     invariant not is_steady or is_learning(shaper, line.server, line.least, start, heard_at)
     invariant not is_steady or heard_at == start or shaper.baselines[line.server].least <= longest
-    invariant not is_steady or heard_at == start or is_ending(shaper, line, held_from, heard_at)
+    invariant not is_steady or heard_at == start or is_ending(shaper, line, held_from, heard_at, 24)
+    invariant not is_steady
+      or heard_at == start
+      or has_fallen
+      or is_ending(shaper, line, held_from, heard_at, 6)
+    invariant has_fallen == shaper.probe.has_seen_fall
+    invariant not is_steady
+      or heard_at - held_from <= 3 * longest + targets * target + 17 * line.gap
 
+    spec before = shaper
     spec is_timed = shaper.probe.is_holding() and heard_at >= start + 41 * second
     _ = make(edit shaper, call)
     if call is :report(server, round_trip, _) {
@@ -87,10 +109,16 @@ pub fn ends_each_probe(edit shaper: Shaper, calls: [Call], line: SteadyLine) -> 
         and shaper.pacer.now - heard_at <= line.gap
       spec heard_at = shaper.pacer.now
       spec held_from = if is_timed { held_from } else { heard_at }
+      spec has_fallen = has_fallen or level_of(shaper, server) < level_of(before, server)
+      spec targets = if has_fallen { 48 } else { 12 }
+      spec has_ended = before.probe.is_holding() and not shaper.probe.is_holding()
+      spec has_fallen = has_fallen and not has_ended
     }
   }
 
-  proof_only(not is_steady or heard_at - held_from <= 3 * longest + 48 * target + 17 * line.gap)
+  proof_only(
+    not is_steady or heard_at - held_from <= 3 * longest + targets * target + 17 * line.gap
+  )
 }
 
 // After a probe has ended, the next doesn't begin for 20 seconds.
