@@ -86,15 +86,36 @@ test "a spell of ten minutes passes too, whether the line comes back at once or 
   expect_well(cafe.measure(660 * second, 720 * second))
 }
 
-test "a spell passes even if the route grows by just what the line's return takes off the queue" {
-  // The full buffer takes 341 ms at the first speed, and 171 ms at the second.
-  phases: List<Phase> = [
-    Phase { start: 0, speed: 1_500_000 },
-    Phase { start: 90 * second, speed: 3_000_000, route: 200 * ms },
-  ]
+// The full buffer takes 341 ms in this spell, and 171 ms once the line is back.
+const hidden_spell = Phase { start: 0, speed: 1_500_000 }
 
+// From `back_at`, the line has 3 Mbit/s and a 200 ms route. The measuring starts a minute later.
+fn on_long_route(before: Phase, back_at: Int) -> Outcome {
+  phases: List<Phase> = [before, Phase { start: back_at, speed: 3_000_000, route: 200 * ms }]
   cafe = Cafe { phases, buffer: 64_000, uploads: ten_stations, stream: 5_000_000 }
-  expect_well(cafe.measure(150 * second, 210 * second), long_route_limit)
+  cafe.measure(back_at + 60 * second, back_at + 120 * second)
+}
+
+test "a spell passes even if the route grows by just what the line's return takes off the queue" {
+  outcome = on_long_route(hidden_spell, 90 * second)
+  steady = on_long_route(Phase { start: 0, speed: 3_000_000, route: 200 * ms }, 90 * second)
+  expect_well(outcome, long_route_limit)
+  expect outcome.nine_in_ten_lag <= steady.nine_in_ten_lag + 2 * ms
+}
+
+test "such a spell adds at most 2 ms of lag to what the longer route alone would give" {
+  set_time_limit(120s)
+
+  // One run's lag moves by 3 ms or so with the timing, with or without a spell, so this averages.
+  runs = 25
+  var added = 0
+  for run in 0..runs {
+    back_at = 90 * second + run * 13 * ms
+    added += on_long_route(hidden_spell, back_at).nine_in_ten_lag
+    added -= on_long_route(Phase { start: 0, speed: 3_000_000 }, back_at).nine_in_ten_lag
+  }
+
+  expect added <= runs * 2 * ms
 }
 
 test "a route that's a little longer after a dip doesn't leave the rate low" {
