@@ -4,15 +4,6 @@
 - Should a shaper that has never had a report slow down too? Today it keeps `start_rate`, as the
   owner asked. So rule 8 fails if that's above the line's speed and the modem is so full from the
   start that every ping times out. The default `start_rate` is safe.
-- Should the caller be able to report loss? A modem that holds less than `delay_target` overflows
-  before any round trip is late, so the rate isn't cut and games can lose packets there.
-- Does rule 1 cover a share that a lone upload leaves unused? Today it goes to the others. Each drop
-  slows that upload until its queue empties, so beside a station with 30 uploads it gets 86% to 100%
-  as much on a 30 ms route, and 60% to 85% on one of 150 ms. Letting its queue stay longer may help.
-- Should a queue of one-packet flows be dropped from? Today it isn't, so a PC that floods new flows
-  has its own game's packets refused. Other stations aren't affected.
-- Should games go before uploads that have just started? Today they don't, so when 30 stations start
-  together at 2 Mbit/s, a game waits once for about 160 ms.
 
 ## Rules that must always hold
 1. Opening more flows never earns a station a larger share.
@@ -32,7 +23,8 @@
     again when they resume.
 
 ## Other rules
-- Shares are equal, and are counted in bytes sent. What one station leaves unused goes to the rest.
+- Shares are equal, and are counted in bytes sent. What one station leaves unused goes to the rest,
+  even if it's a lone upload that has slowed down after a drop.
 - A flow or a station is light if it uses less than its share. It may go first for up to one full
   packet's bytes, and earns that back as the others are served.
 - An upload that has just started is light too, so up to three of its full packets may go before a game.
@@ -42,10 +34,11 @@
   customer who plays and uploads on one PC waits for that PC's turn.
 - The same flow number at two stations is two flows.
 - A flow starts to lose packets once they've waited 5 ms or more for 100 ms, as in CoDel. There's no
-  ECN marking.
+  ECN marking. A queue of one-packet flows isn't dropped from, however long it stays.
 - Each station may queue `queue_limit` packets, 1,000 by default. One more displaces the oldest
   packet of its longest flow, or is refused if each flow has just one.
 - The rate starts at `start_rate`, which is `min_rate` by default, with a full burst.
+- Lost packets aren't reported, so loss alone never cuts the rate.
 - Delay is what a round trip takes beyond the least that its server took in the last 20 to 40 seconds.
   At `min_rate` that's the last two to four seconds, so a longer route causes a dip and is then learned.
 - A probe ends when two round trips that left during it, 6 times `delay_target` or more apart, aren't

@@ -76,8 +76,7 @@ int main(void) {
   takes to drain the modem. Leave it high enough for everyone's games, since the rate dips to it when
   a route gets longer.
 - **On a jittery line, raise `delay_target`** from 15 ms to twice the jitter, or the rate stays low.
-  Count the time that a full packet takes on the line as jitter. The modem has to hold well over
-  `delay_target` of packets, or it overflows before the shaper sees any delay.
+  Count the time that a full packet takes on the line as jitter.
 - **Number stations by something that a customer can't change,** such as a switch port, since each
   number gets a share.
 - Use a shaper from one thread at a time. A time below 0 or above 2^62 stops the program, and so does
@@ -85,6 +84,17 @@ int main(void) {
 
 A packet costs about 0.1 µs in a cafe of 60 stations, and 1 to 2 µs in the floods of hosts/c/load.c.
 A flood of many flows costs more as `queue_limit` grows, about 12 µs a packet at 10,000.
+
+## Limits
+- **Lost packets aren't reported.** The modem has to hold well over `delay_target` of packets. A
+  smaller one overflows before any round trip is late, so the rate isn't cut and games lose packets.
+- **A share that a lone upload leaves unused goes to the others.** Each drop slows that upload until
+  its queue empties. Beside a station with 30 uploads, it gets 86% to 100% as much on a 30 ms route,
+  and 60% to 85% on one of 150 ms.
+- **A queue of one-packet flows isn't dropped from.** A PC that floods new flows fills its own queue,
+  and has its own game's packets refused. Other stations aren't affected.
+- **An upload that has just started counts as light.** When 30 stations start together at 2 Mbit/s,
+  a game waits once for about 160 ms.
 
 ## When pings stop
 Once any round trip has been reported, three seconds with no report from any server is a *silence*.
