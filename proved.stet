@@ -88,7 +88,6 @@ pub fn flows_share_evenly(
   spec full = shaper.settings.max_packet_size
   spec var lead = 0, has_had_a_turn = false, were_always_busy = true
   for call in calls {
-    invariant full == shaper.settings.max_packet_size
     invariant has_had_a_turn or lead == 0
     invariant not were_always_busy or lead <= 2 * full
     invariant not (were_always_busy and has_had_a_turn and has_both(shaper, station, flow, rival))

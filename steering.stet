@@ -87,7 +87,6 @@ pub fn ends_each_probe(edit shaper: Shaper, calls: [Call], line: SteadyLine) -> 
   spec var heard_at = start, held_from = start, is_steady = true
   spec var has_fallen = shaper.probe.has_seen_fall, targets = 12
   for call in calls {
-    invariant start <= held_from <= heard_at <= shaper.pacer.now
     invariant not is_steady or is_learning(shaper, line.server, line.least, start, heard_at)
     invariant not is_steady or heard_at == start or shaper.baselines[line.server].least <= longest
     invariant not is_steady or heard_at == start or is_ending(shaper, line, held_from, heard_at, 24)
@@ -96,8 +95,6 @@ pub fn ends_each_probe(edit shaper: Shaper, calls: [Call], line: SteadyLine) -> 
       or has_fallen
       or is_ending(shaper, line, held_from, heard_at, 6)
     invariant has_fallen == shaper.probe.has_seen_fall
-    invariant not is_steady
-      or heard_at - held_from <= 3 * longest + targets * target + 17 * line.gap
 
     spec before = shaper
     spec is_timed = shaper.probe.is_holding() and heard_at >= start + 41 * second
