@@ -35,7 +35,14 @@ pub fn Pacer.advance(edit self, now: Micros) {
 }
 
 // The new rate applies from the last `advance` on.
-pub fn Pacer.set_rate(edit self, rate: BitsPerSecond) { @rate = rate }
+pub fn Pacer.set_rate(edit self, rate: BitsPerSecond) {
+  // A lower rate brings no packet's time closer.
+  claim every bytes: u32 {
+    if bytes <= @burst and rate <= old @rate { @ready_at(bytes) >= (old self).ready_at(bytes) }
+  }
+
+  @rate = rate
+}
 
 pub spec fn Pacer.can_afford(self, bytes: u32) -> Bool { bytes * microbits_per_byte <= @credit }
 
