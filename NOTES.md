@@ -1,42 +1,55 @@
 # Notes
 
 ## Open questions about the spec
-- Should a shaper that has never had a report slow down too? Today it keeps `start_rate`, as the
-  owner asked. So rule 8 fails if that's above the line's speed and the modem is so full from the
-  start that every ping times out. The default `start_rate` is safe.
+None.
 
 ## Rules that must always hold
-1. Opening more flows never earns a station a larger share.
-2. Packets within a flow keep their order.
-3. Each packet is sent or dropped exactly once.
+1. Marking packets, or opening more flows, never earns a station a larger share. While a station has
+   packets waiting, no other is sent more than twelve full packets beyond it, or four with no marks.
+2. Whatever is marked, packets within a flow keep their order.
+3. Whatever is marked, each packet is sent or dropped exactly once, and comes back with its mark.
 4. Bytes released never exceed the current rate plus the allowed burst.
-5. If I'm only playing, my game goes before other people's uploads. Their floods never fill my queue.
+5. If I'm only playing, my game goes before other people's ordinary uploads, even if it's unmarked.
+   Their floods never fill my queue.
 6. The packet whose turn it is never waits longer than the rate requires.
 7. The rate falls when delay builds upstream, comes back when the line does, and stays within the
    owner's limits.
 8. A bad spell on the line doesn't leave games lagging after it has passed, even when late pings
    time out. Once the line is back at 1.5 times `min_rate` or more, the shaper recovers within a
    minute, whatever customers send. From 1.1 times, it may also take as long as the line needs to
-   drain the modem.
+   drain the modem. A shaper that has never had a report is the exception, and keeps `start_rate`.
 9. A longer route doesn't leave the line underused for good.
 10. Once my pings have stopped for three seconds, the shaper sends at `min_rate`, and it uses the line
     again when they resume.
+11. A steady marked game using under half of its station's share goes before ordinary uploads, even
+    its own PC's, and their floods never cost it a packet.
 
 ## Other rules
 - Shares are equal, and are counted in bytes sent. What one station leaves unused goes to the rest,
   even if it's a lone upload that has slowed down after a drop.
+- A flow is a game flow if the packet that found it empty was marked, and is otherwise ordinary. It
+  stays so until it's next empty, and all its packets are of its kind.
+- A station's game packets go before its ordinary ones while its allowance is above zero. That's four
+  full packets' bytes whenever no ordinary packet is waiting there. Otherwise each game byte sent uses
+  one, and each ordinary byte sent gives three back, up to those four packets.
+- A station whose next packet is a game packet counts as having been sent four full packets fewer,
+  from the moment that it arrives, and wins a tie. It uses up that lead only by getting ahead of
+  stations that are waiting, and earns it back as they're served.
+- A dropped packet uses no allowance, lead or share.
 - A flow or a station is light if it uses less than its share. It may go first for up to one full
   packet's bytes, and earns that back as the others are served.
-- An upload that has just started is light too, so up to three of its full packets may go before a game.
-- Once a station has had over 64 flows, it forgets the finished ones from time to time. That may let
-  its uploads go before a light flow for a turn, so that a stream of new flows can't starve them.
-- A light flow goes first within its own station, and a light station goes first on the line. So a
-  customer who plays and uploads on one PC waits for that PC's turn.
+- An upload that has just started is light too, so up to three of its full packets may go before an
+  unmarked game.
+- Once a station has had over 64 flows of a kind, it forgets the finished ones from time to time. That
+  may let its uploads go before a light flow for a turn, so that a stream of new flows can't starve them.
+- A light flow goes first among its station's flows of its kind, and a light station goes first on the
+  line. So an unmarked game on a PC that also uploads waits for that PC's turn.
 - The same flow number at two stations is two flows.
 - A flow starts to lose packets once they've waited 5 ms or more for 100 ms, as in CoDel. There's no
   ECN marking. A queue of one-packet flows isn't dropped from, however long it stays.
-- Each station may queue `queue_limit` packets, 1,000 by default. One more displaces the oldest
-  packet of its longest flow, or is refused if each flow has just one.
+- Each station may queue `queue_limit` ordinary packets, 1,000 by default, and `game_queue_limit` game
+  packets, 100 by default. One more displaces the oldest packet of its longest flow of that kind, or
+  is refused if each of those has just one.
 - The rate starts at `start_rate`, which is `min_rate` by default, with a full burst.
 - Lost packets aren't reported, so loss alone never cuts the rate.
 - Delay is what a round trip takes beyond the least that its server took in the last 20 to 40 seconds.
