@@ -8,9 +8,9 @@ import ./line_speed { LineSpeed }
 import ./pacer { Pacer }
 import ./packet { Packet, bytes_for, bytes_in, part_in }
 import ./probe { Probe }
+import ./room { Room }
 import ./rota { Rota }
 import ./settings { BadSettings, Settings }
-import ./station { Station }
 import ./units { Micros }
 
 part terms
@@ -41,7 +41,7 @@ pub type Step =
 
 pub type Shaper {
   pub readonly settings: Settings,
-  stations: List<Station>,
+  stations: List<Room>,
   // The stations that have packets. It's told of bytes and never of flows.
   rota: Rota,
   pub readonly pacer: Pacer,
@@ -83,7 +83,7 @@ export fn Shaper.new(settings: Settings) -> Shaper fails BadSettings {
 
   Shaper {
     settings,
-    stations: List.filled(settings.station_count, Station.new(settings.max_packet_size)),
+    stations: List.filled(settings.station_count, Room.new(settings.max_packet_size)),
     rota: Rota.new(settings.max_packet_size),
     pacer: Pacer.new(settings.start_rate, settings.burst),
     speed: LineSpeed.new(

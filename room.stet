@@ -1,11 +1,11 @@
-// The waiting packets of one station, whose flows share whatever turns the station gets.
+// The waiting packets of a set of flows, which share whatever turns the room gets.
 
 import ./flow { Flow }
 import ./packet { Packet }
 import ./rota { Rota }
 import ./units { Micros }
 
-pub type Station {
+pub type Room {
   // Only flows that have packets are kept, and those are the ones that wait in the rota.
   flows: Map<u64, Flow> = Map(),
   rota: Rota,
@@ -19,14 +19,14 @@ pub type Station {
   claim @packet_count == @flows.values().sum(flow => flow.packets().size)
 
 // A flow's waiting packets, oldest first.
-pub spec fn Station.packets(self, id: u64) -> [Packet] {
+pub spec fn Room.packets(self, id: u64) -> [Packet] {
   if @flows.get(id) is some(flow) { flow.packets() } else { [] }
 }
 
-pub spec fn Station.max_packet_size(self) -> u32 { @rota.max_size }
+pub spec fn Room.max_packet_size(self) -> u32 { @rota.max_size }
 
 // Says that this is `before` with the oldest packet of one flow taken out.
-pub spec fn Station.is_without(self, packet: Packet, before: Station) -> Bool {
+pub spec fn Room.is_without(self, packet: Packet, before: Room) -> Bool {
   @packet_count == before.packet_count - 1
     and @max_packet_size() == before.max_packet_size()
     and every id: u64 {
@@ -35,10 +35,10 @@ pub spec fn Station.is_without(self, packet: Packet, before: Station) -> Bool {
 }
 
 // How far a flow has got in the rota, in bytes. The lowest that has packets goes next.
-pub spec fn Station.position(self, id: u64) -> Int { @rota.position(id) }
+pub spec fn Room.position(self, id: u64) -> Int { @rota.position(id) }
 
 // Says that each flow which has kept waiting since `before` has moved on by just what it was sent.
-pub spec fn Station.has_charged(self, sent: Packet?, before: Station) -> Bool {
+pub spec fn Room.has_charged(self, sent: Packet?, before: Room) -> Bool {
   every id: u64 {
     before.packets(id).size == 0
       or @packets(id).size == 0
@@ -48,17 +48,17 @@ pub spec fn Station.has_charged(self, sent: Packet?, before: Station) -> Bool {
   }
 }
 
-pub fn Station.new(max_packet_size: u32) -> Station {
+pub fn Room.new(max_packet_size: u32) -> Room {
   claim result.is_empty()
     and result.packet_count == 0
     and result.max_packet_size() == max_packet_size
 
-  Station { rota: Rota.new(max_packet_size) }
+  Room { rota: Rota.new(max_packet_size) }
 }
 
-pub fn Station.is_empty(self) -> Bool { @flows.is_empty() }
+pub fn Room.is_empty(self) -> Bool { @flows.is_empty() }
 
-pub fn Station.add(edit self, packet: Packet, now: Micros) {
+pub fn Room.add(edit self, packet: Packet, now: Micros) {
   proved require packet.size <= @max_packet_size()
 
   claim every id: u64 {
@@ -77,7 +77,7 @@ pub fn Station.add(edit self, packet: Packet, now: Micros) {
 // Makes room by removing the oldest packet of the longest flow, so that an upload which has filled
 // the queue doesn't cost a game its packets. Returns none if no flow has more than one, since a
 // flow that was emptied would have to leave the rota out of turn.
-pub fn Station.shed(edit self) -> Packet? {
+pub fn Room.shed(edit self) -> Packet? {
   claim if result is some(packet) {
     @is_without(packet, old self)
   } else {
@@ -109,14 +109,14 @@ pub fn Station.shed(edit self) -> Packet? {
   @flows[id].remove_first()
 }
 
-fn Station.first_flow(self) -> u64 {
+fn Room.first_flow(self) -> u64 {
   proved require not @is_empty()
 
   @rota.first() else never
 }
 
 // Returns the packet whose turn it is.
-pub fn Station.first(self) -> Packet {
+pub fn Room.first(self) -> Packet {
   proved require not @is_empty()
 
   claim result.size <= @max_packet_size()
@@ -128,7 +128,7 @@ pub fn Station.first(self) -> Packet {
 }
 
 // Judges the packet whose turn it is, as it's about to leave.
-pub fn Station.should_drop_first(edit self, now: Micros) -> Bool {
+pub fn Room.should_drop_first(edit self, now: Micros) -> Bool {
   proved require not @is_empty()
 
   claim every id: u64 { @packets(id) == (old self).packets(id) }
@@ -143,7 +143,7 @@ pub fn Station.should_drop_first(edit self, now: Micros) -> Bool {
 }
 
 // Removes the packet whose turn it is. It only counts toward its flow's share if it `is_sent`.
-pub fn Station.remove_first(edit self, is_sent: Bool) -> Packet {
+pub fn Room.remove_first(edit self, is_sent: Bool) -> Packet {
   proved require not @is_empty()
 
   claim result == (old self).first() and @is_without(result, old self)
