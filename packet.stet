@@ -8,7 +8,13 @@ pub data Packet {
   size: u32,
   // The PC or phone that sent it, counting from 0.
   station: u16,
+  // Whether it's from a game. A flow is a game flow if the packet that found it empty was marked,
+  // and stays so until it's next empty.
+  is_marked: Bool = false,
 }
+
+// Which of its station's two rooms a flow waits in. All its packets are of its kind.
+pub type Kind = game | ordinary
 
 // A list of just this packet if it's in this flow, and otherwise an empty one.
 pub spec fn part_in(packet: Packet?, station: u16, flow: u64) -> [Packet] {

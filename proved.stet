@@ -74,8 +74,8 @@ pub fn shares_evenly(edit shaper: Shaper, calls: [Call], busy: u16, rival: u16) 
   proof_only(not was_always_busy or lead <= 4 * full)
 }
 
-// In any run throughout which two flows of a station have packets waiting, once one has had a turn,
-// its rival is sent no more than two full packets beyond it.
+// In any run throughout which two flows of one kind at a station have packets waiting, once one has
+// had a turn, its rival is sent no more than two full packets beyond it.
 pub fn flows_share_evenly(
   edit shaper: Shaper,
   calls: [Call],
@@ -108,7 +108,9 @@ pub fn flows_share_evenly(
 }
 
 spec fn has_both(shaper: Shaper, station: u16, flow: u64, rival: u64) -> Bool {
-  shaper.waiting(station, flow).size > 0 and shaper.waiting(station, rival).size > 0
+  shaper.waiting(station, flow).size > 0
+    and shaper.waiting(station, rival).size > 0
+    and shaper.kind(station, flow) == shaper.kind(station, rival)
 }
 
 // In any run throughout which an uploader has packets waiting, a player saves up the bytes that the

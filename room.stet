@@ -1,4 +1,4 @@
-// The waiting packets of a set of flows, which share whatever turns the room gets.
+// The waiting packets of one kind at one station, whose flows share whatever turns that kind gets.
 
 import ./flow { Flow }
 import ./packet { Packet }
@@ -22,8 +22,6 @@ pub type Room {
 pub spec fn Room.packets(self, id: u64) -> [Packet] {
   if @flows.get(id) is some(flow) { flow.packets() } else { [] }
 }
-
-pub spec fn Room.max_packet_size(self) -> u32 { @rota.max_size }
 
 // Says that this is `before` with the oldest packet of one flow taken out.
 pub spec fn Room.is_without(self, packet: Packet, before: Room) -> Bool {
@@ -56,7 +54,11 @@ pub fn Room.new(max_packet_size: u32) -> Room {
   Room { rota: Rota.new(max_packet_size) }
 }
 
+pub fn Room.max_packet_size(self) -> u32 { @rota.max_size }
+
 pub fn Room.is_empty(self) -> Bool { @flows.is_empty() }
+
+pub fn Room.has(self, id: u64) -> Bool { @flows.has(id) }
 
 pub fn Room.add(edit self, packet: Packet, now: Micros) {
   proved require packet.size <= @max_packet_size()

@@ -1,5 +1,6 @@
 // What the owner can choose, and which choices make sense.
 
+import ./packet { Kind }
 import ./units { BitsPerSecond, highest_rate }
 
 pub data Settings {
@@ -18,9 +19,11 @@ pub data Settings {
   // The bytes that may leave at once. It has to hold the largest packet, and to fill the line it
   // also has to cover the time by which the caller wakes late.
   burst: u32,
-  // The most packets that each station may have waiting. A packet that finds them full takes time
-  // in proportion to its station's flows.
+  // The most ordinary packets that each station may have waiting. A packet that finds them full
+  // takes time in proportion to its station's flows.
   queue_limit: u32,
+  // The same for game packets, which have a room of their own.
+  game_queue_limit: u32,
 }
 
 pub type BadSettings =
@@ -30,7 +33,7 @@ pub type BadSettings =
   | bad_rates
   // `max_packet_size` is 0 or is more than `burst`.
   | bad_sizes
-  // `queue_limit` is 0.
+  // `queue_limit` or `game_queue_limit` is 0.
   | no_room
 
 const ethernet_frame_size = 1514
@@ -49,6 +52,7 @@ export fn default_settings(station_count: u16, min_rate: Int, max_rate: Int) -> 
     max_packet_size: ethernet_frame_size,
     burst: u32(ethernet_frame_size + bytes_per_millisecond),
     queue_limit: 1000,
+    game_queue_limit: 100,
   }
 }
 
@@ -56,6 +60,10 @@ pub fn Settings.problem(self) -> BadSettings? {
   if @station_count == 0 { return :no_stations }
   if not 1 <= @min_rate <= @start_rate <= @max_rate <= highest_rate { return :bad_rates }
   if not 0 < @max_packet_size <= @burst { return :bad_sizes }
-  if @queue_limit == 0 { return :no_room }
+  if @queue_limit == 0 or @game_queue_limit == 0 { return :no_room }
   none
+}
+
+pub fn Settings.limit_for(self, kind: Kind) -> u32 {
+  if kind is :game { @game_queue_limit } else { @queue_limit }
 }

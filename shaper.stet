@@ -6,11 +6,11 @@ must only panic explicitly
 import ./baseline { Baseline }
 import ./line_speed { LineSpeed }
 import ./pacer { Pacer }
-import ./packet { Packet, bytes_for, bytes_in, part_in }
+import ./packet { Kind, Packet, bytes_for, bytes_in, part_in }
 import ./probe { Probe }
-import ./room { Room }
 import ./rota { Rota }
 import ./settings { BadSettings, Settings }
+import ./station { Station }
 import ./units { Micros }
 
 part terms
@@ -19,9 +19,10 @@ part terms
 pub type Arrival =
   // It's waiting, and will be handed back exactly once.
   | queued
-  // It's waiting, but its station's queue was full, so drop this older packet of that station's.
+  // It's waiting, but its station's room for its kind was full, so drop this older packet from
+  // there.
   | displaced(Packet)
-  // It was refused, since its station's queue is full of flows with one packet each.
+  // It was refused, since its station's room for its kind is full of flows with one packet each.
   | queue_full
   // It was refused, since there's no such station.
   | unknown_station
@@ -41,7 +42,7 @@ pub type Step =
 
 pub type Shaper {
   pub readonly settings: Settings,
-  stations: List<Room>,
+  stations: List<Station>,
   // The stations that have packets. It's told of bytes and never of flows.
   rota: Rota,
   pub readonly pacer: Pacer,
@@ -61,7 +62,9 @@ pub type Shaper {
     @rota.is_waiting(number) == (number < @stations.size and not @stations[number].is_empty())
   }
   claim every station in @stations {
-    station.max_packet_size() == @rota.max_size and station.packet_count <= @settings.queue_limit
+    station.max_packet_size() == @rota.max_size
+      and station.packet_count(:ordinary) <= @settings.queue_limit
+      and station.packet_count(:game) <= @settings.game_queue_limit
   }
   claim every number, station in @stations {
     every flow: u64 {
@@ -74,7 +77,8 @@ export fn Shaper.new(settings: Settings) -> Shaper fails BadSettings {
     == (settings.station_count > 0
       and 1 <= settings.min_rate <= settings.start_rate <= settings.max_rate <= 1_000_000_000_000
       and 0 < settings.max_packet_size <= settings.burst
-      and settings.queue_limit > 0)
+      and settings.queue_limit > 0
+      and settings.game_queue_limit > 0)
   claim if succeeds {
     result.is_empty() and result.settings == settings and result.rate() == settings.start_rate
   }
@@ -83,7 +87,7 @@ export fn Shaper.new(settings: Settings) -> Shaper fails BadSettings {
 
   Shaper {
     settings,
-    stations: List.filled(settings.station_count, Room.new(settings.max_packet_size)),
+    stations: List.filled(settings.station_count, Station.new(settings.max_packet_size)),
     rota: Rota.new(settings.max_packet_size),
     pacer: Pacer.new(settings.start_rate, settings.burst),
     speed: LineSpeed.new(
@@ -105,25 +109,29 @@ export fn Shaper.enqueue(edit self, packet: Packet, now: Micros) -> Arrival {
   claim paced(old self, self, now, 0) and charged(old self, self, none) and rested(old self, self)
   claim charged_flows(old self, self, none) and only_counted(old self, self, 0)
 
-  // A good packet is queued if its own station has room, and never costs another station one.
+  // A good packet is queued if its own station has room for its kind, and never costs another
+  // station or the other kind one.
+  spec kind = (old self).kind_for(packet)
   claim (result is :queued)
     == (packet.station < @settings.station_count
       and 0 < packet.size <= @settings.max_packet_size
-      and (old @stations)[packet.station].packet_count < @settings.queue_limit)
+      and (old @stations)[packet.station].packet_count(kind)
+        < if kind is :game { @settings.game_queue_limit } else { @settings.queue_limit })
   claim (result is :unknown_station) == (packet.station >= @settings.station_count)
   claim (result is :bad_size)
     == (packet.station < @settings.station_count
       and not 0 < packet.size <= @settings.max_packet_size)
 
-  // A full station's longest flow pays for the room, but never with its only packet.
+  // A full room's longest flow pays for the room, but never with its only packet.
   claim if result is :displaced(older) {
     spec length = (old self).waiting(older.station, older.flow).size
     older.station == packet.station
+      and (old self).kind(older.station, older.flow) == kind
       and length > 1
-      and (old self).flows_are_within(packet.station, length)
+      and (old self).flows_are_within(packet.station, kind, length)
   }
 
-  claim if result is :queue_full { (old self).flows_are_within(packet.station, 1) }
+  claim if result is :queue_full { (old self).flows_are_within(packet.station, kind, 1) }
 
   @pacer.advance(now)
   if packet.station >= @stations.size { return :unknown_station }
@@ -131,8 +139,9 @@ export fn Shaper.enqueue(edit self, packet: Packet, now: Micros) -> Arrival {
 
   edit station = @stations[packet.station]
   var arrival = Arrival.queued
-  if station.packet_count >= @settings.queue_limit {
-    arrival = :displaced(station.shed() else return :queue_full)
+  room = station.kind_of(packet)
+  if station.packet_count(room) >= @settings.limit_for(room) {
+    arrival = :displaced(station.shed(room) else return :queue_full)
   }
 
   station.add(packet, @pacer.now)

@@ -113,7 +113,7 @@ test "a queue that stays long loses packets, which cost its station nothing" {
   // The upload's packets leave 3 ms apart, and it has drops at about 108, 208 and 279 ms.
   ids = sent.filter(packet => packet.station == 0).map(packet => packet.id)
   expect ids.size == 100 and ids.is_sorted() and ids.last() == 102
-  expect shaper.stations[1].packet_count == 400
+  expect shaper.stations[1].packet_count(:ordinary) == 400
 }
 
 test "a full queue drops the oldest packet of that station's longest flow" {
@@ -342,6 +342,7 @@ test "settings that can't work are refused" {
   expect Shaper.new(Settings { ..good, station_count: 0 }) fails :no_stations
   expect Shaper.new(Settings { ..good, max_packet_size: each(0, 1501) }) fails :bad_sizes
   expect Shaper.new(Settings { ..good, queue_limit: 0 }) fails :no_room
+  expect Shaper.new(Settings { ..good, game_queue_limit: 0 }) fails :no_room
   expect Shaper.new(Settings {
     ..good,
     start_rate: each(rate / 8 - 1, 2 * rate + 1),
@@ -361,5 +362,6 @@ test "the default settings are the ones that the owner is told" {
     max_packet_size: 1514,
     burst: 1514 + 2500,
     queue_limit: 1000,
+    game_queue_limit: 100,
   }
 }

@@ -19,9 +19,22 @@ pub spec fn Shaper.is_empty(self) -> Bool {
   }
 }
 
-// Says that none of a station's flows has more than `length` packets waiting.
-pub spec fn Shaper.flows_are_within(self, station: u16, length: Int) -> Bool {
-  every flow: u64 { @waiting(station, flow).size <= length }
+// The kind of a flow that has packets.
+pub spec fn Shaper.kind(self, station: u16, flow: u64) -> Kind {
+  if station < @stations.size { @stations[station].kind(flow) } else { :ordinary }
+}
+
+// The kind that a packet would have if it were queued now.
+pub spec fn Shaper.kind_for(self, packet: Packet) -> Kind {
+  if @waiting(packet.station, packet.flow).size > 0 { return @kind(packet.station, packet.flow) }
+  if packet.is_marked { :game } else { :ordinary }
+}
+
+// Says that none of a station's flows of this kind has more than `length` packets waiting.
+pub spec fn Shaper.flows_are_within(self, station: u16, kind: Kind, length: Int) -> Bool {
+  every flow: u64 {
+    @kind(station, flow) != kind or @waiting(station, flow).size <= length
+  }
 }
 
 // **Order, and exactly once.** Says that a call put `added` at the back of its flow, took `removed`
@@ -83,7 +96,7 @@ pub spec fn rested(before: Shaper, after: Shaper) -> Bool {
   }
 }
 
-// How far a flow has got in its station's rota, in bytes.
+// How far a flow has got among its station's flows of its kind, in bytes.
 pub spec fn Shaper.flow_position(self, station: u16, flow: u64) -> Int {
   if station < @stations.size { @stations[station].position(flow) } else { 0 }
 }
@@ -101,10 +114,12 @@ pub spec fn charged_flows(before: Shaper, after: Shaper, sent: Packet?) -> Bool 
   }
 }
 
-// Says that no flow which is waiting at the packet's station is behind the packet's own.
+// Says that no flow of its kind which is waiting at the packet's station is behind the packet's
+// own.
 pub spec fn Shaper.is_turn_of_flow(self, packet: Packet) -> Bool {
   every flow: u64 {
     @waiting(packet.station, flow).size == 0
+      or @kind(packet.station, flow) != @kind(packet.station, packet.flow)
       or @flow_position(packet.station, packet.flow) <= @flow_position(packet.station, flow)
   }
 }

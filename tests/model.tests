@@ -1,7 +1,7 @@
 // Makes long runs of random calls, and checks each answer against a plain record of what happened.
 
 import random
-import /packet { Packet }
+import /packet { Kind, Packet }
 import /settings { Settings }
 import /shaper { Shaper }
 import ./turns { Turns, most_members }
@@ -19,6 +19,9 @@ type Model {
   // In the order that they arrived.
   waiting: List<Packet> = [],
   arrival_times: Map<u64, Int> = Map(),
+  // Each packet's kind, by its id.
+  kinds: Map<u64, Kind> = Map(),
+  allowances: List<Int>,
   long_queues: Map<(u16, u64), LongQueue> = Map(),
   releases: List<Release> = [],
   // The latest time that the shaper has been given.
@@ -30,35 +33,48 @@ type Model {
   // What may be sent at once, in millionths of a bit.
   credit: i128,
   stations: Turns,
-  // The turns of each station's flows. A station with many has none, since forgetting its finished
-  // flows changes their order a little.
-  flows: List<Turns?>,
+  // The turns of each station's flows of each kind. A station with many has none, since forgetting
+  // its finished flows changes their order a little.
+  flows: Map<(u16, Kind), Turns>,
 }
 
 fn Model.new(settings: Settings, flow_counts: [Int]) -> Model {
   turns = Turns.new(settings.max_packet_size)
+  var flows = Map<(u16, Kind), Turns>()
+  for station, count in flow_counts {
+    if count > most_members { continue }
+    for kind in Kind.all { flows[(u16(station), kind)] = turns }
+  }
+
   Model {
     settings,
     rate: settings.start_rate,
     credit: microbits(settings.burst),
     stations: turns,
-    flows: flow_counts.map(count => if count <= most_members { turns } else { none }),
+    flows,
+    allowances: flow_counts.map(_ => 4 * Int(settings.max_packet_size)),
   }
 }
 
 fn microbits(bytes: Int) -> i128 { i128(bytes) * 8_000_000 }
 
-fn Model.count_at(self, station: Int) -> Int { @waiting.count(packet => packet.station == station) }
+fn Model.count_at(self, station: Int, kind: Kind) -> Int {
+  @waiting.count(packet => packet.station == station and @kinds[packet.id] == kind)
+}
+
+fn Model.next_kind_at(self, station: Int) -> Kind {
+  if @count_at(station, :game) > 0 and @allowances[station] > 0 { :game } else { :ordinary }
+}
 
 fn Model.flow_of(self, packet: Packet) -> List<Packet> {
   @waiting.filter(other => other.station == packet.station and other.flow == packet.flow)
 }
 
-// The most packets that any flow of this station has waiting.
-fn Model.longest_at(self, station: Int) -> Int {
+// The most packets that any flow of this station and kind has waiting.
+fn Model.longest_at(self, station: Int, kind: Kind) -> Int {
   var lengths = Map<u64, Int>()
   for packet in @waiting {
-    if packet.station == station { lengths.increment(packet.flow) }
+    if packet.station == station and @kinds[packet.id] == kind { lengths.increment(packet.flow) }
   }
 
   lengths.values().max() else 0
@@ -87,8 +103,27 @@ fn Model.hand_back(edit self, packet: Packet) {
     @waiting.find_where(other => other.station == packet.station and other.flow == packet.flow)
   expect index is some(at) and @waiting.remove(at) == packet
   @stations.remove(packet.station)
-  if edit @flows[packet.station] is some(flows) { flows.remove(Int(packet.flow)) }
+  if edit @flows.get((packet.station, @kinds[packet.id])) is some(flows) {
+    flows.remove(Int(packet.flow))
+  }
+
   if @flow_of(packet).is_empty() { @long_queues.swap_remove((packet.station, packet.flow)) }
+  if @count_at(packet.station, :ordinary) == 0 {
+    @allowances[packet.station] = 4 * Int(@settings.max_packet_size)
+  }
+}
+
+// One that isn't displaced has to be of the kind whose turn it is at its station.
+fn Model.hand_back_next(edit self, packet: Packet) {
+  expect @kinds[packet.id] == @next_kind_at(packet.station)
+  @hand_back(packet)
+}
+
+fn Model.use_allowance(edit self, packet: Packet) {
+  if @count_at(packet.station, :ordinary) == 0 { return }
+  change = Int(packet.size) * if @kinds[packet.id] is :game { -1 } else { 3 }
+  edit allowance = @allowances[packet.station]
+  allowance = min(allowance + change, 4 * Int(@settings.max_packet_size))
 }
 
 fn Model.check_rate(edit self, packet: Packet) {
@@ -103,7 +138,9 @@ fn Model.check_rate(edit self, packet: Packet) {
 
 fn Model.check_turn(edit self, packet: Packet) {
   @stations.check_sent(packet.station, packet.size)
-  if edit @flows[packet.station] is some(flows) { flows.check_sent(Int(packet.flow), packet.size) }
+  if edit @flows.get((packet.station, @kinds[packet.id])) is some(flows) {
+    flows.check_sent(Int(packet.flow), packet.size)
+  }
 }
 
 // A flow first loses a packet when its queue has been long for 100 ms, and then at least that
@@ -153,24 +190,36 @@ fn Model.offer(edit self, edit shaper: Shaper, packet: Packet, clock: Int) {
     return
   }
 
-  is_full = @count_at(packet.station) == @settings.queue_limit
+  kind: Kind = if @flow_of(packet).first() is some(earlier) {
+    @kinds[earlier.id]
+  } else if packet.is_marked {
+    :game
+  } else {
+    :ordinary
+  }
+
+  limit = if kind is :game { @settings.game_queue_limit } else { @settings.queue_limit }
+  is_full = @count_at(packet.station, kind) == limit
   match arrival {
     :queued => expect not is_full
     :displaced(older) => {
-      expect is_full and older.station == packet.station
-      expect @flow_of(older).size == @longest_at(packet.station) > 1
+      expect is_full and older.station == packet.station and @kinds[older.id] == kind
+      expect @flow_of(older).size == @longest_at(packet.station, kind) > 1
       @hand_back(older)
     }
     refusal => {
-      expect is_full and refusal == :queue_full and @longest_at(packet.station) == 1
+      expect is_full and refusal == :queue_full and @longest_at(packet.station, kind) == 1
       return
     }
   }
 
   @waiting.push(packet)
   @arrival_times[packet.id] = @now
+  @kinds[packet.id] = kind
   @stations.add(packet.station)
-  if edit @flows[packet.station] is some(flows) { flows.add(Int(packet.flow)) }
+  if edit @flows.get((packet.station, @kinds[packet.id])) is some(flows) {
+    flows.add(Int(packet.flow))
+  }
 }
 
 fn Model.ask(edit self, edit shaper: Shaper, clock: Int) {
@@ -178,13 +227,14 @@ fn Model.ask(edit self, edit shaper: Shaper, clock: Int) {
   @rate = @rate_when_asked(@now)
   match shaper.next(clock) {
     :send(packet) => {
-      @hand_back(packet)
+      @hand_back_next(packet)
+      @use_allowance(packet)
       @check_rate(packet)
       @check_turn(packet)
       @check_drop(packet, is_dropped: false)
     }
     :drop(packet) => {
-      @hand_back(packet)
+      @hand_back_next(packet)
       @check_drop(packet, is_dropped: true)
     }
     :wait_until(time) => @check_wait(shaper, time)
@@ -214,6 +264,7 @@ fn draw_settings(edit rng: random.Rng) -> Settings {
     max_packet_size: u32(full),
     burst: u32(full + draw(edit rng, [0, 500, 20 * full])),
     queue_limit: u32(draw(edit rng, [1, 3, 20, 20, 200])),
+    game_queue_limit: u32(draw(edit rng, [1, 3, 20, 100])),
   }
 }
 
@@ -243,8 +294,10 @@ fn draw_packet(edit rng: random.Rng, id: Int, settings: Settings, flow_counts: [
   }
 }
 
-test "random calls keep order, turns and the rate, and drop only what they should" (seed: u32) {
+// Each station marks a share of its packets, which is drawn from `percents_marked`.
+fn make_random_calls(seed: u32, percents_marked: [Int]) {
   var rng = random.new(seed)
+  marks = List.filled_by(most_members + 1, _ => draw(edit rng, percents_marked))
   settings = draw_settings(edit rng)
   flow_counts = List.filled_by(most_members + 1, _ => draw(edit rng, [1, 4, 4, 1000]))
   var shaper = Shaper.new(settings), model = Model.new(settings, flow_counts)
@@ -256,7 +309,9 @@ test "random calls keep order, turns and the rate, and drop only what they shoul
   for id in 0..1500 {
     choice = rng.below(100)
     if choice < arrivals {
-      model.offer(edit shaper, draw_packet(edit rng, id, settings, flow_counts), clock)
+      var packet = draw_packet(edit rng, id, settings, flow_counts)
+      packet.is_marked = rng.below(100) < marks[packet.station]
+      model.offer(edit shaper, packet, clock)
     } else if choice < 79 {
       model.ask(edit shaper, clock)
     } else if choice < 80 and rng.below(4) == 0 and model.heard_at is some(heard_at) {
@@ -271,12 +326,20 @@ test "random calls keep order, turns and the rate, and drop only what they shoul
       round_trip = 20_000 + rng.below(3) * rng.below(200_000)
       model.report(edit shaper, u8(rng.below(2)), u32(round_trip), clock)
     } else if shaper.discard() is some(packet) {
-      model.hand_back(packet)
+      model.hand_back_next(packet)
     }
 
     expect shaper.rate() == model.rate
   }
 
-  while shaper.discard() is some(packet) { model.hand_back(packet) }
+  while shaper.discard() is some(packet) { model.hand_back_next(packet) }
   expect model.waiting.is_empty()
+}
+
+test "random calls keep order, turns and the rate, and drop only what they should" (seed: u32) {
+  make_random_calls(seed, percents_marked: [0])
+}
+
+test "so do random calls with marks, which keep to each kind's room and turns too" (seed: u32) {
+  make_random_calls(seed, percents_marked: [0, 10, 50, 50, 100])
 }

@@ -1,0 +1,114 @@
+// The waiting packets of one station. Its game flows and its ordinary flows each have a room of
+// their own, and games go first for up to three quarters of whatever the station is sent.
+
+import ./packet { Kind, Packet }
+import ./room { Room }
+import ./units { Micros }
+
+// The most allowance that a station can have, in full packets.
+const allowance_packets = 4
+
+// The allowance that each ordinary byte gives back.
+const refund = 3
+
+pub type Station {
+  games: Room,
+  ordinary: Room,
+  // The game bytes that may still go before an ordinary packet. The last packet may overdraw it.
+  pub readonly allowance: Int,
+}
+  claim @games.max_packet_size() == @ordinary.max_packet_size() > 0
+  claim every id: u64 {
+    @games.packets(id).size == 0 or @ordinary.packets(id).size == 0
+  }
+  claim -Int(@games.max_packet_size()) < @allowance <= 4 * @games.max_packet_size()
+  claim if @ordinary.is_empty() { @allowance == 4 * @games.max_packet_size() }
+
+// The kind of a flow that has packets.
+pub spec fn Station.kind(self, id: u64) -> Kind {
+  if @games.packets(id).size > 0 { :game } else { :ordinary }
+}
+
+// A flow's waiting packets, oldest first.
+pub spec fn Station.packets(self, id: u64) -> [Packet] {
+  if @kind(id) is :game { @games.packets(id) } else { @ordinary.packets(id) }
+}
+
+pub spec fn Station.has_packets(self, kind: Kind) -> Bool {
+  not if kind is :game { @games.is_empty() } else { @ordinary.is_empty() }
+}
+
+// How far a flow has got among those of its kind, in bytes. The lowest that has packets goes next.
+pub spec fn Station.position(self, id: u64) -> Int {
+  if @kind(id) is :game { @games.position(id) } else { @ordinary.position(id) }
+}
+
+pub fn Station.new(max_packet_size: u32) -> Station {
+  require max_packet_size > 0
+
+  Station {
+    games: Room.new(max_packet_size),
+    ordinary: Room.new(max_packet_size),
+    allowance: allowance_packets * Int(max_packet_size),
+  }
+}
+
+pub fn Station.max_packet_size(self) -> u32 { @games.max_packet_size() }
+
+pub fn Station.is_empty(self) -> Bool { @games.is_empty() and @ordinary.is_empty() }
+
+pub fn Station.packet_count(self, kind: Kind) -> Int {
+  if kind is :game { @games.packet_count } else { @ordinary.packet_count }
+}
+
+// Returns the kind that a packet would have if it were added. Its mark only counts if its flow is
+// empty, or it could overtake that flow's earlier packets.
+pub fn Station.kind_of(self, packet: Packet) -> Kind {
+  is_game = if packet.is_marked { not @ordinary.has(packet.flow) } else { @games.has(packet.flow) }
+  if is_game { :game } else { :ordinary }
+}
+
+pub fn Station.add(edit self, packet: Packet, now: Micros) {
+  proved require packet.size <= @max_packet_size()
+
+  if @kind_of(packet) is :game { @games.add(packet, now) } else { @ordinary.add(packet, now) }
+}
+
+// Makes room for a packet of this kind, as `Room.shed` does.
+pub fn Station.shed(edit self, kind: Kind) -> Packet? {
+  if kind is :game { @games.shed() } else { @ordinary.shed() }
+}
+
+pub fn Station.is_game_next(self) -> Bool { not @games.is_empty() and @allowance > 0 }
+
+// Returns the packet whose turn it is.
+pub fn Station.first(self) -> Packet {
+  proved require not @is_empty()
+
+  if @is_game_next() { @games.first() } else { @ordinary.first() }
+}
+
+// Judges the packet whose turn it is, as it's about to leave.
+pub fn Station.should_drop_first(edit self, now: Micros) -> Bool {
+  proved require not @is_empty()
+
+  if @is_game_next() { @games.should_drop_first(now) } else { @ordinary.should_drop_first(now) }
+}
+
+// Removes the packet whose turn it is. It only counts toward the allowance and its flow's share if
+// it `is_sent`.
+pub fn Station.remove_first(edit self, is_sent: Bool) -> Packet {
+  proved require not @is_empty()
+
+  most = allowance_packets * Int(@max_packet_size())
+  is_game = @is_game_next()
+  packet = if is_game { @games.remove_first(is_sent) } else { @ordinary.remove_first(is_sent) }
+  if @ordinary.is_empty() {
+    @allowance = most
+  } else if is_sent {
+    size = Int(packet.size)
+    @allowance = if is_game { @allowance - size } else { min(@allowance + refund * size, most) }
+  }
+
+  packet
+}

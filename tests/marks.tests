@@ -1,0 +1,142 @@
+// What marking a packet does. A full packet takes a millisecond here, and times are in
+// microseconds.
+
+import /packet { Packet }
+import /settings { Settings, default_settings }
+import /shaper { Shaper }
+
+fn steady_settings(rate: Int = 12_000_000) -> Settings {
+  Settings { ..default_settings(31, rate, rate), max_packet_size: 1500, burst: 1500 }
+}
+
+fn plain(station: Int, flow: Int, size: Int = 1500, id: Int = 0) -> Packet {
+  Packet { id: u64(id), station: u16(station), flow: u64(flow), size: u32(size) }
+}
+
+fn marked(station: Int, flow: Int, size: Int = 1500, id: Int = 0) -> Packet {
+  Packet { ..plain(station, flow, size, id), is_marked: true }
+}
+
+// A caller that asks again at each time that it's given.
+type Router { shaper: Shaper, now: Int = 0, dropped: List<Packet> = [] }
+
+fn Router.new(settings: Settings = steady_settings()) -> Router {
+  Router { shaper: Shaper.new(settings) }
+}
+
+fn Router.offer(edit self, packet: Packet, count: Int = 1) {
+  for _ in 0..count { expect @shaper.enqueue(packet, @now) == :queued }
+}
+
+// Returns the next packet that's sent, and leaves `now` at the time that it left.
+fn Router.send(edit self) -> Packet {
+  loop {
+    match @shaper.next(@now) {
+      :send(packet) => return packet
+      :drop(packet) => @dropped.push(packet)
+      :wait_until(time) => @now = time
+      :idle => panic("too few packets were queued")
+    }
+  }
+}
+
+// Sends `count` packets, and writes G for each that's marked and O for each other.
+fn Router.send_marks(edit self, count: Int) -> Text {
+  var marks = ""
+  for _ in 0..count {
+    marks.add(if @send().is_marked { "G" } else { "O" })
+  }
+
+  marks
+}
+
+test "a marked packet goes before 200 new flows of its own station" {
+  var router = Router.new()
+  for flow in 0..200 { router.offer(plain(0, flow)) }
+  router.offer(marked(0, 200, size: 100))
+  expect router.send() == marked(0, 200, size: 100) and router.now == 0
+  expect router.send() == plain(0, 0) and router.now == 67
+}
+
+test "a flow's kind comes from the packet that found it empty, and each packet keeps its mark" {
+  var router = Router.new()
+  (a, b) = (plain(0, 1, size: 100, id: 1), marked(0, 1, size: 100, id: 2))
+  (c, d) = (marked(0, 2, size: 100, id: 3), plain(0, 2, size: 100, id: 4))
+  for packet in [a, b, c, d] { router.offer(packet) }
+
+  is_shutdown = each(false, true)
+  for packet in [c, d, a, b] {
+    expect if is_shutdown { router.shaper.discard() == packet } else { router.send() == packet }
+  }
+
+  // Now that they've been empty, the flows can change kinds.
+  for packet in [d, b] { router.offer(packet) }
+  for packet in [b, d] { expect router.send() == packet }
+}
+
+test "a marked upload leaves its station's other flows a quarter" {
+  var router = Router.new()
+  router.offer(plain(0, 1), count: 20)
+  router.offer(marked(0, 2), count: 20)
+  expect router.send_marks(13) == "GGGGOGGGOGGGO"
+}
+
+test "the allowance is whole whenever no ordinary packet is waiting" {
+  var router = Router.new()
+  router.offer(marked(0, 2), count: 30)
+  expect router.send_marks(6) == "GGGGGG"
+  for _ in 0..2 {
+    router.offer(plain(0, 1, size: 1))
+    expect router.send_marks(5) == "GGGGO"
+  }
+}
+
+test "an overdrawn allowance has to be earned back, and no more than four packets are saved" {
+  var router = Router.new()
+  router.offer(plain(0, 1, size: 100), count: 100)
+  expect router.send_marks(10) == "O".repeat(10)
+  router.offer(marked(0, 2, size: 1400), count: 10)
+  expect router.send_marks(16) == "GGGGGOOOOGOOOOOG"
+}
+
+test "a game flow whose queue stays long loses packets, which use no allowance" {
+  var router = Router.new(Settings { ..steady_settings(), game_queue_limit: 1000 })
+  router.offer(plain(0, 1), count: 1000)
+  router.offer(marked(0, 2), count: 1000)
+  expect router.send_marks(601) == "G" + "GGGO".repeat(150)
+  expect router.dropped.has(marked(0, 2)) and router.dropped.has(plain(0, 1))
+}
+
+test "each kind has a room of its own" {
+  var router = Router.new(Settings { ..steady_settings(), queue_limit: 3, game_queue_limit: 2 })
+  for flow in 0..3 { router.offer(plain(0, flow)) }
+  expect router.shaper.enqueue(plain(0, 3), 0) == :queue_full
+  for id in 0..2 { router.offer(marked(0, 4, id: id)) }
+  expect router.shaper.enqueue(marked(0, 4, id: 2), 0) == :displaced(marked(0, 4, id: 0))
+
+  // The game's flow is the longest, but only a packet of its own kind can displace from it.
+  expect router.shaper.enqueue(plain(0, 3), 0) == :queue_full
+  expect router.shaper.enqueue(marked(0, 0), 0) == :queue_full
+
+  for packet in [marked(0, 4, id: 1), marked(0, 4, id: 2), plain(0, 0), plain(0, 1), plain(0, 2)] {
+    expect router.shaper.discard() == packet
+  }
+
+  expect router.shaper.discard() is none
+}
+
+test "a full room of one-packet game flows refuses more, and leaves the uploads alone" {
+  var router = Router.new(Settings { ..steady_settings(), game_queue_limit: 2 })
+  router.offer(plain(0, 9), count: 5)
+  for flow in 0..2 { router.offer(marked(0, flow)) }
+  expect router.shaper.enqueue(each(marked(0, 2), plain(0, 1)), 0) == :queue_full
+  router.offer(marked(0, 9))
+}
+
+test "the rate rises while a game packet waits for it" {
+  var router = Router.new(default_settings(1, min_rate: 1, max_rate: 20_000_000))
+  router.offer(marked(0, 0), count: 10)
+  expect router.send_marks(2) == "GG" and router.shaper.next(0) is :wait_until(_)
+  for ping in 1..=600 { router.shaper.report_round_trip(0, 30_000, ping * 50_000) }
+  expect router.shaper.next(30_000_000) is :send(_)
+}
