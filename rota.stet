@@ -5,36 +5,71 @@
 // it's served, and the lowest position goes next. The front is the highest position that has had a
 // turn. A member that comes back from a rest starts up to one full packet behind the front, so one
 // that uses less than its share goes before all those that keep the line busy.
+//
+// A member may be given a lead for one turn, which counts it as four full packets further back.
+// Such a turn only moves the front to the lowest position that's waiting, so a lead is used up by
+// getting ahead of the others, and not by being served alone.
 
 import ./units { add_bytes }
 
 // A member's place in the line. The ticket breaks ties, in the order of arrival.
 type Turn { position: Int, ticket: Int, member: u64 }
 
-type Account { position: Int, is_waiting: Bool }
+type Account { position: Int, is_waiting: Bool, has_lead: Bool = false }
+
+// How far a lead goes, in full packets.
+const lead_packets = 4
 
 pub type Rota {
   pub readonly max_size: u32,
   front: Int = 0,
   line: Heap<Turn> = Heap(),
+  // Each member with a lead has a second turn here.
+  leaders: Heap<Turn> = Heap(),
+  // Those who were served as leaders, and whose old turn is still in the line. A heap can only give
+  // up its first, so that turn is replaced when it gets there.
+  outdated: Set<u64> = Set(),
   // A resting member keeps its position, or it could get a new head start with every packet.
   accounts: Map<u64, Account> = Map(),
   tickets_given: Int = 0,
   front_at_last_sweep: Int = 0,
 }
-  claim is_heap(@line.items(), goes_before)
-  // The line has one turn for each waiting member, at that member's position.
-  claim every turn in @line.items() {
-    @accounts.get(turn.member) == Account { position: turn.position, is_waiting: true }
+  claim is_line_of(@line, @accounts, @outdated)
+  claim @line.peek() is none or not @outdated.has(@line.items()[0].member)
+  claim is_heap(@leaders.items(), goes_before)
+  claim every turn in @leaders.items() {
+    @accounts.get(turn.member)
+      == Account { position: turn.position, is_waiting: true, has_lead: true }
   }
   claim every member: u64 {
-    @line.items().count(turn => turn.member == member) == if @is_waiting(member) { 1 } else { 0 }
+    @leaders.items().count(turn => turn.member == member) == if @has_lead(member) { 1 } else { 0 }
   }
   claim 0 <= @front_at_last_sweep <= @front
-  claim every _, account in @accounts { account.position <= @front + @max_size }
+  claim every _, account in @accounts { account.position <= @front + 5 * @max_size }
+
+// The line has one turn for each member that's waiting or outdated. It's at that member's position,
+// or before it if it's outdated.
+spec fn is_line_of(line: Heap<Turn>, accounts: Map<u64, Account>, outdated: Set<u64>) -> Bool {
+  is_heap(line.items(), goes_before)
+    and every turn in line.items() {
+      accounts.get(turn.member) is some(account)
+        and turn.position <= account.position
+        and (outdated.has(turn.member)
+          or (account.is_waiting and turn.position == account.position))
+    }
+    and every member: u64 {
+      spec is_waiting = accounts.get(member) is some(account) and account.is_waiting
+      line.items().count(turn => turn.member == member)
+        == if is_waiting or outdated.has(member) { 1 } else { 0 }
+    }
+}
 
 pub spec fn Rota.is_waiting(self, member: u64) -> Bool {
   @accounts.get(member) is some(account) and account.is_waiting
+}
+
+pub spec fn Rota.has_lead(self, member: u64) -> Bool {
+  @accounts.get(member) is some(account) and account.has_lead
 }
 
 // This many resting members are always remembered, so that a quiet rota is seldom swept.
@@ -45,6 +80,11 @@ pub spec fn Rota.position(self, member: u64) -> Int {
   head_start = @front - @max_size
   account = @accounts.get(member) else return head_start
   if account.is_waiting { account.position } else { max(account.position, head_start) }
+}
+
+// Where a member counts as being when turns are given out.
+pub spec fn Rota.rank(self, member: u64) -> Int {
+  @position(member) - if @has_lead(member) { 4 * @max_size } else { 0 }
 }
 
 // No waiting member has been left more than a head start behind. Only a sweep can end this.
@@ -70,16 +110,20 @@ pub fn Rota.new(max_size: u32) -> Rota {
 pub fn Rota.first(self) -> u64? {
   claim if result is some(member) { @is_waiting(member) }
   claim if result is some(member) {
-    every other: u64 {
-      not @is_waiting(other) or @position(member) <= @position(other)
-    }
+    every other: u64 { not @is_waiting(other) or @rank(member) <= @rank(other) }
   }
 
   claim if result is none {
     every member: u64 { not @is_waiting(member) }
   }
 
-  @line.peek()?.member
+  if @is_leader_first() { @leaders.peek()?.member } else { @line.peek()?.member }
+}
+
+fn Rota.is_leader_first(self) -> Bool {
+  leader = @leaders.peek() else return false
+  lowest = @line.peek() else never
+  leader.position - lead_packets * Int(@max_size) <= lowest.position
 }
 
 // Puts a member in the line, unless it's there already.
@@ -98,7 +142,21 @@ pub fn Rota.join(edit self, member: u64) {
   if account.is_waiting { return }
 
   account = Account { position: max(account.position, head_start), is_waiting: true }
+  if @outdated.has(member) { return }
+
   @line.push(Turn { position: account.position, ticket: @tickets_given, member }, goes_before)
+  @tickets_given += 1
+}
+
+// Gives a waiting member a lead until its next turn ends, unless it has one already.
+pub fn Rota.give_lead(edit self, member: u64) {
+  proved require @is_waiting(member)
+
+  edit account = @accounts[member]
+  if account.has_lead { return }
+
+  account.has_lead = true
+  @leaders.push(Turn { position: account.position, ticket: @tickets_given, member }, goes_before)
   @tickets_given += 1
 }
 
@@ -144,15 +202,38 @@ pub fn Rota.end_turn(edit self, bytes: u32, has_more: Bool) {
     }
   }
 
-  turn = @line.pop(goes_before) else never
-  prove @line.items().count(other => other.member == turn.member) == 0
-  prove every other in @line.items() { other.member != turn.member }
+  is_leader = @is_leader_first()
+  @front = max(@front, @line.peek()?.position else never)
+  turn = (if is_leader { @leaders.pop(goes_before) } else { @line.pop(goes_before) }) else never
   position = add_bytes(turn.position, bytes)
-  @front = max(@front, turn.position)
   @accounts[turn.member] = Account { position, is_waiting: has_more }
-  if has_more {
+  if is_leader {
+    @outdated.add(turn.member)
+  } else if has_more {
     @line.push(Turn { position, ticket: @tickets_given, member: turn.member }, goes_before)
     @tickets_given += 1
+  }
+
+  update_first(edit @line, @accounts, edit @outdated)
+}
+
+// Replaces outdated turns until the first in the line is the lowest that's waiting.
+fn update_first(edit line: Heap<Turn>, accounts: Map<u64, Account>, edit outdated: Set<u64>) {
+  proved require is_line_of(line, accounts, outdated)
+
+  claim is_line_of(line, accounts, outdated)
+  claim line.peek() is none or not outdated.has(line.items()[0].member)
+
+  while line.peek() is some(first) and outdated.has(first.member) {
+    invariant is_line_of(line, accounts, outdated)
+    decreases outdated.size
+
+    turn = line.pop(goes_before) else never
+    outdated.swap_remove(turn.member)
+    account = accounts[turn.member]
+    if account.is_waiting {
+      line.push(Turn { ..turn, position: account.position }, goes_before)
+    }
   }
 }
 
@@ -167,7 +248,7 @@ pub fn Rota.sweep(edit self) {
 
   if @accounts.size < 2 * @line.size + spare_accounts { return }
 
-  @accounts.retain((_, account) => account.is_waiting)
+  @accounts.retain((member, account) => account.is_waiting or @outdated.has(member))
 
   // Turns behind the front don't move it, so an endless stream of newcomers would otherwise keep
   // all the rest waiting.

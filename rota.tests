@@ -101,3 +101,36 @@ test "sweeping doesn't put the last of a waiting crowd behind the first's second
 
   expect serve(edit rota, List.filled(1000, u32(full)), 1000).all(total => total == full)
 }
+
+// Serves member 0 with a lead for as long as it's first, and returns how many turns it had.
+fn use_lead(edit rota: Rota) -> Int {
+  var turns = 0
+  loop {
+    rota.give_lead(0)
+    if rota.first() != 0 { return turns }
+    rota.end_turn(full, has_more: true)
+    turns += 1
+  }
+}
+
+test "a lead is used up by getting ahead, and is earned back as the others are served" {
+  var rota = rota_of([1, 0])
+  expect use_lead(edit rota) == 5
+  for _ in 0..10 {
+    rota.end_turn(full, has_more: true)
+    expect use_lead(edit rota) == 1
+  }
+}
+
+test "turns that are taken with a lead don't fill the line" {
+  var rota = rota_of([1])
+  for _ in 0..1000 {
+    rota.join(0)
+    rota.give_lead(0)
+    rota.end_turn(1, has_more: false)
+  }
+
+  expect rota.line.size == 2 and rota.first() == 1
+  rota.end_turn(full, has_more: false)
+  expect rota.first() is none
+}

@@ -43,7 +43,8 @@ pub type Step =
 pub type Shaper {
   pub readonly settings: Settings,
   stations: List<Station>,
-  // The stations that have packets. It's told of bytes and never of flows.
+  // The stations that have packets. It's told of bytes, and of whose next packet is a game packet,
+  // but never of flows.
   rota: Rota,
   pub readonly pacer: Pacer,
   // Its rate is the pacer's, except during a probe.
@@ -60,6 +61,9 @@ pub type Shaper {
   claim @stations.size == @settings.station_count and @rota.is_level()
   claim every number: u64 {
     @rota.is_waiting(number) == (number < @stations.size and not @stations[number].is_empty())
+  }
+  claim every number: u64 {
+    @rota.has_lead(number) == (number < @stations.size and @stations[number].is_game_next())
   }
   claim every station in @stations {
     station.max_packet_size() == @rota.max_size
@@ -146,6 +150,7 @@ export fn Shaper.enqueue(edit self, packet: Packet, now: Micros) -> Arrival {
 
   station.add(packet, @pacer.now)
   @rota.join(packet.station)
+  if station.is_game_next() { @rota.give_lead(packet.station) }
   arrival
 }
 
@@ -286,6 +291,7 @@ fn Shaper.remove_first(edit self, is_sent: Bool) -> Packet {
   packet = station.remove_first(is_sent)
   bytes = if is_sent { packet.size } else { 0 }
   @rota.end_turn(bytes, has_more: not station.is_empty())
+  if station.is_game_next() { @rota.give_lead(number) }
   @pacer.spend(bytes)
   @speed.count_sent(bytes)
   packet

@@ -40,6 +40,21 @@ fn Router.send(edit self) -> Packet {
   }
 }
 
+// Sends whatever is due before `time`, and returns each packet with the time that it left.
+fn Router.run_until(edit self, time: Int) -> List<(Packet, Int)> {
+  var sent = List<(Packet, Int)>()
+  while @now < time {
+    match @shaper.next(@now) {
+      :send(packet) => sent.push((packet, @now))
+      :drop(packet) => @dropped.push(packet)
+      :wait_until(later) => @now = min(later, time)
+      :idle => @now = time
+    }
+  }
+
+  sent
+}
+
 // Sends `count` packets, and writes G for each that's marked and O for each other.
 fn Router.send_marks(edit self, count: Int) -> Text {
   var marks = ""
@@ -139,4 +154,55 @@ test "the rate rises while a game packet waits for it" {
   expect router.send_marks(2) == "GG" and router.shaper.next(0) is :wait_until(_)
   for ping in 1..=600 { router.shaper.report_round_trip(0, 30_000, ping * 50_000) }
   expect router.shaper.next(30_000_000) is :send(_)
+}
+
+test "a marked packet doesn't wait for its station's turn on the line" {
+  var router = Router.new()
+  for station in 0..20 { router.offer(plain(station, 0), count: 4) }
+  _ = router.send_marks(20)
+  expect router.send() == plain(0, 0) and router.now == 20_000
+  router.offer(marked(0, 1, size: 100))
+  expect router.send() == marked(0, 1, size: 100) and router.now == 20_067
+}
+
+test "marking everything buys four earlier turns, and no more of the line" {
+  var router = Router.new()
+  router.offer(plain(1, 0), count: 30)
+  for flow in 0..30 { router.offer(marked(0, flow)) }
+  marks = router.send_marks(44)
+  expect marks.starts_with("GGGG") and marks[..24].count("G") == 14 and marks.count("G") == 24
+}
+
+test "playing on a quiet line uses none of the lead" {
+  var router = Router.new(steady_settings(2_000_000)), sent = List<(Packet, Int)>()
+  for time in 0..3_000_000 by 8000 {
+    if time % 16_000 == 0 { router.offer(marked(30, 0, size: 100, id: time)) }
+    if time == 1_000_000 {
+      for station in 0..30 { router.offer(plain(station, 0), count: 20) }
+    }
+
+    sent.append(router.run_until(time + 8000))
+  }
+
+  waits = sent.filter(((packet, _)) => packet.is_marked).map(((packet, at)) => at - Int(packet.id))
+  expect waits.size == 188 and waits.all(wait => wait <= 1000)
+}
+
+test "an unmarked player goes before ordinary uploads, however far a marked one has got ahead" {
+  var router = Router.new()
+  for station in 0..10 { router.offer(plain(station, 0), count: 10) }
+  router.offer(marked(10, 0), count: 10)
+  _ = router.send_marks(each(16..40))
+  router.offer(plain(30, 0, size: 100))
+  expect router.send() == plain(30, 0, size: 100)
+}
+
+test "a game packet that's past its station's allowance has no lead" {
+  var router = Router.new()
+  router.offer(plain(0, 0))
+  router.offer(marked(0, 1), count: 4)
+  expect router.send_marks(4) == "GGGG"
+  router.offer(marked(0, 1, size: 100))
+  router.offer(plain(1, 0))
+  expect router.send() == plain(1, 0)
 }

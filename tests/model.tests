@@ -136,8 +136,8 @@ fn Model.check_rate(edit self, packet: Packet) {
   }
 }
 
-fn Model.check_turn(edit self, packet: Packet) {
-  @stations.check_sent(packet.station, packet.size)
+fn Model.check_turn(edit self, packet: Packet, games_next: [Int]) {
+  @stations.check_sent(packet.station, packet.size, games_next)
   if edit @flows.get((packet.station, @kinds[packet.id])) is some(flows) {
     flows.check_sent(Int(packet.flow), packet.size)
   }
@@ -216,7 +216,7 @@ fn Model.offer(edit self, edit shaper: Shaper, packet: Packet, clock: Int) {
   @waiting.push(packet)
   @arrival_times[packet.id] = @now
   @kinds[packet.id] = kind
-  @stations.add(packet.station)
+  @stations.add(packet.station, is_game: kind is :game)
   if edit @flows.get((packet.station, @kinds[packet.id])) is some(flows) {
     flows.add(Int(packet.flow))
   }
@@ -227,10 +227,12 @@ fn Model.ask(edit self, edit shaper: Shaper, clock: Int) {
   @rate = @rate_when_asked(@now)
   match shaper.next(clock) {
     :send(packet) => {
+      stations = List.filled_by(@settings.station_count, station => station)
+      games_next = stations.filter(station => @next_kind_at(station) is :game)
       @hand_back_next(packet)
       @use_allowance(packet)
       @check_rate(packet)
-      @check_turn(packet)
+      @check_turn(packet, games_next)
       @check_drop(packet, is_dropped: false)
     }
     :drop(packet) => {

@@ -8,20 +8,23 @@ type Pairs = [[Int; most_members]; most_members]
 pub type Turns {
   full: Int,
   packet_counts: [Int; most_members] = [0; most_members],
+  // Whether each has ever had a game packet, which may have taken it four full packets ahead.
+  has_played: [Bool; most_members] = [false; most_members],
   // `lead[a][b]` is the most that a has been sent beyond b, over any time up to now in which b has
   // always had packets waiting.
   lead: Pairs = [[0; most_members]; most_members],
   // `saved[a][b]` is what b has been sent beyond a since b last had no packets. It starts two full
-  // packets short, and stops at one.
+  // packets short, or six if a has played, and stops at one.
   saved: Pairs = [[0; most_members]; most_members],
 }
 
 pub fn Turns.new(full: Int) -> Turns { Turns { full } }
 
-pub fn Turns.add(edit self, member: Int) {
+pub fn Turns.add(edit self, member: Int, is_game: Bool = false) {
+  if is_game { @has_played[member] = true }
   if @packet_counts[member] == 0 {
     for other in 0..most_members {
-      (@lead[other][member], @saved[other][member]) = (0, -2 * @full)
+      (@lead[other][member], @saved[other][member]) = (0, -@most_ahead(other))
     }
   }
 
@@ -30,7 +33,12 @@ pub fn Turns.add(edit self, member: Int) {
 
 pub fn Turns.remove(edit self, member: Int) { @packet_counts[member] -= 1 }
 
-pub fn Turns.check_sent(edit self, sender: Int, size: Int) {
+fn Turns.most_ahead(self, member: Int) -> Int {
+  (if @has_played[member] { 6 } else { 2 }) * @full
+}
+
+// `games_next` lists the members whose next packet was a game packet when this one was chosen.
+pub fn Turns.check_sent(edit self, sender: Int, size: Int, games_next: [Int] = []) {
   for other in 0..most_members {
     if other == sender { continue }
     is_waiting = @packet_counts[other] > 0
@@ -38,10 +46,13 @@ pub fn Turns.check_sent(edit self, sender: Int, size: Int) {
     // Shares are even.
     @lead[other][sender] = max(@lead[other][sender] - size, 0)
     @lead[sender][other] = if is_waiting { @lead[sender][other] + size } else { 0 }
-    expect @lead[sender][other] <= 4 * @full
+    expect @lead[sender][other] <= @most_ahead(sender) + @most_ahead(other)
 
-    // One that has used less than the sender would have gone first.
-    expect not is_waiting or @saved[other][sender] <= 0
+    // One that has used less than the sender would have gone first. A game counts as four full
+    // packets less.
+    edge =
+      games_next.count(member => member == other) - games_next.count(member => member == sender)
+    expect not is_waiting or @saved[other][sender] + edge * 4 * @full <= 0
     @saved[other][sender] = min(@saved[other][sender] + size, @full)
     @saved[sender][other] -= size
   }
