@@ -58,7 +58,8 @@ pub fn Room.max_packet_size(self) -> u32 { @rota.max_size }
 
 pub fn Room.is_empty(self) -> Bool { @flows.is_empty() }
 
-pub fn Room.has(self, id: u64) -> Bool { @flows.has(id) }
+// The room is usually empty, and then there's no need to hash the id.
+pub fn Room.has(self, id: u64) -> Bool { not @is_empty() and @flows.has(id) }
 
 pub fn Room.add(edit self, packet: Packet, now: Micros) {
   proved require packet.size <= @max_packet_size()

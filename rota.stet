@@ -142,7 +142,7 @@ pub fn Rota.join(edit self, member: u64) {
   if account.is_waiting { return }
 
   account = Account { position: max(account.position, head_start), is_waiting: true }
-  if @outdated.has(member) { return }
+  if not @outdated.is_empty() and @outdated.has(member) { return }
 
   @line.push(Turn { position: account.position, ticket: @tickets_given, member }, goes_before)
   @tickets_given += 1
@@ -214,7 +214,7 @@ pub fn Rota.end_turn(edit self, bytes: u32, has_more: Bool) {
     @tickets_given += 1
   }
 
-  update_first(edit @line, @accounts, edit @outdated)
+  if not @outdated.is_empty() { update_first(edit @line, @accounts, edit @outdated) }
 }
 
 // Replaces outdated turns until the first in the line is the lowest that's waiting.
