@@ -1,6 +1,6 @@
-// A simulated cafe, whose shaper has rates from 2 to 20 Mbit/s. Four stations only play and the
-// rest upload, through a modem that sends in order and drops what doesn't fit its buffer. Times are
-// in microseconds, and speeds in bits per second.
+// A simulated cafe, whose shaper has rates from 2 to 20 Mbit/s. Unless it says otherwise, four
+// stations only play and the rest upload, through a modem that sends in order and drops what
+// doesn't fit its buffer. Times are in microseconds, and speeds in bits per second.
 
 import random
 import /packet { Packet }
@@ -22,6 +22,12 @@ pub data Cafe {
   buffer: Int,
   // How many uploads each station has. They slow down on loss.
   uploads: List<Int>,
+  // If so, nobody only plays. The one game is marked, and is on the first station of `uploads`.
+  has_marked_game: Bool = false,
+  // The speed at which that player also floods, with a new flow for each packet.
+  flood: Int = 0,
+  // A station that marks its uploads.
+  cheat: Int? = none,
   // The speed of one more station's stream, which ignores loss.
   stream: Int = 0,
   // The pings go to each of this many servers in turn, and each is 10 ms further than the last.
@@ -58,7 +64,7 @@ pub fn draw(edit rng: random.Rng, choices: [Int]) -> Int { choices[rng.below(cho
 
 pub fn draw_route(edit rng: random.Rng) -> Int { (10 + rng.below(140)) * ms }
 
-const players = 4
+const game_gap = 16 * ms
 const game_size = 100
 const ping_size = 64
 const stream_size = 1400
@@ -73,7 +79,7 @@ type Reply { due: Int, packet: Packet, is_lost: Bool }
 type InModem { last_bit: Int, packet: Packet }
 
 // A packet's id is the time that it was made, and its size shows its kind. An upload's flow is its
-// place in `uploads`, and a ping's is its server.
+// place in `uploads`, and a ping's is its server. The flows of a game and a flood come after those.
 type Run {
   cafe: Cafe,
   shaper: Shaper,
@@ -85,6 +91,7 @@ type Run {
   bits_carried: Int = 0,
   replies: Heap<Reply> = Heap(),
   stream_sent: Int = 0,
+  flood_sent: Int = 0,
   was_heard: Bool = false,
 
   // These count from when the measuring starts.
@@ -118,10 +125,15 @@ pub fn Cafe.measure(self, start: Int, end: Int) -> Outcome {
     games_dropped: run.games_dropped,
     longest_game_wait: run.longest_game_wait,
     percent_used: 100 * 8 * run.bytes.sum() / capacity,
-    speeds: run.bytes[players..].map(bytes => bytes * 8 * second / (end - start)),
+    speeds: run.bytes[@players()..].map(bytes => bytes * 8 * second / (end - start)),
     longest_at_min_rate,
     was_heard: run.was_heard,
   }
+}
+
+// How many stations only play.
+fn Cafe.players(self) -> Int {
+  if @has_marked_game { 0 } else { 4 }
 }
 
 fn Cafe.phase_at(self, time: Int) -> Phase {
@@ -129,7 +141,7 @@ fn Cafe.phase_at(self, time: Int) -> Phase {
 }
 
 fn Run.new(cafe: Cafe) -> Run {
-  station_count = players + cafe.uploads.size + 1
+  station_count = cafe.players() + cafe.uploads.size + 1
   var run = Run {
     cafe,
     shaper: Shaper.new(Settings {
@@ -144,7 +156,7 @@ fn Run.new(cafe: Cafe) -> Run {
   }
 
   for index, count in cafe.uploads {
-    for _ in 0..count { run.uploads.push(Upload { station: players + index }) }
+    for _ in 0..count { run.uploads.push(Upload { station: cafe.players() + index }) }
   }
 
   for flow in 0..run.uploads.size { run.fill_window(flow) }
@@ -157,8 +169,13 @@ fn Run.tick(edit self) {
     @hear(@replies.pop(is_sooner) else never)
   }
 
-  game_gap = second / games_per_second
-  if @now % game_gap == 0 { @offer(@now / game_gap % players, 0, game_size) }
+  gap = if @cafe.has_marked_game { game_gap } else { second / games_per_second }
+  if @now % gap == 0 { @offer(@now % game_gap / gap, @uploads.size, game_size) }
+  while @flood_sent * stream_size * 8 * second < @cafe.flood * @now {
+    @flood_sent += 1
+    @offer(0, @uploads.size + @flood_sent, stream_size)
+  }
+
   while @stream_sent * stream_size * 8 * second < @cafe.stream * @now {
     @offer(@bytes.size - 1, 0, stream_size)
     @stream_sent += 1
@@ -218,7 +235,8 @@ fn Run.fill_window(edit self, flow: Int) {
 }
 
 fn Run.new_packet(self, station: Int, flow: Int, size: Int) -> Packet {
-  Packet { id: u64(@now), station: u16(station), flow: u64(flow), size: u32(size) }
+  is_marked = (size == game_size and @cafe.has_marked_game) or @cafe.cheat == station
+  Packet { id: u64(@now), station: u16(station), flow: u64(flow), size: u32(size), is_marked }
 }
 
 fn Run.offer(edit self, station: Int, flow: Int, size: Int) {

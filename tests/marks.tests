@@ -4,6 +4,7 @@
 import /packet { Packet }
 import /settings { Settings, default_settings }
 import /shaper { Shaper }
+import ./cafe { Cafe, Phase, ms, second }
 
 fn steady_settings(rate: Int = 12_000_000) -> Settings {
   Settings { ..default_settings(31, rate, rate), max_packet_size: 1500, burst: 1500 }
@@ -205,4 +206,34 @@ test "a game packet that's past its station's allowance has no lead" {
   router.offer(marked(0, 1, size: 100))
   router.offer(plain(1, 0))
   expect router.send() == plain(1, 0)
+}
+
+// Station 0 plays a marked game on a steady line.
+fn cafe_with(uploads: [Int]) -> Cafe {
+  phases: List<Phase> = [Phase { start: 0, speed: 5_000_000 }]
+  Cafe { phases, buffer: 400_000, uploads, has_marked_game: true }
+}
+
+fn expect_quick_and_fair(cafe: Cafe) {
+  outcome = cafe.measure(60 * second, 120 * second)
+  expect outcome.median_lag < 10 * ms and outcome.nine_in_ten_lag < 30 * ms
+  expect outcome.games_lost == 0 and outcome.percent_used >= 85
+  (player, other) = (outcome.speeds[0], outcome.speeds[1])
+  expect 10 * max(player, other) <= 11 * min(player, other)
+}
+
+test "a marked game is quick on one of twenty uploading PCs" {
+  expect_quick_and_fair(cafe_with(List.filled(20, 2)))
+}
+
+test "a marked game is quick beside 200 uploads on its own PC" {
+  expect_quick_and_fair(cafe_with([200, 1]))
+}
+
+test "a marked game loses nothing to its own PC's flood of new flows" {
+  expect_quick_and_fair(Cafe { ..cafe_with([0, 1]), flood: 15_000_000 })
+}
+
+test "a PC that marks its uploads gets no more of the line, and doesn't slow a marked game" {
+  expect_quick_and_fair(Cafe { ..cafe_with([8, 8]), cheat: 1 })
 }
