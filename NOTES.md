@@ -34,7 +34,9 @@ None.
   one, and each ordinary byte sent gives three back, up to those four packets.
 - A station whose next packet is a game packet counts as having been sent four full packets fewer,
   from the moment that it arrives, and wins a tie. It uses up that lead only by getting ahead of
-  stations that are waiting, and earns it back as they're served.
+  stations that are waiting, and earns it back as they're served. Game packets that it's sent alone
+  earn none back while more are waiting. It's all back when it's alone and is sent an ordinary
+  packet, or its last.
 - A dropped packet uses no allowance, lead or share.
 - A flow or a station is light if it uses less than its share. It may go first for up to one full
   packet's bytes, and earns that back as the others are served.

@@ -7,8 +7,8 @@
 // that uses less than its share goes before all those that keep the line busy.
 //
 // A member may be given a lead for one turn, which counts it as four full packets further back.
-// Such a turn only moves the front to the lowest position that's waiting, so a lead is used up by
-// getting ahead of the others, and not by being served alone.
+// Such a turn moves the front no further than the lowest position that's waiting, so a lead is used
+// up by getting ahead of the others, and not by being served alone.
 
 import ./units { add_bytes }
 
@@ -203,7 +203,12 @@ pub fn Rota.end_turn(edit self, bytes: u32, has_more: Bool) {
   }
 
   is_leader = @is_leader_first()
-  @front = max(@front, @line.peek()?.position else never)
+  lowest = @line.peek()?.position else never
+
+  // A leader that stays busy keeps its distance from the front, or an upload could get a whole new
+  // lead each time that the others pause.
+  reached = if is_leader and has_more { min(lowest, add_bytes(@front, bytes)) } else { lowest }
+  @front = max(@front, reached)
   turn = (if is_leader { @leaders.pop(goes_before) } else { @line.pop(goes_before) }) else never
   position = add_bytes(turn.position, bytes)
   @accounts[turn.member] = Account { position, is_waiting: has_more }

@@ -174,6 +174,28 @@ test "marking everything buys four earlier turns, and no more of the line" {
   expect marks.starts_with("GGGG") and marks[..24].count("G") == 14 and marks.count("G") == 24
 }
 
+test "a marked upload doesn't get a new lead each time that another station pauses" {
+  var router = Router.new()
+  router.offer(marked(0, 0), count: 60)
+  expect router.send_marks(10) == "G".repeat(10)
+  router.offer(plain(1, 0))
+  expect router.send_marks(10) == "GGGOGGGGGG"
+  for _ in 0..5 {
+    router.offer(plain(1, 0))
+    expect router.send_marks(6) == "OGGGGG"
+  }
+}
+
+test "a station that got ahead has its whole lead again once the line has been idle" {
+  var router = Router.new()
+  router.offer(plain(1, 0))
+  router.offer(marked(0, 0), count: 7)
+  expect router.send_marks(8) == "GGGGGOGG"
+  router.offer(plain(1, 0))
+  router.offer(marked(0, 0), count: 3)
+  expect router.send_marks(4) == "GGGO"
+}
+
 test "playing on a quiet line uses none of the lead" {
   var router = Router.new(steady_settings(2_000_000)), sent = List<(Packet, Int)>()
   for time in 0..3_000_000 by 8000 {
@@ -236,4 +258,12 @@ test "a marked game loses nothing to its own PC's flood of new flows" {
 
 test "a PC that marks its uploads gets no more of the line, and doesn't slow a marked game" {
   expect_quick_and_fair(Cafe { ..cafe_with([8, 8]), cheat: 1 })
+}
+
+test "marking its uploads doesn't help a PC against a lone upload, whose queue often empties" {
+  phases: List<Phase> = [Phase { start: 0, speed: 5_000_000, route: 150 * ms }]
+  cafe = Cafe { ..cafe_with([1, 30]), phases }
+  honest = cafe.measure(60 * second, 120 * second).speeds[1]
+  cheating = Cafe { ..cafe, cheat: 1 }.measure(60 * second, 120 * second).speeds[1]
+  expect 100 * cheating <= 102 * honest
 }
