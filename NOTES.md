@@ -1,7 +1,11 @@
 # Notes
 
 ## Open questions about the spec
-None.
+- Should a game keep its place when many PCs start marked uploads at the same moment? Each gets its
+  four early packets, and that holds up the ordinary packets which refill a player's allowance. So
+  rule 11 can fail once, for a player who also uploads. In a cafe of 30 it took 20 such PCs, and a game
+  at over 40% of its share. The allowance is built as the owner gave it, since a larger one would take
+  from the quarter that's promised to a PC's other flows.
 
 ## Rules that must always hold
 1. Marking packets, or opening more flows, never earns a station a larger share. While a station has

@@ -1,10 +1,11 @@
 // What marking a packet does. A full packet takes a millisecond here, and times are in
 // microseconds.
 
+import random
 import /packet { Packet }
 import /settings { Settings, default_settings }
 import /shaper { Shaper }
-import ./cafe { Cafe, Phase, ms, second }
+import ./cafe { Cafe, Phase, draw, ms, second }
 
 fn steady_settings(rate: Int = 12_000_000) -> Settings {
   Settings { ..default_settings(31, rate, rate), max_packet_size: 1500, burst: 1500 }
@@ -228,6 +229,62 @@ test "a game packet that's past its station's allowance has no lead" {
   router.offer(marked(0, 1, size: 100))
   router.offer(plain(1, 0))
   expect router.send() == plain(1, 0)
+}
+
+// Station 0 plays a marked game at this `percent` of its share, while `flood` offers other packets.
+// Returns how many ordinary packets went while one of the game's was waiting.
+fn count_overtakes(stations: Int, size: Int, percent: Int, flood: fn(Int) -> List<Packet>) -> Int {
+  var router = Router.new(Settings { ..steady_settings(), queue_limit: 50 })
+  gap = (size * stations * 100 * ms).ceil_div(1500 * percent)
+  var waiting = 0, overtakes = 0
+  while router.now < 2 * second {
+    if router.now % gap == 0 {
+      router.offer(marked(0, 0, size))
+      waiting += 1
+    }
+
+    if router.now % ms == 0 {
+      for packet in flood(router.now / ms) {
+        if router.shaper.enqueue(packet, router.now) is :displaced(older) {
+          router.dropped.push(older)
+        }
+      }
+    }
+
+    until = min((router.now + 1).round_up(gap), (router.now + 1).round_up(ms))
+    for sent in router.run_until(until) {
+      if sent.0 == marked(0, 0, size) { waiting -= 1 }
+      if waiting > 0 and not sent.0.is_marked { overtakes += 1 }
+    }
+  }
+
+  expect not router.dropped.has(marked(0, 0, size))
+  overtakes
+}
+
+test "a steady game under half of its share goes before all floods, its own PC's too" (seed: u32) {
+  var rng = random.new(seed)
+  stations = 1 + rng.below(30)
+  size = draw(edit rng, [60, 100, 1500, 1 + rng.below(1500)])
+  percent = draw(edit rng, [49, 1 + rng.below(49)])
+
+  // Some of the stations flood at the start of each period, and their queues may empty in between.
+  period = 1 + rng.below(300)
+  overtakes = count_overtakes(stations, size, percent, time => {
+    var packets = List<Packet>()
+    if time % period != 0 { return packets }
+    for station in 0..stations {
+      flows = draw(edit rng, [1, 4, 1_000_000])
+      sizes = [1500, draw(edit rng, [1500, 1 + rng.below(1500)])]
+      for _ in 0..draw(edit rng, [0, 1, 3, 1 + period / 4]) {
+        packets.push(plain(station, 1 + rng.below(flows), draw(edit rng, sizes)))
+      }
+    }
+
+    packets
+  })
+
+  expect overtakes == 0
 }
 
 // Station 0 plays a marked game on a steady line.
