@@ -30,23 +30,24 @@ static void frame_arrived(Frame *frame, int64_t now) {
   }
 
   shaper_Packet packet = {.id = (uintptr_t)frame, .flow = frame->flow, .size = frame->size, .station = frame->station};
+  packet.is_marked = frame->port == GAME_PORT;
   shaper_Arrival arrival = shaper_Shaper_enqueue(&shaper, &packet, now);
   if (arrival.kind == shaper_Arrival_displaced) drop_frame(frame_of(arrival.displaced));
   else if (arrival.kind != shaper_Arrival_queued) drop_frame(frame);
   release(now);
 }
 
-static void ping_returned(int64_t round_trip, int64_t now) {
+static void ping_returned(int server, int64_t round_trip, int64_t now) {
   if (!is_shaping) return;
-  shaper_Shaper_report_round_trip(&shaper, 0, round_trip, now);
+  shaper_Shaper_report_round_trip(&shaper, server, round_trip, now);
   release(now);
 }
 
 static void run(const char *name) {
   while (world.now < (int64_t)PHASES * PHASE_LENGTH) {
-    // Pings go straight to the modem, so that they measure only the delay upstream. A real
-    // router pings at least two servers, since the rate falls to its lowest if none answers.
-    if (world.now % (50 * MS) == 0) send_frame(new_frame(PING, 0, PING_SIZE));
+    // Pings go straight to the modem, so that they measure only the delay upstream. They go to
+    // two servers in turn, since the rate falls to its lowest if none answers.
+    if (world.now % (50 * MS) == 0) send_frame(new_ping(world.now / (50 * MS) % SERVERS));
     if (world.now >= wake_at) release(world.now);
     run_customers();
     run_line();

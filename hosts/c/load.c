@@ -15,7 +15,7 @@ static void hand_back(bool *is_back, shaper_Packet packet) {
 }
 
 // Offers `overload` times what a gigabit line can carry, spread at random over stations and flows.
-static void run(const char *name, uint16_t stations, uint64_t flows, int overload) {
+static void run(const char *name, uint16_t stations, uint64_t flows, int overload, int percent_marked) {
   shaper_Settings settings = shaper_default_settings(stations, 1000000000, 1000000000);
   shaper_ShaperOrBadSettings made = shaper_Shaper_new(&settings);
   bool *is_back = calloc(PACKETS, sizeof *is_back);
@@ -27,6 +27,7 @@ static void run(const char *name, uint16_t stations, uint64_t flows, int overloa
     int64_t now = id / overload;
     seed = seed * 6364136223846793005 + 1442695040888963407;
     shaper_Packet packet = {.id = id, .flow = (seed >> 16) % flows, .size = SIZE, .station = (seed >> 44) % stations};
+    packet.is_marked = (int)(id % 100) < percent_marked;
     shaper_Arrival arrival = shaper_Shaper_enqueue(&made.ok, &packet, now);
     if (arrival.kind == shaper_Arrival_displaced) hand_back(is_back, arrival.displaced);
     else if (arrival.kind != shaper_Arrival_queued) hand_back(is_back, packet);
@@ -52,9 +53,12 @@ static void run(const char *name, uint16_t stations, uint64_t flows, int overloa
 }
 
 int main(void) {
-  run("60 stations of 20 flows, at the line's rate", 60, 20, 1);
-  run("60 stations of 20 flows, at twice the rate", 60, 20, 2);
-  run("1 station, with a new flow for each packet", 1, UINT64_MAX, 10);
-  run("1 station, flooding 800 flows", 1, 800, 10);
-  run("65,535 stations of 20 flows, flooding", UINT16_MAX, 20, 10);
+  run("60 stations of 20 flows, at the line's rate", 60, 20, 1, 0);
+  run("60 stations of 20 flows, at twice the rate", 60, 20, 2, 0);
+  run("1 station, with a new flow for each packet", 1, UINT64_MAX, 10, 0);
+  run("1 station, flooding 800 flows", 1, 800, 10, 0);
+  run("65,535 stations of 20 flows, flooding", UINT16_MAX, 20, 10, 0);
+  run("60 stations at twice the rate, 30% marked", 60, 20, 2, 30);
+  run("1 station, with new flows, 30% marked", 1, UINT64_MAX, 10, 30);
+  run("65,535 stations, flooding, 30% marked", UINT16_MAX, 20, 10, 30);
 }

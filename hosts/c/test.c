@@ -30,7 +30,7 @@ static void test_packets_come_back_whole_and_on_time(void) {
   shaper_Step step = shaper_Shaper_next(&shaper, now);
   EXPECT(step.kind == shaper_Step_send);
   EXPECT(step.send.id == packet.id && step.send.flow == packet.flow);
-  EXPECT(step.send.size == packet.size && step.send.station == packet.station);
+  EXPECT(step.send.size == packet.size && step.send.station == packet.station && !step.send.is_marked);
 
   step = shaper_Shaper_next(&shaper, now);
   EXPECT(step.kind == shaper_Step_wait_until && step.wait_until == now + FULL);
@@ -63,9 +63,34 @@ static void test_the_rate_falls_when_pings_stop(void) {
   shaper_drop_Shaper(&shaper);
 }
 
+static void test_marked_packets_go_first_and_come_back_marked(void) {
+  shaper_Settings settings = shaper_default_settings(1, RATE, RATE);
+  EXPECT(settings.game_queue_limit == 100);
+  settings.game_queue_limit = 0;
+  shaper_ShaperOrBadSettings made = shaper_Shaper_new(&settings);
+  EXPECT(made.kind == shaper_ShaperOrBadSettings_failed && made.failed == shaper_BadSettings_no_room);
+
+  settings.game_queue_limit = 2;
+  shaper_Shaper shaper = make(settings);
+  shaper_Packet upload = {.flow = 1, .size = FULL}, game = {.flow = 2, .size = 100, .is_marked = true};
+  EXPECT(shaper_Shaper_enqueue(&shaper, &upload, 0).kind == shaper_Arrival_queued);
+  for (int i = 0; i < 2; i++) EXPECT(shaper_Shaper_enqueue(&shaper, &game, 0).kind == shaper_Arrival_queued);
+  shaper_Arrival arrival = shaper_Shaper_enqueue(&shaper, &game, 0);
+  EXPECT(arrival.kind == shaper_Arrival_displaced && arrival.displaced.is_marked);
+
+  shaper_Step step = shaper_Shaper_next(&shaper, 0);
+  EXPECT(step.kind == shaper_Step_send && step.send.is_marked);
+  for (int i = 0; i < 2; i++) {
+    shaper_PacketOrNone left = shaper_Shaper_discard(&shaper);
+    EXPECT(left.is_some && left.value.is_marked == (i == 0));
+  }
+  shaper_drop_Shaper(&shaper);
+}
+
 int main(void) {
   test_packets_come_back_whole_and_on_time();
   test_bad_input_is_refused_without_stopping_the_program();
   test_the_rate_falls_when_pings_stop();
+  test_marked_packets_go_first_and_come_back_marked();
   puts("passed");
 }

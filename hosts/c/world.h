@@ -9,8 +9,17 @@
 enum { MS = 1000, SECOND = 1000 * MS, TICK = 100, PHASE_LENGTH = 30 * SECOND };
 enum { FULL_SIZE = 1500, GAME_SIZE = 100, PING_SIZE = 64, MODEM_BYTES = 400000 };
 
-// Station 0 uploads over one connection and station 1 over eight. The other ten play a game.
-enum { STATIONS = 12, UPLOADS = 9, FLOWS = UPLOADS + STATIONS - 2, PING = FLOWS };
+enum { UPLOAD_PORT = 443, GAME_PORT = 27015 };
+
+// Station 0 uploads over one connection and station 1 over eight. All but station 0 play a game.
+// The tests also build an UNMARKED cafe, whose router doesn't know the game's port. It has one
+// server, and station 1 doesn't play.
+#ifdef UNMARKED
+enum { PLAYERS = 10, PLAYERS_PORT = 9, SERVERS = 1 };
+#else
+enum { PLAYERS = 11, PLAYERS_PORT = GAME_PORT, SERVERS = 2 };
+#endif
+enum { STATIONS = 12, UPLOADS = 9, FLOWS = UPLOADS + PLAYERS, PING = FLOWS };
 
 // `distance` is the round trip with no queue. In the last phase the route gets longer.
 static const struct { int64_t speed, distance; } phases[] = {
@@ -19,13 +28,15 @@ static const struct { int64_t speed, distance; } phases[] = {
 enum { PHASES = sizeof phases / sizeof *phases };
 
 typedef struct Frame {
-  int flow, station, size;
+  int flow, station, size, port, server;  // Only a ping has a server.
   int64_t made_at, due_at;
   bool is_lost;
   struct Frame *next;
 } Frame;
 
 typedef struct { Frame *first, *last; } Queue;
+
+typedef struct { int64_t lags[20000]; int count; } Lags;
 
 // An upload grows its window until it loses a packet, and then halves it, as TCP does.
 typedef struct { double window; int in_flight; int64_t halved_at; } Upload;
@@ -37,13 +48,14 @@ static struct {
   Queue modem, replies;
   Upload uploads[UPLOADS];
   // What happened in this phase.
-  int64_t bytes[STATIONS], game_lags[20000];
-  int games, games_lost;
+  int64_t bytes[STATIONS];
+  Lags games, uploaders_games;
+  int games_lost;
 } world;
 
 // The router, in cafe.c, provides these.
 static void frame_arrived(Frame *frame, int64_t now);
-static void ping_returned(int64_t round_trip, int64_t now);
+static void ping_returned(int server, int64_t round_trip, int64_t now);
 
 static void push(Queue *queue, Frame *frame) {
   if (queue->first) queue->last->next = frame;
@@ -58,10 +70,16 @@ static Frame *pop(Queue *queue) {
   return frame;
 }
 
-static Frame *new_frame(int flow, int station, int size) {
+static Frame *new_frame(int flow, int station, int size, int port) {
   Frame *frame = malloc(sizeof *frame);
   if (!frame) abort();
-  *frame = (Frame){.flow = flow, .station = station, .size = size, .made_at = world.now};
+  *frame = (Frame){.flow = flow, .station = station, .size = size, .port = port, .made_at = world.now};
+  return frame;
+}
+
+static Frame *new_ping(int server) {
+  Frame *frame = new_frame(PING, 0, PING_SIZE, 0);
+  frame->server = server;
   return frame;
 }
 
@@ -94,7 +112,8 @@ static void run_line(void) {
     world.line_credit -= frame->size;
     world.modem_bytes -= frame->size;
     if (frame->flow != PING) world.bytes[frame->station] += frame->size;
-    if (frame->size == GAME_SIZE) world.game_lags[world.games++] = world.now - frame->made_at;
+    Lags *lags = frame->station == 1 ? &world.uploaders_games : &world.games;
+    if (frame->size == GAME_SIZE) lags->lags[lags->count++] = world.now - frame->made_at;
     reply(frame);
   }
   if (!world.modem.first) world.line_credit = 0;
@@ -114,19 +133,20 @@ static void run_customers(void) {
   while (world.replies.first && world.replies.first->due_at <= world.now) {
     Frame *frame = pop(&world.replies);
     if (frame->flow < UPLOADS) acknowledge(&world.uploads[frame->flow], frame);
-    if (frame->flow == PING && !frame->is_lost) ping_returned(world.now - frame->made_at, world.now);
+    if (frame->flow == PING && !frame->is_lost) ping_returned(frame->server, world.now - frame->made_at, world.now);
     free(frame);
   }
 
   for (int flow = 0; flow < UPLOADS; flow++) {
     for (Upload *upload = &world.uploads[flow]; upload->in_flight <= upload->window; upload->in_flight++) {
-      frame_arrived(new_frame(flow, flow == 0 ? 0 : 1, FULL_SIZE), world.now);
+      frame_arrived(new_frame(flow, flow == 0 ? 0 : 1, FULL_SIZE, UPLOAD_PORT), world.now);
     }
   }
 
   for (int flow = UPLOADS; flow < FLOWS; flow++) {
+    int station = STATIONS - FLOWS + flow;
     bool is_due = (world.now + flow * 1700) % (20 * MS) == 0;
-    if (is_due) frame_arrived(new_frame(flow, flow - UPLOADS + 2, GAME_SIZE), world.now);
+    if (is_due) frame_arrived(new_frame(flow, station, GAME_SIZE, PLAYERS_PORT), world.now);
   }
 }
 
@@ -134,23 +154,28 @@ static int compare_lags(const void *a, const void *b) {
   return (*(const int64_t *)a > *(const int64_t *)b) - (*(const int64_t *)a < *(const int64_t *)b);
 }
 
+// Returns the lag, in milliseconds, that this many tenths of the packets were under.
+static double lag_at(Lags *lags, int tenths) {
+  qsort(lags->lags, lags->count, sizeof *lags->lags, compare_lags);
+  return lags->lags[lags->count * tenths / 10] / 1e3;
+}
+
 // Prints a row for the phase that has just ended. A game's lag is the time that it spent in queues.
 static void report_phase(const char *name) {
   double megabits = phases[world.now / PHASE_LENGTH - 1].speed / 1e6, to_megabits = 8.0 / PHASE_LENGTH;
   int64_t total = 0;
   for (int station = 0; station < STATIONS; station++) total += world.bytes[station];
-  qsort(world.game_lags, world.games, sizeof *world.game_lags, compare_lags);
 
-  printf("%-8s %6.0f %6.0f %8.1f %8.1f %9.1f %8.1f %6d\n", name, megabits, 100 * total * to_megabits / megabits,
-         world.bytes[0] * to_megabits, world.bytes[1] * to_megabits, world.game_lags[world.games / 2] / 1e3,
-         world.game_lags[world.games * 9 / 10] / 1e3, world.games_lost);
+  printf("%-8s %6.0f %6.0f %8.1f %8.1f %9.1f %8.1f %6d %11.1f\n", name, megabits, 100 * total * to_megabits / megabits,
+         world.bytes[0] * to_megabits, world.bytes[1] * to_megabits, lag_at(&world.games, 5),
+         lag_at(&world.games, 9), world.games_lost, lag_at(&world.uploaders_games, 5));
   memset(world.bytes, 0, sizeof world.bytes);
-  world.games = world.games_lost = 0;
+  world.games.count = world.uploaders_games.count = world.games_lost = 0;
 }
 
 static void print_headings(void) {
-  puts("           line   used   1 flow  8 flows  game lag  9 in 10   game");
-  puts("         Mbit/s      %   Mbit/s   Mbit/s        ms       ms  drops");
+  puts("           line   used   1 flow  8 flows  game lag  9 in 10   game  uploader's");
+  puts("         Mbit/s      %   Mbit/s   Mbit/s        ms       ms  drops     lag, ms");
 }
 
 static void end_world(void) {
