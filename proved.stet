@@ -18,6 +18,10 @@ spec fn Call.time(self) -> Micros? {
   }
 }
 
+spec fn Call.marks(self, station: u16) -> Bool {
+  self is :enqueue(packet, _) and packet.station == station and packet.is_marked
+}
+
 // Returns the packet that the call released to be sent, if any.
 fn make(edit shaper: Shaper, call: Call) -> Packet? {
   match call {
@@ -54,24 +58,43 @@ pub fn keeps_to_the_rate(edit shaper: Shaper, calls: [Call]) -> ProofOnly<Bool> 
   proof_only(bytes_sent * 8_000_000 <= burst * 8_000_000 + microbits_allowed)
 }
 
-// In any run throughout which one station has packets waiting, no rival is sent more than four full
-// packets beyond it, whatever flows either of them opens.
+// A station that has never been offered a marked packet `is_unmarked`, whatever the others mark.
+pub fn stays_unmarked(settings: Settings, calls: [Call], station: u16) -> ProofOnly<Bool> {
+  claim result
+
+  var shaper = Shaper.new(settings) catch _ { return proof_only(true) }
+  spec var has_marked = false
+  for call in calls {
+    invariant has_marked or shaper.is_unmarked(station)
+
+    _ = make(edit shaper, call)
+    spec has_marked = has_marked or call.marks(station)
+  }
+
+  proof_only(has_marked or shaper.is_unmarked(station))
+}
+
+// In any run throughout which one station has packets waiting, no rival is sent more than twelve
+// full packets beyond it, whatever flows either of them opens. It's four if neither marks any.
 pub fn shares_evenly(edit shaper: Shaper, calls: [Call], busy: u16, rival: u16) -> ProofOnly<Bool> {
   claim result
 
   spec full = shaper.settings.max_packet_size
   spec first_gap = shaper.position(rival) - shaper.position(busy)
   spec var lead = 0, was_always_busy = true
+  spec var are_unmarked = shaper.is_unmarked(busy) and shaper.is_unmarked(rival)
   for call in calls {
+    invariant not are_unmarked or (shaper.is_unmarked(rival) and first_gap >= -2 * full)
     invariant not was_always_busy
       or lead <= shaper.position(rival) - shaper.position(busy) - first_gap
 
     spec was_always_busy = was_always_busy and shaper.has_packets(busy)
     sent = make(edit shaper, call)
     spec lead += bytes_for(sent, rival) - bytes_for(sent, busy)
+    spec are_unmarked = are_unmarked and not call.marks(rival)
   }
 
-  proof_only(not was_always_busy or lead <= 4 * full)
+  proof_only(not was_always_busy or lead <= (if are_unmarked { 4 } else { 12 }) * full)
 }
 
 // In any run throughout which two flows of one kind at a station have packets waiting, once one has
@@ -114,8 +137,9 @@ spec fn has_both(shaper: Shaper, station: u16, flow: u64, rival: u64) -> Bool {
 }
 
 // In any run throughout which an uploader has packets waiting, a player saves up the bytes that the
-// uploader is sent beyond it. It starts two full packets short, and can save one at most. While it
-// has any saved, the uploader is sent nothing until the player's packets have gone.
+// uploader is sent beyond it. It starts two full packets short, or six if it has marked any, and
+// can save one at most. While it has any saved, the uploader is sent no ordinary packet until the
+// player's packets have gone.
 pub fn games_go_first(
   edit shaper: Shaper,
   calls: [Call],
@@ -125,7 +149,8 @@ pub fn games_go_first(
   claim result
 
   spec full = Int(shaper.settings.max_packet_size)
-  spec var saved = -2 * full, was_always_busy = true, was_overtaken = false
+  spec var saved = (if shaper.is_unmarked(player) { -2 } else { -6 }) * full
+  spec var was_always_busy = true, was_overtaken = false
   for call in calls {
     invariant full == shaper.settings.max_packet_size
     invariant not was_always_busy
@@ -135,7 +160,8 @@ pub fn games_go_first(
     invariant not was_always_busy or not was_overtaken
 
     spec was_always_busy = was_always_busy and shaper.has_packets(uploader)
-    spec is_owed_a_turn = saved > 0 and shaper.has_packets(player)
+    spec is_owed_a_turn =
+      saved > 0 and shaper.has_packets(player) and not shaper.is_game_next(uploader)
     sent = make(edit shaper, call)
     spec was_overtaken = was_overtaken or (is_owed_a_turn and sent?.station == uploader)
     spec saved = min(saved + bytes_for(sent, uploader) - bytes_for(sent, player), full)

@@ -11,7 +11,9 @@ pub type Room {
   rota: Rota,
   pub readonly packet_count: Int = 0,
 }
-  claim every id: u64 { @rota.is_waiting(id) == @flows.has(id) }
+  claim every id: u64 {
+    @rota.is_waiting(id) == @flows.has(id) and not @rota.has_lead(id)
+  }
   claim every _, flow in @flows { flow.packets().size > 0 }
   claim every id, flow in @flows {
     every packet in flow.packets() { packet.flow == id and packet.size <= @rota.max_size }
@@ -122,7 +124,7 @@ fn Room.first_flow(self) -> u64 {
 pub fn Room.first(self) -> Packet {
   proved require not @is_empty()
 
-  claim result.size <= @max_packet_size()
+  claim result.size <= @max_packet_size() and @packets(result.flow).size > 0
   claim every id: u64 {
     @packets(id).size == 0 or @position(result.flow) <= @position(id)
   }

@@ -94,14 +94,20 @@ pub spec fn Rota.is_level(self) -> Bool {
   }
 }
 
+// Says that a member is more than a full packet past the front, which takes a lead.
+pub spec fn Rota.is_ahead(self, member: u64) -> Bool { @position(member) > @front + @max_size }
+
+// No two turns have the same ticket. Comparing the members too spares the proofs from showing that.
 fn goes_before(a: Turn, b: Turn) -> Bool {
-  a.position < b.position or (a.position == b.position and a.ticket < b.ticket)
+  (a.position, a.ticket, a.member) < (b.position, b.ticket, b.member)
 }
 
 // `max_size` is the most bytes that one turn can be for.
 pub fn Rota.new(max_size: u32) -> Rota {
   claim result.max_size == max_size and result.is_level()
-  claim every member: u64 { not result.is_waiting(member) }
+  claim every member: u64 {
+    not (result.is_waiting(member) or result.has_lead(member) or result.is_ahead(member))
+  }
 
   Rota { max_size }
 }
@@ -123,7 +129,31 @@ pub fn Rota.first(self) -> u64? {
 fn Rota.is_leader_first(self) -> Bool {
   leader = @leaders.peek() else return false
   lowest = @line.peek() else never
-  leader.position - lead_packets * Int(@max_size) <= lowest.position
+  i128(leader.position) - lead_packets * Int(@max_size) <= lowest.position
+}
+
+// Returns where the front will be once the first member's turn has ended.
+fn Rota.front_after(self, bytes: u32, has_more: Bool) -> Int {
+  proved require not @line.is_empty()
+
+  claim result >= @front
+  claim every _, account in @accounts {
+    not account.is_waiting or result <= max(@front, account.position)
+  }
+
+  claim @first() is some(member)
+    and if @has_lead(member) {
+      @position(member) <= result + 4 * @max_size or result >= @front + bytes
+    } else {
+      @position(member) <= result
+    }
+
+  lowest = @line.peek()?.position else never
+
+  // A leader that stays busy keeps its distance from the front, or a marked upload would get a
+  // whole new lead each time that the others paused.
+  if has_more and @is_leader_first() { return max(@front, min(lowest, add_bytes(@front, bytes))) }
+  max(@front, lowest)
 }
 
 // Puts a member in the line, unless it's there already.
@@ -134,6 +164,8 @@ pub fn Rota.join(edit self, member: u64) {
   }
 
   claim every other: u64 { @position(other) == (old self).position(other) }
+  claim every other: u64 { @has_lead(other) == (old self).has_lead(other) }
+  claim @front == old @front
   claim if (old self).is_level() { @is_level() }
 
   head_start = @front - @max_size
@@ -152,6 +184,15 @@ pub fn Rota.join(edit self, member: u64) {
 pub fn Rota.give_lead(edit self, member: u64) {
   proved require @is_waiting(member)
 
+  claim @max_size == old @max_size and @front == old @front
+  claim every other: u64 {
+    @has_lead(other) == (other == member or (old self).has_lead(other))
+  }
+
+  claim every other: u64 { @is_waiting(other) == (old self).is_waiting(other) }
+  claim every other: u64 { @position(other) == (old self).position(other) }
+  claim if (old self).is_level() { @is_level() }
+
   edit account = @accounts[member]
   if account.has_lead { return }
 
@@ -168,6 +209,14 @@ pub fn Rota.end_turn(edit self, bytes: u32, has_more: Bool) {
   claim every member: u64 {
     @is_waiting(member)
       == if (old self).first() == member { has_more } else { (old self).is_waiting(member) }
+  }
+
+  claim every member: u64 {
+    @has_lead(member) == ((old self).has_lead(member) and (old self).first() != member)
+  }
+
+  claim every member: u64 {
+    not @is_ahead(member) or (old self).is_ahead(member) or (old self).has_lead(member)
   }
 
   claim if (old self).is_level() { @is_level() }
@@ -203,13 +252,8 @@ pub fn Rota.end_turn(edit self, bytes: u32, has_more: Bool) {
   }
 
   is_leader = @is_leader_first()
-  lowest = @line.peek()?.position else never
-
-  // A leader that stays busy keeps its distance from the front, or an upload could get a whole new
-  // lead each time that the others pause.
-  reached = if is_leader and has_more { min(lowest, add_bytes(@front, bytes)) } else { lowest }
-  @front = max(@front, reached)
-  turn = (if is_leader { @leaders.pop(goes_before) } else { @line.pop(goes_before) }) else never
+  @front = @front_after(bytes, has_more)
+  turn = if is_leader { take_first(edit @leaders) } else { take_first(edit @line) }
   position = add_bytes(turn.position, bytes)
   @accounts[turn.member] = Account { position, is_waiting: has_more }
   if is_leader {
@@ -219,7 +263,30 @@ pub fn Rota.end_turn(edit self, bytes: u32, has_more: Bool) {
     @tickets_given += 1
   }
 
-  if not @outdated.is_empty() { update_first(edit @line, @accounts, edit @outdated) }
+  update_first(edit @line, @accounts, edit @outdated)
+}
+
+fn take_first(edit turns: Heap<Turn>) -> Turn {
+  proved require is_heap(turns.items(), goes_before) and not turns.is_empty()
+  proved require turns.items().count(turn => turn.member == turns.items()[0].member) == 1
+
+  claim result == (old turns).items()[0] and is_heap(turns.items(), goes_before)
+  claim every turn in turns.items() {
+    turn.member != result.member and (old turns).items().has(turn)
+  }
+
+  claim every member: u64 {
+    turns.items().count(turn => turn.member == member)
+      == if member == result.member {
+        0
+      } else {
+        (old turns).items().count(turn => turn.member == member)
+      }
+  }
+
+  first = turns.pop(goes_before) else never
+  prove turns.items().count(other => other.member == first.member) == 0
+  first
 }
 
 // Replaces outdated turns until the first in the line is the lowest that's waiting.
@@ -229,11 +296,11 @@ fn update_first(edit line: Heap<Turn>, accounts: Map<u64, Account>, edit outdate
   claim is_line_of(line, accounts, outdated)
   claim line.peek() is none or not outdated.has(line.items()[0].member)
 
-  while line.peek() is some(first) and outdated.has(first.member) {
+  while not outdated.is_empty() and line.peek() is some(first) and outdated.has(first.member) {
     invariant is_line_of(line, accounts, outdated)
     decreases outdated.size
 
-    turn = line.pop(goes_before) else never
+    turn = take_first(edit line)
     outdated.swap_remove(turn.member)
     account = accounts[turn.member]
     if account.is_waiting {
@@ -247,6 +314,7 @@ fn update_first(edit line: Heap<Turn>, accounts: Map<u64, Account>, edit outdate
 pub fn Rota.sweep(edit self) {
   claim @max_size == old @max_size
   claim every member: u64 { @is_waiting(member) == (old self).is_waiting(member) }
+  claim every member: u64 { @has_lead(member) == (old self).has_lead(member) }
   claim every member: u64 {
     not @is_waiting(member) or @position(member) == (old self).position(member)
   }

@@ -87,6 +87,10 @@ export fn Shaper.new(settings: Settings) -> Shaper fails BadSettings {
     result.is_empty() and result.settings == settings and result.rate() == settings.start_rate
   }
 
+  claim if succeeds {
+    every station: u16 { result.is_unmarked(station) }
+  }
+
   if settings.problem() is some(problem) { fail problem }
 
   Shaper {
@@ -112,6 +116,8 @@ export fn Shaper.enqueue(edit self, packet: Packet, now: Micros) -> Arrival {
 
   claim paced(old self, self, now, 0) and charged(old self, self, none) and rested(old self, self)
   claim charged_flows(old self, self, none) and only_counted(old self, self, 0)
+  claim sorted(old self, self, packet) and stayed_unmarked(old self, self, packet)
+  claim allowed(old self, self, none)
 
   // A good packet is queued if its own station has room for its kind, and never costs another
   // station or the other kind one.
@@ -194,8 +200,13 @@ export fn Shaper.next(edit self, now: Micros) -> Step {
   claim charged(old self, self, if result is :send(packet) { packet } else { none })
   claim charged_flows(old self, self, if result is :send(packet) { packet } else { none })
   claim rested(old self, self)
+  claim sorted(old self, self, none) and stayed_unmarked(old self, self, none)
+  claim allowed(old self, self, if result is :send(packet) { packet } else { none })
   claim if result is :send(packet) {
-    (old self).is_furthest_behind(packet.station) and (old self).is_turn_of_flow(packet)
+    (old self).is_furthest_behind(packet.station)
+      and (old self).is_turn_of_flow(packet)
+      and ((old self).kind(packet.station, packet.flow) is :game)
+        == (old self).is_game_next(packet.station)
   }
 
   // A flow with a short queue, as a game has, loses nothing here.
@@ -228,7 +239,8 @@ export fn Shaper.report_round_trip(edit self, server: u8, round_trip: u32, now: 
   claim @settings == old @settings
   claim moved(old self, self, none, none)
   claim paced(old self, self, now, 0) and charged(old self, self, none) and rested(old self, self)
-  claim charged_flows(old self, self, none)
+  claim charged_flows(old self, self, none) and allowed(old self, self, none)
+  claim sorted(old self, self, none) and stayed_unmarked(old self, self, none)
 
   @pacer.advance(now)
   is_at_min_rate = @speed.rate == @speed.min_rate
@@ -262,6 +274,8 @@ export fn Shaper.discard(edit self) -> Packet? {
   claim (result is none) == (old self).is_empty()
   claim @pacer == old @pacer and charged(old self, self, none) and rested(old self, self)
   claim charged_flows(old self, self, none) and only_counted(old self, self, 0)
+  claim sorted(old self, self, none) and stayed_unmarked(old self, self, none)
+  claim allowed(old self, self, none)
 
   if @rota.first() is none { return none }
   @remove_first(is_sent: false)
@@ -274,7 +288,7 @@ fn Shaper.held_back(self) -> u32 {
   if @pacer.ready_at(size) > @pacer.now { size } else { 0 }
 }
 
-// Removes the packet whose turn it is. One that's dropped uses none of the rate or of a share.
+// Removes the packet whose turn it is. One that's dropped uses no rate, share, lead or allowance.
 fn Shaper.remove_first(edit self, is_sent: Bool) -> Packet {
   proved require @first() is some(packet) and (not is_sent or @pacer.can_afford(packet.size))
 
@@ -282,6 +296,8 @@ fn Shaper.remove_first(edit self, is_sent: Bool) -> Packet {
   claim result == (old self).first() and moved(old self, self, none, result)
   claim charged(old self, self, if is_sent { result } else { none }) and rested(old self, self)
   claim charged_flows(old self, self, if is_sent { result } else { none })
+  claim sorted(old self, self, none) and stayed_unmarked(old self, self, none)
+  claim allowed(old self, self, if is_sent { result } else { none })
   claim only_counted(old self, self, if is_sent { result.size } else { 0 })
   claim @pacer.now == old @pacer.now and @pacer.rate == old @pacer.rate
   claim @pacer.credit == old @pacer.credit - if is_sent { result.size * 8_000_000 } else { 0 }

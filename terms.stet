@@ -30,6 +30,21 @@ pub spec fn Shaper.kind_for(self, packet: Packet) -> Kind {
   if packet.is_marked { :game } else { :ordinary }
 }
 
+// **Kinds.** Says that each flow which has packets after a call is of the kind that it was, or else
+// of the kind that `added` gave it on finding it empty.
+pub spec fn sorted(before: Shaper, after: Shaper, added: Packet?) -> Bool {
+  every station: u16 {
+    every flow: u64 {
+      after.waiting(station, flow).size == 0
+        or if before.waiting(station, flow).size > 0 {
+          after.kind(station, flow) == before.kind(station, flow)
+        } else {
+          added is some(packet) and (after.kind(station, flow) is :game) == packet.is_marked
+        }
+    }
+  }
+}
+
 // Says that none of a station's flows of this kind has more than `length` packets waiting.
 pub spec fn Shaper.flows_are_within(self, station: u16, kind: Kind, length: Int) -> Bool {
   every flow: u64 {
@@ -61,13 +76,63 @@ pub spec fn Shaper.has_packets(self, station: u16) -> Bool {
   any flow: u64 { @waiting(station, flow).size > 0 }
 }
 
-// How far a station has got in the rota, in bytes. The lowest that has packets goes next.
+pub spec fn Shaper.has_kind(self, station: u16, kind: Kind) -> Bool {
+  station < @stations.size and @stations[station].has_packets(kind)
+}
+
+pub spec fn Shaper.allowance(self, station: u16) -> Int {
+  if station < @stations.size {
+    @stations[station].allowance
+  } else {
+    4 * @settings.max_packet_size
+  }
+}
+
+pub spec fn Shaper.is_game_next(self, station: u16) -> Bool {
+  @has_kind(station, :game) and @allowance(station) > 0
+}
+
+// **Allowance.** Says that each station's is four full packets if no ordinary packet is waiting
+// there. Otherwise a game byte that was sent used one byte, and an ordinary one gave three back.
+pub spec fn allowed(before: Shaper, after: Shaper, sent: Packet?) -> Bool {
+  every station: u16 {
+    spec most = 4 * before.settings.max_packet_size
+    after.allowance(station)
+      == if not after.has_kind(station, :ordinary) {
+        most
+      } else if before.is_game_next(station) {
+        before.allowance(station) - bytes_for(sent, station)
+      } else {
+        min(before.allowance(station) + 3 * bytes_for(sent, station), most)
+      }
+  }
+}
+
+// Says that a station is as it would be if it had never marked a packet. It has no game flows, and
+// has used none of its lead.
+pub spec fn Shaper.is_unmarked(self, station: u16) -> Bool {
+  not @has_kind(station, :game) and not @rota.is_ahead(station)
+}
+
+// Says that each unmarked station stayed so, unless `offered` was a marked packet of its own.
+pub spec fn stayed_unmarked(before: Shaper, after: Shaper, offered: Packet?) -> Bool {
+  every station: u16 {
+    after.is_unmarked(station)
+      or not before.is_unmarked(station)
+      or (offered is some(packet) and packet.station == station and packet.is_marked)
+  }
+}
+
+// How far a station has got in the rota, in bytes.
 pub spec fn Shaper.position(self, station: u16) -> Int { @rota.position(station) }
 
+// How far a station counts as having got. The lowest that has packets goes next.
+pub spec fn Shaper.rank(self, station: u16) -> Int {
+  @position(station) - if @is_game_next(station) { 4 * @settings.max_packet_size } else { 0 }
+}
+
 pub spec fn Shaper.is_furthest_behind(self, station: u16) -> Bool {
-  every other: u16 {
-    not @has_packets(other) or @position(station) <= @position(other)
-  }
+  every other: u16 { not @has_packets(other) or @rank(station) <= @rank(other) }
 }
 
 // **Shares.** Says that a call moved a busy station on by just the bytes that it was sent, and
