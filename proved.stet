@@ -1,12 +1,12 @@
 // The rules that span many calls. Each function makes real calls on a shaper that may be in any
 // state, and claims what comes of them. None of this is built into the library.
 
-import ./packet { Packet, bytes_for, bytes_in }
+import ./packet { Kind, Packet, bytes_for, bytes_in }
 import ./settings { Settings }
-import ./shaper { Shaper }
+import ./shaper { Shaper, has_either_kind }
 import ./units { Micros }
 
-part steering
+part marking, steering
 
 // Each way in which a caller can change a shaper.
 pub type Call = enqueue(Packet, Micros) | next(Micros) | report(u8, u32, Micros) | discard

@@ -148,6 +148,8 @@ fn Rota.front_after(self, bytes: u32, has_more: Bool) -> Int {
       @position(member) <= result
     }
 
+  claim result >= min(@line.items()[0].position, @front + bytes)
+
   lowest = @line.peek()?.position else never
 
   // A leader that stays busy keeps its distance from the front, or a marked upload would get a
@@ -217,6 +219,13 @@ pub fn Rota.end_turn(edit self, bytes: u32, has_more: Bool) {
 
   claim every member: u64 {
     not @is_ahead(member) or (old self).is_ahead(member) or (old self).has_lead(member)
+  }
+
+  // A lead is only used by getting ahead of another member that's waiting.
+  claim every member: u64 {
+    not @is_ahead(member)
+      or (old self).is_ahead(member)
+      or any other: u64 { other != member and (old self).is_waiting(other) }
   }
 
   claim if (old self).is_level() { @is_level() }

@@ -52,6 +52,7 @@ pub type Shaper {
   pub readonly baselines: Map<u8, Baseline> = Map(),
   pub readonly probe: Probe,
 }
+  claim @settings.max_packet_size > 0
   claim @rota.max_size == @settings.max_packet_size <= @pacer.burst == @settings.burst
   claim @speed.min_rate == @settings.min_rate and @speed.max_rate == @settings.max_rate
   claim @speed.delay_target == @probe.delay_target == @settings.delay_target
@@ -117,7 +118,7 @@ export fn Shaper.enqueue(edit self, packet: Packet, now: Micros) -> Arrival {
   claim paced(old self, self, now, 0) and charged(old self, self, none) and rested(old self, self)
   claim charged_flows(old self, self, none) and only_counted(old self, self, 0)
   claim sorted(old self, self, packet) and stayed_unmarked(old self, self, packet)
-  claim allowed(old self, self, none)
+  claim allowed(old self, self, none) and spared_leads(old self, self)
 
   // A good packet is queued if its own station has room for its kind, and never costs another
   // station or the other kind one.
@@ -199,7 +200,7 @@ export fn Shaper.next(edit self, now: Micros) -> Step {
   claim paced(old self, self, now, if result is :send(packet) { packet.size } else { 0 })
   claim charged(old self, self, if result is :send(packet) { packet } else { none })
   claim charged_flows(old self, self, if result is :send(packet) { packet } else { none })
-  claim rested(old self, self)
+  claim rested(old self, self) and spared_leads(old self, self)
   claim sorted(old self, self, none) and stayed_unmarked(old self, self, none)
   claim allowed(old self, self, if result is :send(packet) { packet } else { none })
   claim if result is :send(packet) {
@@ -239,8 +240,9 @@ export fn Shaper.report_round_trip(edit self, server: u8, round_trip: u32, now: 
   claim @settings == old @settings
   claim moved(old self, self, none, none)
   claim paced(old self, self, now, 0) and charged(old self, self, none) and rested(old self, self)
-  claim charged_flows(old self, self, none) and allowed(old self, self, none)
+  claim charged_flows(old self, self, none)
   claim sorted(old self, self, none) and stayed_unmarked(old self, self, none)
+  claim allowed(old self, self, none) and spared_leads(old self, self)
 
   @pacer.advance(now)
   is_at_min_rate = @speed.rate == @speed.min_rate
@@ -275,7 +277,7 @@ export fn Shaper.discard(edit self) -> Packet? {
   claim @pacer == old @pacer and charged(old self, self, none) and rested(old self, self)
   claim charged_flows(old self, self, none) and only_counted(old self, self, 0)
   claim sorted(old self, self, none) and stayed_unmarked(old self, self, none)
-  claim allowed(old self, self, none)
+  claim allowed(old self, self, none) and spared_leads(old self, self)
 
   if @rota.first() is none { return none }
   @remove_first(is_sent: false)
@@ -298,9 +300,14 @@ fn Shaper.remove_first(edit self, is_sent: Bool) -> Packet {
   claim charged_flows(old self, self, if is_sent { result } else { none })
   claim sorted(old self, self, none) and stayed_unmarked(old self, self, none)
   claim allowed(old self, self, if is_sent { result } else { none })
+  claim spared_leads(old self, self)
   claim only_counted(old self, self, if is_sent { result.size } else { 0 })
   claim @pacer.now == old @pacer.now and @pacer.rate == old @pacer.rate
   claim @pacer.credit == old @pacer.credit - if is_sent { result.size * 8_000_000 } else { 0 }
+
+  prove every other: u64 { not @rota.is_waiting(other) or @has_packets(u16(other)) } by {
+    if other < @stations.size { has_either_kind(self, u16(other)) }
+  }
 
   number = @rota.first() else never
   edit station = @stations[Int(number)]

@@ -80,6 +80,15 @@ pub spec fn Shaper.has_kind(self, station: u16, kind: Kind) -> Bool {
   station < @stations.size and @stations[station].has_packets(kind)
 }
 
+pub proof fn has_either_kind(shaper: Shaper, station: u16) {
+  claim shaper.has_packets(station)
+    == (shaper.has_kind(station, :game) or shaper.has_kind(station, :ordinary))
+
+  if station < shaper.stations.size and not shaper.stations[station].is_empty() {
+    prove shaper.waiting(station, shaper.stations[station].first().flow).size > 0
+  }
+}
+
 pub spec fn Shaper.allowance(self, station: u16) -> Int {
   if station < @stations.size {
     @stations[station].allowance
@@ -108,10 +117,23 @@ pub spec fn allowed(before: Shaper, after: Shaper, sent: Packet?) -> Bool {
   }
 }
 
+// Says that a station is further on than it could be without its lead.
+pub spec fn Shaper.has_used_lead(self, station: u16) -> Bool { @rota.is_ahead(station) }
+
+// **Quiet line.** Says that a call used none of a station's lead, unless another had packets
+// waiting.
+pub spec fn spared_leads(before: Shaper, after: Shaper) -> Bool {
+  every station: u16 {
+    not after.has_used_lead(station)
+      or before.has_used_lead(station)
+      or any other: u16 { other != station and before.has_packets(other) }
+  }
+}
+
 // Says that a station is as it would be if it had never marked a packet. It has no game flows, and
 // has used none of its lead.
 pub spec fn Shaper.is_unmarked(self, station: u16) -> Bool {
-  not @has_kind(station, :game) and not @rota.is_ahead(station)
+  not @has_kind(station, :game) and not @has_used_lead(station)
 }
 
 // Says that each unmarked station stayed so, unless `offered` was a marked packet of its own.
