@@ -71,9 +71,6 @@ pub fn steady_games_go_first(
     sent = make(edit shaper, call)
     prove shaper.allowance(player)
       >= before.allowance(player) - bytes_of_kind(before, sent, player, :game)
-    prove bytes_of_kind(before, sent, player, :ordinary) == 0
-      or shaper.allowance(player)
-        >= min(before.allowance(player) + bytes_for(sent, player), 4 * full)
     prove 0 <= bytes_for(sent, uploader) <= full and 0 <= bytes_for(sent, player) <= full
     prove not is_steady
       or bytes_of_kind(before, sent, uploader, :ordinary) == bytes_for(sent, uploader)

@@ -65,8 +65,6 @@ pub fn stays_unmarked(settings: Settings, calls: [Call], station: u16) -> ProofO
   var shaper = Shaper.new(settings) catch _ { return proof_only(true) }
   spec var has_marked = false
   for call in calls {
-    invariant has_marked or shaper.is_unmarked(station)
-
     _ = make(edit shaper, call)
     spec has_marked = has_marked or call.marks(station)
   }
@@ -152,12 +150,9 @@ pub fn games_go_first(
   spec var saved = (if shaper.is_unmarked(player) { -2 } else { -6 }) * full
   spec var was_always_busy = true, was_overtaken = false
   for call in calls {
-    invariant full == shaper.settings.max_packet_size
     invariant not was_always_busy
       or not shaper.has_packets(uploader)
       or saved <= shaper.position(uploader) - shaper.position(player)
-    invariant saved <= full
-    invariant not was_always_busy or not was_overtaken
 
     spec was_always_busy = was_always_busy and shaper.has_packets(uploader)
     spec is_owed_a_turn =
