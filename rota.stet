@@ -272,10 +272,10 @@ pub fn Rota.end_turn(edit self, bytes: u32, has_more: Bool) {
     @tickets_given += 1
   }
 
-  update_first(edit @line, @accounts, edit @outdated)
+  if not @outdated.is_empty() { update_first(edit @line, @accounts, edit @outdated) }
 }
 
-fn take_first(edit turns: Heap<Turn>) -> Turn {
+inline fn take_first(edit turns: Heap<Turn>) -> Turn {
   proved require is_heap(turns.items(), goes_before) and not turns.is_empty()
   proved require turns.items().count(turn => turn.member == turns.items()[0].member) == 1
 
@@ -305,7 +305,7 @@ fn update_first(edit line: Heap<Turn>, accounts: Map<u64, Account>, edit outdate
   claim is_line_of(line, accounts, outdated)
   claim line.peek() is none or not outdated.has(line.items()[0].member)
 
-  while not outdated.is_empty() and line.peek() is some(first) and outdated.has(first.member) {
+  while line.peek() is some(first) and outdated.has(first.member) {
     invariant is_line_of(line, accounts, outdated)
     decreases outdated.size
 
