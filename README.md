@@ -1,7 +1,7 @@
 # Cafe Bandwidth Shaper
 A library for C that chooses which queued packet leaves a shared internet line next. It shares the
-line by station and then by flow, lets light flows go first, drops from queues that stay long, and
-lowers the rate when delay builds upstream. Your program keeps the packets and the clock.
+line by station and then by flow, lets marked games and light flows go first, drops from queues that
+stay long, and lowers the rate when delay builds upstream. Your program keeps the packets and the clock.
 
 ## Build it and try it
     stet release --lib c shaper.stet -o dist/c
@@ -9,21 +9,22 @@ lowers the rate when delay builds upstream. Your program keeps the packets and t
     dist/cafe
 
 That runs a small router ([hosts/c/cafe.c](hosts/c/cafe.c), the caller to start from) in a simulated
-cafe. Ten stations play a game, one uploads over one connection and one over eight. Every 30 seconds
-the line changes speed, and in the last phase the route gets longer.
+cafe. Ten stations play a game, one uploads over one connection, and one over eight while it plays too.
+The router marks the games by their port, and pings two servers. Every 30 seconds the line changes
+speed, and in the last phase the route gets longer.
 
-               line   used   1 flow  8 flows  game lag  9 in 10   game
-             Mbit/s      %   Mbit/s   Mbit/s        ms       ms  drops
-    plain        10    100      0.8      8.7     286.5    315.2     10
-    plain         3    100      0.3      2.3    1017.7   1054.5      5
-    plain        16    100      1.9     13.7     174.7    197.1      8
-    plain         8    100      0.7      6.9     375.9    394.8      0
-    plain         8    100      0.8      6.8     338.5    394.4      1
-    shaped       10     85      3.8      4.3       0.9     14.4      0
-    shaped        3     96      1.2      1.3       3.7     21.0      0
-    shaped       16     83      5.9      6.9       0.5     13.2      0
-    shaped        8     95      3.4      3.8       1.4     17.6      0
-    shaped        8     77      2.6      3.2       0.9     14.5      0
+               line   used   1 flow  8 flows  game lag  9 in 10   game  uploader's
+             Mbit/s      %   Mbit/s   Mbit/s        ms       ms  drops     lag, ms
+    plain        10    100      1.2      8.4     273.2    313.7      6       273.1
+    plain         3    100      0.4      2.2    1016.6   1057.3     14      1016.5
+    plain        16    100      2.1     13.5     178.6    197.1      0       178.5
+    plain         8    100      0.7      6.9     362.4    394.6     11       362.4
+    plain         8    100      0.8      6.7     331.3    393.6      5       331.0
+    shaped       10     83      3.7      4.2       0.8     14.2      0         0.8
+    shaped        3     96      1.2      1.3       3.5     18.9      0         3.5
+    shaped       16     86      6.0      7.4       0.6     15.0      0         0.6
+    shaped        8     96      3.4      3.8       1.4     17.8      0         1.3
+    shaped        8     78      2.5      3.3       0.9     15.6      0         1.0
 
 ## Call it
 ```c
@@ -82,19 +83,45 @@ int main(void) {
 - Use a shaper from one thread at a time. A time below 0 or above 2^62 stops the program, and so does
   running out of memory. The header, dist/c/shaper.h, describes each setting.
 
-A packet costs about 0.1 µs in a cafe of 60 stations, and 1 to 2 µs in the floods of hosts/c/load.c.
-A flood of many flows costs more as `queue_limit` grows, about 12 µs a packet at 10,000.
+A packet costs about 0.1 µs in a cafe of 60 stations, and 1 to 3 µs in the floods of hosts/c/load.c,
+marked or not. A flood of many flows costs more as `queue_limit` grows, about 12 µs a packet at 10,000.
+
+## Marking games
+Set `is_marked` on a packet, and it goes before ordinary uploads, even those of its own PC. **A mark
+buys an earlier turn and not a larger share,** so it's safe to mark by port.
+
+- **Mark what's small, steady and in a hurry,** such as a game's own traffic. Don't mark its downloads,
+  video streams or uploads. They'd use up the lead and the allowance that the PC's game needs.
+- **Mark all of a flow.** It's a *game flow* if the packet that found it empty was marked, and is
+  otherwise *ordinary*. It stays so until it's next empty. Each packet comes back with its own mark.
+- **Within a station,** game packets go first while its *allowance* is above zero. That's four full
+  packets' bytes whenever no ordinary packet is waiting there. Otherwise each game byte uses one, and
+  each ordinary byte gives three back.
+- **On the line,** a station whose next packet is a game packet has a *lead*, and counts as having been
+  sent four full packets fewer. It uses that up by getting ahead of stations that are waiting, and
+  earns it back as they're served. Its uploads pay for its games.
+- **Game packets have their own room,** of `game_queue_limit` packets at each station (100 by default).
+  `queue_limit` is for ordinary packets, and neither kind displaces the other.
+- **A game that needs more than its station's share doesn't get it.** It uses up its lead, and then
+  waits its turn like an upload. Its queue grows, so it lags and loses packets. If its PC is also
+  uploading, that begins at three quarters of the share. Keep games under half of a share, which is the
+  rate divided by the busy stations. With 30 of them at 2 Mbit/s, half is only 33 kbit/s.
 
 ## Limits
 - **Lost packets aren't reported.** The modem has to hold well over `delay_target` of packets. A
   smaller one overflows before any round trip is late, so the rate isn't cut and games lose packets.
 - **A share that a lone upload leaves unused goes to the others.** Each drop slows that upload until
   its queue empties. Beside a station with 30 uploads, it gets 86% to 100% as much on a 30 ms route,
-  and 60% to 85% on one of 150 ms.
+  and 60% to 85% on one of 150 ms. Marking all those 30 gains next to nothing. Marking most of them got
+  that station up to 4% more on the longer route, since it may regain its lead while the lone one rests.
 - **A queue of one-packet flows isn't dropped from.** A PC that floods new flows fills its own queue,
-  and has its own game's packets refused. Other stations aren't affected.
+  and has its own game's packets refused unless they're marked and the flood isn't. Other stations aren't
+  affected.
 - **An upload that has just started counts as light.** When 30 stations start together at 2 Mbit/s,
-  a game waits once for about 160 ms.
+  an unmarked game waits once for about 160 ms.
+- **Marked uploads that start together each get their lead.** Games may wait behind them. If 20 of 30
+  stations do that, a game at over 40% of its share on an uploading PC can run out of allowance, and
+  wait once behind ordinary packets too.
 
 ## When pings stop
 Once any round trip has been reported, three seconds with no report from any server is a *silence*.
@@ -128,19 +155,29 @@ until round trips stop getting shorter, so **a delay that doesn't shrink at `min
   each probe may cost it a packet. A steady line is seldom probed.
 
 ## What's proved
-These hold for any settings and any calls. The rules that span many calls are in proved.stet and
-steering.stet.
+These hold for any settings and any calls. The rules that span many calls are in proved.stet,
+marking.stet and steering.stet.
 - **Order, and exactly once.** A queued packet joins the back of its flow. It leaves only from the
-  front, in a call that hands it back to you, and nothing else is ever handed back.
+  front, in a call that hands it back to you with its mark, and nothing else is ever handed back.
 - **Shares.** Over any time in which a station always has packets waiting, no other station is sent
-  more than four full-size packets beyond it, however many flows either one opens. A lone
-  upload that slows down on loss doesn't always have packets waiting, so it can still get less than a
-  station with many.
+  more than twelve full-size packets beyond it, whatever either one marks and however many flows it
+  opens. That's four if neither has ever marked a packet. A lone upload that slows down on loss doesn't
+  always have packets waiting, so it can still get less than a station with many.
 - **Games first.** While an uploader always has packets waiting, each other station saves up the
-  bytes that the uploader is sent beyond it. It starts two full packets short, and can save one at
-  most. While it has any saved, its packets go before that uploader's.
-- **Flows' shares.** While two flows of a station always have packets waiting, from when one has had
-  a turn, the other is sent no more than two full packets beyond it.
+  bytes that the uploader is sent beyond it. It starts two full packets short (six if it has marked
+  any), and can save one at most. While it has any saved, its packets go before that uploader's ordinary
+  ones.
+- **Marks.** Each flow's kind, and each station's allowance, follow the rules [above](#marking-games).
+  The packet that's sent is of the kind that the allowance calls for, from the station that's furthest
+  behind once leads are counted. A station that's alone on the line uses no lead.
+- **A steady marked game goes first.** Say that a player starts with its whole lead and allowance, and
+  that an uploader which marks nothing always has packets waiting. Say too that over any time, the
+  player's games are sent less than half of what that uploader is, plus three quarters of a full packet.
+  Then they go before that uploader's packets, and before the ordinary ones of their own PC.
+- **A quarter is left.** Over any time in which a station always has ordinary packets waiting, its games
+  are sent no more than three times as much as those, plus five full packets.
+- **Flows' shares.** While two flows of one kind at a station always have packets waiting, from when one
+  has had a turn, the other is sent no more than two full packets beyond it.
 - **Rate.** Over any run of calls, the bytes that are sent never exceed the burst plus what the rate
   allowed from moment to moment. The rate stays from `min_rate` to `max_rate`.
 - **No needless waits.** `next` says `idle` only when nothing is queued. `wait_until` is the first
@@ -148,9 +185,10 @@ steering.stet.
   `next` at that time, the packet is handed back, even if a silence has begun.
 - **Silence.** From the first `next` in a silence until the next report, the rate is `min_rate`, and
   so is the rate that a probe would go back to. At any other time, only a report changes the rate.
-- **Drops.** A valid packet is queued whenever its own station has room. If not, it displaces the
-  oldest packet of that station's longest flow, and is refused only if each flow has just one. `next`
-  only drops a packet that has more than a full packet's bytes behind it in its flow.
+- **Drops.** A valid packet is queued whenever its own station has room for its kind. If not, it
+  displaces the oldest packet of that station's longest flow of that kind, and is refused only if each
+  of those has just one. `next` only drops a packet that has more than a full packet's bytes behind it
+  in its flow.
 - **Settings and the clock.** Settings are refused just when the header says, and no call changes
   them. A call whose clock has stepped back does what it would have at the latest time so far.
 - **No panics,** unless a count of bytes or packets passes 2^56, apart from the stops named above.
@@ -173,16 +211,20 @@ line does in return. The first two leave out round trips that left before the la
   and 1.2 seconds.
 
 ## What's only tested
-- **By random calls against a plain record** (tests/model.tests), with drawn settings: when a long
-  queue loses packets, that a light flow goes first within its station, and that flows share evenly
-  before their first turn or across a rest. Those last two are checked at stations with a few flows.
-- **By examples:** a station whose flows keep changing, that finished flows are forgotten, which
-  reason is given for bad settings, how long a baseline remembers a short round trip, when a probe
-  begins, that it goes on while a queue drains, and the exact size and time of each cut and raise.
+- **By random calls against a plain record** (tests/model.tests), with drawn settings and marks: when a
+  long queue loses packets, that a light flow goes first among its station's of its kind, and that flows
+  share evenly before their first turn or across a rest. Those last two are checked at stations with a
+  few flows.
+- **By drawn floods** (tests/marks.tests): that a steady game under half of its share goes before every
+  unmarked upload as they start and stop, with packets of any size, and loses none.
+- **By examples:** when a lead is earned back, a station whose flows keep changing, that finished flows
+  are forgotten, which reason is given for bad settings, how long a baseline remembers a short round
+  trip, when a probe begins, that it goes on while a queue drains, and the exact size and time of each
+  cut and raise.
 - **On simulated lines only:** that games are quick and the line is used as its speed changes
   (tests/tracking.tests), and a minute after a bad spell or a longer route (tests/recovery.tests).
   The spells have from 2 to 200 pings a second, one or four servers, and up to 15 ms of jitter. Those
   with ping timeouts, of 0.25 to 5 seconds, have 20 pings a second. That probes end with several
   servers is only tested there, and so is that the rate rises when it's too low to send a packet
-  between reports.
+  between reports. So is that a marked game is quick on an uploading PC (tests/marks.tests).
 - **The C programs,** by test/hosts.sh.
