@@ -1,15 +1,15 @@
 # Notes
 
 ## Open questions about the spec
-- Should a game keep its place when many PCs start marked uploads at the same moment? Each gets its
-  four early packets, and that holds up the ordinary packets which refill a player's allowance. So
-  rule 11 can fail once, for a player who also uploads. In a cafe of 30 it took 20 such PCs, and a game
-  at over 40% of its share. The allowance is built as the owner gave it, since a larger one would take
-  from the quarter that's promised to a PC's other flows.
+- Should a cleared station start wholly afresh even where that could break rule 1? Each fresh start
+  puts it ahead of those that are waiting, so a customer who kept logging out could take the whole
+  line. Rule 1 is kept: while others are waiting, a cleared station is put back only as far as that
+  rule allows, whatever it sends next. It makes up the rest as they're sent six full packets at most.
 
 ## Rules that must always hold
 1. Marking packets, or opening more flows, never earns a station a larger share. While a station has
-   packets waiting, no other is sent more than twelve full packets beyond it, or four with no marks.
+   packets waiting, no other is sent more than twelve full packets beyond it, or four with no marks,
+   however often it's cleared.
 2. Whatever is marked, packets within a flow keep their order.
 3. Whatever is marked, each packet is sent or dropped exactly once, and comes back with its mark.
 4. Bytes released never exceed the current rate plus the allowed burst.
@@ -26,7 +26,11 @@
 10. Once my pings have stopped for three seconds, the shaper sends at `min_rate`, and it uses the line
     again when they resume.
 11. A steady marked game using under half of its station's share goes before ordinary uploads, even
-    its own PC's, and their floods never cost it a packet.
+    its own PC's, and their floods never cost it a packet. The exception is when many PCs start marked
+    uploads together. A game on a PC that also uploads may then run out of allowance, and wait once
+    behind ordinary packets.
+12. Once a station is cleared, nothing that it offered before is ever sent.
+13. Clearing one station never costs another a packet.
 
 ## Other rules
 - Shares are equal, and are counted in bytes sent. What one station leaves unused goes to the rest,
@@ -56,6 +60,12 @@
 - Each station may queue `queue_limit` ordinary packets, 1,000 by default, and `game_queue_limit` game
   packets, 100 by default. One more displaces the oldest packet of its longest flow of that kind, or
   is refused if each of those has just one.
+- Clearing hands back one of a station's packets at each call, oldest first within its flow. It takes
+  no time, uses none of the rate and gives none back, and keeps what's been learned about the line.
+- A station is cleared by the call that says that none is left, even if it had nothing waiting. It's
+  then like one that has never been used, as far as rule 1 allows: it's light, it has its whole lead
+  and allowance, and its flows are forgotten. Until that call, its remaining packets may be sent.
+- Clearing a station that doesn't exist says that none is left, and changes nothing.
 - The rate starts at `start_rate`, which is `min_rate` by default, with a full burst.
 - Lost packets aren't reported, so loss alone never cuts the rate.
 - Delay is what a round trip takes beyond the least that its server took in the last 20 to 40 seconds.
