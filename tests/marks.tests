@@ -4,68 +4,8 @@
 import random
 import /packet { Packet }
 import /settings { Settings, default_settings }
-import /shaper { Shaper }
 import ./cafe { Cafe, Phase, draw, ms, second }
-
-fn steady_settings(rate: Int = 12_000_000) -> Settings {
-  Settings { ..default_settings(31, rate, rate), max_packet_size: 1500, burst: 1500 }
-}
-
-fn plain(station: Int, flow: Int, size: Int = 1500, id: Int = 0) -> Packet {
-  Packet { id: u64(id), station: u16(station), flow: u64(flow), size: u32(size) }
-}
-
-fn marked(station: Int, flow: Int, size: Int = 1500, id: Int = 0) -> Packet {
-  Packet { ..plain(station, flow, size, id), is_marked: true }
-}
-
-// A caller that asks again at each time that it's given.
-type Router { shaper: Shaper, now: Int = 0, dropped: List<Packet> = [] }
-
-fn Router.new(settings: Settings = steady_settings()) -> Router {
-  Router { shaper: Shaper.new(settings) }
-}
-
-fn Router.offer(edit self, packet: Packet, count: Int = 1) {
-  for _ in 0..count { expect @shaper.enqueue(packet, @now) == :queued }
-}
-
-// Returns the next packet that's sent, and leaves `now` at the time that it left.
-fn Router.send(edit self) -> Packet {
-  loop {
-    match @shaper.next(@now) {
-      :send(packet) => return packet
-      :drop(packet) => @dropped.push(packet)
-      :wait_until(time) => @now = time
-      :idle => panic("too few packets were queued")
-    }
-  }
-}
-
-// Sends whatever is due before `time`, and returns each packet with the time that it left.
-fn Router.run_until(edit self, time: Int) -> List<(Packet, Int)> {
-  var sent = List<(Packet, Int)>()
-  while @now < time {
-    match @shaper.next(@now) {
-      :send(packet) => sent.push((packet, @now))
-      :drop(packet) => @dropped.push(packet)
-      :wait_until(later) => @now = min(later, time)
-      :idle => @now = time
-    }
-  }
-
-  sent
-}
-
-// Sends `count` packets, and writes G for each that's marked and O for each other.
-fn Router.send_marks(edit self, count: Int) -> Text {
-  var marks = ""
-  for _ in 0..count {
-    marks.add(if @send().is_marked { "G" } else { "O" })
-  }
-
-  marks
-}
+import ./router { Router, marked, plain, steady_settings }
 
 test "a marked packet goes before 200 new flows of its own station" {
   var router = Router.new()
