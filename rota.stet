@@ -275,6 +275,20 @@ pub fn Rota.end_turn(edit self, bytes: u32, has_more: Bool) {
   if not @outdated.is_empty() { update_first(edit @line, @accounts, edit @outdated) }
 }
 
+// Takes a member out of the line, out of turn. It keeps its position, and loses any lead.
+pub fn Rota.leave(edit self, member: u64) {
+  edit account = @accounts.get(member) else return
+  account = Account { position: account.position, is_waiting: false }
+  remove_turn(edit @line, member)
+  remove_turn(edit @leaders, member)
+  @outdated.swap_remove(member)
+  update_first(edit @line, @accounts, edit @outdated)
+}
+
+fn remove_turn(edit turns: Heap<Turn>, member: u64) {
+  turns.retain(turn => turn.member != member, goes_before)
+}
+
 inline fn take_first(edit turns: Heap<Turn>) -> Turn {
   proved require is_heap(turns.items(), goes_before) and not turns.is_empty()
   proved require turns.items().count(turn => turn.member == turns.items()[0].member) == 1

@@ -134,3 +134,17 @@ test "turns that are taken with a lead don't fill the line" {
   rota.end_turn(full, has_more: false)
   expect rota.first() is none
 }
+
+test "a member that leaves out of turn has no more turns, and the others keep their order" {
+  var rota = rota_of([1, 2, 3, 4])
+  rota.give_lead(2)
+  rota.end_turn(1, has_more: true)
+  if each(false, true) { rota.give_lead(2) }
+  for member in [2, 1, 9] { rota.leave(u64(member)) }
+  for member in [3, 4] {
+    expect rota.first() == u64(member)
+    rota.end_turn(full, has_more: false)
+  }
+
+  expect rota.first() is none
+}

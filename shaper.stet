@@ -283,6 +283,13 @@ export fn Shaper.discard(edit self) -> Packet? {
   @remove_first(is_sent: false)
 }
 
+// Hands back one of a station's waiting packets to be dropped, whatever the rate, or none if it has
+// none left. When its customer leaves, call this until it returns none, and then call `next`.
+export fn Shaper.clear(edit self, station: u16) -> Packet? {
+  if station >= @stations.size or @stations[station].is_empty() { return none }
+  @remove_from(station)
+}
+
 // Returns the size of the packet whose turn it is if it has to wait for the rate, and otherwise 0.
 fn Shaper.held_back(self) -> u32 {
   number = @rota.first() else return 0
@@ -317,5 +324,20 @@ fn Shaper.remove_first(edit self, is_sent: Bool) -> Packet {
   if station.is_game_next() { @rota.give_lead(number) }
   @pacer.spend(bytes)
   @speed.count_sent(bytes)
+  packet
+}
+
+// Removes a station's next packet to be dropped, whether or not it's that station's turn.
+fn Shaper.remove_from(edit self, number: u16) -> Packet {
+  proved require number < @stations.size and not @stations[number].is_empty()
+
+  edit station = @stations[number]
+  had_lead = station.is_game_next()
+  packet = station.remove_first(is_sent: false)
+
+  // Leaving takes time in proportion to the line, so it isn't done for every packet.
+  if station.is_empty() or (had_lead and not station.is_game_next()) { @rota.leave(number) }
+  if not station.is_empty() { @rota.join(number) }
+  if station.is_game_next() { @rota.give_lead(number) }
   packet
 }

@@ -6,7 +6,7 @@ import /settings { Settings, default_settings }
 import /shaper { Shaper }
 
 pub fn steady_settings(rate: Int = 12_000_000) -> Settings {
-  Settings { ..default_settings(31, rate, rate), max_packet_size: 1500, burst: 1500 }
+  Settings { ..default_settings(40, rate, rate), max_packet_size: 1500, burst: 1500 }
 }
 
 pub fn plain(station: Int, flow: Int, size: Int = 1500, id: Int = 0) -> Packet {
@@ -63,4 +63,11 @@ pub fn Router.send_marks(edit self, count: Int) -> Text {
   }
 
   marks
+}
+
+// Asks until none is left, and returns the packets that came back.
+pub fn Router.clear(edit self, station: Int) -> List<Packet> {
+  var packets = List<Packet>()
+  while @shaper.clear(u16(station)) is some(packet) { packets.push(packet) }
+  packets
 }
