@@ -285,6 +285,15 @@ pub fn Rota.leave(edit self, member: u64) {
   update_first(edit @line, @accounts, edit @outdated)
 }
 
+// Puts a resting member back to where one that's new would start.
+pub fn Rota.restart(edit self, member: u64) {
+  proved require not @is_waiting(member)
+
+  // It may still have an outdated turn, from further on.
+  @leave(member)
+  @accounts[member] = Account { position: @front - @max_size, is_waiting: false }
+}
+
 fn remove_turn(edit turns: Heap<Turn>, member: u64) {
   turns.retain(turn => turn.member != member, goes_before)
 }

@@ -284,10 +284,15 @@ export fn Shaper.discard(edit self) -> Packet? {
 }
 
 // Hands back one of a station's waiting packets to be dropped, whatever the rate, or none if it has
-// none left. When its customer leaves, call this until it returns none, and then call `next`.
+// none left. When its customer leaves, call this until it returns none, and then call `next`. The
+// call that returns none starts the station afresh.
 export fn Shaper.clear(edit self, station: u16) -> Packet? {
-  if station >= @stations.size or @stations[station].is_empty() { return none }
-  @remove_from(station)
+  if station >= @stations.size { return none }
+  if not @stations[station].is_empty() { return @remove_from(station) }
+
+  @stations[station] = Station.new(@settings.max_packet_size)
+  if @rota.first() is none { @rota.restart(station) }
+  none
 }
 
 // Returns the size of the packet whose turn it is if it has to wait for the rate, and otherwise 0.

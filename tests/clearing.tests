@@ -1,7 +1,10 @@
 // What clearing a station does. A full packet takes a millisecond here, and times are in
 // microseconds.
 
+import random
+import /packet { Packet }
 import /settings { Settings }
+import ./cafe { draw }
 import ./router { Router, marked, plain, steady_settings }
 
 test "a station's packets come back in order with their marks, and the others keep theirs" {
@@ -75,4 +78,90 @@ test "a station that's partly cleared has a lead only while its next packet is a
   router.offer(marked(0, 2), count: 5)
   expect router.send_marks(4) == "GGGG" and router.shaper.clear(0) == plain(0, 1)
   expect router.send() == marked(0, 2)
+}
+
+test "a cleared station has its whole lead" {
+  var router = Router.new()
+  router.offer(plain(1, 0))
+  router.offer(marked(0, 0), count: 30)
+  expect router.send_marks(6) == "GGGGGO" and router.now == 5000
+  expect router.clear(0).size == 25
+
+  router.offer(plain(1, 0), count: 30)
+  router.offer(marked(0, 0), count: 30)
+  expect router.send_marks(4) == "GGGG"
+}
+
+test "a station that had nothing waiting starts afresh too, but only once none is left" {
+  var router = Router.new()
+  router.offer(plain(0, 0), count: 3)
+  _ = router.send_marks(2)
+  if each(false, true) { _ = router.send() } else { expect router.shaper.clear(0) is not none }
+
+  is_cleared = each(false, true)
+  if is_cleared { expect router.shaper.clear(0) is none }
+  for station in 0..2 { router.offer(plain(station, 0)) }
+  expect router.send().station == if is_cleared { 0 } else { 1 }
+}
+
+test "a cleared station's flows are forgotten" {
+  var router = Router.new()
+  is_marked = each(false, true)
+  (used, unused) = (Packet { ..plain(0, 1), is_marked }, Packet { ..plain(0, 2), is_marked })
+  router.offer(used, count: 5)
+  _ = router.send_marks(3)
+  _ = router.clear(0)
+  for packet in [used, unused] { router.offer(packet) }
+  expect router.send() == used
+}
+
+test "clearing keeps what's been learned about the line, and doesn't notice a silence" {
+  var router = Router.new(Settings { ..steady_settings(), min_rate: 1_000_000 })
+  router.shaper.report_round_trip(0, 30_000, 30_000)
+  for i in 0..3 {
+    router.shaper.report_round_trip(0, 230_000, 300_000 + i * 50_000)
+  }
+
+  router.now = 4_000_000
+  router.offer(plain(0, 0))
+
+  before = copy router.shaper
+  expect router.clear(0).size == 1 and router.shaper.rate() == 6_000_000
+  expect router.shaper.baselines == before.baselines and router.shaper.probe == before.probe
+  expect router.shaper.speed == before.speed and router.shaper.pacer == before.pacer
+}
+
+// Says that station 0 is treated just as station 39 would be, which has never been used, when it
+// and two others make drawn offers.
+fn is_like_new(router: Router, seed: u32) -> Bool {
+  departures(router, 0, seed) == departures(router, 39, seed)
+}
+
+// Returns each packet's id with the time that it left.
+fn departures(start: Router, customer: Int, seed: u32) -> List<(u64, Int)> {
+  var router = copy start, rng = random.new(seed), sent = List<(Packet, Int)>()
+  percent_marked = draw(edit rng, [0, 50, 100])
+  for id in 1..=60 {
+    station = draw(edit rng, [customer, customer, 1, 2])
+    packet = plain(station, rng.below(3), draw(edit rng, [100, 1500, 1500]), id)
+    router.offer(Packet { ..packet, is_marked: rng.below(100) < percent_marked })
+    if rng.below(10) == 0 {
+      sent.append(router.run_until(router.now + rng.below(10_000)))
+    }
+  }
+
+  sent.append(router.run_until(router.now + 60_000))
+  sent.map(((packet, time)) => (packet.id, time))
+}
+
+test "on a quiet line, each new customer is treated as a new station would be" (seed: u32) {
+  var router = Router.new(), rng = random.new(seed)
+  for _ in 0..5 {
+    router.offer(plain(1, 0), count: 1 + rng.below(10))
+    router.offer(plain(0, 1), count: rng.below(20))
+    router.offer(marked(0, 2), count: rng.below(20))
+    _ = router.run_until(router.now + rng.below(30_000))
+    for station in [1, 0] { _ = router.clear(station) }
+    expect is_like_new(router, seed)
+  }
 }
