@@ -15,14 +15,16 @@ import ./units { add_bytes }
 // A member's place in the line. The ticket breaks ties, in the order of arrival.
 type Turn { position: Int, ticket: Int, member: u64 }
 
-type Account { position: Int, is_waiting: Bool, has_lead: Bool = false }
+type Account { position: Int, is_waiting: Bool, has_lead: Bool = false, wins_tie: Bool = false }
 
 // How far a lead goes, in full packets.
 const lead_packets = 4
 
 pub type Rota {
   pub readonly max_size: u32,
-  front: Int = 0,
+  pub readonly front: Int = 0,
+  // No member's position is past this.
+  pub readonly furthest: Int,
   line: Heap<Turn> = Heap(),
   // Each member with a lead has a second turn here.
   leaders: Heap<Turn> = Heap(),
@@ -97,7 +99,7 @@ pub spec fn Rota.is_level(self) -> Bool {
 // Says that a member is more than a full packet past the front, which takes a lead.
 pub spec fn Rota.is_ahead(self, member: u64) -> Bool { @position(member) > @front + @max_size }
 
-// No two turns have the same ticket. Comparing the members too spares the proofs from showing that.
+// Only members that were restarted can have the same ticket.
 fn goes_before(a: Turn, b: Turn) -> Bool {
   (a.position, a.ticket, a.member) < (b.position, b.ticket, b.member)
 }
@@ -109,7 +111,7 @@ pub fn Rota.new(max_size: u32) -> Rota {
     not (result.is_waiting(member) or result.has_lead(member) or result.is_ahead(member))
   }
 
-  Rota { max_size }
+  Rota { max_size, furthest: -Int(max_size) }
 }
 
 // Returns whose turn it is, or none if nobody is waiting.
@@ -175,10 +177,11 @@ pub fn Rota.join(edit self, member: u64) {
     @accounts.get_or_insert(member, Account { position: head_start, is_waiting: false })
   if account.is_waiting { return }
 
+  ticket = if account.wins_tie and account.position > head_start { -1 } else { @tickets_given }
   account = Account { position: max(account.position, head_start), is_waiting: true }
   if not @outdated.is_empty() and @outdated.has(member) { return }
 
-  @line.push(Turn { position: account.position, ticket: @tickets_given, member }, goes_before)
+  @line.push(Turn { position: account.position, ticket, member }, goes_before)
   @tickets_given += 1
 }
 
@@ -265,6 +268,7 @@ pub fn Rota.end_turn(edit self, bytes: u32, has_more: Bool) {
   turn = if is_leader { take_first(edit @leaders) } else { take_first(edit @line) }
   position = add_bytes(turn.position, bytes)
   @accounts[turn.member] = Account { position, is_waiting: has_more }
+  @furthest = max(@furthest, position)
   if is_leader {
     @outdated.add(turn.member)
   } else if has_more {
@@ -285,13 +289,23 @@ pub fn Rota.leave(edit self, member: u64) {
   update_first(edit @line, @accounts, edit @outdated)
 }
 
-// Puts a resting member back to where one that's new would start.
-pub fn Rota.restart(edit self, member: u64) {
+// Puts a resting member back to where a new one would start, or to `floor` if that's further on.
+// A new one would go before the others that are there, so it wins its next tie.
+pub fn Rota.restart(edit self, member: u64, floor: Int) {
   proved require not @is_waiting(member)
 
   // It may still have an outdated turn, from further on.
   @leave(member)
-  @accounts[member] = Account { position: @front - @max_size, is_waiting: false }
+  head_start = @front - @max_size
+  @accounts[member] = Account {
+    position: max(floor, head_start),
+    is_waiting: false,
+    wins_tie: true,
+  }
+
+  var furthest = head_start
+  for _, account in @accounts { furthest = max(furthest, account.position) }
+  @furthest = furthest
 }
 
 fn remove_turn(edit turns: Heap<Turn>, member: u64) {
@@ -359,4 +373,5 @@ pub fn Rota.sweep(edit self) {
   // all the rest waiting.
   @front = max(@front, add_bytes(@front_at_last_sweep, @max_size))
   @front_at_last_sweep = @front
+  @furthest = max(@furthest, @front)
 }

@@ -4,6 +4,7 @@
 must only panic explicitly
 
 import ./baseline { Baseline }
+import ./floor { Floor }
 import ./line_speed { LineSpeed }
 import ./pacer { Pacer }
 import ./packet { Kind, Packet, bytes_for, bytes_in, part_in }
@@ -46,6 +47,8 @@ pub type Shaper {
   // The stations that have packets. It's told of bytes, and of whose next packet is a game packet,
   // but never of flows.
   rota: Rota,
+  // How far back in the rota each station may be put when it's cleared.
+  floors: List<Floor>,
   pub readonly pacer: Pacer,
   // Its rate is the pacer's, except during a probe.
   pub readonly speed: LineSpeed,
@@ -98,6 +101,7 @@ export fn Shaper.new(settings: Settings) -> Shaper fails BadSettings {
     settings,
     stations: List.filled(settings.station_count, Station.new(settings.max_packet_size)),
     rota: Rota.new(settings.max_packet_size),
+    floors: List.filled(settings.station_count, Floor.new()),
     pacer: Pacer.new(settings.start_rate, settings.burst),
     speed: LineSpeed.new(
       settings.start_rate, settings.min_rate, settings.max_rate, settings.delay_target,
@@ -285,13 +289,16 @@ export fn Shaper.discard(edit self) -> Packet? {
 
 // Hands back one of a station's waiting packets to be dropped, whatever the rate, or none if it has
 // none left. When its customer leaves, call this until it returns none, and then call `next`. The
-// call that returns none starts the station afresh.
+// call that returns none starts the station afresh, as far as the waiting stations' shares allow.
 export fn Shaper.clear(edit self, station: u16) -> Packet? {
   if station >= @stations.size { return none }
   if not @stations[station].is_empty() { return @remove_from(station) }
 
   @stations[station] = Station.new(@settings.max_packet_size)
-  if @rota.first() is none { @rota.restart(station) }
+
+  // With nobody waiting, nobody's share is at stake.
+  if @rota.first() is none { @floors[station] = Floor.new() }
+  @rota.restart(station, @floors[station].position())
   none
 }
 
@@ -323,7 +330,9 @@ fn Shaper.remove_first(edit self, is_sent: Bool) -> Packet {
 
   number = @rota.first() else never
   edit station = @stations[Int(number)]
+  is_game = station.is_game_next()
   packet = station.remove_first(is_sent)
+  if is_sent { @floors[Int(number)].count_sent(packet.size, is_game, @rota) }
   bytes = if is_sent { packet.size } else { 0 }
   @rota.end_turn(bytes, has_more: not station.is_empty())
   if station.is_game_next() { @rota.give_lead(number) }

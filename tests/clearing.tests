@@ -165,3 +165,79 @@ test "on a quiet line, each new customer is treated as a new station would be" (
     expect is_like_new(router, seed)
   }
 }
+
+// Stations 1 to 19 upload, and so does station 0, from when this many packets have been sent.
+fn busy_line(joins_after: Int, is_marked: Bool = false) -> Router {
+  var router = Router.new()
+  for station in 1..20 { router.offer(plain(station, 0), count: 40) }
+  _ = router.send_marks(joins_after)
+  router.offer(Packet { ..plain(0, 0), is_marked }, count: 40)
+  router
+}
+
+test "among uploads that began with the last customer's, a new one is treated as a new station" {
+  var router = busy_line(joins_after: 0, is_marked: each(false, true))
+  _ = router.send_marks(each(0..70))
+  _ = router.clear(0)
+  expect is_like_new(router, seed: u32(each(0..6)))
+}
+
+test "a new customer's first packet goes before the uploads, whenever the last one's began" {
+  var router = busy_line(joins_after: each(0, 1, 19, 30))
+
+  // An upload is light too, until it has been sent a packet.
+  _ = router.send_marks(each(20..70))
+  _ = router.clear(0)
+  packet = plain(0, 0, size: each(100, 1500))
+  router.offer(packet)
+  expect router.send() == packet
+}
+
+test "a new customer has a whole lead on a busy line, whenever the last one's marked upload began" {
+  var router = busy_line(joins_after: each(0, 1, 19, 30), is_marked: true)
+  _ = router.send_marks(each(0..70))
+  _ = router.clear(0)
+  router.offer(marked(0, 0), count: 30)
+  expect router.send_marks(4) == "GGGG"
+}
+
+test "logging out after every packet doesn't take the line" {
+  (packet, most) = each((plain(0, 0), 4), (marked(0, 0), 12))
+  var router = Router.new(), beyond = 0, most_beyond = 0
+  router.offer(plain(1, 0), count: 90)
+  for _ in 0..90 {
+    router.offer(packet)
+    beyond = max(beyond + if router.send() == packet { 1 } else { -1 }, 0)
+    most_beyond = max(most_beyond, beyond)
+    _ = router.clear(0)
+  }
+
+  expect most_beyond == most
+}
+
+test "a station that couldn't be put all the way back catches up as the others are sent" {
+  var router = Router.new()
+  router.offer(plain(1, 0), count: 90)
+  for _ in 0..20 {
+    router.offer(marked(0, 0))
+    _ = router.send()
+    _ = router.clear(0)
+  }
+
+  expect not is_like_new(router, seed: 0)
+  _ = router.send_marks(7)
+  expect is_like_new(router, seed: u32(each(0..6)))
+}
+
+test "the next customer doesn't wait for a torrent's leftovers" {
+  var router = Router.new(steady_settings(5_000_000))
+  for station in 0..20 {
+    for flow in 0..1000 { router.offer(plain(station, flow)) }
+  }
+
+  _ = router.send_marks(each(20, 21, 30, 101))
+  expect router.clear(0).size > 990
+  (first, time) = (plain(0, 0, size: 100), router.now)
+  router.offer(first)
+  expect router.send() == first and router.now == time + 160
+}
