@@ -172,7 +172,8 @@ test "a game packet that's past its station's allowance has no lead" {
 }
 
 // Station 0 plays a marked game at this `percent` of its share, while `flood` offers other packets.
-// Returns how many ordinary packets went while one of the game's was waiting.
+// Returns how many ordinary packets went while one of the game's was waiting. Each other station is
+// cleared as its flood offers a packet in flow 0.
 fn count_overtakes(stations: Int, size: Int, percent: Int, flood: fn(Int) -> List<Packet>) -> Int {
   var router = Router.new(Settings { ..steady_settings(), queue_limit: 50 })
   gap = (size * stations * 100 * ms).ceil_div(1500 * percent)
@@ -185,6 +186,7 @@ fn count_overtakes(stations: Int, size: Int, percent: Int, flood: fn(Int) -> Lis
 
     if router.now % ms == 0 {
       for packet in flood(router.now / ms) {
+        if packet.flow == 0 { _ = router.clear(packet.station) }
         if router.shaper.enqueue(packet, router.now) is :displaced(older) {
           router.dropped.push(older)
         }
@@ -219,6 +221,25 @@ test "a steady game under half of its share goes before all floods, its own PC's
       for _ in 0..draw(edit rng, [0, 1, 3, 1 + period / 4]) {
         packets.push(plain(station, 1 + rng.below(flows), draw(edit rng, sizes)))
       }
+    }
+
+    packets
+  })
+
+  expect overtakes == 0
+}
+
+test "so does one among floods whose customers keep logging out" (seed: u32) {
+  var rng = random.new(seed)
+  stations = 2 + rng.below(29)
+  size = draw(edit rng, [60, 100, 1500, 1 + rng.below(1500)])
+  period = 1 + rng.below(100)
+  overtakes = count_overtakes(stations, size, percent: 49, time => {
+    var packets = List<Packet>()
+    if time % period != 0 { return packets }
+    for station in 0..stations {
+      if station > 0 and rng.below(4) > 0 { packets.push(plain(station, 0)) }
+      for _ in 0..draw(edit rng, [0, 1, 3, 8]) { packets.push(plain(station, 1)) }
     }
 
     packets

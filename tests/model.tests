@@ -251,6 +251,27 @@ fn Model.report(edit self, edit shaper: Shaper, server: u8, round_trip: u32, clo
   expect @settings.min_rate <= @rate <= @settings.max_rate
 }
 
+// Asks once, and says whether none was left.
+fn Model.clear(edit self, edit shaper: Shaper, station: u16) -> Bool {
+  if shaper.clear(station) is some(packet) {
+    expect packet.station == station
+    @hand_back(packet)
+    return false
+  }
+
+  expect not @waiting.any(packet => packet.station == station)
+  if station >= @settings.station_count { return true }
+
+  @stations.restart(station)
+  for kind in Kind.all {
+    if edit @flows.get((station, kind)) is some(flows) {
+      flows = Turns.new(@settings.max_packet_size)
+    }
+  }
+
+  true
+}
+
 fn draw(edit rng: random.Rng, choices: [Int]) -> Int { choices[rng.below(choices.size)] }
 
 fn draw_settings(edit rng: random.Rng) -> Settings {
@@ -296,8 +317,9 @@ fn draw_packet(edit rng: random.Rng, id: Int, settings: Settings, flow_counts: [
   }
 }
 
-// Each station marks a share of its packets, which is drawn from `percents_marked`.
-fn make_random_calls(seed: u32, percents_marked: [Int]) {
+// Each station marks a share of its packets, which is drawn from `percents_marked`. A station is
+// cleared, wholly or by one packet, before `percent_cleared` of the other calls.
+fn make_random_calls(seed: u32, percents_marked: [Int], percent_cleared: Int = 0) {
   var rng = random.new(seed)
   marks = List.filled_by(most_members + 1, _ => draw(edit rng, percents_marked))
   settings = draw_settings(edit rng)
@@ -309,6 +331,12 @@ fn make_random_calls(seed: u32, percents_marked: [Int]) {
   longest_step = 2 + draw(edit rng, [20_000, packet_time, 4 * packet_time])
   var clock = draw(edit rng, [0, 1_800_000_000_000_000, (1 << 62) - (1 << 56)])
   for id in 0..1500 {
+    if percent_cleared > 0 and rng.below(100) < percent_cleared {
+      station = u16(draw_member(edit rng, settings.station_count + 1))
+      is_whole = rng.below(4) > 0
+      while not model.clear(edit shaper, station) and is_whole {}
+    }
+
     choice = rng.below(100)
     if choice < arrivals {
       var packet = draw_packet(edit rng, id, settings, flow_counts)
@@ -344,4 +372,9 @@ test "random calls keep order, turns and the rate, and drop only what they shoul
 
 test "so do random calls with marks, which keep to each kind's room and turns too" (seed: u32) {
   make_random_calls(seed, percents_marked: [0, 10, 50, 50, 100])
+}
+
+test "so do random calls that clear stations, seldom or all the time" (seed: u32) {
+  percents_marked: List<Int> = if seed % 2 == 0 { [0] } else { [0, 10, 50, 50, 100] }
+  make_random_calls(seed, percents_marked, percent_cleared: [1, 5, 30][Int(seed % 3)])
 }

@@ -10,6 +10,8 @@ pub type Turns {
   packet_counts: [Int; most_members] = [0; most_members],
   // Whether each has ever had a game packet, which may have taken it four full packets ahead.
   has_played: [Bool; most_members] = [false; most_members],
+  // Whether each has been cleared while another was waiting, and so had a second head start.
+  has_restarted: [Bool; most_members] = [false; most_members],
   // `lead[a][b]` is the most that a has been sent beyond b, over any time up to now in which b has
   // always had packets waiting.
   lead: Pairs = [[0; most_members]; most_members],
@@ -33,6 +35,17 @@ pub fn Turns.add(edit self, member: Int, is_game: Bool = false) {
 
 pub fn Turns.remove(edit self, member: Int) { @packet_counts[member] -= 1 }
 
+// A member that's cleared while nobody is waiting is like a new one.
+pub fn Turns.restart(edit self, member: Int) {
+  @has_restarted[member] = @packet_counts.any(count => count > 0)
+  if not @has_restarted[member] { @has_played[member] = false }
+}
+
+fn Turns.most_lead(self, member: Int, other: Int) -> Int {
+  if @has_restarted[member] and (@has_played[member] or @has_played[other]) { return 12 * @full }
+  @most_ahead(member) + @most_ahead(other)
+}
+
 fn Turns.most_ahead(self, member: Int) -> Int {
   (if @has_played[member] { 6 } else { 2 }) * @full
 }
@@ -46,7 +59,7 @@ pub fn Turns.check_sent(edit self, sender: Int, size: Int, games_next: [Int] = [
     // Shares are even.
     @lead[other][sender] = max(@lead[other][sender] - size, 0)
     @lead[sender][other] = if is_waiting { @lead[sender][other] + size } else { 0 }
-    expect @lead[sender][other] <= @most_ahead(sender) + @most_ahead(other)
+    expect @lead[sender][other] <= @most_lead(sender, other)
 
     // One that has used less than the sender would have gone first. A game counts as four full
     // packets less.
