@@ -15,7 +15,8 @@ static void hand_back(bool *is_back, shaper_Packet packet) {
 }
 
 // Offers `overload` times what a gigabit line can carry, spread at random over stations and flows.
-static void run(const char *name, uint16_t stations, uint64_t flows, int overload, int percent_marked) {
+// It also clears a station `clearings` times.
+static void run(const char *name, uint16_t stations, uint64_t flows, int overload, int percent_marked, int clearings) {
   shaper_Settings settings = shaper_default_settings(stations, 1000000000, 1000000000);
   shaper_ShaperOrBadSettings made = shaper_Shaper_new(&settings);
   bool *is_back = calloc(PACKETS, sizeof *is_back);
@@ -31,6 +32,12 @@ static void run(const char *name, uint16_t stations, uint64_t flows, int overloa
     shaper_Arrival arrival = shaper_Shaper_enqueue(&made.ok, &packet, now);
     if (arrival.kind == shaper_Arrival_displaced) hand_back(is_back, arrival.displaced);
     else if (arrival.kind != shaper_Arrival_queued) hand_back(is_back, packet);
+
+    if (clearings > 0 && id % (PACKETS / clearings) == 0) {
+      for (shaper_PacketOrNone left; (left = shaper_Shaper_clear(&made.ok, packet.station)).is_some;) {
+        hand_back(is_back, left.value);
+      }
+    }
 
     for (;;) {
       shaper_Step step = shaper_Shaper_next(&made.ok, now);
@@ -53,12 +60,14 @@ static void run(const char *name, uint16_t stations, uint64_t flows, int overloa
 }
 
 int main(void) {
-  run("60 stations of 20 flows, at the line's rate", 60, 20, 1, 0);
-  run("60 stations of 20 flows, at twice the rate", 60, 20, 2, 0);
-  run("1 station, with a new flow for each packet", 1, UINT64_MAX, 10, 0);
-  run("1 station, flooding 800 flows", 1, 800, 10, 0);
-  run("65,535 stations of 20 flows, flooding", UINT16_MAX, 20, 10, 0);
-  run("60 stations at twice the rate, 30% marked", 60, 20, 2, 30);
-  run("1 station, with new flows, 30% marked", 1, UINT64_MAX, 10, 30);
-  run("65,535 stations, flooding, 30% marked", UINT16_MAX, 20, 10, 30);
+  run("60 stations of 20 flows, at the line's rate", 60, 20, 1, 0, 0);
+  run("60 stations of 20 flows, at twice the rate", 60, 20, 2, 0, 0);
+  run("1 station, with a new flow for each packet", 1, UINT64_MAX, 10, 0, 0);
+  run("1 station, flooding 800 flows", 1, 800, 10, 0, 0);
+  run("65,535 stations of 20 flows, flooding", UINT16_MAX, 20, 10, 0, 0);
+  run("60 stations at twice the rate, 30% marked", 60, 20, 2, 30, 0);
+  run("1 station, with new flows, 30% marked", 1, UINT64_MAX, 10, 30, 0);
+  run("65,535 stations, flooding, 30% marked", UINT16_MAX, 20, 10, 30, 0);
+  run("60 stations, flooding, 1,000 clearings", 60, 20, 10, 30, 1000);
+  run("65,535 stations, flooding, 1,000 clearings", UINT16_MAX, 20, 10, 30, 1000);
 }

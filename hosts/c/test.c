@@ -87,10 +87,27 @@ static void test_marked_packets_go_first_and_come_back_marked(void) {
   shaper_drop_Shaper(&shaper);
 }
 
+static void test_clearing_hands_back_just_one_stations_packets(void) {
+  shaper_Shaper shaper = make(shaper_default_settings(2, RATE, RATE));
+  shaper_Packet other = {.size = FULL}, game = {.id = 7, .size = 100, .station = 1, .is_marked = true};
+  EXPECT(shaper_Shaper_enqueue(&shaper, &other, 0).kind == shaper_Arrival_queued);
+  EXPECT(shaper_Shaper_enqueue(&shaper, &game, 0).kind == shaper_Arrival_queued);
+
+  shaper_PacketOrNone left = shaper_Shaper_clear(&shaper, 1);
+  EXPECT(left.is_some && left.value.id == 7 && left.value.is_marked);
+  EXPECT(!shaper_Shaper_clear(&shaper, 1).is_some && !shaper_Shaper_clear(&shaper, UINT16_MAX).is_some);
+
+  shaper_Step step = shaper_Shaper_next(&shaper, 0);
+  EXPECT(step.kind == shaper_Step_send && step.send.station == 0);
+  EXPECT(shaper_Shaper_next(&shaper, 0).kind == shaper_Step_idle);
+  shaper_drop_Shaper(&shaper);
+}
+
 int main(void) {
   test_packets_come_back_whole_and_on_time();
   test_bad_input_is_refused_without_stopping_the_program();
   test_the_rate_falls_when_pings_stop();
   test_marked_packets_go_first_and_come_back_marked();
+  test_clearing_hands_back_just_one_stations_packets();
   puts("passed");
 }
