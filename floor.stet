@@ -25,8 +25,22 @@ pub fn Floor.new() -> Floor { Floor {} }
 
 pub fn Floor.position(self) -> Int { max(@all, @ordinary) }
 
+// Says that this is `before` with a packet counted, in a turn that `rota` had yet to end.
+pub spec fn Floor.has_counted(self, bytes: Int, is_game: Bool, rota: Rota, before: Floor) -> Bool {
+  furthest_unmarked = min(rota.furthest, rota.front + rota.max_size)
+  @all == max(before.all, rota.furthest - 7 * rota.max_size) + bytes
+    and @ordinary
+      == if is_game {
+        before.ordinary
+      } else {
+        max(before.ordinary, furthest_unmarked - 3 * rota.max_size) + bytes
+      }
+}
+
 // Counts a packet that's about to be sent, in a turn that `rota` has yet to end.
 pub fn Floor.count_sent(edit self, bytes: u32, is_game: Bool, rota: Rota) {
+  claim @has_counted(bytes, is_game, rota, old self)
+
   full = Int(rota.max_size)
   @all = add_bytes(max(@all, rota.furthest - spare_packets * full), bytes)
   if is_game { return }

@@ -9,12 +9,17 @@ import ./units { Micros }
 part marking, steering
 
 // Each way in which a caller can change a shaper.
-pub type Call = enqueue(Packet, Micros) | next(Micros) | report(u8, u32, Micros) | discard
+pub type Call =
+  | enqueue(Packet, Micros)
+  | next(Micros)
+  | report(u8, u32, Micros)
+  | discard
+  | clear(u16)
 
 spec fn Call.time(self) -> Micros? {
   match self {
     :enqueue(_, now) | :next(now) | :report(_, _, now) => now
-    :discard => none
+    :discard | :clear(_) => none
   }
 }
 
@@ -29,6 +34,7 @@ fn make(edit shaper: Shaper, call: Call) -> Packet? {
     :next(now) => if shaper.next(now) is :send(packet) { return packet }
     :report(server, round_trip, now) => shaper.report_round_trip(server, round_trip, now)
     :discard => _ = shaper.discard()
+    :clear(station) => _ = shaper.clear(station)
   }
 
   none
@@ -73,22 +79,32 @@ pub fn stays_unmarked(settings: Settings, calls: [Call], station: u16) -> ProofO
 }
 
 // In any run throughout which one station has packets waiting, no rival is sent more than twelve
-// full packets beyond it, whatever flows either of them opens. It's four if neither marks any.
+// full packets beyond it, whatever flows either of them opens and however often the rival is
+// cleared. It's four if neither marks any.
 pub fn shares_evenly(edit shaper: Shaper, calls: [Call], busy: u16, rival: u16) -> ProofOnly<Bool> {
   claim result
 
   spec full = shaper.settings.max_packet_size
-  spec first_gap = shaper.position(rival) - shaper.position(busy)
-  spec var lead = 0, was_always_busy = true
+  spec start = shaper.position(busy)
+  spec var lead = 0, rivals_bytes = 0, was_always_busy = true
   spec var are_unmarked = shaper.is_unmarked(busy) and shaper.is_unmarked(rival)
   for call in calls {
-    invariant not are_unmarked or (shaper.is_unmarked(rival) and first_gap >= -2 * full)
+    invariant full == shaper.settings.max_packet_size and 0 <= rivals_bytes and lead <= rivals_bytes
+    invariant not are_unmarked
+      or (shaper.is_unmarked(rival) and start <= shaper.fresh_position() + 2 * full)
+    invariant not was_always_busy or shaper.position(busy) == start + rivals_bytes - lead
+    invariant not was_always_busy or lead <= (if are_unmarked { 4 } else { 12 }) * full
+
+    // Clearing leaves the rival's floor, which remembers what it has been sent.
     invariant not was_always_busy
-      or lead <= shaper.position(rival) - shaper.position(busy) - first_gap
+      or rivals_bytes == 0
+      or (start + rivals_bytes <= shaper.floor(rival).all + 7 * full
+        and (not are_unmarked or start + rivals_bytes <= shaper.floor(rival).ordinary + 3 * full))
 
     spec was_always_busy = was_always_busy and shaper.has_packets(busy)
     sent = make(edit shaper, call)
     spec lead += bytes_for(sent, rival) - bytes_for(sent, busy)
+    spec rivals_bytes += bytes_for(sent, rival)
     spec are_unmarked = are_unmarked and not call.marks(rival)
   }
 
@@ -165,6 +181,29 @@ pub fn games_go_first(
   proof_only(not was_always_busy or not was_overtaken)
 }
 
+// Once a station has none left to clear, no packet of its is sent unless it's offered afterward.
+pub fn sends_nothing_cleared(
+  edit shaper: Shaper,
+  calls: [Call],
+  packet: Packet,
+) -> ProofOnly<Bool> {
+  claim result
+
+  if shaper.clear(packet.station) is not none { return proof_only(true) }
+
+  spec var was_offered = false, was_sent = false
+  for call in calls {
+    invariant was_offered or not was_sent
+    invariant was_offered or not shaper.waiting(packet.station, packet.flow).has(packet)
+
+    sent = make(edit shaper, call)
+    spec was_offered = was_offered or (call is :enqueue(offered, _) and offered == packet)
+    spec was_sent = was_sent or sent == packet
+  }
+
+  proof_only(was_offered or not was_sent)
+}
+
 // After `wait_until`, the packet whose turn it is leaves at exactly that time, and no sooner.
 // Asking early only puts it off if that lowers the rate, as it may in a silence.
 pub fn is_punctual(edit shaper: Shaper, now: Micros, later: Micros) -> Bool {
@@ -196,7 +235,7 @@ pub fn ignores_a_step_back(shaper: Shaper, call: Call) -> ProofOnly<Bool> {
       latest.report_round_trip(server, round_trip, time)
       true
     }
-    :discard => true
+    :discard | :clear(_) => true
   }
 
   proof_only(same_answer and identical(behind, latest))

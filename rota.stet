@@ -40,14 +40,17 @@ pub type Rota {
   claim @line.peek() is none or not @outdated.has(@line.items()[0].member)
   claim is_heap(@leaders.items(), goes_before)
   claim every turn in @leaders.items() {
-    @accounts.get(turn.member)
-      == Account { position: turn.position, is_waiting: true, has_lead: true }
+    @accounts.get(turn.member) is some(account)
+      and account.position == turn.position
+      and account.is_waiting
+      and account.has_lead
   }
   claim every member: u64 {
     @leaders.items().count(turn => turn.member == member) == if @has_lead(member) { 1 } else { 0 }
   }
   claim 0 <= @front_at_last_sweep <= @front
-  claim every _, account in @accounts { account.position <= @front + 5 * @max_size }
+  claim @front - @max_size <= @furthest <= @front + 5 * @max_size
+  claim every _, account in @accounts { account.position <= @furthest }
 
 // The line has one turn for each member that's waiting or outdated. It's at that member's position,
 // or before it if it's outdated.
@@ -169,7 +172,7 @@ pub fn Rota.join(edit self, member: u64) {
 
   claim every other: u64 { @position(other) == (old self).position(other) }
   claim every other: u64 { @has_lead(other) == (old self).has_lead(other) }
-  claim @front == old @front
+  claim @front == old @front and @furthest == old @furthest
   claim if (old self).is_level() { @is_level() }
 
   head_start = @front - @max_size
@@ -189,7 +192,7 @@ pub fn Rota.join(edit self, member: u64) {
 pub fn Rota.give_lead(edit self, member: u64) {
   proved require @is_waiting(member)
 
-  claim @max_size == old @max_size and @front == old @front
+  claim @max_size == old @max_size and @front == old @front and @furthest == old @furthest
   claim every other: u64 {
     @has_lead(other) == (other == member or (old self).has_lead(other))
   }
@@ -210,7 +213,7 @@ pub fn Rota.give_lead(edit self, member: u64) {
 pub fn Rota.end_turn(edit self, bytes: u32, has_more: Bool) {
   require not @line.is_empty(), bytes <= @max_size
 
-  claim @max_size == old @max_size
+  claim @max_size == old @max_size and @front >= old @front
   claim every member: u64 {
     @is_waiting(member)
       == if (old self).first() == member { has_more } else { (old self).is_waiting(member) }
@@ -281,6 +284,17 @@ pub fn Rota.end_turn(edit self, bytes: u32, has_more: Bool) {
 
 // Takes a member out of the line, out of turn. It keeps its position, and loses any lead.
 pub fn Rota.leave(edit self, member: u64) {
+  claim @max_size == old @max_size and @front == old @front and @furthest == old @furthest
+  claim every other: u64 {
+    @is_waiting(other) == (other != member and (old self).is_waiting(other))
+      and @has_lead(other) == (other != member and (old self).has_lead(other))
+  }
+
+  claim not @outdated.has(member)
+  claim if (old self).is_level() {
+    @is_level() and every other: u64 { @position(other) == (old self).position(other) }
+  }
+
   edit account = @accounts.get(member) else return
   account = Account { position: account.position, is_waiting: false }
   remove_turn(edit @line, member)
@@ -292,7 +306,15 @@ pub fn Rota.leave(edit self, member: u64) {
 // Puts a resting member back to where a new one would start, or to `floor` if that's further on.
 // A new one would go before the others that are there, so it wins its next tie.
 pub fn Rota.restart(edit self, member: u64, floor: Int) {
-  proved require not @is_waiting(member)
+  proved require @is_level() and not @is_waiting(member) and floor <= @position(member)
+
+  claim @max_size == old @max_size and @front == old @front and @is_level()
+  claim every other: u64 {
+    @is_waiting(other) == (old self).is_waiting(other)
+      and @has_lead(other) == (old self).has_lead(other)
+      and @position(other)
+        == if other == member { max(floor, @front - @max_size) } else { (old self).position(other) }
+  }
 
   // It may still have an outdated turn, from further on.
   @leave(member)
@@ -309,6 +331,13 @@ pub fn Rota.restart(edit self, member: u64, floor: Int) {
 }
 
 fn remove_turn(edit turns: Heap<Turn>, member: u64) {
+  claim is_heap(turns.items(), goes_before)
+  claim every turn in turns.items() { turn.member != member and (old turns).items().has(turn) }
+  claim every other: u64 {
+    turns.items().count(turn => turn.member == other)
+      == if other == member { 0 } else { (old turns).items().count(turn => turn.member == other) }
+  }
+
   turns.retain(turn => turn.member != member, goes_before)
 }
 
@@ -341,9 +370,11 @@ fn update_first(edit line: Heap<Turn>, accounts: Map<u64, Account>, edit outdate
 
   claim is_line_of(line, accounts, outdated)
   claim line.peek() is none or not outdated.has(line.items()[0].member)
+  claim every member in outdated { (old outdated).has(member) }
 
   while line.peek() is some(first) and outdated.has(first.member) {
     invariant is_line_of(line, accounts, outdated)
+    invariant every member in outdated { (old outdated).has(member) }
     decreases outdated.size
 
     turn = take_first(edit line)

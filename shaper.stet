@@ -63,6 +63,10 @@ pub type Shaper {
   claim @speed.is_no_later_than(@pacer.now) and @probe.is_no_later_than(@pacer.now)
   claim every _, baseline in @baselines { baseline.window_start <= @pacer.now }
   claim @stations.size == @settings.station_count and @rota.is_level()
+  claim @floors.size == @stations.size
+  claim every number: u64 {
+    number >= @floors.size or @floors[number].position() <= @rota.position(number)
+  }
   claim every number: u64 {
     @rota.is_waiting(number) == (number < @stations.size and not @stations[number].is_empty())
   }
@@ -121,6 +125,7 @@ export fn Shaper.enqueue(edit self, packet: Packet, now: Micros) -> Arrival {
 
   claim paced(old self, self, now, 0) and charged(old self, self, none) and rested(old self, self)
   claim charged_flows(old self, self, none) and only_counted(old self, self, 0)
+  claim counted_floors(old self, self, none)
   claim sorted(old self, self, packet) and stayed_unmarked(old self, self, packet)
   claim allowed(old self, self, none) and spared_leads(old self, self)
 
@@ -204,6 +209,7 @@ export fn Shaper.next(edit self, now: Micros) -> Step {
   claim paced(old self, self, now, if result is :send(packet) { packet.size } else { 0 })
   claim charged(old self, self, if result is :send(packet) { packet } else { none })
   claim charged_flows(old self, self, if result is :send(packet) { packet } else { none })
+  claim counted_floors(old self, self, if result is :send(packet) { packet } else { none })
   claim rested(old self, self) and spared_leads(old self, self)
   claim sorted(old self, self, none) and stayed_unmarked(old self, self, none)
   claim allowed(old self, self, if result is :send(packet) { packet } else { none })
@@ -244,7 +250,7 @@ export fn Shaper.report_round_trip(edit self, server: u8, round_trip: u32, now: 
   claim @settings == old @settings
   claim moved(old self, self, none, none)
   claim paced(old self, self, now, 0) and charged(old self, self, none) and rested(old self, self)
-  claim charged_flows(old self, self, none)
+  claim charged_flows(old self, self, none) and counted_floors(old self, self, none)
   claim sorted(old self, self, none) and stayed_unmarked(old self, self, none)
   claim allowed(old self, self, none) and spared_leads(old self, self)
 
@@ -282,6 +288,7 @@ export fn Shaper.discard(edit self) -> Packet? {
   claim charged_flows(old self, self, none) and only_counted(old self, self, 0)
   claim sorted(old self, self, none) and stayed_unmarked(old self, self, none)
   claim allowed(old self, self, none) and spared_leads(old self, self)
+  claim counted_floors(old self, self, none)
 
   if @rota.first() is none { return none }
   @remove_first(is_sent: false)
@@ -291,9 +298,30 @@ export fn Shaper.discard(edit self) -> Packet? {
 // none left. When its customer leaves, call this until it returns none, and then call `next`. The
 // call that returns none starts the station afresh, as far as the waiting stations' shares allow.
 export fn Shaper.clear(edit self, station: u16) -> Packet? {
+  claim @settings == old @settings
+  claim moved(old self, self, none, result)
+  claim (result is none) == not (old self).has_packets(station)
+  claim @pacer == old @pacer and rested(old self, self)
+  claim charged_flows(old self, self, none) and only_counted(old self, self, 0)
+  claim sorted(old self, self, none) and stayed_unmarked(old self, self, none)
+  claim allowed(old self, self, none) and spared_leads(old self, self)
+  claim if result is some(packet) {
+    packet.station == station
+      and charged(old self, self, none)
+      and counted_floors(old self, self, none)
+  } else if station < @settings.station_count {
+    restarted(old self, self, station)
+      and identical(@stations[station], Station.new(@settings.max_packet_size))
+  } else {
+    identical(self, old self)
+  }
+
+  proof has_either_kind(self, station)
   if station >= @stations.size { return none }
   if not @stations[station].is_empty() { return @remove_from(station) }
 
+  prove if @first() is some(packet) { @waiting(packet.station, packet.flow).size > 0 }
+  prove (@rota.first() is none) == @is_empty()
   @stations[station] = Station.new(@settings.max_packet_size)
 
   // With nobody waiting, nobody's share is at stake.
@@ -319,6 +347,7 @@ fn Shaper.remove_first(edit self, is_sent: Bool) -> Packet {
   claim charged_flows(old self, self, if is_sent { result } else { none })
   claim sorted(old self, self, none) and stayed_unmarked(old self, self, none)
   claim allowed(old self, self, if is_sent { result } else { none })
+  claim counted_floors(old self, self, if is_sent { result } else { none })
   claim spared_leads(old self, self)
   claim only_counted(old self, self, if is_sent { result.size } else { 0 })
   claim @pacer.now == old @pacer.now and @pacer.rate == old @pacer.rate
@@ -344,6 +373,14 @@ fn Shaper.remove_first(edit self, is_sent: Bool) -> Packet {
 // Removes a station's next packet to be dropped, whether or not it's that station's turn.
 fn Shaper.remove_from(edit self, number: u16) -> Packet {
   proved require number < @stations.size and not @stations[number].is_empty()
+
+  claim @settings == old @settings
+  claim result.station == number and moved(old self, self, none, result)
+  claim @pacer == old @pacer and charged(old self, self, none) and rested(old self, self)
+  claim charged_flows(old self, self, none) and only_counted(old self, self, 0)
+  claim sorted(old self, self, none) and stayed_unmarked(old self, self, none)
+  claim allowed(old self, self, none) and spared_leads(old self, self)
+  claim counted_floors(old self, self, none)
 
   edit station = @stations[number]
   had_lead = station.is_game_next()

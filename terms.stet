@@ -170,6 +170,41 @@ pub spec fn charged(before: Shaper, after: Shaper, sent: Packet?) -> Bool {
   }
 }
 
+// How far back a station may be put when it's cleared.
+pub spec fn Shaper.floor(self, station: u16) -> Floor {
+  if station < @floors.size { @floors[station] } else { Floor.new() }
+}
+
+// **Floors.** Says that a call counted what it sent toward that station's floor, and left the other
+// floors alone.
+pub spec fn counted_floors(before: Shaper, after: Shaper, sent: Packet?) -> Bool {
+  after.rota.front >= before.rota.front and every station: u16 {
+    if sent is some(packet) and packet.station == station {
+      after.floor(station)
+        .has_counted(packet.size, before.is_game_next(station), before.rota, before.floor(station))
+    } else {
+      after.floor(station) == before.floor(station)
+    }
+  }
+}
+
+// Where a station that has never been used would start.
+pub spec fn Shaper.fresh_position(self) -> Int { @rota.front - @settings.max_packet_size }
+
+// **Fresh start.** Says that a call put an empty station back to where a new one would start, or to
+// its floor if that's further on and another station is waiting, and moved no other.
+pub spec fn restarted(before: Shaper, after: Shaper, cleared: u16) -> Bool {
+  after.rota.front == before.rota.front
+    and after.floor(cleared)
+      == (if before.is_empty() { Floor.new() } else { before.floor(cleared) })
+    and after.position(cleared) == max(after.fresh_position(), after.floor(cleared).position())
+    and every station: u16 {
+      station == cleared
+        or (after.position(station) == before.position(station)
+          and after.floor(station) == before.floor(station))
+    }
+}
+
 // **Games first.** Says that a call left a resting station where it was, or else a full packet or
 // more behind each busy one.
 pub spec fn rested(before: Shaper, after: Shaper) -> Bool {
