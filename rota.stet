@@ -319,10 +319,8 @@ pub fn Rota.restart(edit self, member: u64, floor: Int) {
   // It may still have an outdated turn, from further on.
   @leave(member)
   head_start = @front - @max_size
-  @accounts[member] = Account {
-    position: max(floor, head_start),
-    is_waiting: false,
-    wins_tie: true,
+  if edit @accounts.get(member) is some(account) {
+    account = Account { position: max(floor, head_start), is_waiting: false, wins_tie: true }
   }
 
   var furthest = head_start
