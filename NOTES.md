@@ -4,7 +4,8 @@
 - Should a cleared station start wholly afresh even where that could break rule 1? Each fresh start
   puts it ahead of those that are waiting, so a customer who kept logging out could take the whole
   line. Rule 1 is kept: while others are waiting, a cleared station is put back only as far as that
-  rule allows, whatever it sends next. It makes up the rest as they're sent six full packets at most.
+  rule allows, whatever it sends next. Since that isn't known yet, it may be held back when its
+  packets would have done no harm. If it's idle, it makes up the rest in about six rounds of the others.
 
 ## Rules that must always hold
 1. Marking packets, or opening more flows, never earns a station a larger share. While a station has
@@ -26,9 +27,9 @@
 10. Once my pings have stopped for three seconds, the shaper sends at `min_rate`, and it uses the line
     again when they resume.
 11. A steady marked game using under half of its station's share goes before ordinary uploads, even
-    its own PC's, and their floods never cost it a packet. The exception is when many PCs start marked
-    uploads together. A game on a PC that also uploads may then run out of allowance, and wait once
-    behind ordinary packets.
+    its own PC's, and their floods never cost it a packet. The exception is when many marked uploads
+    start together, counting each that starts again after a clearing. A game on a PC that also uploads
+    may then run out of allowance, and wait once behind ordinary packets.
 12. Once a station is cleared, nothing that it offered before is ever sent.
 13. Clearing one station never costs another a packet.
 
@@ -65,6 +66,7 @@
 - A station is cleared by the call that says that none is left, even if it had nothing waiting. It's
   then like one that has never been used, as far as rule 1 allows: it's light, it has its whole lead
   and allowance, and its flows are forgotten. Until that call, its remaining packets may be sent.
+- A cleared station that rule 1 holds back wins its first tie for a turn.
 - Clearing a station that doesn't exist says that none is left, and changes nothing.
 - The rate starts at `start_rate`, which is `min_rate` by default, with a full burst.
 - Lost packets aren't reported, so loss alone never cuts the rate.

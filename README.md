@@ -61,6 +61,7 @@ int main(void) {
 | `shaper_Shaper_next` | Until it says `wait_until` or `idle`, and again at the time that it gave. |
 | `shaper_Shaper_report_round_trip` | A round trip has ended. Call `next` afterward. |
 | `shaper_Shaper_rate` | To read the current rate, in bits per second. |
+| `shaper_Shaper_clear` | A customer has left. Until it has [handed back](#clearing-a-station) all that station's packets. Call `next` afterward. |
 | `shaper_Shaper_discard` | At shutdown, until it has handed back every waiting packet. |
 
 - **Report about 20 round trips a second,** such as pings that skip the shaper's queue, to between
@@ -107,6 +108,31 @@ buys an earlier turn and not a larger share,** so it's safe to mark by port.
   uploading, that begins at three quarters of the share. Keep games under half of a share, which is the
   rate divided by the busy stations. With 30 of them at 2 Mbit/s, half is only 33 kbit/s.
 
+## Clearing a station
+**Clear a station when its timer runs out or its customer logs out,** before you let the next one's
+packets in. Otherwise they wait behind whatever was left.
+
+```c
+for (shaper_PacketOrNone left; (left = shaper_Shaper_clear(&shaper, 7)).is_some;) {
+  printf("drop %d\n", (int)left.value.id);
+}
+```
+
+- **Ask until none is left, even if nothing was waiting.** It's that last call which starts the station
+  afresh: it's light, it has its whole lead and allowance, and its flows are forgotten.
+- **Then call `next`,** since another packet may be due sooner than the time that you were given.
+- Packets come back with their marks, and oldest first within a flow. Other stations keep theirs, and
+  the rate and what's been learned about the line stay as they were. A station that doesn't exist has
+  none left.
+- **Logging out doesn't earn a larger share.** While others are waiting, a station is put back only so
+  far that it can't get more than four full packets beyond them, or twelve with marks. If the last
+  customer was using a whole share up to that moment, the new one may start with part of a fresh start,
+  and with none if the station keeps being cleared. An idle station makes up the rest while the
+  others are sent about six full packets each, which is 0.3 seconds for twenty PCs at 5 Mbit/s.
+
+Clearing 1,000 packets takes about 0.2 ms. It also takes time in proportion to the stations in use,
+about 2 ms when all of 65,535 are waiting.
+
 ## Limits
 - **Lost packets aren't reported.** The modem has to hold well over `delay_target` of packets. A
   smaller one overflows before any round trip is late, so the rate isn't cut and games lose packets.
@@ -121,7 +147,9 @@ buys an earlier turn and not a larger share,** so it's safe to mark by port.
   an unmarked game waits once for about 160 ms.
 - **Marked uploads that start together each get their lead.** Games may wait behind them. If 20 of 30
   stations do that, a game at over 40% of its share on an uploading PC can run out of allowance, and
-  wait once behind ordinary packets too.
+  wait once behind ordinary packets too. One that starts again after a clearing counts as another. If
+  PCs keep logging out and restarting marked uploads, a third of the busy ones can do that to a game at
+  about 30% of its share, even if that's just one PC.
 
 ## When pings stop
 Once any round trip has been reported, three seconds with no report from any server is a *silence*.
@@ -160,9 +188,15 @@ marking.stet and steering.stet.
 - **Order, and exactly once.** A queued packet joins the back of its flow. It leaves only from the
   front, in a call that hands it back to you with its mark, and nothing else is ever handed back.
 - **Shares.** Over any time in which a station always has packets waiting, no other station is sent
-  more than twelve full-size packets beyond it, whatever either one marks and however many flows it
-  opens. That's four if neither has ever marked a packet. A lone upload that slows down on loss doesn't
-  always have packets waiting, so it can still get less than a station with many.
+  more than twelve full-size packets beyond it, whatever either one marks, however many flows it
+  opens and however often it's cleared. That's four if neither has ever marked a packet. A lone upload
+  that slows down on loss doesn't always have packets waiting, so it can still get less than a station
+  with many.
+- **Clearing.** It hands back only that station's packets, and says that none is left just when that's
+  so. From then on, nothing that the station offered before is sent. It changes nothing about the rate,
+  or any other station's packets, and nothing at all if the station doesn't exist. A cleared station has
+  a new one's flows and allowance, and a new one's place on the line if nobody is waiting. How fresh its
+  place is on a busy line is only tested.
 - **Games first.** While an uploader always has packets waiting, each other station saves up the
   bytes that the uploader is sent beyond it. It starts two full packets short (six if it has marked
   any), and can save one at most. While it has any saved, its packets go before that uploader's ordinary
@@ -211,12 +245,15 @@ line does in return. The first two leave out round trips that left before the la
   and 1.2 seconds.
 
 ## What's only tested
-- **By random calls against a plain record** (tests/model.tests), with drawn settings and marks: when a
-  long queue loses packets, that a light flow goes first among its station's of its kind, and that flows
-  share evenly before their first turn or across a rest. Those last two are checked at stations with a
-  few flows.
+- **By random calls against a plain record** (tests/model.tests), with drawn settings, marks and
+  clearings: when a long queue loses packets, that a light flow goes first among its station's of its
+  kind, and that flows share evenly before their first turn or across a rest. Those last two are checked
+  at stations with a few flows.
 - **By drawn floods** (tests/marks.tests): that a steady game under half of its share goes before every
-  unmarked upload as they start and stop, with packets of any size, and loses none.
+  unmarked upload as they start, stop and are cleared, with packets of any size, and loses none.
+- **Among twenty uploads** (tests/clearing.tests): that after one clearing, a new customer's first packet
+  goes first, or its first four if the last customer's upload was marked and so are they. If the uploads
+  all began together, it's treated just as a station that has never been used.
 - **By examples:** when a lead is earned back, a station whose flows keep changing, that finished flows
   are forgotten, which reason is given for bad settings, how long a baseline remembers a short round
   trip, when a probe begins, that it goes on while a queue drains, and the exact size and time of each
