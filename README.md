@@ -197,21 +197,23 @@ marking.stet and steering.stet.
   or any other station's packets, and nothing at all if the station doesn't exist. A cleared station has
   a new one's flows and allowance, and a new one's place on the line if nobody is waiting. How fresh its
   place is on a busy line is only tested.
-- **Games first.** While an uploader always has packets waiting, each other station saves up the
-  bytes that the uploader is sent beyond it. It starts two full packets short (six if it has marked
-  any), and can save one at most. While it has any saved, its packets go before that uploader's ordinary
-  ones.
+- **A light station goes first.** Say that an uploader always has packets waiting. Another station
+  earns credit for each byte that the uploader is sent, and spends it on each of its own. It starts two
+  full packets in debt (six if it has marked any), and can save one at most. While it's in credit, its
+  packets go before that uploader's ordinary ones.
 - **Marks.** Each flow's kind, and each station's allowance, follow the rules [above](#marking-games).
   The packet that's sent is of the kind that the allowance calls for, from the station that's furthest
-  behind once leads are counted. A station that's alone on the line uses no lead.
+  behind once leads are counted. A station that has its whole lead keeps it while it's alone on the line.
 - **A steady marked game goes first.** Say that a player starts with its whole lead and allowance, and
   that an uploader which marks nothing always has packets waiting. Say too that over any time, the
-  player's games are sent less than half of what that uploader is, plus three quarters of a full packet.
-  Then they go before that uploader's packets, and before the ordinary ones of their own PC.
+  player's game flows together are sent less than half of what that uploader is, plus three quarters of
+  a full packet. Then they go before that uploader's packets, and before the ordinary ones of their own PC.
 - **A quarter is left.** Over any time in which a station always has ordinary packets waiting, its games
   are sent no more than three times as much as those, plus five full packets.
 - **Flows' shares.** While two flows of one kind at a station always have packets waiting, from when one
-  has had a turn, the other is sent no more than two full packets beyond it.
+  has had a turn, the other is sent no more than two full packets beyond it. Flows that come and go aren't
+  covered, and a run of short ones can starve a game or an upload of their kind on their own PC
+  ([REVIEWS.md](REVIEWS.md)).
 - **Rate.** Over any run of calls, the bytes that are sent never exceed the burst plus what the rate
   allowed from moment to moment. The rate stays from `min_rate` to `max_rate`.
 - **No needless waits.** `next` says `idle` only when nothing is queued. `wait_until` is the first
@@ -228,21 +230,23 @@ marking.stet and steering.stet.
 - **No panics,** unless a count of bytes or packets passes 2^56, apart from the stops named above.
 
 The next four say how the rate answers the round trips that you report. They don't say what a real
-line does in return. The first two leave out round trips that left before the last cut.
-- **It falls.** Six round trips in a row that are 25 ms or more apart, and whose delay is over
-  `delay_target` and isn't falling, cut the rate by a tenth or more, or to `min_rate`.
-- **It rises.** Outside a probe, while every delay is at most half of `delay_target` and three
-  quarters of the rate is used between reports, it rises by 0.5% or more, or to `max_rate`, by the
-  first report after 200 ms and the longest gap between them. That holds after a silence too, until
-  another lowers the rate.
+line does in return. *Delay* is what a round trip takes beyond its server's baseline. That the
+baseline stays low enough for a queue to show as delay is only tested. The first two rules leave out
+round trips that left before the last cut.
+- **It falls.** Six round trips in a row, counting every server's, cut the rate if they're 25 ms or more
+  apart and their delay is over `delay_target` and isn't falling. It falls by a tenth or more, or to
+  `min_rate`.
+- **It rises.** Say that there's no probe or silence, that every delay is at most half of `delay_target`,
+  and that three quarters of the rate is used between reports. Then the rate rises by 0.5% or more, or to
+  `max_rate`. That's done by the first report after 200 ms plus the longest gap between reports.
 - **A longer route is learned.** If a server is reported at least once a second, then after 41 seconds
   its baseline is no shorter than its shortest round trip in that time.
-- **Probes end, and are 20 seconds or more apart.** Say that one server is reported, at least once a
-  second, and its round trips have stayed within half of `delay_target` of each other for 41 seconds.
-  While they still do, no probe lasts longer than 3 round trips, 48 times `delay_target` and 17 gaps
-  between reports. That's 1.7 seconds with the defaults, a 30 ms route and 20 pings a second. If no
-  baseline has fallen by more than half of `delay_target` since the last probe ended, it's 12 times,
-  and 1.2 seconds.
+- **Probes are 20 seconds or more apart, and with just one server they end.** Say that it's reported at
+  least once a second, and its round trips have stayed within half of `delay_target` of each other for
+  41 seconds. While they still do, no probe lasts longer than 3 round trips, plus 48 times `delay_target`,
+  plus 17 gaps between reports. That's 1.7 seconds with the defaults, a 30 ms route and 20 pings a second.
+  The 48 is 12, for 1.2 seconds, if the baseline hasn't fallen by more than half of `delay_target` since
+  the last probe ended. With the two or more servers that you should ping, their ending is only tested.
 
 ## What's only tested
 - **By random calls against a plain record** (tests/model.tests), with drawn settings, marks and
@@ -251,9 +255,9 @@ line does in return. The first two leave out round trips that left before the la
   at stations with a few flows.
 - **By drawn floods** (tests/marks.tests): that a steady game under half of its share goes before every
   unmarked upload as they start, stop and are cleared, with packets of any size, and loses none.
-- **Among twenty uploads** (tests/clearing.tests): that after one clearing, a new customer's first packet
-  goes first, or its first four if the last customer's upload was marked and so are they. If the uploads
-  all began together, it's treated just as a station that has never been used.
+- **Beside nineteen unmarked uploads** (tests/clearing.tests): that after one clearing, a new customer's
+  first packet goes first, or its first four if the last customer's upload was marked and so are they. If
+  the uploads all began together, it's treated just as a station that has never been used.
 - **By examples:** when a lead is earned back, a station whose flows keep changing, that finished flows
   are forgotten, which reason is given for bad settings, how long a baseline remembers a short round
   trip, when a probe begins, that it goes on while a queue drains, and the exact size and time of each
@@ -261,7 +265,7 @@ line does in return. The first two leave out round trips that left before the la
 - **On simulated lines only:** that games are quick and the line is used as its speed changes
   (tests/tracking.tests), and a minute after a bad spell or a longer route (tests/recovery.tests).
   The spells have from 2 to 200 pings a second, one or four servers, and up to 15 ms of jitter. Those
-  with ping timeouts, of 0.25 to 5 seconds, have 20 pings a second. That probes end with several
-  servers is only tested there, and so is that the rate rises when it's too low to send a packet
-  between reports. So is that a marked game is quick on an uploading PC (tests/marks.tests).
+  with ping timeouts, of 0.25 to 5 seconds, have 20 pings a second. That the rate rises when it's too low
+  to send a packet between reports is only tested there. So is that a marked game is quick on an
+  uploading PC (tests/marks.tests).
 - **The C programs,** by test/hosts.sh.
