@@ -1,7 +1,8 @@
 // What short flows, one after another, do to the other flows of their PC, which is station 0.
 
-import ./cafe { ms, second }
-import ./senders { Sender, always_new, game, tally, uploader, uploaders }
+import random
+import ./cafe { draw, ms, second }
+import ./senders { Sender, Tally, always_new, game, tally, uploader, uploaders }
 
 const rate = 5_000_000
 
@@ -34,4 +35,72 @@ test "with no short flows, a game beside an upload only waits for its PC's turn"
   player = Sender { ..game(0), start: second }
   played = tally(rate, [player, uploader(0)] + uploaders(9), 0, 60 * second)[0]
   expect played.lost == 0 and played.median_wait() < 15 * ms and played.longest_wait() < 50 * ms
+}
+
+// Flows of up to four packets, whose numbers are new or reused.
+fn draw_run(edit rng: random.Rng) -> Sender {
+  sizes = List.filled_by(1 + rng.below(4), _ => {
+    draw(edit rng, [60, 100, 1500, 40 + rng.below(460), 40 + rng.below(1461)])
+  })
+
+  short_flows(sizes, flows: draw(edit rng, [always_new, always_new, 2 + rng.below(4), 20, 200]))
+}
+
+// Small packets in flows that keep coming back are just what several games would send.
+fn looks_like_games(run: Sender) -> Bool {
+  run.flows < always_new and run.sizes.all(size => size <= 504)
+}
+
+// Runs station 0's senders beside some other busy PCs, and leaves out the first second.
+fn tally_beside(busy: Int, senders: [Sender], is_marked: Bool) -> List<Tally> {
+  own = senders.map(sender => Sender { ..sender, is_marked })
+  tally(rate, own + uploaders(busy), second, 8 * second)
+}
+
+test "each run of short flows gets about as much as each upload on its PC" (seed: u32) {
+  var rng = random.new(seed)
+  runs = List.filled_by(draw(edit rng, [1, 1, 2, 4]), _ => draw_run(edit rng))
+  uploads = List.filled(1 + rng.below(4), uploader(0))
+  tallies = tally_beside(rng.below(5), runs + uploads, is_marked: rng.below(2) == 0)
+
+  // Runs can't be told apart, so it's only together that they get their shares.
+  for_each_run = tallies[..runs.size].sum(run => run.bytes) / runs.size
+  most_percent = if runs.any(looks_like_games) { 175 } else { 125 }
+  for upload in tallies[runs.size..runs.size + uploads.size] {
+    expect 75 * upload.bytes <= 100 * for_each_run <= most_percent * upload.bytes
+  }
+}
+
+test "however short flows are timed, an upload gets half of what it would beside one flow" (
+  seed: u32,
+) {
+  var rng = random.new(seed)
+  pause = rng.below(draw(edit rng, [100, 3 * ms, 30 * ms]))
+  run = Sender { ..draw_run(edit rng), pace: :pauses(pause) }
+  uploads = List.filled(1 + rng.below(8), uploader(0))
+  (busy, is_marked) = (rng.below(10), rng.below(2) == 0)
+  beside_run = tally_beside(busy, uploads + [run], is_marked)[0]
+  beside_one = tally_beside(busy, uploads + [uploader(0)], is_marked)[0]
+  expect 2 * beside_run.bytes >= beside_one.bytes
+}
+
+test "short flows cost a game on their PC no packet, and only a turn or two" (seed: u32) {
+  var rng = random.new(seed)
+  pause = rng.below(draw(edit rng, [1, 3 * ms, 30 * ms, 300 * ms]))
+  run = Sender { ..draw_run(edit rng), pace: :pauses(pause) }
+  uploads = List.filled(rng.below(7), uploader(0))
+  (busy, is_marked) = (rng.below(10), rng.below(2) == 0)
+  beside_run = tally_beside(busy, [game(0), run] + uploads, is_marked)[0]
+  beside_one = tally_beside(busy, [game(0), uploader(0)] + uploads, is_marked)[0]
+
+  expect beside_run.lost == 0
+
+  // A game that arrives in the pause of such a run can be taken for its next flow.
+  if pause > 0 and looks_like_games(run) { return }
+
+  // In a turn of station 0's, each busy PC is sent a full packet. A run that pauses may be light
+  // itself, and so take another.
+  turn = (busy + 1) * 1514 * 8 * second / rate
+  turns = if pause == 0 { 1 } else { 2 }
+  expect beside_run.longest_wait() <= beside_one.longest_wait() + turns * turn
 }
