@@ -32,6 +32,7 @@
     may then run out of allowance, and wait once behind ordinary packets.
 12. Once a station is cleared, nothing that it offered before is ever sent.
 13. Clearing one station never costs another a packet.
+14. Short connections, one after another, never starve a game or an upload on their own PC.
 
 ## Other rules
 - Shares are equal, and are counted in bytes sent. What one station leaves unused goes to the rest,
@@ -51,6 +52,12 @@
   packet's bytes, and earns that back as the others are served.
 - An upload that has just started is light too, so up to three of its full packets may go before an
   unmarked game.
+- A run of short flows, one at a time, counts as one long flow. A flow that finishes leaves a debt, which
+  is how far it got past where a new flow starts, and the next of its kind to begin at that station
+  takes it over. Debts add up to two full packets at most, and are paid off as the other flows are served.
+- A flow whose packets were all small last time, and whose next is too, neither takes over a debt nor
+  adds to it. Small is a third of `max_packet_size` or less. That ends when such flows have followed each
+  other for nearly a full packet's bytes, with nothing sent in between. At least 64 are remembered.
 - Once a station has had over 64 flows of a kind, it forgets the finished ones from time to time. That
   may let its uploads go before a light flow for a turn, so that a stream of new flows can't starve them.
 - A light flow goes first among its station's flows of its kind, and a light station goes first on the

@@ -143,6 +143,13 @@ about 2 ms when all of 65,535 are waiting.
 - **A queue of one-packet flows isn't dropped from.** A PC that floods new flows fills its own queue,
   and has its own game's packets refused unless they're marked and the flood isn't. Other stations aren't
   affected.
+- **Short flows, one after another, count as one long flow.** Each starts from where the last one
+  finished. So a new flow that follows a finished one, such as a name lookup or a game's first packet, can
+  wait for a round or two of its PC's uploads. So can a light flow whose packets are over a third of
+  `max_packet_size`. A game with smaller packets doesn't, and marked and unmarked flows are kept apart.
+- **Short flows that reuse their numbers and send only small packets look like games.** A run of those can
+  get more than one flow's share, though each upload keeps at least half of its own. If it pauses between
+  flows, a game that arrives in a pause is sometimes taken for the next, and waits for those rounds.
 - **An upload that has just started counts as light.** When 30 stations start together at 2 Mbit/s,
   an unmarked game waits once for about 160 ms.
 - **Marked uploads that start together each get their lead.** Games may wait behind them. If 20 of 30
@@ -212,8 +219,7 @@ marking.stet and steering.stet.
   are sent no more than three times as much as those, plus five full packets.
 - **Flows' shares.** While two flows of one kind at a station always have packets waiting, from when one
   has had a turn, the other is sent no more than two full packets beyond it. Flows that come and go aren't
-  covered, and a run of short ones can starve a game or an upload of their kind on their own PC
-  ([REVIEWS.md](REVIEWS.md)).
+  covered, so what a run of short ones gets is only tested.
 - **Rate.** Over any run of calls, the bytes that are sent never exceed the burst plus what the rate
   allowed from moment to moment. The rate stays from `min_rate` to `max_rate`.
 - **No needless waits.** `next` says `idle` only when nothing is queued. `wait_until` is the first
@@ -251,8 +257,11 @@ round trips that left before the last cut.
 ## What's only tested
 - **By random calls against a plain record** (tests/model.tests), with drawn settings, marks and
   clearings: when a long queue loses packets, that a light flow goes first among its station's of its
-  kind, and that flows share evenly before their first turn or across a rest. Those last two are checked
-  at stations with a few flows.
+  kind unless it takes over a finished flow's place, and that flows share evenly before their first turn
+  or across a rest. Those last two are checked at stations with a few flows.
+- **By drawn runs of short flows** (tests/short_flows.tests), with any sizes, flow numbers, marks and
+  pauses: that a run gets about what each upload on its PC does, and costs a game there no packet and
+  one more turn at most, or two if the run pauses. That's within the [limits](#limits) on short flows.
 - **By drawn floods** (tests/marks.tests): that a steady game under half of its share goes before every
   unmarked upload as they start, stop and are cleared, with packets of any size, and loses none.
 - **Beside nineteen unmarked uploads** (tests/clearing.tests): that after one clearing, a new customer's

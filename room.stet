@@ -1,5 +1,6 @@
 // The waiting packets of one kind at one station, whose flows share whatever turns that kind gets.
 
+import ./debt { Debt }
 import ./flow { Flow }
 import ./packet { Packet }
 import ./rota { Rota }
@@ -9,11 +10,13 @@ pub type Room {
   // Only flows that have packets are kept, and those are the ones that wait in the rota.
   flows: Map<u64, Flow> = Map(),
   rota: Rota,
+  debt: Debt,
   pub readonly packet_count: Int = 0,
 }
   claim every id: u64 {
     @rota.is_waiting(id) == @flows.has(id) and not @rota.has_lead(id)
   }
+  claim @debt.max_packet_size == @rota.max_size
   claim every _, flow in @flows { flow.packets().size > 0 }
   claim every id, flow in @flows {
     every packet in flow.packets() { packet.flow == id and packet.size <= @rota.max_size }
@@ -53,7 +56,7 @@ pub fn Room.new(max_packet_size: u32) -> Room {
     and result.packet_count == 0
     and result.max_packet_size() == max_packet_size
 
-  Room { rota: Rota.new(max_packet_size) }
+  Room { rota: Rota.new(max_packet_size), debt: Debt.new(max_packet_size) }
 }
 
 pub fn Room.max_packet_size(self) -> u32 { @rota.max_size }
@@ -73,8 +76,13 @@ pub fn Room.add(edit self, packet: Packet, now: Micros) {
   claim not @is_empty() and @packet_count == old @packet_count + 1 and @has_charged(none, old self)
   claim @max_packet_size() == (old self).max_packet_size()
 
-  @flows.get_or_insert(packet.flow, Flow.new()).add(packet, now)
   @rota.sweep()
+  edit flow = @flows.get_or_insert(packet.flow, Flow.new())
+  if flow.packet_count() == 0 {
+    @rota.move_on(packet.flow, @debt.begin(packet.flow, edit flow.visit, packet.size))
+  }
+
+  flow.add(packet, now)
   @rota.join(packet.flow)
   @packet_count += 1
 }
@@ -158,8 +166,15 @@ pub fn Room.remove_first(edit self, is_sent: Bool) -> Packet {
   edit flow = @flows[id]
   packet = flow.remove_first()
   has_more = flow.packet_count() > 0
-  if not has_more { @flows.swap_remove(id) }
-  @rota.end_turn(if is_sent { packet.size } else { 0 }, has_more)
+  bytes = if is_sent { packet.size } else { 0 }
+  front = @rota.front
+  @rota.end_turn(bytes, has_more)
+  @debt.count_turn(edit flow.visit, bytes, progress: @rota.front - front)
+  if not has_more {
+    @debt.end(id, flow.visit, @rota.past_start(id))
+    @flows.swap_remove(id)
+  }
+
   @packet_count -= 1
   packet
 }

@@ -131,6 +131,13 @@ pub fn Rota.first(self) -> u64? {
   if @is_leader_first() { @leaders.peek()?.member } else { @line.peek()?.member }
 }
 
+// Returns how far a member is past where a new one would start.
+pub fn Rota.past_start(self, member: u64) -> Size {
+  account = @accounts.get(member) else return 0
+  head_start = @front - @max_size
+  max(account.position, head_start) - head_start
+}
+
 fn Rota.is_leader_first(self) -> Bool {
   leader = @leaders.peek() else return false
   lowest = @line.peek() else never
@@ -186,6 +193,27 @@ pub fn Rota.join(edit self, member: u64) {
 
   @line.push(Turn { position: account.position, ticket, member }, goes_before)
   @tickets_given += 1
+}
+
+// Moves a resting member to `bytes` past where a new one would start, unless it's further on.
+pub fn Rota.move_on(edit self, member: u64, bytes: Size) {
+  proved require not @is_waiting(member) and bytes <= 2 * @max_size
+
+  claim @max_size == old @max_size
+  claim every other: u64 {
+    @is_waiting(other) == (old self).is_waiting(other)
+      and @has_lead(other) == (old self).has_lead(other)
+      and (other == member or @position(other) == (old self).position(other))
+  }
+
+  claim @position(member) == max((old self).position(member), @front - @max_size + bytes)
+
+  if bytes == 0 { return }
+
+  position = add_bytes(@front - @max_size, bytes)
+  edit account = @accounts.get_or_insert(member, Account { position, is_waiting: false })
+  account.position = max(account.position, position)
+  @furthest = max(@furthest, position)
 }
 
 // Gives a waiting member a lead until its next turn ends, unless it has one already.

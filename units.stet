@@ -11,6 +11,6 @@ pub type BitsPerSecond = Int where 1 <= it <= highest_rate
 pub const microbits_per_byte = 8_000_000
 
 // Adds to a running total, which would take 2,000 years to overflow at a gigabit per second.
-pub fn add_bytes(total: Int, bytes: u32) -> Int {
+pub fn add_bytes(total: Int, bytes: Size) -> Int {
   total.checked_add(bytes) else panic("fewer than 2^63 bytes have passed")
 }

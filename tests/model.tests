@@ -4,6 +4,7 @@ import random
 import /packet { Kind, Packet }
 import /settings { Settings }
 import /shaper { Shaper }
+import ./runs { Runs }
 import ./turns { Turns, most_members }
 
 const silence = 3_000_000
@@ -13,6 +14,12 @@ type Release { bytes: Int, allowed: i128 }
 
 // A flow whose packets have all left from a long queue, since this time.
 type LongQueue { since: Int, last_drop_at: Int? = none }
+
+type FlowOrder { turns: Turns, runs: Runs }
+
+fn FlowOrder.new(full: Int) -> FlowOrder {
+  FlowOrder { turns: Turns.new(full), runs: Runs.new(full) }
+}
 
 type Model {
   settings: Settings,
@@ -35,22 +42,23 @@ type Model {
   stations: Turns,
   // The turns of each station's flows of each kind. A station with many has none, since forgetting
   // its finished flows changes their order a little.
-  flows: Map<(u16, Kind), Turns>,
+  flows: Map<(u16, Kind), FlowOrder>,
 }
 
 fn Model.new(settings: Settings, flow_counts: [Int]) -> Model {
-  turns = Turns.new(settings.max_packet_size)
-  var flows = Map<(u16, Kind), Turns>()
+  var flows = Map<(u16, Kind), FlowOrder>()
   for station, count in flow_counts {
     if count > most_members { continue }
-    for kind in Kind.all { flows[(u16(station), kind)] = turns }
+    for kind in Kind.all {
+      flows[(u16(station), kind)] = FlowOrder.new(settings.max_packet_size)
+    }
   }
 
   Model {
     settings,
     rate: settings.start_rate,
     credit: microbits(settings.burst),
-    stations: turns,
+    stations: Turns.new(settings.max_packet_size),
     flows,
     allowances: flow_counts.map(_ => 4 * Int(settings.max_packet_size)),
   }
@@ -98,25 +106,28 @@ fn Model.rate_when_asked(self, time: Int) -> Int {
 }
 
 // A packet that's handed back has to be the oldest of its flow that hasn't been handed back yet.
-fn Model.hand_back(edit self, packet: Packet) {
+fn Model.hand_back(edit self, packet: Packet, is_sent: Bool = false) {
   index =
     @waiting.find_where(other => other.station == packet.station and other.flow == packet.flow)
   expect index is some(at) and @waiting.remove(at) == packet
   @stations.remove(packet.station)
+  has_finished = @flow_of(packet).is_empty()
   if edit @flows.get((packet.station, @kinds[packet.id])) is some(flows) {
-    flows.remove(Int(packet.flow))
+    flows.turns.remove(Int(packet.flow))
+    if is_sent { flows.runs.count_sent(Int(packet.flow), packet.size) }
+    if has_finished { flows.runs.end(Int(packet.flow)) }
   }
 
-  if @flow_of(packet).is_empty() { @long_queues.swap_remove((packet.station, packet.flow)) }
+  if has_finished { @long_queues.swap_remove((packet.station, packet.flow)) }
   if @count_at(packet.station, :ordinary) == 0 {
     @allowances[packet.station] = 4 * Int(@settings.max_packet_size)
   }
 }
 
 // One that isn't displaced has to be of the kind whose turn it is at its station.
-fn Model.hand_back_next(edit self, packet: Packet) {
+fn Model.hand_back_next(edit self, packet: Packet, is_sent: Bool = false) {
   expect @kinds[packet.id] == @next_kind_at(packet.station)
-  @hand_back(packet)
+  @hand_back(packet, is_sent)
 }
 
 fn Model.use_allowance(edit self, packet: Packet) {
@@ -139,7 +150,7 @@ fn Model.check_rate(edit self, packet: Packet) {
 fn Model.check_turn(edit self, packet: Packet, games_next: [Int]) {
   @stations.check_sent(packet.station, packet.size, games_next)
   if edit @flows.get((packet.station, @kinds[packet.id])) is some(flows) {
-    flows.check_sent(Int(packet.flow), packet.size)
+    flows.turns.check_sent(Int(packet.flow), packet.size)
   }
 }
 
@@ -213,12 +224,15 @@ fn Model.offer(edit self, edit shaper: Shaper, packet: Packet, clock: Int) {
     }
   }
 
+  was_empty = @flow_of(packet).is_empty()
   @waiting.push(packet)
   @arrival_times[packet.id] = @now
   @kinds[packet.id] = kind
   @stations.add(packet.station, is_game: kind is :game)
   if edit @flows.get((packet.station, @kinds[packet.id])) is some(flows) {
-    flows.add(Int(packet.flow))
+    flow = Int(packet.flow)
+    flows.turns.add(flow)
+    if was_empty and flows.runs.begin(flow, packet.size) { flows.turns.forfeit_savings(flow) }
   }
 }
 
@@ -229,7 +243,7 @@ fn Model.ask(edit self, edit shaper: Shaper, clock: Int) {
     :send(packet) => {
       stations = List.filled_by(@settings.station_count, station => station)
       games_next = stations.filter(station => @next_kind_at(station) is :game)
-      @hand_back_next(packet)
+      @hand_back_next(packet, is_sent: true)
       @use_allowance(packet)
       @check_rate(packet)
       @check_turn(packet, games_next)
@@ -265,7 +279,7 @@ fn Model.clear(edit self, edit shaper: Shaper, station: u16) -> Bool {
   @stations.restart(station)
   for kind in Kind.all {
     if edit @flows.get((station, kind)) is some(flows) {
-      flows = Turns.new(@settings.max_packet_size)
+      flows = FlowOrder.new(@settings.max_packet_size)
     }
   }
 

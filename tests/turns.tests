@@ -33,6 +33,11 @@ pub fn Turns.add(edit self, member: Int, is_game: Bool = false) {
   @packet_counts[member] += 1
 }
 
+// A member that takes over another's place may be as far ahead as any can be.
+pub fn Turns.forfeit_savings(edit self, member: Int) {
+  @saved[member] = [-@most_ahead(member); most_members]
+}
+
 pub fn Turns.remove(edit self, member: Int) { @packet_counts[member] -= 1 }
 
 // A member that's cleared while nobody is waiting is like a new one.

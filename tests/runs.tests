@@ -1,0 +1,40 @@
+// Says which of one room's flows may start from where another finished, and so aren't light.
+
+import ./turns { most_members }
+
+pub type Runs {
+  full: Int,
+  // Whether each has had a visit, and has only been sent small packets in its latest.
+  is_small: [Bool; most_members] = [false; most_members],
+  // The flows that have finished since one that isn't small last began.
+  finished: Set<Int> = Set(),
+  // What each has been sent in its latest visit, with what the small visits before it were.
+  in_a_row: [Int; most_members] = [0; most_members],
+  // That's left here by each small visit, less what's sent before the next begins.
+  left: Int = 0,
+}
+
+pub fn Runs.new(full: Int) -> Runs { Runs { full } }
+
+// Says whether a flow that was empty may take over another's place.
+pub fn Runs.begin(edit self, flow: Int, size: Int) -> Bool {
+  was_small = replace(edit @is_small[flow], true)
+  if was_small and 3 * size <= @full {
+    @in_a_row[flow] = replace(edit @left, 0)
+    return @in_a_row[flow] + 3 * size > @full
+  }
+
+  @in_a_row[flow] = 0
+  replace(edit @finished, Set()).keys().any(other => other != flow)
+}
+
+pub fn Runs.count_sent(edit self, flow: Int, size: Int) {
+  if 3 * size > @full { @is_small[flow] = false }
+  @in_a_row[flow] += size
+  @left = max(@left - size, 0)
+}
+
+pub fn Runs.end(edit self, flow: Int) {
+  @finished.add(flow)
+  if @is_small[flow] { @left += @in_a_row[flow] }
+}
