@@ -26,8 +26,8 @@ pub data Cafe {
   has_marked_game: Bool = false,
   // The speed at which that player also floods, with a new flow for each packet.
   flood: Int = 0,
-  // A station that marks its uploads.
-  cheat: Int? = none,
+  // The stations that mark their uploads.
+  cheats: List<Int> = [],
   // The speed of one more station's stream, which ignores loss.
   stream: Int = 0,
   // The pings go to each of this many servers in turn, and each is 10 ms further than the last.
@@ -235,7 +235,7 @@ fn Run.fill_window(edit self, flow: Int) {
 }
 
 fn Run.new_packet(self, station: Int, flow: Int, size: Int) -> Packet {
-  is_marked = (size == game_size and @cafe.has_marked_game) or @cafe.cheat == station
+  is_marked = (size == game_size and @cafe.has_marked_game) or @cafe.cheats.has(station)
   Packet { id: u64(@now), station: u16(station), flow: u64(flow), size: u32(size), is_marked }
 }
 

@@ -275,13 +275,13 @@ test "a marked game loses nothing to its own PC's flood of new flows" {
 }
 
 test "a PC that marks its uploads gets no more of the line, and doesn't slow a marked game" {
-  expect_quick_and_fair(Cafe { ..cafe_with([8, 8]), cheat: 1 })
+  expect_quick_and_fair(Cafe { ..cafe_with([8, 8]), cheats: [1] })
 }
 
 test "marking its uploads doesn't help a PC against a lone upload, whose queue often empties" {
   phases: List<Phase> = [Phase { start: 0, speed: 5_000_000, route: 150 * ms }]
   cafe = Cafe { ..cafe_with([1, 30]), phases }
   honest = cafe.measure(60 * second, 120 * second).speeds[1]
-  cheating = Cafe { ..cafe, cheat: 1 }.measure(60 * second, 120 * second).speeds[1]
+  cheating = Cafe { ..cafe, cheats: [1] }.measure(60 * second, 120 * second).speeds[1]
   expect 100 * cheating <= 102 * honest
 }
