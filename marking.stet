@@ -87,3 +87,36 @@ pub fn steady_games_go_first(
 
   proof_only(not is_steady or not was_overtaken)
 }
+
+// Say that two uploaders always have a game packet next. A player saves up the bytes that one of
+// them is sent beyond it, whether or not its own queue empties. It starts six full packets short,
+// or ten if it has marked any, and can save one at most. While it has any saved, that uploader is
+// sent nothing until the player's packets have gone. So a lead is only used once.
+pub fn marked_uploads_wait_their_turn(
+  edit shaper: Shaper,
+  calls: [Call],
+  player: u16,
+  uploader: u16,
+  other: u16,
+) -> ProofOnly<Bool> {
+  claim result
+
+  spec full = Int(shaper.settings.max_packet_size)
+  spec var saved = (if shaper.is_unmarked(player) { -6 } else { -10 }) * full
+  spec var were_always_busy = uploader != other, was_overtaken = false
+  for call in calls {
+    invariant not were_always_busy or (uploader != other and not was_overtaken)
+    invariant not were_always_busy
+      or not shaper.is_game_next(uploader)
+      or saved <= shaper.rank(uploader) - shaper.position(player)
+
+    spec were_always_busy =
+      were_always_busy and shaper.is_game_next(uploader) and shaper.is_game_next(other)
+    spec is_owed_a_turn = saved > 0 and shaper.has_packets(player)
+    sent = make(edit shaper, call)
+    spec was_overtaken = was_overtaken or (is_owed_a_turn and sent?.station == uploader)
+    spec saved = min(saved + bytes_for(sent, uploader) - bytes_for(sent, player), full)
+  }
+
+  proof_only(not were_always_busy or not was_overtaken)
+}

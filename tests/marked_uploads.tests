@@ -1,8 +1,9 @@
 // What PCs that all keep marking their uploads do to station 0, which has no upload to keep its
 // queue from emptying.
 
-import ./cafe { Cafe, Phase, ms, second }
-import ./senders { Sender, game, tally, uploaders }
+import random
+import ./cafe { Cafe, Phase, draw, ms, second }
+import ./senders { Sender, Tally, always_new, game, tally, uploader, uploaders }
 
 // They start a second apart.
 fn marked_uploaders(count: Int) -> List<Sender> {
@@ -37,4 +38,48 @@ test "a lone upload to a far server keeps its speed when all the other PCs mark 
   unmarked = cafe.measure(90 * second, 180 * second).speeds[0]
   marked = Cafe { ..cafe, cheats }.measure(90 * second, 180 * second).speeds[0]
   expect 10 * marked >= 9 * unmarked
+}
+
+// Runs station 0's sender beside from 1 to 20 uploaders, which start in the first second, and some
+// marked games. Returns its tally from a second after that.
+fn tally_beside_uploads(seed: u32, sender: Sender, are_marked: Bool) -> Tally {
+  var rng = random.new(seed), senders: List<Sender> = [sender]
+  count = 1 + rng.below(draw(edit rng, [3, 20]))
+  for station in 1..=count {
+    size = draw(edit rng, [1500, 1500, 500 + rng.below(1001)])
+    upload = Sender { ..uploader(station), sizes: [size, size], start: rng.below(second) }
+    senders.push(Sender { ..upload, is_marked: are_marked })
+
+    // A lone upload whose queue empties leaves the line idle, and so starts again with a new lead.
+    if count > 1 and rng.below(3) == 0 {
+      senders[station] = Sender {
+        ..senders[station],
+        sizes: [size],
+        pace: :pauses(0),
+        flows: always_new,
+      }
+    }
+  }
+
+  for station in 21..21 + rng.below(4) {
+    senders.push(Sender { ..game(station), is_marked: true, start: rng.below(second) })
+  }
+
+  tally(5_000_000, senders, 2 * second, 8 * second)[0]
+}
+
+test "a PC that pauses is sent as much whether or not the uploads are marked" (seed: u32) {
+  var rng = random.new(Int(seed) + (1 << 32))
+  sizes = List.filled(1 + rng.below(3), draw(edit rng, [1500, 100 + rng.below(1401)]))
+  pauser = Sender { station: 0, sizes, pace: :pauses(rng.below(50 * ms)) }
+  unmarked = tally_beside_uploads(seed, pauser, are_marked: false)
+  expect 10 * tally_beside_uploads(seed, pauser, are_marked: true).bytes >= 9 * unmarked.bytes
+}
+
+test "a game never waits for a marked upload that has had its lead" (seed: u32) {
+  player = Sender { ..game(0), is_marked: seed % 2 == 0, start: 1900 * ms }
+  played = tally_beside_uploads(seed, player, are_marked: true)
+
+  // It and the three other games take 160 microseconds each.
+  expect played.lost == 0 and played.longest_wait() <= 4 * 160
 }
