@@ -33,6 +33,8 @@
 12. Once a station is cleared, nothing that it offered before is ever sent.
 13. Clearing one station never costs another a packet.
 14. Short connections, one after another, never starve a game or an upload on their own PC.
+15. However many PCs keep marking their uploads, an unmarked PC gets its share, and its game doesn't keep
+    lagging. Each upload may use its lead once, as when it starts.
 
 ## Other rules
 - Shares are equal, and are counted in bytes sent. What one station leaves unused goes to the rest,
@@ -44,9 +46,9 @@
   one, and each ordinary byte sent gives three back, up to those four packets.
 - A station whose next packet is a game packet counts as having been sent four full packets fewer,
   from the moment that it arrives, and wins a tie. It uses up that lead only by getting ahead of
-  stations that are waiting, and earns it back as they're served. Game packets that it's sent alone
-  earn none back while more are waiting. It's all back when it's alone and is sent an ordinary
-  packet, or its last.
+  stations that are waiting, and earns it back as they're served. Their leads count in that, so marked
+  uploads that run together all use theirs up. Game packets that it's sent alone earn none back while
+  more are waiting. It's all back when it's alone and is sent an ordinary packet, or its last.
 - A dropped packet uses no allowance, lead or share.
 - A flow or a station is light if it uses less than its share. It may go first for up to one full
   packet's bytes, and earns that back as the others are served.

@@ -100,7 +100,8 @@ buys an earlier turn and not a larger share,** so it's safe to mark by port.
   each ordinary byte gives three back.
 - **On the line,** a station whose next packet is a game packet has a *lead*, and counts as having been
   sent four full packets fewer. It uses that up by getting ahead of stations that are waiting, and
-  earns it back as they're served. Its uploads pay for its games.
+  earns it back as they're served. Its uploads pay for its games. Marked uploads use their leads once,
+  and then wait their turn, even if every busy PC marks.
 - **Game packets have their own room,** of `game_queue_limit` packets at each station (100 by default).
   `queue_limit` is for ordinary packets, and neither kind displaces the other.
 - **A game that needs more than its station's share doesn't get it.** It uses up its lead, and then
@@ -157,6 +158,9 @@ about 2 ms when all of 65,535 are waiting.
   wait once behind ordinary packets too. One that starts again after a clearing counts as another. If
   PCs keep logging out and restarting marked uploads, a third of the busy ones can do that to a game at
   about 30% of its share, even if that's just one PC.
+- **A marked upload that leaves the whole line idle starts again with a new lead.** So if it's the only
+  upload and keeps just one packet waiting, each of another PC's packets may wait behind up to four of its
+  own. A PC that paused for 10 ms between packets got five eighths of what it did with no marks.
 
 ## When pings stop
 Once any round trip has been reported, three seconds with no report from any server is a *silence*.
@@ -208,6 +212,10 @@ marking.stet and steering.stet.
   earns credit for each byte that the uploader is sent, and spends it on each of its own. It starts two
   full packets in debt (six if it has marked any), and can save one at most. While it's in credit, its
   packets go before that uploader's ordinary ones.
+- **Marked uploads wait their turn.** Say that two or more stations always have a game packet next. Another
+  earns and spends credit against one of them in the same way, whether or not its own queue empties, but
+  starts six full packets in debt (ten if it has marked any). While it's in credit, its packets go before
+  all of that one's. That doesn't cover a lone marked upload, or a PC that marks only some.
 - **Marks.** Each flow's kind, and each station's allowance, follow the rules [above](#marking-games).
   The packet that's sent is of the kind that the allowance calls for, from the station that's furthest
   behind once leads are counted. A station that has its whole lead keeps it while it's alone on the line.
@@ -264,6 +272,9 @@ round trips that left before the last cut.
   one more turn at most, or two if the run pauses. That's within the [limits](#limits) on short flows.
 - **By drawn floods** (tests/marks.tests): that a steady game under half of its share goes before every
   unmarked upload as they start, stop and are cleared, with packets of any size, and loses none.
+- **By drawn cafes of marked uploads** (tests/marked_uploads.tests), from one to twenty: that a PC which
+  pauses is sent nine tenths or more of what it is with no marks, and that a game doesn't wait for them once
+  they've had their leads.
 - **Beside nineteen unmarked uploads** (tests/clearing.tests): that after one clearing, a new customer's
   first packet goes first, or its first four if the last customer's upload was marked and so are they. If
   the uploads all began together, it's treated just as a station that has never been used.

@@ -110,6 +110,7 @@ pub fn marked_uploads_wait_their_turn(
       or not shaper.is_game_next(uploader)
       or saved <= shaper.rank(uploader) - shaper.position(player)
 
+    proof has_two_leads(shaper, uploader, other)
     spec were_always_busy =
       were_always_busy and shaper.is_game_next(uploader) and shaper.is_game_next(other)
     spec is_owed_a_turn = saved > 0 and shaper.has_packets(player)

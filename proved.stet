@@ -3,7 +3,7 @@
 
 import ./packet { Kind, Packet, bytes_for, bytes_in }
 import ./settings { Settings }
-import ./shaper { Shaper, has_either_kind }
+import ./shaper { Shaper, has_either_kind, has_two_leads }
 import ./units { Micros }
 
 part marking, steering

@@ -8,7 +8,8 @@
 //
 // A member may be given a lead for one turn, which counts it as four full packets further back.
 // Such a turn moves the front no further than the lowest position that's waiting, so a lead is used
-// up by getting ahead of the others, and not by being served alone.
+// up by getting ahead of the others, and not by being served alone. Members with leads count as
+// further back here too, so those that always have one use it up even if nobody else is waiting.
 
 import ./units { add_bytes }
 
@@ -75,6 +76,12 @@ pub spec fn Rota.is_waiting(self, member: u64) -> Bool {
 
 pub spec fn Rota.has_lead(self, member: u64) -> Bool {
   @accounts.get(member) is some(account) and account.has_lead
+}
+
+pub spec fn Rota.has_two_leads(self) -> Bool { @leaders.size > 1 }
+
+pub proof fn counts_two_leads(rota: Rota, a: u64, b: u64) {
+  claim if a != b and rota.has_lead(a) and rota.has_lead(b) { rota.has_two_leads() }
 }
 
 // This many resting members are always remembered, so that a quiet rota is seldom swept.
@@ -160,13 +167,23 @@ fn Rota.front_after(self, bytes: u32, has_more: Bool) -> Int {
       @position(member) <= result
     }
 
-  claim result >= min(@line.items()[0].position, @front + bytes)
+  claim @leaders.size > 1 or result >= min(@line.items()[0].position, @front + bytes)
+  claim @leaders.size <= 1
+    or every turn in @leaders.items() { result <= max(@front, turn.position - 4 * @max_size) }
 
   lowest = @line.peek()?.position else never
+  if not @is_leader_first() { return max(@front, lowest) }
+
+  // If the front kept up with the leaders, they'd all have new leads over each member that came
+  // back from a rest.
+  if @leaders.size > 1 {
+    leader = @leaders.peek() else never
+    return Int(max(i128(@front), i128(leader.position) - lead_packets * Int(@max_size)))
+  }
 
   // A leader that stays busy keeps its distance from the front, or a marked upload would get a
   // whole new lead each time that the others paused.
-  if has_more and @is_leader_first() { return max(@front, min(lowest, add_bytes(@front, bytes))) }
+  if has_more { return max(@front, min(lowest, add_bytes(@front, bytes))) }
   max(@front, lowest)
 }
 
@@ -290,6 +307,18 @@ pub fn Rota.end_turn(edit self, bytes: u32, has_more: Bool) {
           or (old self).first() == member
           or not (old self).is_waiting(busy)
           or @position(member) <= (old self).position(busy) - @max_size
+      }
+    }
+  }
+
+  // Where two have leads, that counts their leads too.
+  claim if (old self).has_two_leads() {
+    every member: u64 {
+      every leader: u64 {
+        (old self).is_waiting(member)
+          or not (old self).has_lead(leader)
+          or @position(member)
+            <= max((old self).position(member), (old self).rank(leader) - @max_size)
       }
     }
   }

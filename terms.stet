@@ -206,7 +206,7 @@ pub spec fn restarted(before: Shaper, after: Shaper, cleared: u16) -> Bool {
 }
 
 // **Games first.** Says that a call left a resting station where it was, or else a full packet or
-// more behind each busy one.
+// more behind each busy one. If two have a game packet next, that's even with their leads counted.
 pub spec fn rested(before: Shaper, after: Shaper) -> Bool {
   every resting: u16 {
     every busy: u16 {
@@ -216,6 +216,22 @@ pub spec fn rested(before: Shaper, after: Shaper) -> Bool {
           <= max(before.position(resting), before.position(busy) - before.settings.max_packet_size)
     }
   }
+    and (not before.rota.has_two_leads() or every resting: u16 {
+      every leader: u16 {
+        before.has_packets(resting)
+          or not before.is_game_next(leader)
+          or after.position(resting)
+            <= max(before.position(resting), before.rank(leader) - before.settings.max_packet_size)
+      }
+    })
+}
+
+pub proof fn has_two_leads(shaper: Shaper, a: u16, b: u16) {
+  claim if a != b and shaper.is_game_next(a) and shaper.is_game_next(b) {
+    shaper.rota.has_two_leads()
+  }
+
+  counts_two_leads(shaper.rota, a, b)
 }
 
 // How far a flow has got among its station's flows of its kind, in bytes.
