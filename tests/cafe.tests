@@ -32,6 +32,8 @@ pub data Cafe {
   stream: Int = 0,
   // The pings go to each of this many servers in turn, and each is 10 ms further than the last.
   servers: Int = 1,
+  // This many of them each add up to 100 ms to every answer, at random.
+  erratic_servers: Int = 0,
   start_rate: Int = min_rate,
   // The bytes that are in the modem when the shaper starts.
   backlog: Int = 0,
@@ -279,9 +281,15 @@ fn Run.lose(edit self, packet: Packet) {
 }
 
 fn Run.reply(edit self, packet: Packet, left_at: Int, is_lost: Bool) {
-  further = if packet.size == ping_size { Int(packet.flow) * 10 * ms } else { 0 }
+  further = if packet.size == ping_size { @time_at_server(Int(packet.flow)) } else { 0 }
   due = left_at + @cafe.phase_at(@now).route + further + @rng.below(@cafe.jitter)
   @replies.push(Reply { due, packet, is_lost }, is_sooner)
+}
+
+// What a ping takes beyond the route.
+fn Run.time_at_server(edit self, server: Int) -> Int {
+  is_erratic = server >= @cafe.servers - @cafe.erratic_servers
+  server * 10 * ms + if is_erratic { @rng.below(100 * ms) } else { 0 }
 }
 
 fn is_sooner(a: Reply, b: Reply) -> Bool { a.due < b.due }
