@@ -287,3 +287,29 @@ pub fn falls_in_a_silence(settings: Settings, calls: [Call]) -> ProofOnly<Bool> 
 
   proof_only(is_right)
 }
+
+// While a server's latest round trip wasn't late and was reported under 250 ms ago, no report
+// lowers the rate that a probe would go back to, unless one is under way.
+pub fn trusts_a_prompt_server(edit shaper: Shaper, calls: [Call], trusted: u8) -> ProofOnly<Bool> {
+  claim result
+
+  spec var is_prompt = false, heard_at = 0, was_cut = false
+  for call in calls {
+    invariant not was_cut
+
+    spec before = shaper
+    _ = make(edit shaper, call)
+    if call is :report(server, round_trip, _) {
+      spec is_late = delay_of(shaper, server, round_trip) > shaper.settings.delay_target
+      spec is_prompt = if server == trusted { not is_late } else { is_prompt }
+      spec heard_at = if server == trusted { shaper.pacer.now } else { heard_at }
+      spec was_cut = was_cut
+        or (is_prompt
+          and shaper.pacer.now - heard_at < 250_000
+          and not before.probe.is_holding()
+          and shaper.speed.rate < before.speed.rate)
+    }
+  }
+
+  proof_only(not was_cut)
+}
