@@ -17,8 +17,8 @@
 5. If I'm only playing, my game goes before other people's ordinary uploads, even if it's unmarked.
    Their floods never fill my queue.
 6. The packet whose turn it is never waits longer than the rate requires.
-7. The rate falls when delay builds upstream, comes back when the line does, and stays within the
-   owner's limits.
+7. The rate falls when a real queue builds upstream, comes back when the line does, and stays within
+   the owner's limits.
 8. A bad spell on the line doesn't leave games lagging after it has passed, even when late pings
    time out. Once the line is back at 1.5 times `min_rate` or more, the shaper recovers within a
    minute, whatever customers send. From 1.1 times, it may also take as long as the line needs to
@@ -89,6 +89,9 @@
 - A server that's first heard from while the rate is above `min_rate` gets one probe.
 - Three round trips in a row over `delay_target`, across at least 50 ms, cut the rate by a tenth to a
   half, unless the delay is already falling. Those that left before the last cut don't count.
+- There's no such cut while any server's latest round trip wasn't late and was reported under 250 ms ago.
+  The run of late ones goes on meanwhile, and the first after that cuts as usual. A server's first round
+  trip isn't late. This holds in a probe too, but not for the cuts that a fall in a probe makes.
 - While delay is at most half of `delay_target` and three quarters of the rate is used, the rate
   rises by 0.5% to 5% each 100 ms. On an idle line it doesn't rise. If only some round trips are
   that quick, it still rises about once a second. A packet that's waiting for the rate counts as used.

@@ -64,9 +64,9 @@ int main(void) {
 | `shaper_Shaper_clear` | A customer has left. Until it has [handed back](#clearing-a-station) all that station's packets. Call `next` afterward. |
 | `shaper_Shaper_discard` | At shutdown, until it has handed back every waiting packet. |
 
-- **Report about 20 round trips a second,** such as pings that skip the shaper's queue, to between
-  two and eight nearby servers. With fewer pings, more servers or routes of over 150 ms, the rate follows the
-  line more slowly.
+- **Report about 20 round trips a second,** such as pings that skip the shaper's queue, to **two to
+  four** nearby servers in turn. With fewer pings, [more servers](#when-only-some-servers-are-late) or routes
+  of over 150 ms, the rate follows the line more slowly.
 - **Every server has to be beyond the line.** Don't ping the modem itself, since its quick answers
   would keep the rate from ever falling.
 - **Pings may time out.** Report each one that comes back, however late, and nothing for one that
@@ -162,6 +162,19 @@ about 2 ms when all of 65,535 are waiting.
   upload and keeps just one packet waiting, each of another PC's packets may wait behind up to four of its
   own. A PC that paused for 10 ms between packets got five eighths of what it did with no marks.
 
+## When only some servers are late
+A queue on your line would delay every server. So **late round trips don't cut the rate while any
+server's latest one wasn't late and was reported under 250 ms ago.** The run of late ones goes on
+meanwhile, and the first after that cuts as usual. With two erratic servers of three, or three of four,
+about 95% of a simulated line was used.
+
+- **Its price is slower cuts with many servers.** A real queue is only cut for once each server has
+  answered late, or was last heard 250 ms ago. At 20 pings a second, the first cut comes no later with up to
+  three servers, 50 ms later with four, and 100 ms later with five or more. On a steady simulated line, nine
+  in ten game packets lagged by under 17 ms with up to three, 18 ms with four and 24 ms with eight.
+- **A steady server only helps if it's heard every 250 ms.** One of eight, pinged in turn, isn't. And if
+  every server is erratic, the rate still stays low.
+
 ## When pings stop
 Once any round trip has been reported, three seconds with no report from any server is a *silence*.
 A dead server looks just like a modem so full that every ping times out, and games come first. So
@@ -243,16 +256,19 @@ marking.stet and steering.stet.
   them. A call whose clock has stepped back does what it would have at the latest time so far.
 - **No panics,** unless a count of bytes or packets passes 2^56, apart from the stops named above.
 
-The next four say how the rate answers the round trips that you report. They don't say what a real
+The next five say how the rate answers the round trips that you report. They don't say what a real
 line does in return. *Delay* is what a round trip takes beyond its server's baseline. That the
 baseline stays low enough for a queue to show as delay is only tested. The first two rules leave out
 round trips that left before the last cut.
 - **It falls.** Six round trips in a row, counting every server's, cut the rate if they're 25 ms or more
   apart and their delay is over `delay_target` and isn't falling. It falls by a tenth or more, or to
-  `min_rate`.
+  `min_rate`. The exception is if, when one of them is reported, another server's latest round trip wasn't
+  late and was reported under 250 ms ago.
 - **It rises.** Say that there's no probe or silence, that every delay is at most half of `delay_target`,
   and that three quarters of the rate is used between reports. Then the rate rises by 0.5% or more, or to
   `max_rate`. That's done by the first report after 200 ms plus the longest gap between reports.
+- **One prompt server holds it up.** While a server's latest round trip wasn't late and was reported under
+  250 ms ago, no report lowers the rate, except by beginning a probe or during one.
 - **A longer route is learned.** If a server is reported at least once a second, then after 41 seconds
   its baseline is no shorter than its shortest round trip in that time.
 - **Probes are 20 seconds or more apart, and with just one server they end.** Say that it's reported at
@@ -280,12 +296,12 @@ round trips that left before the last cut.
   the uploads all began together, it's treated just as a station that has never been used.
 - **By examples:** when a lead is earned back, a station whose flows keep changing, that finished flows
   are forgotten, which reason is given for bad settings, how long a baseline remembers a short round
-  trip, when a probe begins, that it goes on while a queue drains, and the exact size and time of each
-  cut and raise.
+  trip, when a probe begins, that it goes on while a queue drains, that a run of late round trips goes on
+  while a cut is put off, and the exact size and time of each cut and raise.
 - **On simulated lines only:** that games are quick and the line is used as its speed changes
   (tests/tracking.tests), and a minute after a bad spell or a longer route (tests/recovery.tests).
   The spells have from 2 to 200 pings a second, one or four servers, and up to 15 ms of jitter. Those
   with ping timeouts, of 0.25 to 5 seconds, have 20 pings a second. That the rate rises when it's too low
   to send a packet between reports is only tested there. So is that a marked game is quick on an
-  uploading PC (tests/marks.tests).
+  uploading PC (tests/marks.tests), and that the line is used beside erratic servers (tests/servers.tests).
 - **The C programs,** by test/hosts.sh.

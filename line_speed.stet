@@ -78,8 +78,16 @@ pub fn LineSpeed.count_sent(edit self, bytes: u32) {
 }
 
 // Takes a round trip that ended at `now`, of which `delay` was spent in queues. `held_back` is the
-// size of a packet that's waiting for the rate, if any.
-pub fn LineSpeed.observe(edit self, round_trip: u32, delay: u32, now: Micros, held_back: u32 = 0) {
+// size of a packet that's waiting for the rate, if any. `is_line_clear` says that some server shows
+// no queue, which puts off any cut.
+pub fn LineSpeed.observe(
+  edit self,
+  round_trip: u32,
+  delay: u32,
+  now: Micros,
+  held_back: u32 = 0,
+  is_line_clear: Bool = false,
+) {
   // A late round trip never raises the rate or takes more than half, and no other lowers it.
   claim if delay > @delay_target { old @rate / 2 <= @rate <= old @rate } else { @rate >= old @rate }
 
@@ -88,7 +96,7 @@ pub fn LineSpeed.observe(edit self, round_trip: u32, delay: u32, now: Micros, he
     // It left before the last cut, so it can't show whether that was enough.
     @earlier_delay = delay
   } else if delay > @delay_target {
-    @observe_late(delay, now)
+    @observe_late(delay, now, is_line_clear)
   } else {
     @observe_prompt(delay, now, held_back)
   }
@@ -114,11 +122,11 @@ pub fn LineSpeed.fall(edit self, now: Micros) {
   (@period_start, @bytes_in_period) = (now, 0)
 }
 
-fn LineSpeed.observe_late(edit self, delay: u32, now: Micros) {
+fn LineSpeed.observe_late(edit self, delay: u32, now: Micros, is_line_clear: Bool) {
   var run = @late_run else LateRun { count: 0, since: now, least_delay: delay }
   run.count += 1
   run.least_delay = min(run.least_delay, delay)
-  if run.count < min_late_count or now - run.since < min_late_time {
+  if is_line_clear or run.count < min_late_count or now - run.since < min_late_time {
     @late_run = run
     return
   }

@@ -99,6 +99,10 @@ export fn Shaper.new(settings: Settings) -> Shaper fails BadSettings {
     every station: u16 { result.is_unmarked(station) }
   }
 
+  claim if succeeds {
+    every server: u8 { result.prompt_at(server) is none }
+  }
+
   if settings.problem() is some(problem) { fail problem }
 
   Shaper {
@@ -254,6 +258,18 @@ export fn Shaper.report_round_trip(edit self, server: u8, round_trip: u32, now: 
   claim sorted(old self, self, none) and stayed_unmarked(old self, self, none)
   claim allowed(old self, self, none) and spared_leads(old self, self)
 
+  // Each server is judged by its own latest round trip.
+  claim every other: u8 {
+    @prompt_at(other)
+      == if other != server {
+        (old self).prompt_at(other)
+      } else if round_trip - @baselines[server].least > @settings.delay_target {
+        none
+      } else {
+        @pacer.now
+      }
+  }
+
   @pacer.advance(now)
   is_at_min_rate = @speed.rate == @speed.min_rate
 
@@ -263,7 +279,9 @@ export fn Shaper.report_round_trip(edit self, server: u8, round_trip: u32, now: 
   edit baseline = @baselines.get_or_insert(server, Baseline.new(round_trip, @pacer.now))
   delay = baseline.observe(round_trip, is_at_min_rate, @pacer.now)
   shift = baseline.take_shift(jitter: @speed.delay_target / 2)
-  @speed.observe(round_trip, delay, @pacer.now, @held_back())
+  baseline.judge_latest(is_late: delay > @speed.delay_target, @pacer.now)
+  is_line_clear = @baselines.any((_, other) => other.shows_no_queue(@pacer.now))
+  @speed.observe(round_trip, delay, @pacer.now, @held_back(), is_line_clear)
 
   // A baseline that falls during a probe had a queue in it, so the rate before was too high.
   if @probe.is_holding() and shift < 0 { @speed.cut(-shift, @pacer.now) }

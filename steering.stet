@@ -219,9 +219,16 @@ spec fn is_cutting(shaper: Shaper, count: Int, heard_at: Int, last_delay: Int) -
   count == 0 or is_in_first_run or is_in_second_run
 }
 
+// Says that some server's latest round trip wasn't late, and was reported under 250 ms ago.
+spec fn has_prompt_server(shaper: Shaper) -> Bool {
+  any server: u8 {
+    shaper.prompt_at(server) is some(time) and shaper.pacer.now - time < 250_000
+  }
+}
+
 // Six fresh round trips in a row that are late, 25 ms or more apart, and whose delay doesn't fall,
 // cut the rate by a tenth or more, or to `min_rate`. In a probe, that's the rate that it goes back
-// to.
+// to. The exception is if another server is still prompt when one of them is reported.
 pub fn cuts_the_rate(edit shaper: Shaper, calls: [Call]) -> ProofOnly<Bool> {
   claim result
 
@@ -240,6 +247,7 @@ pub fn cuts_the_rate(edit shaper: Shaper, calls: [Call]) -> ProofOnly<Bool> {
       spec delay = delay_of(shaper, server, round_trip)
       spec is_building = is_building
         and delay > shaper.settings.delay_target
+        and not has_prompt_server(shaper)
         and delay >= last_delay
         and (count == 0 or shaper.pacer.now - heard_at >= 25_000)
       spec heard_at = shaper.pacer.now
@@ -296,6 +304,7 @@ pub fn trusts_a_prompt_server(edit shaper: Shaper, calls: [Call], trusted: u8) -
   spec var is_prompt = false, heard_at = 0, was_cut = false
   for call in calls {
     invariant not was_cut
+    invariant not is_prompt or shaper.prompt_at(trusted) == heard_at
 
     spec before = shaper
     _ = make(edit shaper, call)

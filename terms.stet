@@ -262,6 +262,12 @@ pub spec fn Shaper.is_turn_of_flow(self, packet: Packet) -> Bool {
   }
 }
 
+// When a server's latest round trip was reported, unless it was late or there's been none.
+pub spec fn Shaper.prompt_at(self, server: u8) -> Int? {
+  baseline = try @baselines.get(server)
+  try baseline.prompt_at
+}
+
 // **Steering.** Says that a call counted `bytes` as sent, and left alone all else that steers the
 // rate.
 pub spec fn only_counted(before: Shaper, after: Shaper, bytes: Int) -> Bool {

@@ -29,6 +29,34 @@ test "late round trips don't cut the rate until 250 ms after another server's pr
   expect report(edit shaper, 1, 70, at: time) == rate
 }
 
+test "a server's prompt round trip stops counting as soon as it has a late one" {
+  var shaper = with_three_servers()
+  for (server, time) in [(1, 1030), (2, 1060), (1, 1090)] {
+    expect report(edit shaper, server, 70, at: time * ms) == start_rate
+  }
+
+  expect report(edit shaper, 0, 70, at: 1120 * ms) == 9_000_000
+}
+
+test "the cut is for the least delay in the whole run, however long it was put off" {
+  var shaper = with_three_servers()
+  for (round_trip, time) in [(230, 1050), (130, 1100), (230, 1150), (230, 1200)] {
+    expect report(edit shaper, 1, round_trip, at: time * ms) == start_rate
+  }
+
+  expect report(edit shaper, 1, 230, at: 1250 * ms) == 7_500_000
+}
+
+test "a probe still cuts for a queue that it finds, though every server is prompt" {
+  var shaper = with_three_servers()
+  expect report(edit shaper, 3, 230, at: 21 * second) == min_rate
+  for ping in 1..20 {
+    _ = report(edit shaper, 3, 130, at: 21 * second + ping * 50 * ms)
+  }
+
+  expect shaper.rate() == 7_500_000
+}
+
 test "erratic servers don't cost the line while one is steady" {
   servers = each(3, 4)
   cafe = Cafe {
