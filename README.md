@@ -77,6 +77,7 @@ int main(void) {
   times, the shaper recovers within a minute. In between, add the time that the line's spare speed
   takes to drain the modem. Leave it high enough for everyone's games, since the rate dips to it when
   a route gets longer.
+- **Choose `max_rate` and `burst` together,** as [below](#choosing-max_rate-and-burst).
 - **On a jittery line, raise `delay_target`** from 15 ms to twice the jitter, or the rate stays low.
   Count the time that a full packet takes on the line as jitter.
 - **Number stations by something that a customer can't change,** such as a switch port, since each
@@ -86,6 +87,22 @@ int main(void) {
 
 A packet costs about 0.1 µs in a cafe of 60 stations, and 1 to 3 µs in the floods of hosts/c/load.c,
 marked or not. A flood of many flows costs more as `queue_limit` grows, about 12 µs a packet at 10,000.
+
+## Choosing `max_rate` and `burst`
+`burst` is the bytes that may leave at once, and the most that a pause saves up. `default_settings` makes
+it one full packet and a millisecond at `max_rate`. That suits a router that wakes on time, with a
+`max_rate` near the line's speed.
+
+- **Set `max_rate` near the line's best upload speed,** and not to your network card's. A burst goes
+  straight to the modem, where even marked games wait behind it. At 1 Gbit/s the default is 126 KB, which
+  takes a 5 Mbit/s line 200 ms, and a marked game there lagged by up to 161 ms. If `max_rate` has to be that
+  high, set `burst` yourself.
+- **Set `burst` to one full packet, plus what the line's best speed sends while your router oversleeps.**
+  That's the bits per second, times the seconds by which it may wake late, divided by 8. A router that
+  wakes every 10 ms on a 10 Mbit/s line needs 1,514 + 12,500 bytes. With the default for 20 Mbit/s, which
+  is 4,014, it used 24% of that line.
+- **Make it no larger than that.** A burst can lag games by the time that it takes on the line, which is
+  37 ms for those 14,014 bytes if the line slows to 3 Mbit/s. If that's too much, wake more often.
 
 ## Marking games
 Set `is_marked` on a packet, and it goes before ordinary uploads, even those of its own PC. **A mark
@@ -295,7 +312,7 @@ round trips that left before the last cut.
   first packet goes first, or its first four if the last customer's upload was marked and so are they. If
   the uploads all began together, it's treated just as a station that has never been used.
 - **By examples:** when a lead is earned back, a station whose flows keep changing, that finished flows
-  are forgotten, which reason is given for bad settings, how long a baseline remembers a short round
+  are forgotten, what a burst lets out, which reason is given for bad settings, how long a baseline remembers a short round
   trip, when a probe begins, that it goes on while a queue drains, that a run of late round trips goes on
   while a cut is put off, and the exact size and time of each cut and raise.
 - **On simulated lines only:** that games are quick and the line is used as its speed changes
