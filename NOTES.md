@@ -22,7 +22,10 @@
 8. A bad spell on the line doesn't leave games lagging after it has passed, even when late pings
    time out. Once the line is back at 1.5 times `min_rate` or more, the shaper recovers within a
    minute, whatever customers send. From 1.1 times, it may also take as long as the line needs to
-   drain the modem. A shaper that has never had a report is the exception, and keeps `start_rate`.
+   drain the modem. There are three exceptions:
+   - A very large modem buffer, of more than about 8 seconds at `min_rate`, may take longer to drain.
+   - A queue that a change of route hides may stay until a baseline next moves.
+   - A shaper that has never had a report keeps `start_rate`.
 9. A longer route doesn't leave the line underused for good.
 10. Once my pings have stopped for three seconds, the shaper sends at `min_rate`, and it uses the line
     again when they resume.

@@ -74,7 +74,8 @@ int main(void) {
   all stop.
 - **Choose a `min_rate` that's well under the line's usual worst.** While the line is under 1.1 times
   `min_rate`, the modem's queue may stay full, so games lag and shares are lost. Once it's back at 1.5
-  times, the shaper recovers within a minute. In between, add the time that the line's spare speed
+  times, the shaper recovers within a minute, [except](#a-queue-or-a-longer-route) behind a very large
+  buffer or when a change of route hides the queue. In between, add the time that the line's spare speed
   takes to drain the modem. Leave it high enough for everyone's games, since the rate dips to it when
   a route gets longer.
 - **Choose `max_rate` and `burst` together,** as [below](#choosing-max_rate-and-burst).
@@ -213,11 +214,11 @@ until round trips stop getting shorter, so **a delay that doesn't shrink at `min
 
 - **Its limit.** A spell's end shows as shorter round trips. If the route grows by just as much at
   that moment, and the spell had been steady for so long that the probes have stopped (100 seconds
-  or more), the queue stays hidden until the baseline next moves. So does a queue that forms just as
-  the route gets shorter by as much.
+  or more), the queue stays hidden until the baseline next moves, which may be never. So does a queue
+  that forms just as the route gets shorter by as much.
 - **A very large buffer can take over a minute to drain.** That's one of more than about 8 seconds
   at `min_rate`, which is 2 MB at 2 Mbit/s. After a fall from 20 to 3 Mbit/s, games can lag for 45
-  seconds with that buffer, and for under ten with one of 400 KB.
+  seconds with that buffer, and for under ten with one of 400 KB. Behind 8 MB, they lagged for about 80.
 - **Its cost.** A probe that finds nothing lasts about 150 ms and a round trip, and then the rate is
   as it was. The first after a baseline has fallen lasts 270 ms more. That costs about 1% of the line
   for those two minutes. A lone upload to a far server can lose half its speed for that time, since
