@@ -1,11 +1,13 @@
 # Notes
 
 ## Open questions about the spec
-- Should a cleared station start wholly afresh even where that could break rule 1? Each fresh start
-  puts it ahead of those that are waiting, so a customer who kept logging out could take the whole
-  line. Rule 1 is kept: while others are waiting, a cleared station is put back only as far as that
-  rule allows, whatever it sends next. Since that isn't known yet, it may be held back when its
-  packets would have done no harm. If it's idle, it makes up the rest in about six rounds of the others.
+- May a light flow wait more than one extra turn where it can't be told from the next of a run of short
+  flows? A run is held to one flow's share, so its next flow has to wait for a round of its PC's uploads.
+  That catches a new flow, or one with large packets, that follows a finished one. It only catches a game
+  if it arrives in a pause between small flows that reuse their numbers. I kept the even share.
+- Should a lone marked upload get a new lead each time that it leaves the line idle? It does, as a station
+  always has, so I count that as starting again under rule 15. It matters if it's the only upload and keeps
+  just one packet waiting. README.md gives the figures.
 
 ## Rules that must always hold
 1. Marking packets, or opening more flows, never earns a station a larger share. While a station has
@@ -69,7 +71,7 @@
   line. So an unmarked game on a PC that also uploads waits for that PC's turn.
 - The same flow number at two stations is two flows.
 - A flow starts to lose packets once they've waited 5 ms or more for 100 ms, as in CoDel. There's no
-  ECN marking. A queue of one-packet flows isn't dropped from, however long it stays.
+  ECN marking. A queue of flows with up to three packets each isn't dropped from until it's full.
 - Each station may queue `queue_limit` ordinary packets, 1,000 by default, and `game_queue_limit` game
   packets, 100 by default. One more displaces the oldest packet of its longest flow of that kind, or
   is refused if each of those has just one.
@@ -78,12 +80,15 @@
 - A station is cleared by the call that says that none is left, even if it had nothing waiting. It's
   then like one that has never been used, as far as rule 1 allows: it's light, it has its whole lead
   and allowance, and its flows are forgotten. Until that call, its remaining packets may be sent.
-- A cleared station that rule 1 holds back wins its first tie for a turn.
+- Even shares come before a wholly fresh start. While others are waiting, a cleared station is put back
+  only as far as rule 1 allows, whatever it sends next. One that's held back wins its first tie for a turn,
+  and if it's idle, it makes up the rest in about six rounds of the others.
 - Clearing a station that doesn't exist says that none is left, and changes nothing.
 - The rate starts at `start_rate`, which is `min_rate` by default, with a full burst.
 - Lost packets aren't reported, so loss alone never cuts the rate.
-- Delay is what a round trip takes beyond the least that its server took in the last 20 to 40 seconds.
-  At `min_rate` that's the last two to four seconds, so a longer route causes a dip and is then learned.
+- Delay is what a round trip takes, there and back, beyond the least that its server took in the last 20
+  to 40 seconds. At `min_rate` that's the last two to four seconds, so a longer route causes a dip and
+  is then learned.
 - A probe ends when two round trips that left during it, 6 times `delay_target` or more apart, aren't
   late, and no baseline has fallen between them. That's 24 times if any has fallen since the last probe.
 - Each fall in a probe cuts the rate that it goes back to, as that much delay would, and makes it wait

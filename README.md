@@ -148,6 +148,9 @@ for (shaper_PacketOrNone left; (left = shaper_Shaper_clear(&shaper, 7)).is_some;
   customer was using a whole share up to that moment, the new one may start with part of a fresh start,
   and with none if the station keeps being cleared. An idle station makes up the rest while the
   others are sent about six full packets each, which is 0.3 seconds for twenty PCs at 5 Mbit/s.
+- **So a new customer can pay for the last one.** With those twenty PCs, if the last customer and some
+  others had marked their uploads, the new one's first packet can wait 0.18 seconds. With no marks, the first
+  is on time and the second can be 46 ms late.
 
 Clearing 1,000 packets takes about 0.2 ms. It also takes time in proportion to the stations in use,
 about 2 ms when all of 65,535 are waiting.
@@ -155,13 +158,19 @@ about 2 ms when all of 65,535 are waiting.
 ## Limits
 - **Lost packets aren't reported.** The modem has to hold well over `delay_target` of packets. A
   smaller one overflows before any round trip is late, so the rate isn't cut and games lose packets.
+- **Delay on the way back cuts the upload rate too,** since a round trip can't say which way was slow. With
+  up to 60 ms added to every reply at random, as a busy download might, a fifth of a 10 Mbit/s line was used.
+  Treat it as jitter, and raise `delay_target`.
+- **A clock that steps back stops the line until it has caught up.** After one call whose time is an hour
+  ahead, `next` says to wait an hour. So use a monotonic clock.
 - **A share that a lone upload leaves unused goes to the others.** Each drop slows that upload until
   its queue empties. Beside a station with 30 uploads, it gets 86% to 100% as much on a 30 ms route,
   and 60% to 85% on one of 150 ms. Marking all those 30 gains next to nothing. Marking most of them got
   that station up to 4% more on the longer route, since it may regain its lead while the lone one rests.
-- **A queue of one-packet flows isn't dropped from.** A PC that floods new flows fills its own queue,
-  and has its own game's packets refused unless they're marked and the flood isn't. Other stations aren't
-  affected.
+- **A queue of flows with one, two or three packets each isn't dropped from** until it's full. With
+  1,000 full packets queued that way and a share of 250 kbit/s, the last waits 48 seconds. A PC that floods
+  one-packet flows fills its own queue, and has its own game's packets refused unless they're marked and the
+  flood isn't. Other stations aren't affected.
 - **Short flows, one after another, count as one long flow.** Each starts from where the last one
   finished. So a new flow that follows a finished one, such as a name lookup or a game's first packet, can
   wait for a round or two of its PC's uploads. So can a light flow whose packets are over a third of
@@ -171,8 +180,10 @@ about 2 ms when all of 65,535 are waiting.
   flows, a game that arrives in a pause is sometimes taken for the next, and waits for those rounds.
 - **An upload that has just started counts as light.** When 30 stations start together at 2 Mbit/s,
   an unmarked game waits once for about 160 ms.
-- **Marked uploads that start together each get their lead.** Games may wait behind them. If 20 of 30
-  stations do that, a game at over 40% of its share on an uploading PC can run out of allowance, and
+- **Marked uploads that start together each get their lead.** Every game may wait once behind them. When
+  20 of 30 stations did that at 2 Mbit/s, a marked game waited up to 0.22 seconds, or 0.35 on an uploading
+  PC, and an unmarked one 0.7. With 28, an unmarked one waited a second and lost a packet. If 20 of 30
+  stations do it, a game at over 40% of its share on an uploading PC can run out of allowance, and
   wait once behind ordinary packets too. One that starts again after a clearing counts as another. If
   PCs keep logging out and restarting marked uploads, a third of the busy ones can do that to a game at
   about 30% of its share, even if that's just one PC.

@@ -1,4 +1,6 @@
 # Reviews
+Each is of the commit that it names. Both bugs below have been fixed since, and so has the gap on erratic
+servers. The owner settled the other gaps as built, and README.md gives their limits.
 
 ## 2027-01-09, of 6526b60
 A second look at the same code, where the review below didn't go. I found one new bug. That review's
