@@ -65,6 +65,7 @@
 - A flow whose packets were all small last time, and whose next is too, neither takes over a debt nor
   adds to it. Small is a third of `max_packet_size` or less. That ends when such flows have followed each
   other for nearly a full packet's bytes, with nothing sent in between. At least 64 are remembered.
+  One that goes on to a larger packet adds all its debt, even past two full packets.
 - Once a station has had over 64 flows of a kind, it forgets the finished ones from time to time. That
   may let its uploads go before a light flow for a turn, so that a stream of new flows can't starve them.
 - A light flow goes first among its station's flows of its kind, and a light station goes first on the

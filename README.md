@@ -175,9 +175,10 @@ about 2 ms when all of 65,535 are waiting.
   finished. So a new flow that follows a finished one, such as a name lookup or a game's first packet, can
   wait for a round or two of its PC's uploads. So can a light flow whose packets are over a third of
   `max_packet_size`. A game with smaller packets doesn't, and marked and unmarked flows are kept apart.
-- **Short flows that reuse their numbers and send only small packets look like games.** A run of those can
-  get more than one flow's share, though each upload keeps at least half of its own. If it pauses between
-  flows, a game that arrives in a pause is sometimes taken for the next, and waits for those rounds.
+- **Short flows that reuse their numbers and begin with small packets can look like games.** A run of those
+  can get more than one flow's share, though each upload keeps at least half of its own. If all its packets
+  are small and it pauses between flows, a game that arrives in a pause is sometimes taken for the next, and
+  waits for those rounds.
 - **An upload that has just started counts as light.** When 30 stations start together at 2 Mbit/s,
   an unmarked game waits once for about 160 ms.
 - **Marked uploads that start together each get their lead.** Every game may wait once behind them. When

@@ -8,6 +8,8 @@
 // that its flows follow each other with nothing sent in between. So excused flows hand on a count
 // of their bytes, and the excuse ends when that nears a full packet.
 
+import ./units { add_bytes }
+
 // A flow's time in a room, from the packet that finds it empty until it's next empty.
 pub type Visit {
   is_excused: Bool = false,
@@ -27,8 +29,8 @@ const remembered_visits = 64
 
 pub type Debt {
   pub readonly max_packet_size: u32,
-  // The bytes that the next flow takes over, unless it's excused.
-  owed: Size = 0,
+  // The bytes that the next flows take over, unless they're excused.
+  owed: Int where it >= 0 = 0,
   // The count for the next excused flow. Whatever is sent before that begins is taken off it.
   excused_bytes: Size = 0,
   last_excused: u64? = none,
@@ -36,7 +38,6 @@ pub type Debt {
   small_flows: Set<u64> = Set(),
   older_small_flows: Set<u64> = Set(),
 }
-  claim @owed <= 2 * @max_packet_size
 
 pub fn Debt.new(max_packet_size: u32) -> Debt { Debt { max_packet_size } }
 
@@ -53,10 +54,12 @@ pub fn Debt.begin(edit self, flow: u64, edit visit: Visit, size: u32) -> Size {
       return 0
     }
 
-    @owed = @add_up(@owed, bytes)
+    @owe(bytes)
   }
 
-  replace(edit @owed, 0)
+  taken = min(@owed, @most())
+  @owed -= taken
+  taken
 }
 
 // Counts a turn in which a visit was sent `bytes`, and the rota's front moved by `progress`.
@@ -76,16 +79,25 @@ pub fn Debt.end(edit self, flow: u64, visit: Visit, past_start: Size) {
   claim @max_packet_size == old @max_packet_size
 
   if visit.is_small { @remember(flow) }
-  if visit.is_small and visit.is_excused {
+  if not visit.is_excused {
+    @owe(past_start)
+  } else if visit.is_small {
     (@excused_bytes, @last_excused) = (@add_up(@excused_bytes, visit.bytes), flow)
   } else {
-    @owed = @add_up(@owed, past_start)
+    // It shouldn't have been excused. None of this is let off, or many such visits would be free.
+    @owed = add_bytes(@owed, past_start)
   }
 }
 
-// One long flow is never more than two full packets past where a new one would start. So a crowd
-// of flows that finish together leaves no more than that.
-fn Debt.add_up(self, a: Size, b: Size) -> Size { min(a + b, 2 * Int(@max_packet_size)) }
+// One long flow is never further than this past where a new one would start.
+fn Debt.most(self) -> Size { 2 * Int(@max_packet_size) }
+
+fn Debt.add_up(self, a: Size, b: Size) -> Size { min(a + b, @most()) }
+
+// A crowd of flows that finish together leaves no more than one long flow could owe.
+fn Debt.owe(edit self, bytes: Size) {
+  if @owed < @most() { @owed = @add_up(@owed, bytes) }
+}
 
 fn Debt.is_small(self, size: u32) -> Bool { size <= @max_packet_size / small_per_full }
 

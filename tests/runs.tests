@@ -8,6 +8,10 @@ pub type Runs {
   is_small: [Bool; most_members] = [false; most_members],
   // The flows that have finished since one that isn't small last began.
   finished: Set<Int> = Set(),
+  // Whether each began its latest visit as a small one.
+  began_small: [Bool; most_members] = [false; most_members],
+  // Each visit that then had a larger packet may leave a debt for one more flow.
+  more_debts: Int = 0,
   // What each has been sent in its latest visit, with what the small visits before it were.
   in_a_row: [Int; most_members] = [0; most_members],
   // That's left here by each small visit, less what's sent before the next begins.
@@ -19,13 +23,18 @@ pub fn Runs.new(full: Int) -> Runs { Runs { full } }
 // Says whether a flow that was empty may take over another's place.
 pub fn Runs.begin(edit self, flow: Int, size: Int) -> Bool {
   was_small = replace(edit @is_small[flow], true)
-  if was_small and 3 * size <= @full {
+  @began_small[flow] = was_small and 3 * size <= @full
+  if @began_small[flow] {
     @in_a_row[flow] = replace(edit @left, 0)
     return @in_a_row[flow] + 3 * size > @full
   }
 
   @in_a_row[flow] = 0
-  replace(edit @finished, Set()).keys().any(other => other != flow)
+  finished = replace(edit @finished, Set())
+  if @more_debts == 0 { return finished.keys().any(other => other != flow) }
+
+  if finished.is_empty() { @more_debts -= 1 }
+  true
 }
 
 pub fn Runs.count_sent(edit self, flow: Int, size: Int) {
@@ -37,4 +46,5 @@ pub fn Runs.count_sent(edit self, flow: Int, size: Int) {
 pub fn Runs.end(edit self, flow: Int) {
   @finished.add(flow)
   if @is_small[flow] { @left += @in_a_row[flow] }
+  if @began_small[flow] and not @is_small[flow] { @more_debts += 1 }
 }

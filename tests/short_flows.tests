@@ -1,7 +1,9 @@
 // What short flows, one after another, do to the other flows of their PC, which is station 0.
 
 import random
+import /settings { Settings }
 import ./cafe { draw, ms, second }
+import ./router { Router, plain, steady_settings }
 import ./senders { Sender, Tally, always_new, game, tally, uploader, uploaders }
 
 const rate = 5_000_000
@@ -103,4 +105,21 @@ test "short flows cost a game on their PC no packet, and only a turn or two" (se
   turn = (busy + 1) * 1514 * 8 * second / rate
   turns = if pause == 0 { 1 } else { 2 }
   expect beside_run.longest_wait() <= beside_one.longest_wait() + turns * turn
+}
+
+test "flows that are small and then large, in step, don't starve an upload either" {
+  var router = Router.new(Settings { ..steady_settings(), queue_limit: 100_000 })
+  router.offer(plain(0, 0), count: 5000)
+  var uploaded = 0, run_bytes = 0
+  for visit in 0..800 {
+    sizes: List<Int> = if visit / 20 % 2 == 0 { [60] } else { [60, 1500] }
+    for size in sizes { router.offer(plain(0, 1 + visit % 20, size)) }
+    for size in sizes {
+      while router.send().flow == 0 { uploaded += 1500 }
+      run_bytes += size
+    }
+  }
+
+  // They look like games as they begin, so the upload is only promised half of its share.
+  expect 4 * uploaded >= uploaded + run_bytes
 }
