@@ -319,8 +319,8 @@ round trips that left before the last cut.
 - **By drawn floods** (tests/marks.tests): that a steady game under half of its share goes before every
   unmarked upload as they start, stop and are cleared, with packets of any size, and loses none.
 - **By drawn cafes of marked uploads** (tests/marked_uploads.tests), from one to twenty: that a PC which
-  pauses is sent nine tenths or more of what it is with no marks, and that a game doesn't wait for them once
-  they've had their leads.
+  pauses is sent nine tenths or more of what it is with no marks, apart from one packet's time for each
+  pause, and that a game doesn't wait for them once they've had their leads.
 - **Beside nineteen unmarked uploads** (tests/clearing.tests): that after one clearing, a new customer's
   first packet goes first, or its first four if the last customer's upload was marked and so are they. If
   the uploads all began together, it's treated just as a station that has never been used.

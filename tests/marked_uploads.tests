@@ -73,7 +73,12 @@ test "a PC that pauses is sent as much whether or not the uploads are marked" (s
   sizes = List.filled(1 + rng.below(3), draw(edit rng, [1500, 100 + rng.below(1401)]))
   pauser = Sender { station: 0, sizes, pace: :pauses(rng.below(50 * ms)) }
   unmarked = tally_beside_uploads(seed, pauser, are_marked: false)
-  expect 10 * tally_beside_uploads(seed, pauser, are_marked: true).bytes >= 9 * unmarked.bytes
+  marked = tally_beside_uploads(seed, pauser, are_marked: true)
+
+  // A marked upload wins a tie, so one more of its packets may come between these, taking 2.4 ms.
+  usual_cycle = 6 * second * sizes.sum() / unmarked.bytes
+  cycle = 6 * second * sizes.sum() / marked.bytes
+  expect 9 * (cycle - 2400) <= 10 * usual_cycle
 }
 
 test "a game never waits for a marked upload that has had its lead" (seed: u32) {
