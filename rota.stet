@@ -80,10 +80,6 @@ pub spec fn Rota.has_lead(self, member: u64) -> Bool {
 
 pub spec fn Rota.has_two_leads(self) -> Bool { @leaders.size > 1 }
 
-pub proof fn counts_two_leads(rota: Rota, a: u64, b: u64) {
-  claim if a != b and rota.has_lead(a) and rota.has_lead(b) { rota.has_two_leads() }
-}
-
 // This many resting members are always remembered, so that a quiet rota is seldom swept.
 const spare_accounts = 64
 

@@ -9,7 +9,7 @@ import ./line_speed { LineSpeed }
 import ./pacer { Pacer }
 import ./packet { Kind, Packet, bytes_for, bytes_in, part_in }
 import ./probe { Probe }
-import ./rota { Rota, counts_two_leads }
+import ./rota { Rota }
 import ./settings { BadSettings, Settings }
 import ./station { Station }
 import ./units { Micros }

@@ -230,8 +230,6 @@ pub proof fn has_two_leads(shaper: Shaper, a: u16, b: u16) {
   claim if a != b and shaper.is_game_next(a) and shaper.is_game_next(b) {
     shaper.rota.has_two_leads()
   }
-
-  counts_two_leads(shaper.rota, a, b)
 }
 
 // How far a flow has got among its station's flows of its kind, in bytes.
