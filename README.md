@@ -20,11 +20,11 @@ speed, and in the last phase the route gets longer.
     plain        16    100      2.1     13.5     178.6    197.1      0       178.5
     plain         8    100      0.7      6.9     362.4    394.6     11       362.4
     plain         8    100      0.8      6.7     331.3    393.6      5       331.0
-    shaped       10     83      3.7      4.2       0.8     14.2      0         0.8
-    shaped        3     96      1.2      1.3       3.5     18.9      0         3.5
-    shaped       16     86      6.0      7.4       0.6     15.0      0         0.6
-    shaped        8     96      3.4      3.8       1.4     17.8      0         1.3
-    shaped        8     78      2.5      3.3       0.9     15.6      0         1.0
+    shaped       10     85      3.8      4.3       0.9     14.9      0         0.9
+    shaped        3     96      1.2      1.3       3.6     19.0      0         3.6
+    shaped       16     82      5.8      6.9       0.5     13.8      0         0.5
+    shaped        8     94      3.4      3.8       1.3     17.0      0         1.3
+    shaped        8     74      2.4      3.1       0.7     11.1      0         0.7
 
 ## Call it
 ```c

@@ -27,8 +27,14 @@ awk '
 dist/cafe > dist/cafe.txt
 cat dist/cafe.txt
 awk '
-  { most = NR == 12 ? 1.4 : 1.3 }
+  { most = NR == 12 ? 1.4 : 1.3; least_used = NR == 12 ? 72 : 75 }
   $1 == "plain" && $6 > 100 && $9 > 100 { good++ }
-  $1 == "shaped" && $3 >= 75 && $5 < most * $4 && $6 < 5 && $7 < 25 && $8 == 0 && $9 < 5 { good++ }
+  $1 == "shaped" && $3 >= least_used && $5 < most * $4 && $6 < 5 && $7 < 25 && $8 == 0 && $9 < 5 { good++ }
   END { exit good != 10 }
 ' dist/cafe.txt
+
+# The jitter alone moves that phase's use of the line from 72% to 78%, so it's averaged too.
+for seed in $(seq 0 19); do
+  cc -O2 -DJITTER_SEED="$seed" -iquote dist/c hosts/c/cafe.c dist/c/libshaper.a -pthread -o dist/seeded
+  dist/seeded | tail -n 1
+done | awk '{ used += $3 } END { print "mean use:", used / NR; exit NR != 20 || used < 74 * NR }'

@@ -21,6 +21,11 @@ enum { PLAYERS = 11, PLAYERS_PORT = GAME_PORT, SERVERS = 2 };
 #endif
 enum { STATIONS = 12, UPLOADS = 9, FLOWS = UPLOADS + PLAYERS, PING = FLOWS };
 
+// The tests also build it with other runs of jitter.
+#ifndef JITTER_SEED
+#define JITTER_SEED 0
+#endif
+
 // `distance` is the round trip with no queue. In the last phase the route gets longer.
 static const struct { int64_t speed, distance; } phases[] = {
   {10000000, 30 * MS}, {3000000, 30 * MS}, {16000000, 30 * MS}, {8000000, 30 * MS}, {8000000, 70 * MS},
@@ -51,7 +56,7 @@ static struct {
   int64_t bytes[STATIONS];
   Lags games, uploaders_games;
   int games_lost;
-} world;
+} world = {.seed = JITTER_SEED};
 
 // The router, in cafe.c, provides these.
 static void frame_arrived(Frame *frame, int64_t now);
@@ -181,4 +186,5 @@ static void print_headings(void) {
 static void end_world(void) {
   for (Frame *frame; (frame = pop(&world.modem)) || (frame = pop(&world.replies));) free(frame);
   memset(&world, 0, sizeof world);
+  world.seed = JITTER_SEED;
 }
