@@ -34,7 +34,7 @@ awk '
 ' dist/cafe.txt
 
 # The jitter alone moves that phase's use of the line from 72% to 78%, so it's averaged too.
+cc -O2 -DJITTER_SEED='atoi(getenv("SEED"))' -iquote dist/c hosts/c/cafe.c dist/c/libshaper.a -pthread -o dist/seeded
 for seed in $(seq 0 19); do
-  cc -O2 -DJITTER_SEED="$seed" -iquote dist/c hosts/c/cafe.c dist/c/libshaper.a -pthread -o dist/seeded
-  dist/seeded | tail -n 1
+  SEED="$seed" dist/seeded | tail -n 1
 done | awk '{ used += $3 } END { print "mean use:", used / NR; exit NR != 20 || used < 74 * NR }'

@@ -21,7 +21,7 @@ enum { PLAYERS = 11, PLAYERS_PORT = GAME_PORT, SERVERS = 2 };
 #endif
 enum { STATIONS = 12, UPLOADS = 9, FLOWS = UPLOADS + PLAYERS, PING = FLOWS };
 
-// The tests also build it with other runs of jitter.
+// The tests also give the shaped cafe other runs of jitter.
 #ifndef JITTER_SEED
 #define JITTER_SEED 0
 #endif
@@ -56,7 +56,7 @@ static struct {
   int64_t bytes[STATIONS];
   Lags games, uploaders_games;
   int games_lost;
-} world = {.seed = JITTER_SEED};
+} world;
 
 // The router, in cafe.c, provides these.
 static void frame_arrived(Frame *frame, int64_t now);
