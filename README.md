@@ -86,8 +86,9 @@ int main(void) {
 - Use a shaper from one thread at a time. A time below 0 or above 2^62 stops the program, and so does
   running out of memory. The header, dist/c/shaper.h, describes each setting.
 
-A packet costs about 0.1 µs in a cafe of 60 stations, and 1 to 3 µs in the floods of hosts/c/load.c,
-marked or not. A flood of many flows costs more as `queue_limit` grows, about 12 µs a packet at 10,000.
+Depending on the machine, a packet costs 0.1 to 0.4 µs in a cafe of 60 stations, and 1 to 6 µs in the
+floods of hosts/c/load.c, marked or not. A flood of many flows costs more as `queue_limit` grows,
+about 12 µs a packet at 10,000.
 
 ## Choosing `max_rate` and `burst`
 `burst` is the bytes that may leave at once, and the most that a pause saves up. `default_settings` makes
