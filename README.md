@@ -326,9 +326,9 @@ round trips that left before the last cut.
   first packet goes first, or its first four if the last customer's upload was marked and so are they. If
   the uploads all began together, it's treated just as a station that has never been used.
 - **By examples:** when a lead is earned back, a station whose flows keep changing, that finished flows
-  are forgotten, what a burst lets out, which reason is given for bad settings, how long a baseline remembers a short round
-  trip, when a probe begins, that it goes on while a queue drains, that a run of late round trips goes on
-  while a cut is put off, and the exact size and time of each cut and raise.
+  are forgotten, what a burst lets out, which reason is given for bad settings, how long a baseline
+  remembers a short round trip, when a probe begins, that it goes on while a queue drains, that a run of
+  late round trips goes on while a cut is put off, and the exact size and time of each cut and raise.
 - **On simulated lines only:** that games are quick and the line is used as its speed changes
   (tests/tracking.tests), and a minute after a bad spell or a longer route (tests/recovery.tests).
   The spells have from 2 to 200 pings a second, one or four servers, and up to 15 ms of jitter. Those

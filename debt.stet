@@ -34,7 +34,7 @@ pub type Debt {
   // The count for the next excused flow. Whatever is sent before that begins is taken off it.
   excused_bytes: Size = 0,
   last_excused: u64? = none,
-  // The resting flows whose last visit was small. The older ones are forgotten together.
+  // The flows whose last visit was small. The older ones are forgotten together.
   small_flows: Set<u64> = Set(),
   older_small_flows: Set<u64> = Set(),
 }
@@ -45,8 +45,7 @@ pub fn Debt.new(max_packet_size: u32) -> Debt { Debt { max_packet_size } }
 pub fn Debt.begin(edit self, flow: u64, edit visit: Visit, size: u32) -> Size {
   claim result <= 2 * @max_packet_size and @max_packet_size == old @max_packet_size
 
-  was_small = @small_flows.swap_remove(flow) or @older_small_flows.swap_remove(flow)
-  if was_small and @is_small(size) {
+  if @is_small(size) and (@small_flows.has(flow) or @older_small_flows.has(flow)) {
     // The limit is lower for larger packets, so that a run of them reaches it before a game does.
     bytes = replace(edit @excused_bytes, 0)
     if @last_excused == flow or bytes + small_per_full * Int(size) <= @max_packet_size {
@@ -78,7 +77,7 @@ pub fn Debt.count_turn(edit self, edit visit: Visit, bytes: u32, progress: Int) 
 pub fn Debt.end(edit self, flow: u64, visit: Visit, past_start: Size) {
   claim @max_packet_size == old @max_packet_size
 
-  if visit.is_small { @remember(flow) }
+  if visit.is_small { @remember(flow) } else { @forget(flow) }
   if not visit.is_excused {
     @owe(past_start)
   } else if visit.is_small {
@@ -108,4 +107,9 @@ fn Debt.remember(edit self, flow: u64) {
   }
 
   @small_flows.add(flow)
+}
+
+fn Debt.forget(edit self, flow: u64) {
+  @small_flows.swap_remove(flow)
+  @older_small_flows.swap_remove(flow)
 }
