@@ -1,18 +1,11 @@
 # Notes
 
-## Open questions about the spec
-- May a light flow wait more than one extra turn where it can't be told from the next of a run of short
-  flows? A run is held to one flow's share, so its next flow has to wait for a round of its PC's uploads.
-  That catches a new flow, or one with large packets, that follows a finished one. It only catches a game
-  if it arrives in a pause between small flows that reuse their numbers. I kept the even share.
-- Should a lone marked upload get a new lead each time that it leaves the line idle? It does, as a station
-  always has, so I count that as starting again under rule 15. It matters if it's the only upload and keeps
-  just one packet waiting. README.md gives the figures.
-
 ## Rules that must always hold
 1. Marking packets, or opening more flows, never earns a station a larger share. While a station has
    packets waiting, no other is sent more than twelve full packets beyond it, or four with no marks,
-   however often it's cleared.
+   however often it's cleared. However many PCs keep marking their uploads, an unmarked PC gets its
+   share, and its game doesn't keep lagging. Each upload may use its lead once, as when it starts.
+   The exception is a lone marked upload that leaves the line idle, which starts again with a new lead.
 2. Whatever is marked, packets within a flow keep their order.
 3. Whatever is marked, each packet is sent or dropped exactly once, and comes back with its mark.
 4. Bytes released never exceed the current rate plus the allowed burst.
@@ -37,9 +30,10 @@
     may then run out of allowance, and wait once behind ordinary packets.
 12. Once a station is cleared, nothing that it offered before is ever sent.
 13. Clearing one station never costs another a packet.
-14. Short connections, one after another, never starve a game or an upload on their own PC.
-15. However many PCs keep marking their uploads, an unmarked PC gets its share, and its game doesn't keep
-    lagging. Each upload may use its lead once, as when it starts.
+14. Short connections, one after another, never starve a game or an upload on their own PC, and cost a
+    light flow there only a turn or two. The exception is that a run's even share comes before a light
+    flow's turn. So a light flow that can't be told from the run's next flow may wait for a round or two
+    of its PC's uploads, and that includes an unmarked game with only an occasional large packet.
 
 ## Other rules
 - Shares are equal, and are counted in bytes sent. What one station leaves unused goes to the rest,
