@@ -3,6 +3,7 @@
 
 import random
 import ./cafe { Cafe, Phase, draw, ms, second }
+import ./router { Router, marked, plain }
 import ./senders { Sender, Tally, always_new, game, tally, uploader, uploaders }
 
 // They start a second apart.
@@ -36,8 +37,8 @@ test "a lone upload to a far server keeps its speed when all the other PCs mark 
   // Stations 0 to 3 only play, and station 4 has the lone upload.
   cheats = List.filled_by(count, i => 5 + i)
   unmarked = cafe.measure(90 * second, 180 * second).speeds[0]
-  marked = Cafe { ..cafe, cheats }.measure(90 * second, 180 * second).speeds[0]
-  expect 10 * marked >= 9 * unmarked
+  with_marks = Cafe { ..cafe, cheats }.measure(90 * second, 180 * second).speeds[0]
+  expect 10 * with_marks >= 9 * unmarked
 }
 
 // Runs station 0's sender beside from 1 to 20 uploaders, which start in the first second, and some
@@ -73,11 +74,11 @@ test "a PC that pauses is sent as much whether or not the uploads are marked" (s
   sizes = List.filled(1 + rng.below(3), draw(edit rng, [1500, 100 + rng.below(1401)]))
   pauser = Sender { station: 0, sizes, pace: :pauses(rng.below(50 * ms)) }
   unmarked = tally_beside_uploads(seed, pauser, are_marked: false)
-  marked = tally_beside_uploads(seed, pauser, are_marked: true)
+  with_marks = tally_beside_uploads(seed, pauser, are_marked: true)
 
   // A marked upload wins a tie, so one more of its packets may come between these, taking 2.4 ms.
   usual_cycle = 6 * second * sizes.sum() / unmarked.bytes
-  cycle = 6 * second * sizes.sum() / marked.bytes
+  cycle = 6 * second * sizes.sum() / with_marks.bytes
   expect 9 * (cycle - 2400) <= 10 * usual_cycle
 }
 
@@ -87,4 +88,32 @@ test "a game never waits for a marked upload that has had its lead" (seed: u32) 
 
   // It and the three other games take 160 microseconds each.
   expect played.lost == 0 and played.longest_wait() <= 4 * 160
+}
+
+test "two marked uploads that have used their leads take turns with a new unmarked one" {
+  var router = Router.new()
+  for station in [1, 2] { router.offer(marked(station, 0), count: 20) }
+  for _ in 0..6 { expect router.send_stations(2) == [1, 2] }
+  router.offer(plain(0, 0), count: 5)
+  expect router.send_stations(9) == [0, 0, 1, 2, 0, 1, 2, 0, 1]
+}
+
+// Station 1 offers another marked packet each time that one of its own is sent.
+fn send_beside_upload(edit router: Router, count: Int) -> List<u16> {
+  List.filled_by(count, _ => {
+    packet = router.send()
+    if packet.station == 1 { router.offer(packet) }
+    packet.station
+  })
+}
+
+test "a lone marked upload only gets a new lead if it leaves the line idle" {
+  (kept_waiting, second_place) = each((1, 3), (2, 0))
+  var router = Router.new()
+  router.offer(marked(1, 0), count: kept_waiting)
+  _ = send_beside_upload(edit router, 10)
+  for place in [3, second_place] {
+    router.offer(plain(0, 0))
+    expect send_beside_upload(edit router, 10).find(0) == place
+  }
 }

@@ -40,6 +40,21 @@ pub fn Router.send(edit self) -> Packet {
   }
 }
 
+// Returns the next `count` packets that are sent.
+pub fn Router.send_many(edit self, count: Int) -> List<Packet> {
+  List.filled_by(count, _ => @send())
+}
+
+// Sends `count` packets, and returns the flow of each.
+pub fn Router.send_flows(edit self, count: Int) -> List<u64> {
+  @send_many(count).map(packet => packet.flow)
+}
+
+// Sends `count` packets, and returns the station of each.
+pub fn Router.send_stations(edit self, count: Int) -> List<u16> {
+  @send_many(count).map(packet => packet.station)
+}
+
 // Sends whatever is due before `time`, and returns each packet with the time that it left.
 pub fn Router.run_until(edit self, time: Int) -> List<(Packet, Int)> {
   var sent = List<(Packet, Int)>()

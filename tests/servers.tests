@@ -38,6 +38,17 @@ test "a server's prompt round trip stops counting as soon as it has a late one" 
   expect report(edit shaper, 0, 70, at: 1120 * ms) == 9_000_000
 }
 
+test "a round trip that's just on the target puts off a cut, and one just over it doesn't" {
+  (round_trip, reports_before_cut) = each((45_000, 4), (45_001, 1))
+  var shaper = Shaper.new(Settings { ..default_settings(30, min_rate, max_rate), start_rate })
+  for server in 0..2 { _ = report(edit shaper, server, 30, at: second) }
+  shaper.report_round_trip(0, u32(round_trip), 1300 * ms)
+  for index, time in [1350, 1400, 1450, 1500, 1550] {
+    rate = report(edit shaper, 1, 70, at: time * ms)
+    expect rate == if index < reports_before_cut { start_rate } else { 9_000_000 }
+  }
+}
+
 test "the cut is for the least delay in the whole run, however long it was put off" {
   var shaper = with_three_servers()
   for (round_trip, time) in [(230, 1050), (130, 1100), (230, 1150), (230, 1200)] {

@@ -1,9 +1,10 @@
 // What short flows, one after another, do to the other flows of their PC, which is station 0.
 
 import random
+import /packet { Packet }
 import /settings { Settings }
 import ./cafe { draw, ms, second }
-import ./router { Router, plain, steady_settings }
+import ./router { Router, marked, plain, steady_settings }
 import ./senders { Sender, Tally, always_new, game, tally, uploader, uploaders }
 
 const rate = 5_000_000
@@ -122,4 +123,57 @@ test "flows that are small and then large, in step, don't starve an upload eithe
 
   // They look like games as they begin, so the upload is only promised half of its share.
   expect 4 * uploaded >= uploaded + run_bytes
+}
+
+// Flows 1 to 3 are uploads, and flow 1 has had one more turn than the others.
+fn with_three_uploads() -> Router {
+  var router = Router.new()
+  for flow in 1..=3 { router.offer(plain(0, flow), count: 10) }
+  expect router.send_flows(7) == [1, 2, 3, 1, 2, 3, 1]
+  router
+}
+
+fn offer_and_send(edit router: Router, packet: Packet) {
+  router.offer(packet)
+  expect router.send() == packet
+}
+
+test "a new flow starts from where the last short flow finished" {
+  (size, order) = each((1500, [u64(2), 3, 5, 1]), (1499, [u64(5), 2, 3, 1]))
+  var router = with_three_uploads()
+  offer_and_send(edit router, plain(0, 4, size))
+  router.offer(plain(0, 5, size: 100))
+  expect router.send_flows(4) == order
+}
+
+test "a marked short flow leaves no debt for an unmarked one" {
+  var router = with_three_uploads()
+  offer_and_send(edit router, marked(0, 4))
+  router.offer(plain(0, 5, size: 100))
+  expect router.send_flows(4) == [5, 2, 3, 1]
+}
+
+test "a flow that comes back takes over a debt unless its packets were small last time" {
+  (size, order) = each((500, [u64(9), 2, 3, 1]), (501, [u64(2), 3, 9, 1]))
+  var router = with_three_uploads()
+  router.offer(plain(0, 9, size))
+  expect router.send_flows(7) == [9, 2, 3, 1, 2, 3, 1]
+  offer_and_send(edit router, plain(0, 4))
+  router.offer(plain(0, 9, size: 100))
+  expect router.send_flows(4) == order
+}
+
+test "only the first of two new flows takes over a debt" {
+  var router = with_three_uploads()
+  offer_and_send(edit router, plain(0, 4))
+  for flow in [5, 6] { router.offer(plain(0, flow)) }
+  expect router.send_flows(4) == [6, 2, 3, 5]
+}
+
+test "clearing a station forgets its short flows' debt" {
+  var router = with_three_uploads()
+  offer_and_send(edit router, plain(0, 4))
+  _ = router.clear(0)
+  for flow in [5, 6] { router.offer(plain(0, flow)) }
+  expect router.send_flows(2) == [5, 6]
 }
