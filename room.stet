@@ -2,20 +2,18 @@
 
 import ./debt { Debt }
 import ./flow { Flow }
+import ./flow_rota { FlowRota }
 import ./packet { Packet }
-import ./rota { Rota }
 import ./units { Micros }
 
 pub type Room {
   // Only flows that have packets are kept, and those are the ones that wait in the rota.
   flows: Map<u64, Flow> = Map(),
-  rota: Rota,
+  rota: FlowRota,
   debt: Debt,
   pub readonly packet_count: Int = 0,
 }
-  claim every id: u64 {
-    @rota.is_waiting(id) == @flows.has(id) and not @rota.has_lead(id)
-  }
+  claim every id: u64 { @rota.is_waiting(id) == @flows.has(id) }
   claim @debt.max_packet_size == @rota.max_size
   claim every _, flow in @flows { flow.packets().size > 0 }
   claim every id, flow in @flows {
@@ -56,7 +54,7 @@ pub fn Room.new(max_packet_size: u32) -> Room {
     and result.packet_count == 0
     and result.max_packet_size() == max_packet_size
 
-  Room { rota: Rota.new(max_packet_size), debt: Debt.new(max_packet_size) }
+  Room { rota: FlowRota.new(max_packet_size), debt: Debt.new(max_packet_size) }
 }
 
 pub fn Room.max_packet_size(self) -> u32 { @rota.max_size }
@@ -79,11 +77,10 @@ pub fn Room.add(edit self, packet: Packet, now: Micros) {
   @rota.sweep()
   edit flow = @flows.get_or_insert(packet.flow, Flow.new())
   if flow.packet_count() == 0 {
-    @rota.move_on(packet.flow, @debt.begin(packet.flow, edit flow.visit, packet.size))
+    @rota.join(packet.flow, @debt.begin(packet.flow, edit flow.visit, packet.size))
   }
 
   flow.add(packet, now)
-  @rota.join(packet.flow)
   @packet_count += 1
 }
 

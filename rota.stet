@@ -1,20 +1,12 @@
-// Decides whose turn it is, so that all who keep waiting are served the same number of bytes. The
-// line has a rota of stations, and each station has a rota of flows.
-//
-// This is start-time fair queueing. Each member has a position, which moves on by the bytes that
-// it's served, and the lowest position goes next. The front is the highest position that has had a
-// turn. A member that comes back from a rest starts up to one full packet behind the front, so one
-// that uses less than its share goes before all those that keep the line busy.
+// Decides which station's turn it is on the line, as turn.stet describes.
 //
 // A member may be given a lead for one turn, which counts it as four full packets further back.
 // Such a turn moves the front no further than the lowest position that's waiting, so a lead is used
 // up by getting ahead of the others, and not by being served alone. Members with leads count as
 // further back here too, so those that always have one use it up even if nobody else is waiting.
 
+import ./turn { Turn, fresh_position, goes_before, take_first }
 import ./units { add_bytes }
-
-// A member's place in the line. The ticket breaks ties, in the order of arrival.
-type Turn { position: Int, ticket: Int, member: u64 }
 
 type Account { position: Int, is_waiting: Bool, has_lead: Bool = false, wins_tie: Bool = false }
 
@@ -32,10 +24,8 @@ pub type Rota {
   // Those who were served as leaders, and whose old turn is still in the line. A heap can only give
   // up its first, so that turn is replaced when it gets there.
   outdated: Set<u64> = Set(),
-  // A resting member keeps its position, or it could get a new head start with every packet.
   accounts: Map<u64, Account> = Map(),
   tickets_given: Int = 0,
-  front_at_last_sweep: Int = 0,
 }
   claim is_line_of(@line, @accounts, @outdated)
   claim @line.peek() is none or not @outdated.has(@line.items()[0].member)
@@ -49,7 +39,7 @@ pub type Rota {
   claim every member: u64 {
     @leaders.items().count(turn => turn.member == member) == if @has_lead(member) { 1 } else { 0 }
   }
-  claim 0 <= @front_at_last_sweep <= @front
+  claim @front >= 0
   claim @front - @max_size <= @furthest <= @front + 5 * @max_size
   claim every _, account in @accounts { account.position <= @furthest }
 
@@ -80,9 +70,6 @@ pub spec fn Rota.has_lead(self, member: u64) -> Bool {
 
 pub spec fn Rota.has_two_leads(self) -> Bool { @leaders.size > 1 }
 
-// This many resting members are always remembered, so that a quiet rota is seldom swept.
-const spare_accounts = 64
-
 // A member's position, or the one that it would get if it joined now.
 pub spec fn Rota.position(self, member: u64) -> Int {
   head_start = @front - @max_size
@@ -95,7 +82,7 @@ pub spec fn Rota.rank(self, member: u64) -> Int {
   @position(member) - if @has_lead(member) { 4 * @max_size } else { 0 }
 }
 
-// No waiting member has been left more than a head start behind. Only a sweep can end this.
+// No waiting member has been left more than a head start behind.
 pub spec fn Rota.is_level(self) -> Bool {
   every _, account in @accounts {
     not account.is_waiting or account.position >= @front - @max_size
@@ -104,11 +91,6 @@ pub spec fn Rota.is_level(self) -> Bool {
 
 // Says that a member is more than a full packet past the front, which takes a lead.
 pub spec fn Rota.is_ahead(self, member: u64) -> Bool { @position(member) > @front + @max_size }
-
-// Only members that were restarted can have the same ticket.
-fn goes_before(a: Turn, b: Turn) -> Bool {
-  (a.position, a.ticket, a.member) < (b.position, b.ticket, b.member)
-}
 
 // `max_size` is the most bytes that one turn can be for.
 pub fn Rota.new(max_size: u32) -> Rota {
@@ -132,13 +114,6 @@ pub fn Rota.first(self) -> u64? {
   }
 
   if @is_leader_first() { @leaders.peek()?.member } else { @line.peek()?.member }
-}
-
-// Returns how far a member is past where a new one would start.
-pub fn Rota.past_start(self, member: u64) -> Size {
-  account = @accounts.get(member) else return 0
-  head_start = @front - @max_size
-  max(account.position, head_start) - head_start
 }
 
 fn Rota.is_leader_first(self) -> Bool {
@@ -195,38 +170,16 @@ pub fn Rota.join(edit self, member: u64) {
   claim @front == old @front and @furthest == old @furthest
   claim if (old self).is_level() { @is_level() }
 
-  head_start = @front - @max_size
-  edit account =
-    @accounts.get_or_insert(member, Account { position: head_start, is_waiting: false })
+  fresh = fresh_position(@front, @max_size)
+  edit account = @accounts.get_or_insert(member, Account { position: fresh, is_waiting: false })
   if account.is_waiting { return }
 
-  ticket = if account.wins_tie and account.position > head_start { -1 } else { @tickets_given }
-  account = Account { position: max(account.position, head_start), is_waiting: true }
+  ticket = if account.wins_tie and account.position > fresh { -1 } else { @tickets_given }
+  account = Account { position: max(account.position, fresh), is_waiting: true }
   if not @outdated.is_empty() and @outdated.has(member) { return }
 
   @line.push(Turn { position: account.position, ticket, member }, goes_before)
   @tickets_given += 1
-}
-
-// Moves a resting member to `bytes` past where a new one would start, unless it's further on.
-pub fn Rota.move_on(edit self, member: u64, bytes: Size) {
-  proved require not @is_waiting(member) and bytes <= 2 * @max_size
-
-  claim @max_size == old @max_size
-  claim every other: u64 {
-    @is_waiting(other) == (old self).is_waiting(other)
-      and @has_lead(other) == (old self).has_lead(other)
-      and (other == member or @position(other) == (old self).position(other))
-  }
-
-  claim @position(member) == max((old self).position(member), @front - @max_size + bytes)
-
-  if bytes == 0 { return }
-
-  position = add_bytes(@front - @max_size, bytes)
-  edit account = @accounts.get_or_insert(member, Account { position, is_waiting: false })
-  account.position = max(account.position, position)
-  @furthest = max(@furthest, position)
 }
 
 // Gives a waiting member a lead until its next turn ends, unless it has one already.
@@ -371,12 +324,12 @@ pub fn Rota.restart(edit self, member: u64, floor: Int) {
 
   // It may still have an outdated turn, from further on.
   @leave(member)
-  head_start = @front - @max_size
+  fresh = fresh_position(@front, @max_size)
   if edit @accounts.get(member) is some(account) {
-    account = Account { position: max(floor, head_start), is_waiting: false, wins_tie: true }
+    account = Account { position: max(floor, fresh), is_waiting: false, wins_tie: true }
   }
 
-  var furthest = head_start
+  var furthest = fresh
   for _, account in @accounts { furthest = max(furthest, account.position) }
   @furthest = furthest
 }
@@ -390,29 +343,6 @@ fn remove_turn(edit turns: Heap<Turn>, member: u64) {
   }
 
   turns.retain(turn => turn.member != member, goes_before)
-}
-
-inline fn take_first(edit turns: Heap<Turn>) -> Turn {
-  proved require is_heap(turns.items(), goes_before) and not turns.is_empty()
-  proved require turns.items().count(turn => turn.member == turns.items()[0].member) == 1
-
-  claim result == (old turns).items()[0] and is_heap(turns.items(), goes_before)
-  claim every turn in turns.items() {
-    turn.member != result.member and (old turns).items().has(turn)
-  }
-
-  claim every member: u64 {
-    turns.items().count(turn => turn.member == member)
-      == if member == result.member {
-        0
-      } else {
-        (old turns).items().count(turn => turn.member == member)
-      }
-  }
-
-  first = turns.pop(goes_before) else never
-  prove turns.items().count(other => other.member == first.member) == 0
-  first
 }
 
 // Replaces outdated turns until the first in the line is the lowest that's waiting.
@@ -435,25 +365,4 @@ fn update_first(edit line: Heap<Turn>, accounts: Map<u64, Account>, edit outdate
       line.push(Turn { ..turn, position: account.position }, goes_before)
     }
   }
-}
-
-// Forgets the resting members once they outnumber the waiting ones. A rota whose members never stop
-// changing has to call this before each `join`.
-pub fn Rota.sweep(edit self) {
-  claim @max_size == old @max_size
-  claim every member: u64 { @is_waiting(member) == (old self).is_waiting(member) }
-  claim every member: u64 { @has_lead(member) == (old self).has_lead(member) }
-  claim every member: u64 {
-    not @is_waiting(member) or @position(member) == (old self).position(member)
-  }
-
-  if @accounts.size < 2 * @line.size + spare_accounts { return }
-
-  @accounts.retain((member, account) => account.is_waiting or @outdated.has(member))
-
-  // Turns behind the front don't move it, so an endless stream of newcomers would otherwise keep
-  // all the rest waiting.
-  @front = max(@front, add_bytes(@front_at_last_sweep, @max_size))
-  @front_at_last_sweep = @front
-  @furthest = max(@furthest, @front)
 }

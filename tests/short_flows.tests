@@ -177,3 +177,16 @@ test "clearing a station forgets its short flows' debt" {
   for flow in [5, 6] { router.offer(plain(0, flow)) }
   expect router.send_flows(2) == [5, 6]
 }
+
+// With debts alone it would wait for 525 turns, until each run had been sent a full packet.
+test "sweeps give an upload its turns beside many runs of tiny flows at once" {
+  var router = Router.new(), last_sent_at = 0
+  router.offer(plain(0, 0))
+  for flow in 1..=21 { router.offer(plain(0, flow, size: 60)) }
+  for turn in 22..3000 {
+    is_upload = router.send().flow == 0
+    router.offer(if is_upload { plain(0, 0) } else { plain(0, turn, size: 60) })
+    if is_upload { last_sent_at = turn }
+    expect turn - last_sent_at <= 110
+  }
+}
