@@ -5,7 +5,7 @@
 // further on. Then it has been sent no more beyond a waiting station than it would now be ahead of
 // that one. Its floor is that place, less what the rule on shares has to spare.
 
-import ./rota { Rota }
+import ./station_rota { StationRota }
 import ./units { add_bytes }
 
 // The rule allows twelve full packets, of which a lead and the packet that it sends may take five.
@@ -26,7 +26,13 @@ pub fn Floor.new() -> Floor { Floor {} }
 pub fn Floor.position(self) -> Int { max(@all, @ordinary) }
 
 // Says that this is `before` with a packet counted, in a turn that `rota` had yet to end.
-pub spec fn Floor.has_counted(self, bytes: Int, is_game: Bool, rota: Rota, before: Floor) -> Bool {
+pub spec fn Floor.has_counted(
+  self,
+  bytes: Int,
+  is_game: Bool,
+  rota: StationRota,
+  before: Floor,
+) -> Bool {
   furthest_unmarked = min(rota.furthest, rota.front + rota.max_size)
   @all == max(before.all, rota.furthest - 7 * rota.max_size) + bytes
     and @ordinary
@@ -38,7 +44,7 @@ pub spec fn Floor.has_counted(self, bytes: Int, is_game: Bool, rota: Rota, befor
 }
 
 // Counts a packet that's about to be sent, in a turn that `rota` has yet to end.
-pub fn Floor.count_sent(edit self, bytes: u32, is_game: Bool, rota: Rota) {
+pub fn Floor.count_sent(edit self, bytes: u32, is_game: Bool, rota: StationRota) {
   claim @has_counted(bytes, is_game, rota, old self)
 
   full = Int(rota.max_size)

@@ -9,7 +9,7 @@ import ./line_speed { LineSpeed }
 import ./pacer { Pacer }
 import ./packet { Kind, Packet, bytes_for, bytes_in, part_in }
 import ./probe { Probe }
-import ./rota { Rota }
+import ./station_rota { StationRota }
 import ./settings { BadSettings, Settings }
 import ./station { Station }
 import ./units { Micros }
@@ -46,7 +46,7 @@ pub type Shaper {
   stations: List<Station>,
   // The stations that have packets. It's told of bytes, and of whose next packet is a game packet,
   // but never of flows.
-  rota: Rota,
+  rota: StationRota,
   // How far back in the rota each station may be put when it's cleared.
   floors: List<Floor>,
   pub readonly pacer: Pacer,
@@ -108,7 +108,7 @@ export fn Shaper.new(settings: Settings) -> Shaper fails BadSettings {
   Shaper {
     settings,
     stations: List.filled(settings.station_count, Station.new(settings.max_packet_size)),
-    rota: Rota.new(settings.max_packet_size),
+    rota: StationRota.new(settings.max_packet_size),
     floors: List.filled(settings.station_count, Floor.new()),
     pacer: Pacer.new(settings.start_rate, settings.burst),
     speed: LineSpeed.new(

@@ -1,11 +1,11 @@
 // Each of these tests runs on both rotas.
 
 import ./flow_rota { FlowRota }
-import ./rota { Rota }
+import ./station_rota { StationRota }
 
 const full = 1500
 
-type AnyRota = stations(Rota) | flows(FlowRota)
+type AnyRota = stations(StationRota) | flows(FlowRota)
 
 fn AnyRota.join(edit self, member: u64) {
   match edit self {
@@ -29,7 +29,7 @@ fn AnyRota.end_turn(edit self, bytes: u32, has_more: Bool) {
 }
 
 fn rota_of(members: [u64]) -> AnyRota {
-  var rota = each(AnyRota.stations(Rota.new(full)), AnyRota.flows(FlowRota.new(full)))
+  var rota = each(AnyRota.stations(StationRota.new(full)), AnyRota.flows(FlowRota.new(full)))
   for member in members { rota.join(member) }
   rota
 }

@@ -13,7 +13,7 @@ type Account { position: Int, is_waiting: Bool, has_lead: Bool = false, wins_tie
 // How far a lead goes, in full packets.
 const lead_packets = 4
 
-pub type Rota {
+pub type StationRota {
   pub readonly max_size: u32,
   pub readonly front: Int = 0,
   // No member's position is past this.
@@ -60,50 +60,52 @@ spec fn is_line_of(line: Heap<Turn>, accounts: Map<u64, Account>, outdated: Set<
     }
 }
 
-pub spec fn Rota.is_waiting(self, member: u64) -> Bool {
+pub spec fn StationRota.is_waiting(self, member: u64) -> Bool {
   @accounts.get(member) is some(account) and account.is_waiting
 }
 
-pub spec fn Rota.has_lead(self, member: u64) -> Bool {
+pub spec fn StationRota.has_lead(self, member: u64) -> Bool {
   @accounts.get(member) is some(account) and account.has_lead
 }
 
-pub spec fn Rota.has_two_leads(self) -> Bool { @leaders.size > 1 }
+pub spec fn StationRota.has_two_leads(self) -> Bool { @leaders.size > 1 }
 
 // A member's position, or the one that it would get if it joined now.
-pub spec fn Rota.position(self, member: u64) -> Int {
+pub spec fn StationRota.position(self, member: u64) -> Int {
   head_start = @front - @max_size
   account = @accounts.get(member) else return head_start
   if account.is_waiting { account.position } else { max(account.position, head_start) }
 }
 
 // Where a member counts as being when turns are given out.
-pub spec fn Rota.rank(self, member: u64) -> Int {
+pub spec fn StationRota.rank(self, member: u64) -> Int {
   @position(member) - if @has_lead(member) { 4 * @max_size } else { 0 }
 }
 
 // No waiting member has been left more than a head start behind.
-pub spec fn Rota.is_level(self) -> Bool {
+pub spec fn StationRota.is_level(self) -> Bool {
   every _, account in @accounts {
     not account.is_waiting or account.position >= @front - @max_size
   }
 }
 
 // Says that a member is more than a full packet past the front, which takes a lead.
-pub spec fn Rota.is_ahead(self, member: u64) -> Bool { @position(member) > @front + @max_size }
+pub spec fn StationRota.is_ahead(self, member: u64) -> Bool {
+  @position(member) > @front + @max_size
+}
 
 // `max_size` is the most bytes that one turn can be for.
-pub fn Rota.new(max_size: u32) -> Rota {
+pub fn StationRota.new(max_size: u32) -> StationRota {
   claim result.max_size == max_size and result.is_level()
   claim every member: u64 {
     not (result.is_waiting(member) or result.has_lead(member) or result.is_ahead(member))
   }
 
-  Rota { max_size, furthest: -Int(max_size) }
+  StationRota { max_size, furthest: -Int(max_size) }
 }
 
 // Returns whose turn it is, or none if nobody is waiting.
-pub fn Rota.first(self) -> u64? {
+pub fn StationRota.first(self) -> u64? {
   claim if result is some(member) { @is_waiting(member) }
   claim if result is some(member) {
     every other: u64 { not @is_waiting(other) or @rank(member) <= @rank(other) }
@@ -116,14 +118,14 @@ pub fn Rota.first(self) -> u64? {
   if @is_leader_first() { @leaders.peek()?.member } else { @line.peek()?.member }
 }
 
-fn Rota.is_leader_first(self) -> Bool {
+fn StationRota.is_leader_first(self) -> Bool {
   leader = @leaders.peek() else return false
   lowest = @line.peek() else never
   i128(leader.position) - lead_packets * Int(@max_size) <= lowest.position
 }
 
 // Returns where the front will be once the first member's turn has ended.
-fn Rota.front_after(self, bytes: u32, has_more: Bool) -> Int {
+fn StationRota.front_after(self, bytes: u32, has_more: Bool) -> Int {
   proved require not @line.is_empty()
 
   claim result >= @front
@@ -159,7 +161,7 @@ fn Rota.front_after(self, bytes: u32, has_more: Bool) -> Int {
 }
 
 // Puts a member in the line, unless it's there already.
-pub fn Rota.join(edit self, member: u64) {
+pub fn StationRota.join(edit self, member: u64) {
   claim @max_size == old @max_size
   claim every other: u64 {
     @is_waiting(other) == (other == member or (old self).is_waiting(other))
@@ -183,7 +185,7 @@ pub fn Rota.join(edit self, member: u64) {
 }
 
 // Gives a waiting member a lead until its next turn ends, unless it has one already.
-pub fn Rota.give_lead(edit self, member: u64) {
+pub fn StationRota.give_lead(edit self, member: u64) {
   proved require @is_waiting(member)
 
   claim @max_size == old @max_size and @front == old @front and @furthest == old @furthest
@@ -204,7 +206,7 @@ pub fn Rota.give_lead(edit self, member: u64) {
 }
 
 // Ends the first member's turn, in which it was served `bytes`. It rests unless it `has_more`.
-pub fn Rota.end_turn(edit self, bytes: u32, has_more: Bool) {
+pub fn StationRota.end_turn(edit self, bytes: u32, has_more: Bool) {
   require not @line.is_empty(), bytes <= @max_size
 
   claim @max_size == old @max_size and @front >= old @front
@@ -289,7 +291,7 @@ pub fn Rota.end_turn(edit self, bytes: u32, has_more: Bool) {
 }
 
 // Takes a member out of the line, out of turn. It keeps its position, and loses any lead.
-pub fn Rota.leave(edit self, member: u64) {
+pub fn StationRota.leave(edit self, member: u64) {
   claim @max_size == old @max_size and @front == old @front and @furthest == old @furthest
   claim every other: u64 {
     @is_waiting(other) == (other != member and (old self).is_waiting(other))
@@ -311,7 +313,7 @@ pub fn Rota.leave(edit self, member: u64) {
 
 // Puts a resting member back to where a new one would start, or to `floor` if that's further on.
 // A new one would go before the others that are there, so it wins its next tie.
-pub fn Rota.restart(edit self, member: u64, floor: Int) {
+pub fn StationRota.restart(edit self, member: u64, floor: Int) {
   proved require @is_level() and not @is_waiting(member) and floor <= @position(member)
 
   claim @max_size == old @max_size and @front == old @front and @is_level()

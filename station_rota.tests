@@ -1,7 +1,7 @@
 const full = 1500
 
-fn rota_of(members: [u64]) -> Rota {
-  var rota = Rota.new(full)
+fn rota_of(members: [u64]) -> StationRota {
+  var rota = StationRota.new(full)
   for member in members { rota.join(member) }
   rota
 }
@@ -17,7 +17,7 @@ test "a member that joins again while it's waiting keeps its place, and has just
 }
 
 // Serves member 0 with a lead for as long as it's first, and returns how many turns it had.
-fn use_lead(edit rota: Rota) -> Int {
+fn use_lead(edit rota: StationRota) -> Int {
   var turns = 0
   loop {
     rota.give_lead(0)
