@@ -62,7 +62,7 @@ pub type Shaper {
   claim @pacer.rate == if @probe.is_holding() { @speed.min_rate } else { @speed.rate }
   claim @speed.is_no_later_than(@pacer.now) and @probe.is_no_later_than(@pacer.now)
   claim every _, baseline in @baselines { baseline.window_start <= @pacer.now }
-  claim @stations.size == @settings.station_count and @rota.is_level()
+  claim @stations.size == @settings.station_count
   claim @floors.size == @stations.size
   claim every number: u64 {
     number >= @floors.size or @floors[number].position() <= @rota.position(number)

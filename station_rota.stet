@@ -1,17 +1,28 @@
-// Decides which station's turn it is on the line, as turn.stet describes.
+// Decides which station's turn it is on the line, as turn.stet describes. Its members are stations,
+// which differ from flows in two ways.
 //
-// A member may be given a lead for one turn, which counts it as four full packets further back.
-// Such a turn moves the front no further than the lowest position that's waiting, so a lead is used
-// up by getting ahead of the others, and not by being served alone. Members with leads count as
-// further back here too, so those that always have one use it up even if nobody else is waiting.
+// One whose next packet is a game packet is given a lead for that turn, which ranks it four full
+// packets further back. Its position still moves on by what it's served, so it uses the lead up by
+// getting past the front, and earns it back as the front catches up.
+//
+// And one that's cleared leaves out of turn, and is then restarted.
 
 import ./turn { Turn, fresh_position, goes_before, take_first }
 import ./units { add_bytes }
 
-type Account { position: Int, is_waiting: Bool, has_lead: Bool = false, wins_tie: Bool = false }
-
 // How far a lead goes, in full packets.
 const lead_packets = 4
+
+// The tickets that are given out count from 0, so this one goes before them all.
+const winning_ticket = -1
+
+type Account {
+  position: Int,
+  is_waiting: Bool,
+  has_lead: Bool = false,
+  // Whether it has been restarted, and has yet to join again.
+  is_restarted: Bool = false,
+}
 
 pub type StationRota {
   pub readonly max_size: u32,
@@ -43,6 +54,11 @@ pub type StationRota {
   claim @front - @max_size <= @furthest <= @front + 5 * @max_size
   claim every _, account in @accounts { account.position <= @furthest }
 
+  // No waiting member is ever left more than a head start behind.
+  claim every _, account in @accounts {
+    not account.is_waiting or account.position >= @front - @max_size
+  }
+
 // The line has one turn for each member that's waiting or outdated. It's at that member's position,
 // or before it if it's outdated.
 spec fn is_line_of(line: Heap<Turn>, accounts: Map<u64, Account>, outdated: Set<u64>) -> Bool {
@@ -72,21 +88,14 @@ pub spec fn StationRota.has_two_leads(self) -> Bool { @leaders.size > 1 }
 
 // A member's position, or the one that it would get if it joined now.
 pub spec fn StationRota.position(self, member: u64) -> Int {
-  head_start = @front - @max_size
-  account = @accounts.get(member) else return head_start
-  if account.is_waiting { account.position } else { max(account.position, head_start) }
+  fresh = @front - @max_size
+  account = @accounts.get(member) else return fresh
+  if account.is_waiting { account.position } else { max(account.position, fresh) }
 }
 
 // Where a member counts as being when turns are given out.
 pub spec fn StationRota.rank(self, member: u64) -> Int {
   @position(member) - if @has_lead(member) { 4 * @max_size } else { 0 }
-}
-
-// No waiting member has been left more than a head start behind.
-pub spec fn StationRota.is_level(self) -> Bool {
-  every _, account in @accounts {
-    not account.is_waiting or account.position >= @front - @max_size
-  }
 }
 
 // Says that a member is more than a full packet past the front, which takes a lead.
@@ -96,7 +105,7 @@ pub spec fn StationRota.is_ahead(self, member: u64) -> Bool {
 
 // `max_size` is the most bytes that one turn can be for.
 pub fn StationRota.new(max_size: u32) -> StationRota {
-  claim result.max_size == max_size and result.is_level()
+  claim result.max_size == max_size
   claim every member: u64 {
     not (result.is_waiting(member) or result.has_lead(member) or result.is_ahead(member))
   }
@@ -118,13 +127,20 @@ pub fn StationRota.first(self) -> u64? {
   if @is_leader_first() { @leaders.peek()?.member } else { @line.peek()?.member }
 }
 
-fn StationRota.is_leader_first(self) -> Bool {
-  leader = @leaders.peek() else return false
-  lowest = @line.peek() else never
-  i128(leader.position) - lead_packets * Int(@max_size) <= lowest.position
+// Returns the lowest rank of any member with a lead.
+fn StationRota.best_lead(self) -> Int? {
+  leader = try @leaders.peek()
+  leader.position - lead_packets * Int(@max_size)
 }
 
-// Returns where the front will be once the first member's turn has ended.
+// A lead wins a tie.
+fn StationRota.is_leader_first(self) -> Bool {
+  rank = @best_lead() else return false
+  rank <= (@line.peek()?.position else never)
+}
+
+// Returns where the front will be once the first member's turn has ended. It moves up to the lowest
+// position that's waiting, as far as the leads allow, and never moves back.
 fn StationRota.front_after(self, bytes: u32, has_more: Bool) -> Int {
   proved require not @line.is_empty()
 
@@ -145,19 +161,16 @@ fn StationRota.front_after(self, bytes: u32, has_more: Bool) -> Int {
     or every turn in @leaders.items() { result <= max(@front, turn.position - 4 * @max_size) }
 
   lowest = @line.peek()?.position else never
-  if not @is_leader_first() { return max(@front, lowest) }
+  max(@front, min(lowest, @limit_on_front(bytes, has_more) else lowest))
+}
 
-  // If the front kept up with the leaders, they'd all have new leads over each member that came
-  // back from a rest.
-  if @leaders.size > 1 {
-    leader = @leaders.peek() else never
-    return Int(max(i128(@front), i128(leader.position) - lead_packets * Int(@max_size)))
-  }
-
-  // A leader that stays busy keeps its distance from the front, or a marked upload would get a
-  // whole new lead each time that the others paused.
-  if has_more { return max(@front, min(lowest, add_bytes(@front, bytes))) }
-  max(@front, lowest)
+// A front that caught up with a marked upload would give it a whole new lead over each station that
+// came back from a rest. So several leaders hold the front at their rank, and a lone one that stays
+// busy keeps its distance. One that's served its last packet holds nothing back, which is how a
+// game on a quiet line keeps its whole lead.
+fn StationRota.limit_on_front(self, bytes: u32, has_more: Bool) -> Int? {
+  if @leaders.size > 1 { return @best_lead() }
+  if has_more and @is_leader_first() { add_bytes(@front, bytes) } else { none }
 }
 
 // Puts a member in the line, unless it's there already.
@@ -170,14 +183,18 @@ pub fn StationRota.join(edit self, member: u64) {
   claim every other: u64 { @position(other) == (old self).position(other) }
   claim every other: u64 { @has_lead(other) == (old self).has_lead(other) }
   claim @front == old @front and @furthest == old @furthest
-  claim if (old self).is_level() { @is_level() }
 
   fresh = fresh_position(@front, @max_size)
   edit account = @accounts.get_or_insert(member, Account { position: fresh, is_waiting: false })
   if account.is_waiting { return }
 
-  ticket = if account.wins_tie and account.position > fresh { -1 } else { @tickets_given }
+  // A new member would go before all those that are past the fresh position. So one whose floor
+  // kept it from starting there at least goes before those that it ties with.
+  is_held_back = account.is_restarted and account.position > fresh
+  ticket = if is_held_back { winning_ticket } else { @tickets_given }
   account = Account { position: max(account.position, fresh), is_waiting: true }
+
+  // An outdated turn stands in for a new one.
   if not @outdated.is_empty() and @outdated.has(member) { return }
 
   @line.push(Turn { position: account.position, ticket, member }, goes_before)
@@ -195,7 +212,6 @@ pub fn StationRota.give_lead(edit self, member: u64) {
 
   claim every other: u64 { @is_waiting(other) == (old self).is_waiting(other) }
   claim every other: u64 { @position(other) == (old self).position(other) }
-  claim if (old self).is_level() { @is_level() }
 
   edit account = @accounts[member]
   if account.has_lead { return }
@@ -230,35 +246,24 @@ pub fn StationRota.end_turn(edit self, bytes: u32, has_more: Bool) {
       or any other: u64 { other != member and (old self).is_waiting(other) }
   }
 
-  claim if (old self).is_level() { @is_level() }
   claim every member: u64 {
-    not @is_waiting(member)
-      or @position(member)
-        == (old self).position(member) + if (old self).first() == member { bytes } else { 0 }
-  }
-
-  claim if (old self).is_level() {
-    every member: u64 {
-      spec moved = @position(member) - (old self).position(member)
-      if (old self).first() == member {
-        moved == bytes
-      } else if @is_waiting(member) {
-        moved == 0
-      } else {
-        moved >= 0
-      }
+    spec moved = @position(member) - (old self).position(member)
+    if (old self).first() == member {
+      moved == bytes
+    } else if @is_waiting(member) {
+      moved == 0
+    } else {
+      moved >= 0
     }
   }
 
   // A rest moves a member on, but only to a head start behind those that are waiting.
-  claim if (old self).is_level() {
-    every member: u64 {
-      every busy: u64 {
-        @position(member) == (old self).position(member)
-          or (old self).first() == member
-          or not (old self).is_waiting(busy)
-          or @position(member) <= (old self).position(busy) - @max_size
-      }
+  claim every member: u64 {
+    every busy: u64 {
+      @position(member) == (old self).position(member)
+        or (old self).first() == member
+        or not (old self).is_waiting(busy)
+        or @position(member) <= (old self).position(busy) - @max_size
     }
   }
 
@@ -299,9 +304,7 @@ pub fn StationRota.leave(edit self, member: u64) {
   }
 
   claim not @outdated.has(member)
-  claim if (old self).is_level() {
-    @is_level() and every other: u64 { @position(other) == (old self).position(other) }
-  }
+  claim every other: u64 { @position(other) == (old self).position(other) }
 
   edit account = @accounts.get(member) else return
   account = Account { position: account.position, is_waiting: false }
@@ -312,11 +315,10 @@ pub fn StationRota.leave(edit self, member: u64) {
 }
 
 // Puts a resting member back to where a new one would start, or to `floor` if that's further on.
-// A new one would go before the others that are there, so it wins its next tie.
 pub fn StationRota.restart(edit self, member: u64, floor: Int) {
-  proved require @is_level() and not @is_waiting(member) and floor <= @position(member)
+  proved require not @is_waiting(member) and floor <= @position(member)
 
-  claim @max_size == old @max_size and @front == old @front and @is_level()
+  claim @max_size == old @max_size and @front == old @front
   claim every other: u64 {
     @is_waiting(other) == (old self).is_waiting(other)
       and @has_lead(other) == (old self).has_lead(other)
@@ -328,7 +330,7 @@ pub fn StationRota.restart(edit self, member: u64, floor: Int) {
   @leave(member)
   fresh = fresh_position(@front, @max_size)
   if edit @accounts.get(member) is some(account) {
-    account = Account { position: max(floor, fresh), is_waiting: false, wins_tie: true }
+    account = Account { position: max(floor, fresh), is_waiting: false, is_restarted: true }
   }
 
   var furthest = fresh
