@@ -3,7 +3,7 @@
 
 import ./packet { Kind, Packet, bytes_for, bytes_in }
 import ./settings { Settings }
-import ./shaper { Shaper, has_either_kind, has_two_leads }
+import ./shaper { Shaper, gains_only_what_was_added, has_either_kind, has_two_leads }
 import ./units { Micros }
 
 part marking, steering
@@ -86,14 +86,16 @@ pub fn shares_evenly(edit shaper: Shaper, calls: [Call], busy: u16, rival: u16) 
 
   spec full = shaper.settings.max_packet_size
   spec start = shaper.position(busy)
-  spec var lead = 0, rivals_bytes = 0, was_always_busy = true
+  spec var beyond = 0, rivals_bytes = 0, was_always_busy = true
   spec var are_unmarked = shaper.is_unmarked(busy) and shaper.is_unmarked(rival)
   for call in calls {
-    invariant full == shaper.settings.max_packet_size and 0 <= rivals_bytes and lead <= rivals_bytes
+    invariant full == shaper.settings.max_packet_size
+      and 0 <= rivals_bytes
+      and beyond <= rivals_bytes
     invariant not are_unmarked
       or (shaper.is_unmarked(rival) and start <= shaper.fresh_position() + 2 * full)
-    invariant not was_always_busy or shaper.position(busy) == start + rivals_bytes - lead
-    invariant not was_always_busy or lead <= (if are_unmarked { 4 } else { 12 }) * full
+    invariant not was_always_busy or shaper.position(busy) == start + rivals_bytes - beyond
+    invariant not was_always_busy or beyond <= (if are_unmarked { 4 } else { 12 }) * full
 
     // Clearing leaves the rival's floor, which remembers what it has been sent.
     invariant not was_always_busy
@@ -103,12 +105,12 @@ pub fn shares_evenly(edit shaper: Shaper, calls: [Call], busy: u16, rival: u16) 
 
     spec was_always_busy = was_always_busy and shaper.has_packets(busy)
     sent = make(edit shaper, call)
-    spec lead += bytes_for(sent, rival) - bytes_for(sent, busy)
+    spec beyond += bytes_for(sent, rival) - bytes_for(sent, busy)
     spec rivals_bytes += bytes_for(sent, rival)
     spec are_unmarked = are_unmarked and not call.marks(rival)
   }
 
-  proof_only(not was_always_busy or lead <= (if are_unmarked { 4 } else { 12 }) * full)
+  proof_only(not was_always_busy or beyond <= (if are_unmarked { 4 } else { 12 }) * full)
 }
 
 // In any run throughout which two flows of one kind at a station have packets waiting, once one has
@@ -123,16 +125,16 @@ pub fn flows_share_evenly(
   claim result
 
   spec full = shaper.settings.max_packet_size
-  spec var lead = 0, has_had_a_turn = false, were_always_busy = true
+  spec var beyond = 0, has_had_a_turn = false, were_always_busy = true
   for call in calls {
-    invariant has_had_a_turn or lead == 0
-    invariant not were_always_busy or lead <= 2 * full
+    invariant has_had_a_turn or beyond == 0
+    invariant not were_always_busy or beyond <= 2 * full
     invariant not (were_always_busy and has_had_a_turn and has_both(shaper, station, flow, rival))
-      or lead <= shaper.flow_position(station, rival) - shaper.flow_position(station, flow) + full
+      or beyond <= shaper.flow_position(station, rival) - shaper.flow_position(station, flow) + full
 
     spec were_always_busy = were_always_busy and has_both(shaper, station, flow, rival)
     sent = make(edit shaper, call)
-    spec lead += if has_had_a_turn {
+    spec beyond += if has_had_a_turn {
       bytes_in(sent, station, rival) - bytes_in(sent, station, flow)
     } else {
       0
@@ -141,7 +143,7 @@ pub fn flows_share_evenly(
     spec has_had_a_turn = has_had_a_turn or bytes_in(sent, station, flow) > 0
   }
 
-  proof_only(not were_always_busy or lead <= 2 * full)
+  proof_only(not were_always_busy or beyond <= 2 * full)
 }
 
 spec fn has_both(shaper: Shaper, station: u16, flow: u64, rival: u64) -> Bool {
@@ -150,32 +152,41 @@ spec fn has_both(shaper: Shaper, station: u16, flow: u64, rival: u64) -> Bool {
     and shaper.kind(station, flow) == shaper.kind(station, rival)
 }
 
-// In any run throughout which an uploader has packets waiting, a player saves up the bytes that the
-// uploader is sent beyond it. It starts two full packets short, or six if it has marked any, and
-// can save one at most. While it has any saved, the uploader is sent no ordinary packet until the
-// player's packets have gone.
-pub fn games_go_first(
+// In any run throughout which an uploader has packets waiting, a light station saves up the bytes
+// that the uploader is sent beyond it. It starts two full packets short, or six if it has marked
+// any, and can save one at most. While it has any saved, the uploader is sent no ordinary packet
+// until the light one's packets have gone.
+pub fn light_stations_go_first(
   edit shaper: Shaper,
   calls: [Call],
-  player: u16,
+  light: u16,
   uploader: u16,
 ) -> ProofOnly<Bool> {
   claim result
 
   spec full = Int(shaper.settings.max_packet_size)
-  spec var saved = (if shaper.is_unmarked(player) { -2 } else { -6 }) * full
+  spec var saved = (if shaper.is_unmarked(light) { -2 } else { -6 }) * full
   spec var was_always_busy = true, was_overtaken = false
   for call in calls {
     invariant not was_always_busy
       or not shaper.has_packets(uploader)
-      or saved <= shaper.position(uploader) - shaper.position(player)
+      or saved <= shaper.position(uploader) - shaper.position(light)
+    invariant not was_always_busy or not was_overtaken
+    invariant full == shaper.settings.max_packet_size
 
     spec was_always_busy = was_always_busy and shaper.has_packets(uploader)
     spec is_owed_a_turn =
-      saved > 0 and shaper.has_packets(player) and not shaper.is_game_next(uploader)
+      saved > 0 and shaper.has_packets(light) and not shaper.is_game_next(uploader)
+    spec before = shaper
     sent = make(edit shaper, call)
+    prove not was_always_busy
+      or not shaper.has_packets(uploader)
+      or shaper.position(uploader) == before.position(uploader) + bytes_for(sent, uploader)
+    prove not was_always_busy
+      or shaper.position(light)
+        <= max(before.position(light) + bytes_for(sent, light), before.position(uploader) - full)
     spec was_overtaken = was_overtaken or (is_owed_a_turn and sent?.station == uploader)
-    spec saved = min(saved + bytes_for(sent, uploader) - bytes_for(sent, player), full)
+    spec saved = min(saved + bytes_for(sent, uploader) - bytes_for(sent, light), full)
   }
 
   proof_only(not was_always_busy or not was_overtaken)
@@ -196,7 +207,9 @@ pub fn sends_nothing_cleared(
     invariant was_offered or not was_sent
     invariant was_offered or not shaper.waiting(packet.station, packet.flow).has(packet)
 
+    spec before = shaper
     sent = make(edit shaper, call)
+    proof gains_only_what_was_added(before, shaper, packet)
     spec was_offered = was_offered or (call is :enqueue(offered, _) and offered == packet)
     spec was_sent = was_sent or sent == packet
   }
@@ -227,12 +240,23 @@ pub fn ignores_a_step_back(shaper: Shaper, call: Call) -> ProofOnly<Bool> {
 
   var behind = copy shaper, latest = copy shaper
   time = shaper.pacer.now
+
+  // Each kind of call is proved on its own, since all of them together take a long search.
   same_answer = match call {
-    :enqueue(packet, now) => behind.enqueue(packet, min(now, time)) == latest.enqueue(packet, time)
-    :next(now) => behind.next(min(now, time)) == latest.next(time)
+    :enqueue(packet, now) => {
+      is_same = behind.enqueue(packet, min(now, time)) == latest.enqueue(packet, time)
+      prove is_same and identical(behind, latest)
+      is_same
+    }
+    :next(now) => {
+      is_same = behind.next(min(now, time)) == latest.next(time)
+      prove is_same and identical(behind, latest)
+      is_same
+    }
     :report(server, round_trip, now) => {
       behind.report_round_trip(server, round_trip, min(now, time))
       latest.report_round_trip(server, round_trip, time)
+      prove identical(behind, latest)
       true
     }
     :discard | :clear(_) => true

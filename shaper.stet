@@ -84,6 +84,13 @@ pub type Shaper {
     }
   }
 
+  // Every call keeps these. Each also begins with its claims on the queues, the shares, the pacer
+  // and the steering of the rate, always in that order. Any claims after those four are its own.
+  claim every method { @settings == old @settings }
+  claim every method { kept_head_starts(old self, self) }
+  claim every method { renewed_no_leads(old self, self) }
+  claim every method { spared_leads(old self, self) }
+
 export fn Shaper.new(settings: Settings) -> Shaper fails BadSettings {
   claim succeeds
     == (settings.station_count > 0
@@ -120,18 +127,12 @@ export fn Shaper.new(settings: Settings) -> Shaper fails BadSettings {
 
 // Queues a packet that arrived at `now`.
 export fn Shaper.enqueue(edit self, packet: Packet, now: Micros) -> Arrival {
-  claim @settings == old @settings
-  claim match result {
-    :queued => moved(old self, self, packet, none)
-    :displaced(older) => moved(old self, self, packet, older)
-    else => moved(old self, self, none, none)
-  }
-
-  claim paced(old self, self, now, 0) and charged(old self, self, none) and rested(old self, self)
-  claim charged_flows(old self, self, none) and only_counted(old self, self, 0)
-  claim counted_floors(old self, self, none)
-  claim sorted(old self, self, packet) and stayed_unmarked(old self, self, packet)
-  claim allowed(old self, self, none) and spared_leads(old self, self)
+  spec added = if result is :queued | :displaced(_) { packet } else { none }
+  spec removed = if result is :displaced(older) { older } else { none }
+  claim changed_queues(old self, self, added, removed, sent: none)
+  claim counted_shares(old self, self, sent: none)
+  claim paced(old self, self, now, bytes: 0)
+  claim only_counted(old self, self, bytes: 0)
 
   // A good packet is queued if its own station has room for its kind, and never costs another
   // station or the other kind one.
@@ -177,11 +178,13 @@ export fn Shaper.enqueue(edit self, packet: Packet, now: Micros) -> Arrival {
 // Says what to do at `now`. Keep calling it until it says `wait_until` or `idle`. If the latest
 // round trip was reported three seconds ago or more, this lowers the rate to `min_rate`.
 export fn Shaper.next(edit self, now: Micros) -> Step {
-  claim @settings == old @settings
-  claim match result {
-    :send(packet) | :drop(packet) => moved(old self, self, none, packet)
-    else => moved(old self, self, none, none)
-  }
+  spec sent = result.sent()
+  spec bytes = sent?.size else 0
+  spec falls = (old @speed).must_fall(max(now, old @pacer.now))
+  claim changed_queues(old self, self, added: none, removed: result.handed_back(), sent)
+  claim counted_shares(old self, self, sent)
+  claim paced(old self, self, now, bytes)
+  claim if falls { only_fell(old self, self, bytes) } else { only_counted(old self, self, bytes) }
 
   claim (result is :idle) == (old self).is_empty()
   claim match result {
@@ -193,7 +196,6 @@ export fn Shaper.next(edit self, now: Micros) -> Step {
   }
 
   // Time up to this call earns at the old rate, so a fall never puts off a packet that's due.
-  spec falls = (old @speed).must_fall(max(now, old @pacer.now))
   claim if (old self).first() is some(packet) {
     spec ready_at = (old @pacer).ready_at(packet.size)
     if ready_at > @pacer.now {
@@ -204,20 +206,9 @@ export fn Shaper.next(edit self, now: Micros) -> Step {
   }
 
   claim @rate() == if falls { @settings.min_rate } else { (old self).rate() }
-  claim if falls {
-    only_fell(old self, self, if result is :send(packet) { packet.size } else { 0 })
-  } else {
-    only_counted(old self, self, if result is :send(packet) { packet.size } else { 0 })
-  }
 
-  claim paced(old self, self, now, if result is :send(packet) { packet.size } else { 0 })
-  claim charged(old self, self, if result is :send(packet) { packet } else { none })
-  claim charged_flows(old self, self, if result is :send(packet) { packet } else { none })
-  claim counted_floors(old self, self, if result is :send(packet) { packet } else { none })
-  claim rested(old self, self) and spared_leads(old self, self)
-  claim sorted(old self, self, none) and stayed_unmarked(old self, self, none)
-  claim allowed(old self, self, if result is :send(packet) { packet } else { none })
-  claim if result is :send(packet) {
+  // It sends for the station that's furthest behind, from the kind and flow whose turn it is.
+  claim if sent is some(packet) {
     (old self).is_furthest_behind(packet.station)
       and (old self).is_turn_of_flow(packet)
       and ((old self).kind(packet.station, packet.flow) is :game)
@@ -251,14 +242,11 @@ export fn Shaper.next(edit self, now: Micros) -> Step {
 // it from when its packet left the shaper. Give each server that you measure its own number, and
 // only measure servers that are beyond the line.
 export fn Shaper.report_round_trip(edit self, server: u8, round_trip: u32, now: Micros) {
-  claim @settings == old @settings
-  claim moved(old self, self, none, none)
-  claim paced(old self, self, now, 0) and charged(old self, self, none) and rested(old self, self)
-  claim charged_flows(old self, self, none) and counted_floors(old self, self, none)
-  claim sorted(old self, self, none) and stayed_unmarked(old self, self, none)
-  claim allowed(old self, self, none) and spared_leads(old self, self)
+  claim changed_queues(old self, self, added: none, removed: none, sent: none)
+  claim counted_shares(old self, self, sent: none)
+  claim paced(old self, self, now, bytes: 0)
 
-  // Each server is judged by its own latest round trip.
+  // Each server is judged by its own latest round trip. steering.stet says how the rate answers.
   claim every other: u8 {
     @prompt_at(other)
       == if other != server {
@@ -299,14 +287,12 @@ export fn Shaper.rate(self) -> Int {
 // Hands back a waiting packet to be dropped, whatever the rate, or none if nothing is queued. To
 // get all of your buffers back before you free the shaper, call this until it returns none.
 export fn Shaper.discard(edit self) -> Packet? {
-  claim @settings == old @settings
-  claim moved(old self, self, none, result)
+  claim changed_queues(old self, self, added: none, removed: result, sent: none)
+  claim counted_shares(old self, self, sent: none)
+  claim @pacer == old @pacer
+  claim only_counted(old self, self, bytes: 0)
+
   claim (result is none) == (old self).is_empty()
-  claim @pacer == old @pacer and charged(old self, self, none) and rested(old self, self)
-  claim charged_flows(old self, self, none) and only_counted(old self, self, 0)
-  claim sorted(old self, self, none) and stayed_unmarked(old self, self, none)
-  claim allowed(old self, self, none) and spared_leads(old self, self)
-  claim counted_floors(old self, self, none)
 
   if @rota.first() is none { return none }
   @remove_first(is_sent: false)
@@ -316,20 +302,22 @@ export fn Shaper.discard(edit self) -> Packet? {
 // none left. When its customer leaves, call this until it returns none, and then call `next`. The
 // call that returns none starts the station afresh, as far as the waiting stations' shares allow.
 export fn Shaper.clear(edit self, station: u16) -> Packet? {
-  claim @settings == old @settings
-  claim moved(old self, self, none, result)
+  spec restarts = result is none and station < (old @settings).station_count
+  claim changed_queues(old self, self, added: none, removed: result, sent: none)
+  claim if restarts {
+    restarted(old self, self, station)
+  } else {
+    counted_shares(old self, self, sent: none)
+  }
+
+  claim @pacer == old @pacer
+  claim only_counted(old self, self, bytes: 0)
+
   claim (result is none) == not (old self).has_packets(station)
-  claim @pacer == old @pacer and rested(old self, self)
-  claim charged_flows(old self, self, none) and only_counted(old self, self, 0)
-  claim sorted(old self, self, none) and stayed_unmarked(old self, self, none)
-  claim allowed(old self, self, none) and spared_leads(old self, self)
   claim if result is some(packet) {
     packet.station == station
-      and charged(old self, self, none)
-      and counted_floors(old self, self, none)
-  } else if station < @settings.station_count {
-    restarted(old self, self, station)
-      and identical(@stations[station], Station.new(@settings.max_packet_size))
+  } else if restarts {
+    identical(@stations[station], Station.new(@settings.max_packet_size))
   } else {
     identical(self, old self)
   }
@@ -359,17 +347,16 @@ fn Shaper.held_back(self) -> u32 {
 fn Shaper.remove_first(edit self, is_sent: Bool) -> Packet {
   proved require @first() is some(packet) and (not is_sent or @pacer.can_afford(packet.size))
 
-  claim @settings == old @settings
-  claim result == (old self).first() and moved(old self, self, none, result)
-  claim charged(old self, self, if is_sent { result } else { none }) and rested(old self, self)
-  claim charged_flows(old self, self, if is_sent { result } else { none })
-  claim sorted(old self, self, none) and stayed_unmarked(old self, self, none)
-  claim allowed(old self, self, if is_sent { result } else { none })
-  claim counted_floors(old self, self, if is_sent { result } else { none })
-  claim spared_leads(old self, self)
-  claim only_counted(old self, self, if is_sent { result.size } else { 0 })
-  claim @pacer.now == old @pacer.now and @pacer.rate == old @pacer.rate
-  claim @pacer.credit == old @pacer.credit - if is_sent { result.size * 8_000_000 } else { 0 }
+  spec sent = if is_sent { result } else { none }
+  spec bytes_sent = sent?.size else 0
+  claim changed_queues(old self, self, added: none, removed: result, sent)
+  claim counted_shares(old self, self, sent)
+  claim @pacer.now == old @pacer.now
+    and @pacer.rate == old @pacer.rate
+    and @pacer.credit == old @pacer.credit - bytes_sent * 8_000_000
+  claim only_counted(old self, self, bytes_sent)
+
+  claim result == (old self).first()
 
   prove every other: u64 { not @rota.is_waiting(other) or @has_packets(u16(other)) } by {
     if other < @stations.size { has_either_kind(self, u16(other)) }
@@ -392,13 +379,12 @@ fn Shaper.remove_first(edit self, is_sent: Bool) -> Packet {
 fn Shaper.remove_from(edit self, number: u16) -> Packet {
   proved require number < @stations.size and not @stations[number].is_empty()
 
-  claim @settings == old @settings
-  claim result.station == number and moved(old self, self, none, result)
-  claim @pacer == old @pacer and charged(old self, self, none) and rested(old self, self)
-  claim charged_flows(old self, self, none) and only_counted(old self, self, 0)
-  claim sorted(old self, self, none) and stayed_unmarked(old self, self, none)
-  claim allowed(old self, self, none) and spared_leads(old self, self)
-  claim counted_floors(old self, self, none)
+  claim changed_queues(old self, self, added: none, removed: result, sent: none)
+  claim counted_shares(old self, self, sent: none)
+  claim @pacer == old @pacer
+  claim only_counted(old self, self, bytes: 0)
+
+  claim result.station == number
 
   edit station = @stations[number]
   had_lead = station.is_game_next()

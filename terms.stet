@@ -2,6 +2,38 @@
 
 part of shaper
 
+// The packet that this step sends, if any.
+pub spec fn Step.sent(self) -> Packet? {
+  if self is :send(packet) { packet } else { none }
+}
+
+// The packet that this step hands back, to be sent or dropped.
+pub spec fn Step.handed_back(self) -> Packet? {
+  if self is :send(packet) | :drop(packet) { packet } else { none }
+}
+
+// **Queues.** Says that a call queued `added`, handed back `removed`, which it may have `sent`, and
+// changed nothing inside any station but what follows from those.
+pub spec fn changed_queues(
+  before: Shaper,
+  after: Shaper,
+  added: Packet?,
+  removed: Packet?,
+  sent: Packet?,
+) -> Bool {
+  moved(before, after, added, removed)
+    and kept_kinds(before, after, added)
+    and stayed_unmarked(before, after, added)
+    and charged_flows(before, after, sent)
+    and counted_allowances(before, after, sent)
+}
+
+// **Shares.** Says that a call counted what it `sent` toward that station's share of the line, and
+// counted nothing else.
+pub spec fn counted_shares(before: Shaper, after: Shaper, sent: Packet?) -> Bool {
+  charged_stations(before, after, sent) and counted_floors(before, after, sent)
+}
+
 // A flow's waiting packets, oldest first.
 pub spec fn Shaper.waiting(self, station: u16, flow: u64) -> [Packet] {
   if station < @stations.size { @stations[station].packets(flow) } else { [] }
@@ -32,7 +64,7 @@ pub spec fn Shaper.kind_for(self, packet: Packet) -> Kind {
 
 // **Kinds.** Says that each flow which has packets after a call is of the kind that it was, or else
 // of the kind that `added` gave it on finding it empty.
-pub spec fn sorted(before: Shaper, after: Shaper, added: Packet?) -> Bool {
+pub spec fn kept_kinds(before: Shaper, after: Shaper, added: Packet?) -> Bool {
   every station: u16 {
     every flow: u64 {
       after.waiting(station, flow).size == 0
@@ -59,6 +91,18 @@ pub spec fn moved(before: Shaper, after: Shaper, added: Packet?, removed: Packet
     every flow: u64 {
       before.waiting(station, flow) + part_in(added, station, flow)
         == part_in(removed, station, flow) + after.waiting(station, flow)
+    }
+  }
+}
+
+// A packet that wasn't waiting and wasn't added is neither handed back nor waiting afterward.
+pub proof fn gains_only_what_was_added(before: Shaper, after: Shaper, packet: Packet) {
+  claim every added: Packet? {
+    every removed: Packet? {
+      not moved(before, after, added, removed)
+        or added == packet
+        or before.waiting(packet.station, packet.flow).has(packet)
+        or (removed != packet and not after.waiting(packet.station, packet.flow).has(packet))
     }
   }
 }
@@ -103,7 +147,7 @@ pub spec fn Shaper.is_game_next(self, station: u16) -> Bool {
 
 // **Allowance.** Says that each station's is four full packets if no ordinary packet is waiting
 // there. Otherwise a game byte that was sent used one byte, and an ordinary one gave three back.
-pub spec fn allowed(before: Shaper, after: Shaper, sent: Packet?) -> Bool {
+pub spec fn counted_allowances(before: Shaper, after: Shaper, sent: Packet?) -> Bool {
   every station: u16 {
     spec most = 4 * before.settings.max_packet_size
     after.allowance(station)
@@ -136,12 +180,12 @@ pub spec fn Shaper.is_unmarked(self, station: u16) -> Bool {
   not @has_kind(station, :game) and not @has_used_lead(station)
 }
 
-// Says that each unmarked station stayed so, unless `offered` was a marked packet of its own.
-pub spec fn stayed_unmarked(before: Shaper, after: Shaper, offered: Packet?) -> Bool {
+// Says that each unmarked station stayed so, unless `added` was a marked packet of its own.
+pub spec fn stayed_unmarked(before: Shaper, after: Shaper, added: Packet?) -> Bool {
   every station: u16 {
     after.is_unmarked(station)
       or not before.is_unmarked(station)
-      or (offered is some(packet) and packet.station == station and packet.is_marked)
+      or (added is some(packet) and packet.station == station and packet.is_marked)
   }
 }
 
@@ -157,9 +201,9 @@ pub spec fn Shaper.is_furthest_behind(self, station: u16) -> Bool {
   every other: u16 { not @has_packets(other) or @rank(station) <= @rank(other) }
 }
 
-// **Shares.** Says that a call moved a busy station on by just the bytes that it was sent, and
-// moved no other back.
-pub spec fn charged(before: Shaper, after: Shaper, sent: Packet?) -> Bool {
+// **Stations' shares.** Says that a call moved a busy station on by just the bytes that it was
+// sent, and moved no other back.
+pub spec fn charged_stations(before: Shaper, after: Shaper, sent: Packet?) -> Bool {
   every station: u16 {
     spec step = after.position(station) - before.position(station)
     if before.has_packets(station) {
@@ -205,9 +249,9 @@ pub spec fn restarted(before: Shaper, after: Shaper, cleared: u16) -> Bool {
     }
 }
 
-// **Games first.** Says that a call left a resting station where it was, or else a full packet or
-// more behind each busy one. If two have a game packet next, that's even with their leads counted.
-pub spec fn rested(before: Shaper, after: Shaper) -> Bool {
+// **Head starts.** Says that a call left each resting station where it was, or else a full packet
+// or more behind each busy one.
+pub spec fn kept_head_starts(before: Shaper, after: Shaper) -> Bool {
   every resting: u16 {
     every busy: u16 {
       before.has_packets(resting)
@@ -216,14 +260,19 @@ pub spec fn rested(before: Shaper, after: Shaper) -> Bool {
           <= max(before.position(resting), before.position(busy) - before.settings.max_packet_size)
     }
   }
-    and (not before.rota.has_two_leads() or every resting: u16 {
-      every leader: u16 {
-        before.has_packets(resting)
-          or not before.is_game_next(leader)
-          or after.position(resting)
-            <= max(before.position(resting), before.rank(leader) - before.settings.max_packet_size)
-      }
-    })
+}
+
+// **No new leads.** Says that if two stations had a game packet next, a call left each resting one
+// where it was, or else a full packet or more behind each of those, even with its lead counted.
+pub spec fn renewed_no_leads(before: Shaper, after: Shaper) -> Bool {
+  not before.rota.has_two_leads() or every resting: u16 {
+    every leader: u16 {
+      before.has_packets(resting)
+        or not before.is_game_next(leader)
+        or after.position(resting)
+          <= max(before.position(resting), before.rank(leader) - before.settings.max_packet_size)
+    }
+  }
 }
 
 pub proof fn has_two_leads(shaper: Shaper, a: u16, b: u16) {
