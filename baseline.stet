@@ -11,18 +11,12 @@ const long_window = 20_000_000
 // route. That's wrong if the line is slower still, which a probe finds out once it's back.
 const short_window = 2_000_000
 
-// A queue on the line would delay every server, so a round trip that isn't late shows that there's
-// none. The server may then stop answering, so that's only trusted for this long.
-const trust_time = 250_000
-
 pub type Baseline {
   pub readonly least: u32,
   pub readonly least_in_window: u32,
   pub readonly window_start: Micros,
   // What `least` was at its last shift, so that a slow drift adds up to one.
   pub readonly least_at_shift: u32,
-  // When the latest round trip ended, unless it was late.
-  pub readonly prompt_at: Micros? = none,
 }
 
 pub fn Baseline.new(round_trip: u32, now: Micros) -> Baseline {
@@ -44,14 +38,6 @@ pub fn Baseline.observe(edit self, round_trip: u32, is_at_min_rate: Bool, now: M
   @least = min(@least, round_trip)
   @least_in_window = min(@least_in_window, round_trip)
   round_trip - @least
-}
-
-pub fn Baseline.judge_latest(edit self, is_late: Bool, now: Micros) {
-  @prompt_at = if is_late { none } else { now }
-}
-
-pub fn Baseline.shows_no_queue(self, now: Micros) -> Bool {
-  @prompt_at is some(prompt_at) and now - prompt_at < trust_time
 }
 
 // Returns how far the baseline has risen (or fallen, if it's negative) since its last shift, or 0

@@ -1,7 +1,11 @@
 // Follows the line's real speed, which only shows in the delay that builds when it's exceeded. The
 // rate is cut while round trips stay late, and is raised while they're prompt and the rate is in
 // use. If they stop, it falls to its lowest.
+//
+// A queue on the line would delay every server. So a cut is put off while any server is prompt,
+// which means that its latest round trip wasn't late and ended under 250 ms ago.
 
+import ./round_trip { RoundTrip }
 import ./units { BitsPerSecond, Micros, add_bytes, microbits_per_byte }
 
 // It takes this many late round trips in a row, over this long, to show a queue. Fewer may be
@@ -36,7 +40,6 @@ pub type LineSpeed {
   pub readonly rate: BitsPerSecond,
   pub readonly min_rate: BitsPerSecond,
   pub readonly max_rate: BitsPerSecond,
-  pub readonly delay_target: u32,
 
   pub readonly late_run: LateRun? = none,
   // The delay before this run of late round trips, which shows whether the queue is draining.
@@ -56,11 +59,10 @@ pub fn LineSpeed.new(
   rate: BitsPerSecond,
   min_rate: BitsPerSecond,
   max_rate: BitsPerSecond,
-  delay_target: u32,
 ) -> LineSpeed {
   require min_rate <= rate <= max_rate
 
-  LineSpeed { rate, min_rate, max_rate, delay_target }
+  LineSpeed { rate, min_rate, max_rate }
 }
 
 pub spec fn LineSpeed.is_no_later_than(self, now: Micros) -> Bool {
@@ -77,28 +79,23 @@ pub fn LineSpeed.count_sent(edit self, bytes: u32) {
   @bytes_in_period = add_bytes(@bytes_in_period, bytes)
 }
 
-// Takes a round trip that ended at `now`, of which `delay` was spent in queues. `held_back` is the
-// size of a packet that's waiting for the rate, if any. `is_line_clear` says that some server shows
-// no queue, which puts off any cut.
-pub fn LineSpeed.observe(
-  edit self,
-  round_trip: u32,
-  delay: u32,
-  now: Micros,
-  held_back: u32 = 0,
-  is_line_clear: Bool = false,
-) {
+// `held_back` is the size of a packet that's waiting for the rate, or 0 if there's none.
+pub fn LineSpeed.observe(edit self, trip: RoundTrip, held_back: u32, has_prompt_server: Bool) {
   // A late round trip never raises the rate or takes more than half, and no other lowers it.
-  claim if delay > @delay_target { old @rate / 2 <= @rate <= old @rate } else { @rate >= old @rate }
-
-  @heard_at = now
-  if @cut_at is some(cut_at) and now - round_trip < cut_at {
-    // It left before the last cut, so it can't show whether that was enough.
-    @earlier_delay = delay
-  } else if delay > @delay_target {
-    @observe_late(delay, now, is_line_clear)
+  claim if trip.delay > trip.delay_target {
+    old @rate / 2 <= @rate <= old @rate
   } else {
-    @observe_prompt(delay, now, held_back)
+    @rate >= old @rate
+  }
+
+  @heard_at = trip.ended_at
+  if @cut_at is some(cut_at) and trip.left_at() < cut_at {
+    // It left before the last cut, so it can't show whether that was enough.
+    @earlier_delay = trip.delay
+  } else if trip.is_late() {
+    @observe_late(trip.delay, trip.ended_at, has_prompt_server)
+  } else {
+    @observe_prompt(trip.is_quick(), trip.ended_at, held_back)
   }
 }
 
@@ -122,11 +119,11 @@ pub fn LineSpeed.fall(edit self, now: Micros) {
   (@period_start, @bytes_in_period) = (now, 0)
 }
 
-fn LineSpeed.observe_late(edit self, delay: u32, now: Micros, is_line_clear: Bool) {
+fn LineSpeed.observe_late(edit self, delay: u32, now: Micros, has_prompt_server: Bool) {
   var run = @late_run else LateRun { count: 0, since: now, least_delay: delay }
   run.count += 1
   run.least_delay = min(run.least_delay, delay)
-  if is_line_clear or run.count < min_late_count or now - run.since < min_late_time {
+  if has_prompt_server or run.count < min_late_count or now - run.since < min_late_time {
     @late_run = run
     return
   }
@@ -138,11 +135,10 @@ fn LineSpeed.observe_late(edit self, delay: u32, now: Micros, is_line_clear: Boo
   (@period_start, @bytes_in_period) = (now, 0)
 }
 
-fn LineSpeed.observe_prompt(edit self, delay: u32, now: Micros, held_back: u32) {
+fn LineSpeed.observe_prompt(edit self, is_quick: Bool, now: Micros, held_back: u32) {
   (@late_run, @earlier_delay) = (none, 0)
   if now - @period_start < raise_period { return }
 
-  is_quick = delay <= @delay_target / 2
   if is_quick { @quick_at = now }
   if now - @quick_at >= max_slow_time { return }
 

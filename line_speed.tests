@@ -1,10 +1,18 @@
+import ./round_trip { RoundTrip }
+
 const start_rate = 8_000_000
 
 // A line whose round trips are 20 ms plus their delay, and end 50 ms apart.
 type Line { speed: LineSpeed, now: Micros = 0 }
 
 fn new_line() -> Line {
-  Line { speed: LineSpeed.new(start_rate, 1_000_000, 20_000_000, delay_target: 15_000) }
+  Line { speed: LineSpeed.new(start_rate, 1_000_000, 20_000_000) }
+}
+
+// Reports a round trip against a target of 15 ms, while no server is prompt.
+fn LineSpeed.report(edit self, duration: u32, delay: u32, now: Micros, held_back: u32 = 0) {
+  trip = RoundTrip { duration, ended_at: now, delay, delay_target: 15_000, shift: 0 }
+  @observe(trip, held_back, has_prompt_server: false)
 }
 
 // Reports a round trip for each delay, and returns the rate after the last.
@@ -12,7 +20,7 @@ fn Line.see(edit self, delays_in_ms: [Int], percent_used: Int = 100) -> Int {
   for ms in delays_in_ms {
     @now += 50_000
     @speed.count_sent(u32(@speed.rate / 160 * percent_used / 100))
-    @speed.observe(u32(20_000 + ms * 1000), u32(ms * 1000), @now)
+    @speed.report(u32(20_000 + ms * 1000), u32(ms * 1000), @now)
   }
 
   @speed.rate
@@ -31,7 +39,7 @@ test "spikes don't cut the rate" {
 
 test "late round trips that all end together are one spike" {
   var line = new_line()
-  for _ in 0..100 { line.speed.observe(90_000, 70_000, 1_000_000) }
+  for _ in 0..100 { line.speed.report(90_000, 70_000, 1_000_000) }
   expect line.speed.rate == start_rate
 }
 
@@ -70,7 +78,7 @@ test "the rate reaches both of its limits, and stays within them" {
 test "late round trips have to span 50 ms" {
   (span, rate) = each((49_999, start_rate), (50_000, 7_200_000))
   var line = new_line()
-  for now in [0, 1, span] { line.speed.observe(40_000, 20_000, 1_000_000 + now) }
+  for now in [0, 1, span] { line.speed.report(40_000, 20_000, 1_000_000 + now) }
   expect line.speed.rate == rate
 }
 
@@ -102,7 +110,7 @@ test "a raise takes 100 ms, three quarters of the rate and at most half the targ
 
   var line = new_line()
   line.speed.count_sent(u32(bytes))
-  line.speed.observe(30_000, u32(delay), now)
+  line.speed.report(30_000, u32(delay), now)
   expect line.speed.rate == rate
 }
 
@@ -110,12 +118,12 @@ test "a packet that's held back counts toward the three quarters" {
   (held_back, rate) = each((1500, 8_040_000), (1499, start_rate))
   var line = new_line()
   line.speed.count_sent(73_500)
-  line.speed.observe(30_000, 0, 100_000, u32(held_back))
+  line.speed.report(30_000, 0, 100_000, u32(held_back))
   expect line.speed.rate == rate
 }
 
 test "raises grow to 5%, and start again at 0.5% 100 ms after a cut" {
-  var line = Line { speed: LineSpeed.new(start_rate, 1, 1_000_000_000, delay_target: 15_000) }
+  var line = Line { speed: LineSpeed.new(start_rate, 1, 1_000_000_000) }
   fast = line.see(List.filled(120, 0))
   expect line.see([0, 0]) == fast + fast.ceil_div(20)
 

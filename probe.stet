@@ -2,6 +2,7 @@
 // round trip, so a baseline can learn that queue as distance. A probe holds the lowest rate until
 // round trips stop getting shorter. That drains a queue, and makes no difference to a route.
 
+import ./round_trip { RoundTrip }
 import ./units { Micros }
 
 // Probes are this far apart, which leaves 40 seconds of a minute to drain a queue and recover.
@@ -60,32 +61,26 @@ pub spec fn Probe.is_no_later_than(self, now: Micros) -> Bool {
 
 pub fn Probe.ask_for_one(edit self) { @owed = max(@owed, 1) }
 
-// Takes a round trip that ended at `now`, with its delay and the shift that it gave its baseline.
-pub fn Probe.observe(
-  edit self,
-  round_trip: u32,
-  delay: u32,
-  shift: Int,
-  servers: Size,
-  now: Micros,
-) {
-  if shift != 0 { @owed = probes_per_shift }
-  if shift < 0 { @has_seen_fall = true }
+// A baseline that falls during a probe had a queue in it.
+pub fn Probe.finds_queue(self, trip: RoundTrip) -> Bool { @is_holding() and trip.shift < 0 }
 
-  has_found_queue = @is_holding() and shift < 0
-  @awaited = (if has_found_queue { servers - 1 } else { @awaited - 1 }).clamp(0, most_awaited)
+// `servers` is how many have been heard from.
+pub fn Probe.observe(edit self, trip: RoundTrip, servers: Size) {
+  has_fallen = trip.shift < 0
+  if trip.shift != 0 { @owed = probes_per_shift }
+  if has_fallen { @has_seen_fall = true }
+  @awaited = (if @finds_queue(trip) { servers - 1 } else { @awaited - 1 }).clamp(0, most_awaited)
 
-  left_at = now - round_trip
-  is_late = delay > @delay_target
+  (left_at, now) = (trip.left_at(), trip.ended_at)
   match @phase {
     :unstarted => @phase = :resting(now)
     :resting(since) => if @owed > 0 and now - since >= rest_time {
       (@phase, @owed) = (:slowing(now), @owed - 1)
     }
-    :slowing(since) => if left_at >= since and not is_late { @phase = :watching(left_at) }
-    :watching(since) => if shift < 0 {
+    :slowing(since) => if left_at >= since and not trip.is_late() { @phase = :watching(left_at) }
+    :watching(since) => if has_fallen {
       @phase = :watching(max(left_at, since))
-    } else if @awaited == 0 and not is_late and left_at - since >= @watch_time() {
+    } else if @awaited == 0 and not trip.is_late() and left_at - since >= @watch_time() {
       (@phase, @has_seen_fall) = (:resting(now), false)
     }
   }

@@ -1,12 +1,18 @@
+import ./round_trip { RoundTrip }
+
 // Round trips that take 30 ms, and end `gap` apart.
 type Pings { probe: Probe, servers: Size = 1, gap: Micros = 50_000, now: Micros = 0 }
 
 fn new_pings() -> Pings { Pings { probe: Probe.new(delay_target: 15_000) } }
 
+fn trip_ending_at(now: Micros, delay: u32 = 0, shift: Int = 0) -> RoundTrip {
+  RoundTrip { duration: 30_000, ended_at: now, delay, delay_target: 15_000, shift }
+}
+
 // Reports a round trip, and says whether the lowest rate is then held.
 fn Pings.see(edit self, shift: Int = 0, delay: u32 = 0) -> Bool {
   @now += @gap
-  @probe.observe(30_000, delay, shift, @servers, @now)
+  @probe.observe(trip_ending_at(@now, delay, shift), @servers)
   @probe.is_holding()
 }
 
@@ -99,8 +105,11 @@ test "a probe ends only on a round trip that isn't late, and left 90 ms after th
   var pings = holding_pings()
 
   // The first of these left just before the probe began.
-  for now in [29_999, 30_000] { pings.probe.observe(30_000, 0, 0, 1, pings.now + now) }
-  pings.probe.observe(30_000, u32(delay), 0, 1, pings.now + 30_000 + gap)
+  for now in [29_999, 30_000] {
+    pings.probe.observe(trip_ending_at(pings.now + now), servers: 1)
+  }
+
+  pings.probe.observe(trip_ending_at(pings.now + 30_000 + gap, u32(delay)), servers: 1)
   expect pings.probe.is_holding() == not is_over
 }
 

@@ -3,12 +3,12 @@
 
 must only panic explicitly
 
-import ./baseline { Baseline }
 import ./floor { Floor }
 import ./line_speed { LineSpeed }
 import ./pacer { Pacer }
 import ./packet { Kind, Packet, bytes_for, bytes_in, part_in }
 import ./probe { Probe }
+import ./round_trip { Server }
 import ./station_rota { StationRota }
 import ./settings { BadSettings, Settings }
 import ./station { Station }
@@ -52,16 +52,16 @@ pub type Shaper {
   pub readonly pacer: Pacer,
   // Its rate is the pacer's, except during a probe.
   pub readonly speed: LineSpeed,
-  pub readonly baselines: Map<u8, Baseline> = Map(),
+  pub readonly servers: Map<u8, Server> = Map(),
   pub readonly probe: Probe,
 }
   claim @settings.max_packet_size > 0
   claim @rota.max_size == @settings.max_packet_size <= @pacer.burst == @settings.burst
   claim @speed.min_rate == @settings.min_rate and @speed.max_rate == @settings.max_rate
-  claim @speed.delay_target == @probe.delay_target == @settings.delay_target
+  claim @probe.delay_target == @settings.delay_target
   claim @pacer.rate == if @probe.is_holding() { @speed.min_rate } else { @speed.rate }
   claim @speed.is_no_later_than(@pacer.now) and @probe.is_no_later_than(@pacer.now)
-  claim every _, baseline in @baselines { baseline.window_start <= @pacer.now }
+  claim every _, server in @servers { server.baseline.window_start <= @pacer.now }
   claim @stations.size == @settings.station_count
   claim @floors.size == @stations.size
   claim every number: u64 {
@@ -118,9 +118,7 @@ export fn Shaper.new(settings: Settings) -> Shaper fails BadSettings {
     rota: StationRota.new(settings.max_packet_size),
     floors: List.filled(settings.station_count, Floor.new()),
     pacer: Pacer.new(settings.start_rate, settings.burst),
-    speed: LineSpeed.new(
-      settings.start_rate, settings.min_rate, settings.max_rate, settings.delay_target,
-    ),
+    speed: LineSpeed.new(settings.start_rate, settings.min_rate, settings.max_rate),
     probe: Probe.new(settings.delay_target),
   }
 }
@@ -251,7 +249,7 @@ export fn Shaper.report_round_trip(edit self, server: u8, round_trip: u32, now: 
     @prompt_at(other)
       == if other != server {
         (old self).prompt_at(other)
-      } else if round_trip - @baselines[server].least > @settings.delay_target {
+      } else if round_trip - @servers[server].baseline.least > @settings.delay_target {
         none
       } else {
         @pacer.now
@@ -262,18 +260,16 @@ export fn Shaper.report_round_trip(edit self, server: u8, round_trip: u32, now: 
   is_at_min_rate = @speed.rate == @speed.min_rate
 
   // A server's first round trip may have waited in a queue, which a higher rate could keep full.
-  if not @baselines.has(server) and not is_at_min_rate { @probe.ask_for_one() }
+  if not @servers.has(server) and not is_at_min_rate { @probe.ask_for_one() }
 
-  edit baseline = @baselines.get_or_insert(server, Baseline.new(round_trip, @pacer.now))
-  delay = baseline.observe(round_trip, is_at_min_rate, @pacer.now)
-  shift = baseline.take_shift(jitter: @speed.delay_target / 2)
-  baseline.judge_latest(is_late: delay > @speed.delay_target, @pacer.now)
-  is_line_clear = @baselines.any((_, other) => other.shows_no_queue(@pacer.now))
-  @speed.observe(round_trip, delay, @pacer.now, @held_back(), is_line_clear)
+  edit reporter = @servers.get_or_insert(server, Server.new(round_trip, @pacer.now))
+  trip = reporter.judge(round_trip, @settings.delay_target, is_at_min_rate, @pacer.now)
+  has_prompt_server = @servers.any((_, other) => other.is_prompt(@pacer.now))
+  @speed.observe(trip, @held_back(), has_prompt_server)
 
-  // A baseline that falls during a probe had a queue in it, so the rate before was too high.
-  if @probe.is_holding() and shift < 0 { @speed.cut(-shift, @pacer.now) }
-  @probe.observe(round_trip, delay, shift, @baselines.size, @pacer.now)
+  // If there was a queue, the rate before the probe was too high.
+  if @probe.finds_queue(trip) { @speed.cut(-trip.shift, @pacer.now) }
+  @probe.observe(trip, @servers.size)
   @pacer.set_rate(if @probe.is_holding() { @speed.min_rate } else { @speed.rate })
 }
 

@@ -203,14 +203,14 @@ test "a longer route is learned in four seconds at the lowest rate, but not in a
   var slow = at_min_rate(), probing = Shaper.new(cafe_settings())
   _ = slow.ping(30_000, count: 1)
   _ = slow.ping(40_000, count: 80)
-  expect slow.baselines[0].least == 40_000
+  expect slow.servers[0].baseline.least == 40_000
 
   while not probing.ping(30_000, count: 1) {}
   for _ in 0..2 {
     probing.report_round_trip(0, 50_000, probing.pacer.now + 2_000_000)
   }
 
-  expect probing.probe.is_holding() and probing.baselines[0].least == 30_000
+  expect probing.probe.is_holding() and probing.servers[0].baseline.least == 30_000
 }
 
 test "a probe that finds a queue goes on for a round trip for each other server" {

@@ -8,7 +8,7 @@ const second = 1_000_000
 // Says that a baseline will be `least` or more by 41 seconds after `start`, if no round trip since
 // has been shorter, and the last was at `heard_at`.
 spec fn is_learning(shaper: Shaper, server: u8, least: u32, start: Int, heard_at: Int) -> Bool {
-  baseline = shaper.baselines.get(server) else return heard_at == start
+  baseline = shaper.servers.get(server)?.baseline else return heard_at == start
   (heard_at == start or heard_at - baseline.window_start < 20 * second)
     and (baseline.window_start <= start or baseline.least_in_window >= least)
     and (baseline.window_start <= start + 21 * second or baseline.least >= least)
@@ -38,7 +38,9 @@ pub fn learns_a_longer_route(
   }
 
   proof_only(
-    not is_longer or heard_at < start + 41 * second or shaper.baselines[server].least >= least
+    not is_longer
+      or heard_at < start + 41 * second
+      or shaper.servers[server].baseline.least >= least
   )
 }
 
@@ -59,7 +61,7 @@ spec fn is_ending(
   watch_time = patience * target + longest + 8 * line.gap
 
   // The baseline can fall just once more, which starts the watching again.
-  baseline = shaper.baselines.get(line.server) else return false
+  baseline = shaper.servers.get(line.server)?.baseline else return false
   may_fall = baseline.least_at_shift > longest
   deadline = from + longest + line.gap + if may_fall { watch_time } else { 2 * watch_time }
   match shaper.probe.phase {
@@ -72,7 +74,7 @@ spec fn is_ending(
 
 // Where a server's baseline was when it last moved by more than half of `delay_target`.
 spec fn level_of(shaper: Shaper, server: u8) -> Int {
-  shaper.baselines.get(server)?.least_at_shift else 0
+  shaper.servers.get(server)?.baseline.least_at_shift else 0
 }
 
 // Say that round trips go to one server, and differ by at most half of `delay_target`. From 41
@@ -88,7 +90,9 @@ pub fn ends_each_probe(edit shaper: Shaper, calls: [Call], line: SteadyLine) -> 
   spec var has_fallen = shaper.probe.has_seen_fall, targets = 12
   for call in calls {
     invariant not is_steady or is_learning(shaper, line.server, line.least, start, heard_at)
-    invariant not is_steady or heard_at == start or shaper.baselines[line.server].least <= longest
+    invariant not is_steady
+      or heard_at == start
+      or shaper.servers[line.server].baseline.least <= longest
     invariant not is_steady or heard_at == start or is_ending(shaper, line, held_from, heard_at, 24)
     invariant not is_steady
       or heard_at == start
@@ -144,7 +148,7 @@ pub fn rests_between_probes(edit shaper: Shaper, calls: [Call]) -> ProofOnly<Boo
 
 // The delay of the round trip that was just reported.
 spec fn delay_of(shaper: Shaper, server: u8, round_trip: u32) -> Int {
-  round_trip - (shaper.baselines.get(server)?.least else round_trip)
+  round_trip - (shaper.servers.get(server)?.baseline.least else round_trip)
 }
 
 // Says that a round trip which is about to be reported left after the last cut.

@@ -311,24 +311,24 @@ pub spec fn Shaper.is_turn_of_flow(self, packet: Packet) -> Bool {
 
 // When a server's latest round trip was reported, unless it was late or there's been none.
 pub spec fn Shaper.prompt_at(self, server: u8) -> Int? {
-  baseline = try @baselines.get(server)
-  try baseline.prompt_at
+  known = try @servers.get(server)
+  try known.prompt_at
 }
 
 // **Steering.** Says that a call counted `bytes` as sent, and left alone all else that steers the
 // rate.
 pub spec fn only_counted(before: Shaper, after: Shaper, bytes: Int) -> Bool {
   after.speed.has_counted(bytes, before.speed)
-    and identical(after.baselines, before.baselines)
+    and identical(after.servers, before.servers)
     and identical(after.probe, before.probe)
 }
 
 // Says that a call lowered the rate to `min_rate` and counted `bytes` as sent since, and left the
-// silence, the baselines and the probe as they were.
+// silence, the servers and the probe as they were.
 pub spec fn only_fell(before: Shaper, after: Shaper, bytes: Int) -> Bool {
   after.speed.rate == before.settings.min_rate
     and after.speed.bytes_in_period == bytes
     and after.speed.heard_at == before.speed.heard_at
-    and identical(after.baselines, before.baselines)
+    and identical(after.servers, before.servers)
     and identical(after.probe, before.probe)
 }

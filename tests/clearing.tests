@@ -127,7 +127,7 @@ test "clearing keeps what's been learned about the line, and doesn't notice a si
 
   before = copy router.shaper
   expect router.clear(0).size == 1 and router.shaper.rate() == 6_000_000
-  expect router.shaper.baselines == before.baselines and router.shaper.probe == before.probe
+  expect router.shaper.servers == before.servers and router.shaper.probe == before.probe
   expect router.shaper.speed == before.speed and router.shaper.pacer == before.pacer
 }
 
