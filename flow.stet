@@ -1,19 +1,18 @@
 // The waiting packets of one connection.
 
 import ./codel { Codel }
-import ./debt { Visit }
 import ./packet { Packet }
 import ./units { Micros, add_bytes }
 
 type Entry { packet: Packet, arrived_at: Micros }
 
-pub type Flow { queue: Deque<Entry> = Deque(), bytes: Int = 0, codel: Codel, pub visit: Visit }
+pub type Flow { queue: Deque<Entry> = Deque(), bytes: Int = 0, codel: Codel }
   claim @bytes == @queue.items().sum(entry => entry.packet.size)
 
 // The waiting packets, oldest first.
 pub spec fn Flow.packets(self) -> [Packet] { @queue.items().map(entry => entry.packet) }
 
-pub fn Flow.new() -> Flow { Flow { codel: Codel.new(), visit: Visit.new() } }
+pub fn Flow.new() -> Flow { Flow { codel: Codel.new() } }
 
 pub fn Flow.packet_count(self) -> Int {
   claim result == @packets().size

@@ -61,6 +61,9 @@ pub fn FlowRota.first(self) -> u64? {
   @line.peek()?.member
 }
 
+// No flow is ever further than this past where a new one would start.
+pub fn most_past_start(max_size: u32) -> Size { 2 * Int(max_size) }
+
 // Returns how far a flow is past where a new one would start.
 pub fn FlowRota.past_start(self, flow: u64) -> Size {
   account = @accounts.get(flow) else return 0

@@ -1,29 +1,33 @@
 // The waiting packets of one kind at one station, whose flows share whatever turns that kind gets.
 
 import ./debt { Debt }
+import ./excuses { Excuses, Visit }
 import ./flow { Flow }
 import ./flow_rota { FlowRota }
 import ./packet { Packet }
 import ./units { Micros }
 
+type Visitor { flow: Flow, visit: Visit }
+
 pub type Room {
   // Only flows that have packets are kept, and those are the ones that wait in the rota.
-  flows: Map<u64, Flow> = Map(),
+  visitors: Map<u64, Visitor> = Map(),
   rota: FlowRota,
   debt: Debt,
+  excuses: Excuses,
   pub readonly packet_count: Int = 0,
 }
-  claim every id: u64 { @rota.is_waiting(id) == @flows.has(id) }
+  claim every id: u64 { @rota.is_waiting(id) == @visitors.has(id) }
   claim @debt.max_packet_size == @rota.max_size
-  claim every _, flow in @flows { flow.packets().size > 0 }
-  claim every id, flow in @flows {
-    every packet in flow.packets() { packet.flow == id and packet.size <= @rota.max_size }
+  claim every _, visitor in @visitors { visitor.flow.packets().size > 0 }
+  claim every id, visitor in @visitors {
+    every packet in visitor.flow.packets() { packet.flow == id and packet.size <= @rota.max_size }
   }
-  claim @packet_count == @flows.values().sum(flow => flow.packets().size)
+  claim @packet_count == @visitors.values().sum(visitor => visitor.flow.packets().size)
 
 // A flow's waiting packets, oldest first.
 pub spec fn Room.packets(self, id: u64) -> [Packet] {
-  if @flows.get(id) is some(flow) { flow.packets() } else { [] }
+  if @visitors.get(id) is some(visitor) { visitor.flow.packets() } else { [] }
 }
 
 // Says that this is `before` with the oldest packet of one flow taken out.
@@ -54,15 +58,19 @@ pub fn Room.new(max_packet_size: u32) -> Room {
     and result.packet_count == 0
     and result.max_packet_size() == max_packet_size
 
-  Room { rota: FlowRota.new(max_packet_size), debt: Debt.new(max_packet_size) }
+  Room {
+    rota: FlowRota.new(max_packet_size),
+    debt: Debt.new(max_packet_size),
+    excuses: Excuses.new(max_packet_size),
+  }
 }
 
 pub fn Room.max_packet_size(self) -> u32 { @rota.max_size }
 
-pub fn Room.is_empty(self) -> Bool { @flows.is_empty() }
+pub fn Room.is_empty(self) -> Bool { @visitors.is_empty() }
 
 // The room is usually empty, and then there's no need to hash the id.
-pub fn Room.has(self, id: u64) -> Bool { not @is_empty() and @flows.has(id) }
+pub fn Room.has(self, id: u64) -> Bool { not @is_empty() and @visitors.has(id) }
 
 pub fn Room.add(edit self, packet: Packet, now: Micros) {
   proved require packet.size <= @max_packet_size()
@@ -75,12 +83,14 @@ pub fn Room.add(edit self, packet: Packet, now: Micros) {
   claim @max_packet_size() == (old self).max_packet_size()
 
   @rota.sweep()
-  edit flow = @flows.get_or_insert(packet.flow, Flow.new())
-  if flow.packet_count() == 0 {
-    @rota.join(packet.flow, @debt.begin(packet.flow, edit flow.visit, packet.size))
+  edit visitor =
+    @visitors.get_or_insert(packet.flow, Visitor { flow: Flow.new(), visit: Visit.new() })
+  if visitor.flow.packet_count() == 0 {
+    visitor.visit = @excuses.begin(packet.flow, packet.size)
+    @rota.join(packet.flow, @debt.take_over(visitor.visit))
   }
 
-  flow.add(packet, now)
+  visitor.flow.add(packet, now)
   @packet_count += 1
 }
 
@@ -102,7 +112,7 @@ pub fn Room.shed(edit self) -> Packet? {
   }
 
   var longest: u64? = none, most_packets = 1
-  for id, flow in @flows {
+  for id, visitor in @visitors {
     invariant if longest is some(chosen) {
       @packets(chosen).size == most_packets > 1
     } else {
@@ -111,12 +121,13 @@ pub fn Room.shed(edit self) -> Packet? {
 
     invariant every other: u64 { _rest.has(other) or @packets(other).size <= most_packets }
 
-    if flow.packet_count() > most_packets { (longest, most_packets) = (id, flow.packet_count()) }
+    length = visitor.flow.packet_count()
+    if length > most_packets { (longest, most_packets) = (id, length) }
   }
 
   id = try longest
   @packet_count -= 1
-  @flows[id].remove_first()
+  @visitors[id].flow.remove_first()
 }
 
 fn Room.first_flow(self) -> u64 {
@@ -134,7 +145,7 @@ pub fn Room.first(self) -> Packet {
     @packets(id).size == 0 or @position(result.flow) <= @position(id)
   }
 
-  @flows[@first_flow()].first()
+  @visitors[@first_flow()].flow.first()
 }
 
 // Judges the packet whose turn it is, as it's about to leave.
@@ -149,7 +160,7 @@ pub fn Room.should_drop_first(edit self, now: Micros) -> Bool {
   }
 
   id = @first_flow()
-  @flows[id].should_drop_first(@rota.max_size, now)
+  @visitors[id].flow.should_drop_first(@rota.max_size, now)
 }
 
 // Removes the packet whose turn it is. It only counts toward its flow's share if it `is_sent`.
@@ -160,16 +171,18 @@ pub fn Room.remove_first(edit self, is_sent: Bool) -> Packet {
   claim @has_charged(if is_sent { result } else { none }, old self)
 
   id = @first_flow()
-  edit flow = @flows[id]
-  packet = flow.remove_first()
-  has_more = flow.packet_count() > 0
+  edit visitor = @visitors[id]
+  packet = visitor.flow.remove_first()
+  has_more = visitor.flow.packet_count() > 0
   bytes = if is_sent { packet.size } else { 0 }
   front = @rota.front
   @rota.end_turn(bytes, has_more)
-  @debt.count_turn(edit flow.visit, bytes, progress: @rota.front - front)
+  @excuses.count_turn(edit visitor.visit, bytes)
+  @debt.pay_off(@rota.front - front)
   if not has_more {
-    @debt.end(id, flow.visit, @rota.past_start(id))
-    @flows.swap_remove(id)
+    @excuses.end(id, visitor.visit)
+    @debt.leave(visitor.visit, @rota.past_start(id))
+    @visitors.swap_remove(id)
   }
 
   @packet_count -= 1
