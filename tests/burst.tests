@@ -1,7 +1,7 @@
 // What README.md says about choosing `burst` and `max_rate`.
 
 import /settings { Settings, default_settings }
-import ./cafe { ms, second }
+import ./helpers { ms, second }
 import ./router { Router, plain }
 
 test "a router that wakes every 10 ms only fills the line if the burst covers that time" {

@@ -6,9 +6,8 @@ import random
 import /packet { Packet }
 import /settings { Settings, default_settings }
 import /shaper { Shaper }
+import ./helpers { ms, second }
 
-pub const ms = 1000
-pub const second = 1000 * ms
 pub const min_rate = 2_000_000
 pub const max_rate = 20_000_000
 pub const games_per_second = 250
@@ -62,8 +61,6 @@ pub data Outcome {
   was_heard: Bool,
 }
 
-pub fn draw(edit rng: random.Rng, choices: [Int]) -> Int { choices[rng.below(choices.size)] }
-
 pub fn draw_route(edit rng: random.Rng) -> Int { (10 + rng.below(140)) * ms }
 
 const game_gap = 16 * ms
@@ -82,7 +79,7 @@ type InModem { last_bit: Int, packet: Packet }
 
 // A packet's id is the time that it was made, and its size shows its kind. An upload's flow is its
 // place in `uploads`, and a ping's is its server. The flows of a game and a flood come after those.
-type Run {
+type Simulation {
   cafe: Cafe,
   shaper: Shaper,
   rng: random.Rng,
@@ -106,30 +103,30 @@ type Run {
 
 // Runs the cafe until `end`, and measures it from `start`.
 pub fn Cafe.measure(self, start: Int, end: Int) -> Outcome {
-  var run = Run.new(self)
-  while run.now < start { run.tick() }
+  var simulation = Simulation.new(self)
+  while simulation.now < start { simulation.tick() }
 
-  (run.lags, run.games_lost, run.bytes) = ([], 0, run.bytes.map(_ => 0))
-  (run.games_dropped, run.longest_game_wait) = (0, 0)
+  (simulation.lags, simulation.games_lost, simulation.bytes) = ([], 0, simulation.bytes.map(_ => 0))
+  (simulation.games_dropped, simulation.longest_game_wait) = (0, 0)
   var capacity = 0, above_min_rate_at = start, longest_at_min_rate = 0
-  while run.now < end {
-    capacity += @phase_at(run.now).speed / 1000
-    run.tick()
-    if run.shaper.rate() > min_rate { above_min_rate_at = run.now }
-    longest_at_min_rate = max(longest_at_min_rate, run.now - above_min_rate_at)
+  while simulation.now < end {
+    capacity += @phase_at(simulation.now).speed / 1000
+    simulation.tick()
+    if simulation.shaper.rate() > min_rate { above_min_rate_at = simulation.now }
+    longest_at_min_rate = max(longest_at_min_rate, simulation.now - above_min_rate_at)
   }
 
-  lags = run.lags.sorted()
+  lags = simulation.lags.sorted()
   Outcome {
     median_lag: lags[lags.size / 2],
     nine_in_ten_lag: lags[lags.size * 9 / 10],
-    games_lost: run.games_lost,
-    games_dropped: run.games_dropped,
-    longest_game_wait: run.longest_game_wait,
-    percent_used: 100 * 8 * run.bytes.sum() / capacity,
-    speeds: run.bytes[@players()..].map(bytes => bytes * 8 * second / (end - start)),
+    games_lost: simulation.games_lost,
+    games_dropped: simulation.games_dropped,
+    longest_game_wait: simulation.longest_game_wait,
+    percent_used: 100 * 8 * simulation.bytes.sum() / capacity,
+    speeds: simulation.bytes[@players()..].map(bytes => bytes * 8 * second / (end - start)),
     longest_at_min_rate,
-    was_heard: run.was_heard,
+    was_heard: simulation.was_heard,
   }
 }
 
@@ -142,9 +139,9 @@ fn Cafe.phase_at(self, time: Int) -> Phase {
   @phases.last_where(phase => phase.start <= time) else panic("the first phase starts at 0")
 }
 
-fn Run.new(cafe: Cafe) -> Run {
+fn Simulation.new(cafe: Cafe) -> Simulation {
   station_count = cafe.players() + cafe.uploads.size + 1
-  var run = Run {
+  var simulation = Simulation {
     cafe,
     shaper: Shaper.new(Settings {
       ..default_settings(u16(station_count), min_rate, max_rate),
@@ -158,15 +155,17 @@ fn Run.new(cafe: Cafe) -> Run {
   }
 
   for index, count in cafe.uploads {
-    for _ in 0..count { run.uploads.push(Upload { station: cafe.players() + index }) }
+    for _ in 0..count {
+      simulation.uploads.push(Upload { station: cafe.players() + index })
+    }
   }
 
-  for flow in 0..run.uploads.size { run.fill_window(flow) }
-  run
+  for flow in 0..simulation.uploads.size { simulation.fill_window(flow) }
+  simulation
 }
 
 // Runs for a millisecond.
-fn Run.tick(edit self) {
+fn Simulation.tick(edit self) {
   while @replies.peek() is some(first) and first.due <= @now {
     @hear(@replies.pop(is_sooner) else never)
   }
@@ -199,7 +198,7 @@ fn Run.tick(edit self) {
   @now += ms
 }
 
-fn Run.run_line(edit self) {
+fn Simulation.run_line(edit self) {
   speed = @cafe.phase_at(@now).speed
   start = @bits_carried
   @bits_carried = min(start + speed / 1000, @bits_accepted)
@@ -209,7 +208,7 @@ fn Run.run_line(edit self) {
   }
 }
 
-fn Run.hear(edit self, reply: Reply) {
+fn Simulation.hear(edit self, reply: Reply) {
   sent_at = Int(reply.packet.id)
   if reply.packet.size == ping_size {
     round_trip = reply.due - sent_at
@@ -229,19 +228,19 @@ fn Run.hear(edit self, reply: Reply) {
   @fill_window(Int(reply.packet.flow))
 }
 
-fn Run.fill_window(edit self, flow: Int) {
+fn Simulation.fill_window(edit self, flow: Int) {
   while F64(@uploads[flow].in_flight) < @uploads[flow].window {
     @uploads[flow].in_flight += 1
     @offer(@uploads[flow].station, flow, upload_size)
   }
 }
 
-fn Run.new_packet(self, station: Int, flow: Int, size: Int) -> Packet {
+fn Simulation.new_packet(self, station: Int, flow: Int, size: Int) -> Packet {
   is_marked = (size == game_size and @cafe.has_marked_game) or @cafe.cheats.has(station)
   Packet { id: u64(@now), station: u16(station), flow: u64(flow), size: u32(size), is_marked }
 }
 
-fn Run.offer(edit self, station: Int, flow: Int, size: Int) {
+fn Simulation.offer(edit self, station: Int, flow: Int, size: Int) {
   packet = @new_packet(station, flow, size)
   match @shaper.enqueue(packet, @now) {
     :queued => {}
@@ -250,12 +249,12 @@ fn Run.offer(edit self, station: Int, flow: Int, size: Int) {
   }
 }
 
-fn Run.drop(edit self, packet: Packet) {
+fn Simulation.drop(edit self, packet: Packet) {
   if packet.size == game_size { @games_dropped += 1 }
   @lose(packet)
 }
 
-fn Run.send(edit self, packet: Packet) {
+fn Simulation.send(edit self, packet: Packet) {
   if packet.size == game_size {
     @longest_game_wait = max(@longest_game_wait, @now - Int(packet.id))
   }
@@ -267,7 +266,7 @@ fn Run.send(edit self, packet: Packet) {
   @bits_accepted = last_bit
 }
 
-fn Run.deliver(edit self, packet: Packet, left_at: Int) {
+fn Simulation.deliver(edit self, packet: Packet, left_at: Int) {
   if packet.size != ping_size { @bytes[packet.station] += packet.size }
   if packet.size == game_size { @lags.push(left_at - Int(packet.id)) }
   if packet.size == ping_size or packet.size == upload_size {
@@ -275,19 +274,19 @@ fn Run.deliver(edit self, packet: Packet, left_at: Int) {
   }
 }
 
-fn Run.lose(edit self, packet: Packet) {
+fn Simulation.lose(edit self, packet: Packet) {
   if packet.size == game_size { @games_lost += 1 }
   if packet.size == upload_size { @reply(packet, left_at: @now, is_lost: true) }
 }
 
-fn Run.reply(edit self, packet: Packet, left_at: Int, is_lost: Bool) {
+fn Simulation.reply(edit self, packet: Packet, left_at: Int, is_lost: Bool) {
   further = if packet.size == ping_size { @time_at_server(Int(packet.flow)) } else { 0 }
   due = left_at + @cafe.phase_at(@now).route + further + @rng.below(@cafe.jitter)
   @replies.push(Reply { due, packet, is_lost }, is_sooner)
 }
 
 // What a ping takes beyond the route.
-fn Run.time_at_server(edit self, server: Int) -> Int {
+fn Simulation.time_at_server(edit self, server: Int) -> Int {
   is_erratic = server >= @cafe.servers - @cafe.erratic_servers
   server * 10 * ms + if is_erratic { @rng.below(100 * ms) } else { 0 }
 }

@@ -4,7 +4,7 @@
 import random
 import /packet { Packet }
 import /settings { Settings }
-import ./cafe { draw }
+import ./helpers { draw }
 import ./router { Router, marked, plain, steady_settings }
 
 test "a station's packets come back in order with their marks, and the others keep theirs" {

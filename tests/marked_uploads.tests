@@ -2,7 +2,8 @@
 // queue from emptying.
 
 import random
-import ./cafe { Cafe, Phase, draw, ms, second }
+import ./cafe { Cafe, Phase }
+import ./helpers { draw, ms, second }
 import ./router { Router, marked, plain }
 import ./senders { Sender, Tally, always_new, game, tally, uploader, uploaders }
 

@@ -4,7 +4,8 @@
 import random
 import /packet { Packet }
 import /settings { Settings, default_settings }
-import ./cafe { Cafe, Phase, draw, ms, second }
+import ./cafe { Cafe, Phase }
+import ./helpers { draw, ms, second }
 import ./router { Router, marked, plain, steady_settings }
 
 test "a marked packet goes before 200 new flows of its own station" {
@@ -229,7 +230,9 @@ test "a steady game under half of its share goes before all floods, its own PC's
   expect overtakes == 0
 }
 
-test "so does one among floods whose customers keep logging out" (seed: u32) {
+test "a steady game under half of its share goes before floods that keep being cleared" (
+  seed: u32,
+) {
   var rng = random.new(seed)
   stations = 2 + rng.below(29)
   size = draw(edit rng, [60, 100, 1500, 1 + rng.below(1500)])

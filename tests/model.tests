@@ -1,11 +1,13 @@
 // Makes long runs of random calls, and checks each answer against a plain record of what happened.
+// model_turns.tests and model_debts.tests are parts of that record.
 
 import random
 import /packet { Kind, Packet }
 import /settings { Settings }
 import /shaper { Shaper }
-import ./runs { Runs }
-import ./turns { Turns, most_members }
+import ./helpers { draw }
+import ./model_debts { Debts }
+import ./model_turns { Turns, most_members }
 
 const silence = 3_000_000
 
@@ -15,10 +17,10 @@ type Release { bytes: Int, allowed: i128 }
 // A flow whose packets have all left from a long queue, since this time.
 type LongQueue { since: Int, last_drop_at: Int? = none }
 
-type FlowOrder { turns: Turns, runs: Runs }
+type FlowOrder { turns: Turns, debts: Debts }
 
 fn FlowOrder.new(full: Int) -> FlowOrder {
-  FlowOrder { turns: Turns.new(full), runs: Runs.new(full) }
+  FlowOrder { turns: Turns.new(full), debts: Debts.new(full) }
 }
 
 type Model {
@@ -114,8 +116,8 @@ fn Model.hand_back(edit self, packet: Packet, is_sent: Bool = false) {
   has_finished = @flow_of(packet).is_empty()
   if edit @flows.get((packet.station, @kinds[packet.id])) is some(flows) {
     flows.turns.remove(Int(packet.flow))
-    if is_sent { flows.runs.count_sent(Int(packet.flow), packet.size) }
-    if has_finished { flows.runs.end(Int(packet.flow)) }
+    if is_sent { flows.debts.count_sent(Int(packet.flow), packet.size) }
+    if has_finished { flows.debts.end(Int(packet.flow)) }
   }
 
   if has_finished { @long_queues.swap_remove((packet.station, packet.flow)) }
@@ -232,7 +234,7 @@ fn Model.offer(edit self, edit shaper: Shaper, packet: Packet, clock: Int) {
   if edit @flows.get((packet.station, @kinds[packet.id])) is some(flows) {
     flow = Int(packet.flow)
     flows.turns.add(flow)
-    if was_empty and flows.runs.begin(flow, packet.size) { flows.turns.forfeit_savings(flow) }
+    if was_empty and flows.debts.begin(flow, packet.size) { flows.turns.forfeit_savings(flow) }
   }
 }
 
@@ -285,8 +287,6 @@ fn Model.clear(edit self, edit shaper: Shaper, station: u16) -> Bool {
 
   true
 }
-
-fn draw(edit rng: random.Rng, choices: [Int]) -> Int { choices[rng.below(choices.size)] }
 
 fn draw_settings(edit rng: random.Rng) -> Settings {
   min_rate = draw(edit rng, [1, 100_000, 100_000, 2_000_000, 25_000_000_000])
@@ -384,11 +384,11 @@ test "random calls keep order, turns and the rate, and drop only what they shoul
   make_random_calls(seed, percents_marked: [0])
 }
 
-test "so do random calls with marks, which keep to each kind's room and turns too" (seed: u32) {
+test "random calls with marks keep order, the rate, and each kind's room and turns" (seed: u32) {
   make_random_calls(seed, percents_marked: [0, 10, 50, 50, 100])
 }
 
-test "so do random calls that clear stations, seldom or all the time" (seed: u32) {
+test "random calls keep order, turns and the rate however often stations are cleared" (seed: u32) {
   percents_marked: List<Int> = if seed % 2 == 0 { [0] } else { [0, 10, 50, 50, 100] }
   make_random_calls(seed, percents_marked, percent_cleared: [1, 5, 30][Int(seed % 3)])
 }

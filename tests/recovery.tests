@@ -2,9 +2,9 @@
 
 import random
 import ./cafe {
-  Cafe, Outcome, Phase, draw, draw_route, games_per_second, max_rate, min_rate, ms, second,
-  ten_stations,
+  Cafe, Outcome, Phase, draw_route, games_per_second, max_rate, min_rate, ten_stations,
 }
+import ./helpers { draw, ms, second }
 
 // The line is under the lowest rate from second 30 to second 60.
 fn dip(speed: Int) -> List<Phase> {
@@ -75,7 +75,7 @@ test "a healthy line is nearly all used" {
   expect outcome.percent_used >= 95
 }
 
-test "a spell of ten minutes passes too, whether the line comes back at once or slowly" {
+test "a spell of ten minutes passes, whether the line comes back at once or slowly" {
   ramp_seconds = each(0, 300)
   var phases: List<Phase> = [Phase { start: 0, speed: 1_500_000 }]
   for left in reverse 0..ramp_seconds + 1 {
@@ -103,7 +103,7 @@ test "a spell passes even if the route grows by just what the line's return take
   expect outcome.nine_in_ten_lag <= steady.nine_in_ten_lag + 2 * ms
 }
 
-test "such a spell adds at most 2 ms of lag to what the longer route alone would give" {
+test "a spell that a longer route hides adds at most 2 ms to the lag of that route alone" {
   set_time_limit(120s)
 
   // One run's lag moves by 3 ms or so with the timing, with or without a spell, so this averages.

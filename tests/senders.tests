@@ -4,7 +4,7 @@
 import /packet { Packet }
 import /settings { default_settings }
 import /shaper { Shaper }
-import ./cafe { ms }
+import ./helpers { ms }
 
 // When a sender offers its next packets.
 pub type Pace =
@@ -45,23 +45,23 @@ pub fn Tally.longest_wait(self) -> Int { @waits.max() else panic("a packet was s
 type Progress { due: Int?, flows_opened: Int = 0, waiting: Int = 0, tally: Tally = Tally {} }
 
 // A packet's id is the time that it was offered, and its flow shows its sender.
-type Run { shaper: Shaper, senders: List<Sender>, progress: List<Progress>, now: Int = 0 }
+type Traffic { shaper: Shaper, senders: List<Sender>, progress: List<Progress>, now: Int = 0 }
 
 // Runs until `end`, and returns each sender's tally from `start`.
 pub fn tally(rate: Int, senders: [Sender], start: Int, end: Int) -> List<Tally> {
-  var run = Run {
+  var traffic = Traffic {
     shaper: Shaper.new(default_settings(30, rate, rate)),
     senders,
     progress: senders.map(sender => Progress { due: sender.start }),
   }
 
-  while run.now < start { run.step(until: start) }
-  for edit progress in run.progress { progress.tally = Tally {} }
-  while run.now < end { run.step(until: end) }
-  run.progress.map(progress => progress.tally)
+  while traffic.now < start { traffic.step(until: start) }
+  for edit progress in traffic.progress { progress.tally = Tally {} }
+  while traffic.now < end { traffic.step(until: end) }
+  traffic.progress.map(progress => progress.tally)
 }
 
-fn Run.step(edit self, until: Int) {
+fn Traffic.step(edit self, until: Int) {
   var wake_at = until
   for index in 0..@senders.size {
     if @progress[index].due == @now { @open_flow(index) }
@@ -76,13 +76,13 @@ fn Run.step(edit self, until: Int) {
   }
 }
 
-fn Run.open_flow(edit self, index: Int) {
+fn Traffic.open_flow(edit self, index: Int) {
   @progress[index].due = if @senders[index].pace is :steady(gap) { @now + gap } else { none }
   @progress[index].flows_opened += 1
   for size in copy @senders[index].sizes { @offer(index, size) }
 }
 
-fn Run.offer(edit self, index: Int, size: Int) {
+fn Traffic.offer(edit self, index: Int, size: Int) {
   sender = @senders[index]
   packet = Packet {
     id: u64(@now),
@@ -100,7 +100,7 @@ fn Run.offer(edit self, index: Int, size: Int) {
   }
 }
 
-fn Run.take_back(edit self, packet: Packet, is_sent: Bool) {
+fn Traffic.take_back(edit self, packet: Packet, is_sent: Bool) {
   index = Int(packet.flow) / always_new
   edit progress = @progress[index]
   progress.waiting -= 1

@@ -2,7 +2,8 @@
 
 import /settings { Settings, default_settings }
 import /shaper { Shaper }
-import ./cafe { Cafe, Phase, max_rate, min_rate, ms, second }
+import ./cafe { Cafe, Phase, max_rate, min_rate }
+import ./helpers { ms, second }
 
 const start_rate = 10_000_000
 

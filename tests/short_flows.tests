@@ -3,7 +3,7 @@
 import random
 import /packet { Packet }
 import /settings { Settings }
-import ./cafe { draw, ms, second }
+import ./helpers { draw, ms, second }
 import ./router { Router, marked, plain, steady_settings }
 import ./senders { Sender, Tally, always_new, game, tally, uploader, uploaders }
 
@@ -108,7 +108,7 @@ test "short flows cost a game on their PC no packet, and only a turn or two" (se
   expect beside_run.longest_wait() <= beside_one.longest_wait() + turns * turn
 }
 
-test "flows that are small and then large, in step, don't starve an upload either" {
+test "flows that are small and then large, in step, don't starve an upload" {
   var router = Router.new(Settings { ..steady_settings(), queue_limit: 100_000 })
   router.offer(plain(0, 0), count: 5000)
   var uploaded = 0, run_bytes = 0

@@ -5,9 +5,8 @@ import random
 import /packet { Packet }
 import /settings { Settings, default_settings }
 import /shaper { Shaper }
-import ./cafe {
-  Cafe, Phase, draw, draw_route, games_per_second, max_rate, ms, second, ten_stations,
-}
+import ./cafe { Cafe, Phase, draw_route, games_per_second, max_rate, ten_stations }
+import ./helpers { draw, ms, second }
 
 const least_speed = 3_000_000
 

@@ -1,8 +1,9 @@
-// Says which of one room's flows may start from where another finished, and so aren't light.
+// The part of model.tests that says which of one room's flows may take over a debt. Those start
+// from where another finished, and so aren't light.
 
-import ./turns { most_members }
+import ./model_turns { most_members }
 
-pub type Runs {
+pub type Debts {
   full: Int,
   // Whether each has had a visit, and has only been sent small packets in its latest.
   is_small: [Bool; most_members] = [false; most_members],
@@ -18,10 +19,10 @@ pub type Runs {
   left: Int = 0,
 }
 
-pub fn Runs.new(full: Int) -> Runs { Runs { full } }
+pub fn Debts.new(full: Int) -> Debts { Debts { full } }
 
 // Says whether a flow that was empty may take over another's place.
-pub fn Runs.begin(edit self, flow: Int, size: Int) -> Bool {
+pub fn Debts.begin(edit self, flow: Int, size: Int) -> Bool {
   was_small = replace(edit @is_small[flow], true)
   @began_small[flow] = was_small and 3 * size <= @full
   if @began_small[flow] {
@@ -37,13 +38,13 @@ pub fn Runs.begin(edit self, flow: Int, size: Int) -> Bool {
   true
 }
 
-pub fn Runs.count_sent(edit self, flow: Int, size: Int) {
+pub fn Debts.count_sent(edit self, flow: Int, size: Int) {
   if 3 * size > @full { @is_small[flow] = false }
   @in_a_row[flow] += size
   @left = max(@left - size, 0)
 }
 
-pub fn Runs.end(edit self, flow: Int) {
+pub fn Debts.end(edit self, flow: Int) {
   @finished.add(flow)
   if @is_small[flow] { @left += @in_a_row[flow] }
   if @began_small[flow] and not @is_small[flow] { @more_debts += 1 }

@@ -1,5 +1,5 @@
-// Checks the order in which members are sent packets. They're either the stations on the line, or
-// the flows of one station.
+// The part of model.tests that checks the order in which members are sent packets. They're either
+// the stations on the line, or the flows of one station.
 
 pub const most_members = 5
 
@@ -12,9 +12,9 @@ pub type Turns {
   has_played: [Bool; most_members] = [false; most_members],
   // Whether each has been cleared while another was waiting, and so had a second head start.
   has_restarted: [Bool; most_members] = [false; most_members],
-  // `lead[a][b]` is the most that a has been sent beyond b, over any time up to now in which b has
-  // always had packets waiting.
-  lead: Pairs = [[0; most_members]; most_members],
+  // `beyond[a][b]` is the most that a has been sent beyond b, over any time up to now in which b
+  // has always had packets waiting.
+  beyond: Pairs = [[0; most_members]; most_members],
   // `saved[a][b]` is what b has been sent beyond a since b last had no packets. It starts two full
   // packets short, or six if a has played, and stops at one.
   saved: Pairs = [[0; most_members]; most_members],
@@ -26,7 +26,7 @@ pub fn Turns.add(edit self, member: Int, is_game: Bool = false) {
   if is_game { @has_played[member] = true }
   if @packet_counts[member] == 0 {
     for other in 0..most_members {
-      (@lead[other][member], @saved[other][member]) = (0, -@most_ahead(other))
+      (@beyond[other][member], @saved[other][member]) = (0, -@most_ahead(other))
     }
   }
 
@@ -46,7 +46,7 @@ pub fn Turns.restart(edit self, member: Int) {
   if not @has_restarted[member] { @has_played[member] = false }
 }
 
-fn Turns.most_lead(self, member: Int, other: Int) -> Int {
+fn Turns.most_beyond(self, member: Int, other: Int) -> Int {
   if @has_restarted[member] and (@has_played[member] or @has_played[other]) { return 12 * @full }
   @most_ahead(member) + @most_ahead(other)
 }
@@ -62,9 +62,9 @@ pub fn Turns.check_sent(edit self, sender: Int, size: Int, games_next: [Int] = [
     is_waiting = @packet_counts[other] > 0
 
     // Shares are even.
-    @lead[other][sender] = max(@lead[other][sender] - size, 0)
-    @lead[sender][other] = if is_waiting { @lead[sender][other] + size } else { 0 }
-    expect @lead[sender][other] <= @most_lead(sender, other)
+    @beyond[other][sender] = max(@beyond[other][sender] - size, 0)
+    @beyond[sender][other] = if is_waiting { @beyond[sender][other] + size } else { 0 }
+    expect @beyond[sender][other] <= @most_beyond(sender, other)
 
     // One that has used less than the sender would have gone first. A game counts as four full
     // packets less.
