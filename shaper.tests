@@ -1,4 +1,5 @@
 import ./settings { default_settings }
+import ./tests/router { Router, plain }
 
 // At this rate a byte takes a microsecond.
 const rate = 8_000_000
@@ -12,140 +13,116 @@ fn cafe_settings() -> Settings {
   }
 }
 
-fn packet(station: Int, flow: Int, size: Int = 1500, id: Int = 0) -> Packet {
-  Packet { id: u64(id), station: u16(station), flow: u64(flow), size: u32(size) }
-}
-
-fn Shaper.fill(edit self, station: Int, flow: Int, count: Int, size: Int = 1500) {
-  for id in 0..count {
-    expect @enqueue(packet(station, flow, size, id), 0) == :queued
-  }
-}
-
-// Waits whenever it's told to, and returns the next `count` packets that are sent.
-fn Shaper.send(edit self, count: Int) -> List<Packet> {
-  var sent = List<Packet>(), now = @pacer.now
-  while sent.size < count {
-    match @next(now) {
-      :send(packet) => sent.push(packet)
-      :drop(_) => {}
-      :wait_until(time) => now = time
-      :idle => panic("too few packets were queued")
-    }
-  }
-
-  sent
-}
-
 test "packets leave at the rate, and the shaper says when" {
-  var shaper = Shaper.new(cafe_settings())
-  expect shaper.next(0) == :idle
-  shaper.fill(station: 0, flow: 0, count: 2)
-  expect shaper.next(0) == :send(packet(0, 0, id: 0))
-  expect shaper.next(0) == :wait_until(1500) and shaper.next(1499) == :wait_until(1500)
-  expect shaper.next(1500) == :send(packet(0, 0, id: 1))
-  expect shaper.next(1500) == :idle
+  var router = Router.new(cafe_settings())
+  expect router.shaper.next(0) == :idle
+  router.offer_numbered(station: 0, flow: 0, count: 2)
+  expect router.shaper.next(0) == :send(plain(0, 0, id: 0))
+  expect router.shaper.next(0) == :wait_until(1500)
+    and router.shaper.next(1499) == :wait_until(1500)
+  expect router.shaper.next(1500) == :send(plain(0, 0, id: 1))
+  expect router.shaper.next(1500) == :idle
 }
 
 test "a station with many flows gets the same as a station with one" {
-  var shaper = Shaper.new(cafe_settings())
-  for flow in 0..each(1, 2, 100) { shaper.fill(station: 0, flow, count: 5) }
-  shaper.fill(station: 1, flow: 0, count: 5)
-  expect shaper.send(10).map(sent => sent.station) == [0, 1, 0, 1, 0, 1, 0, 1, 0, 1]
+  var router = Router.new(cafe_settings())
+  for flow in 0..each(1, 2, 100) { router.offer(plain(0, flow), count: 5) }
+  router.offer(plain(1, 0), count: 5)
+  expect router.send_stations(10) == [0, 1, 0, 1, 0, 1, 0, 1, 0, 1]
 }
 
 test "a station's flows share its bytes evenly" {
-  var shaper = Shaper.new(cafe_settings())
-  shaper.fill(station: 0, flow: 1, count: 100)
-  shaper.fill(station: 0, flow: 2, count: 100, size: 500)
-  expect shaper.send(40).count(sent => sent.flow == 1) == 10
+  var router = Router.new(cafe_settings())
+  router.offer(plain(0, 1), count: 100)
+  router.offer(plain(0, 2, size: 500), count: 100)
+  expect router.send_many(40).count(sent => sent.flow == 1) == 10
 }
 
 test "a game goes before other stations' uploads, and needn't wait for a large packet's time" {
-  var shaper = Shaper.new(cafe_settings())
-  for station in 0..10 { shaper.fill(station, flow: 0, count: 10) }
-  _ = shaper.send(25)
-  now = shaper.pacer.now
-  expect shaper.next(now) == :wait_until(now + 1500)
+  var router = Router.new(cafe_settings())
+  for station in 0..10 { router.offer(plain(station, 0), count: 10) }
+  _ = router.send_many(25)
+  now = router.now
+  expect router.shaper.next(now) == :wait_until(now + 1500)
 
-  game = packet(station: 19, flow: 0, size: 100)
-  expect shaper.enqueue(game, now) == :queued
-  expect shaper.next(now) == :wait_until(now + 100)
-  expect shaper.next(now + 100) == :send(game)
+  game = plain(station: 19, flow: 0, size: 100)
+  expect router.shaper.enqueue(game, now) == :queued
+  expect router.shaper.next(now) == :wait_until(now + 100)
+  expect router.shaper.next(now + 100) == :send(game)
 }
 
 test "a game goes before its own station's uploads" {
-  var shaper = Shaper.new(cafe_settings())
-  for flow in 0..10 { shaper.fill(station: 0, flow, count: 10) }
-  _ = shaper.send(25)
-  shaper.fill(station: 0, flow: 99, count: 1, size: 100)
-  expect shaper.send(1)[0].flow == 99
+  var router = Router.new(cafe_settings())
+  for flow in 0..10 { router.offer(plain(0, flow), count: 10) }
+  _ = router.send_many(25)
+  router.offer(plain(0, 99, size: 100))
+  expect router.send().flow == 99
 }
 
 test "a game still goes before its own station's uploads while other flows come and go" {
-  var shaper = Shaper.new(Settings { ..cafe_settings(), queue_limit: 100_000 })
-  for flow in 0..3 { shaper.fill(station: 0, flow, count: 10_000) }
+  var router = Router.new(Settings { ..cafe_settings(), queue_limit: 100_000 })
+  for flow in 0..3 { router.offer(plain(0, flow), count: 10_000) }
   for lookup in 100..400 {
-    _ = shaper.send(7)
-    for flow in [lookup, 99] { shaper.fill(station: 0, flow, count: 1, size: 100) }
-    expect shaper.send(2).map(sent => Int(sent.flow)) == [lookup, 99]
+    _ = router.send_many(7)
+    for flow in [lookup, 99] { router.offer(plain(0, flow, size: 100)) }
+    expect router.send_flows(2) == [u64(lookup), 99]
   }
 }
 
-test "a station that keeps opening flows doesn't starve its own upload" {
-  var shaper = Shaper.new(Settings { ..cafe_settings(), queue_limit: 100_000 })
-  shaper.fill(station: 0, flow: 0, count: 1000)
+test "a station that keeps opening flows gives its upload a turn for each full packet of theirs" {
+  var router = Router.new(Settings { ..cafe_settings(), queue_limit: 100_000 })
+  router.offer(plain(0, 0), count: 1000)
   var last_sent_at = 0
   for newcomer in 1..3000 {
-    shaper.fill(station: 0, flow: newcomer, count: 1, size: 60)
-    while shaper.send(1)[0].flow == 0 { last_sent_at = newcomer }
-    expect newcomer - last_sent_at <= 140
+    router.offer(plain(0, newcomer, size: 60))
+    while router.send().flow == 0 { last_sent_at = newcomer }
+    expect newcomer - last_sent_at <= 1500 / 60
   }
 }
 
 test "a queue that stays long loses packets, which cost its station nothing" {
-  var shaper = Shaper.new(cafe_settings())
-  shaper.fill(station: 0, flow: 0, count: 1000)
-  for flow in 0..500 { shaper.fill(station: 1, flow, count: 1) }
-  sent = shaper.send(200)
-  expect shaper.pacer.now == 199 * 1500
+  var router = Router.new(cafe_settings())
+  router.offer_numbered(station: 0, flow: 0, count: 1000)
+  for flow in 0..500 { router.offer_numbered(station: 1, flow, count: 1) }
+  sent = router.send_many(200)
+  expect router.now == 199 * 1500
 
   // The upload's packets leave 3 ms apart, and it has drops at about 108, 208 and 279 ms.
   ids = sent.filter(packet => packet.station == 0).map(packet => packet.id)
   expect ids.size == 100 and ids.is_sorted() and ids.last() == 102
-  expect shaper.stations[1].packet_count(:ordinary) == 400
+  expect router.shaper.stations[1].packet_count(:ordinary) == 400
 }
 
 test "a full queue drops the oldest packet of that station's longest flow" {
-  var shaper = Shaper.new(Settings { ..cafe_settings(), queue_limit: 6 })
-  shaper.fill(station: 1, flow: 7, count: 6)
-  shaper.fill(station: 0, flow: 1, count: 2)
-  shaper.fill(station: 0, flow: 2, count: 4)
-  expect shaper.enqueue(packet(0, 3, size: 100), 0) == :displaced(packet(0, 2, id: 0))
-  expect shaper.enqueue(packet(0, 2, id: 4), 0) == :displaced(packet(0, 2, id: 1))
-  expect shaper.send(12).count(sent => sent.station == 1) == 6
-  expect shaper.next(1_000_000) == :idle
+  var router = Router.new(Settings { ..cafe_settings(), queue_limit: 6 })
+  router.offer_numbered(station: 1, flow: 7, count: 6)
+  router.offer_numbered(station: 0, flow: 1, count: 2)
+  router.offer_numbered(station: 0, flow: 2, count: 4)
+  expect router.shaper.enqueue(plain(0, 3, size: 100), 0) == :displaced(plain(0, 2, id: 0))
+  expect router.shaper.enqueue(plain(0, 2, id: 4), 0) == :displaced(plain(0, 2, id: 1))
+  expect router.send_many(12).count(sent => sent.station == 1) == 6
+  expect router.shaper.next(1_000_000) == :idle
 }
 
 test "a queue that's full of one-packet flows refuses more, but only for that station" {
-  var shaper = Shaper.new(Settings { ..cafe_settings(), queue_limit: 3 })
-  for flow in 0..3 { shaper.fill(station: 0, flow, count: 1) }
-  expect shaper.enqueue(packet(station: 0, flow: each(0, 9)), 0) == :queue_full
-  expect shaper.enqueue(packet(station: 1, flow: 0), 0) == :queued
+  var router = Router.new(Settings { ..cafe_settings(), queue_limit: 3 })
+  for flow in 0..3 { router.offer(plain(0, flow)) }
+  expect router.shaper.enqueue(plain(station: 0, flow: each(0, 9)), 0) == :queue_full
+  expect router.shaper.enqueue(plain(station: 1, flow: 0), 0) == :queued
 }
 
 test "delay upstream lowers the rate, and packets then leave further apart" {
-  var shaper = Shaper.new(cafe_settings())
-  shaper.report_round_trip(server: 0, round_trip: 30_000, now: 30_000)
+  var router = Router.new(cafe_settings())
+  router.shaper.report_round_trip(server: 0, round_trip: 30_000, now: 30_000)
   for i in 0..3 {
-    shaper.report_round_trip(server: 0, round_trip: 230_000, now: 300_000 + i * 50_000)
+    router.shaper.report_round_trip(server: 0, round_trip: 230_000, now: 300_000 + i * 50_000)
   }
 
-  expect shaper.rate() == rate / 2
+  expect router.shaper.rate() == rate / 2
 
-  shaper.fill(station: 0, flow: 0, count: 2)
-  expect shaper.next(400_000) is :send(_)
-  expect shaper.next(400_000) == :wait_until(403_000)
+  router.offer(plain(0, 0), count: 2)
+  expect router.shaper.next(400_000) is :send(_)
+  expect router.shaper.next(400_000) == :wait_until(403_000)
 }
 
 test "a distant server isn't taken for a queue" {
@@ -224,19 +201,19 @@ test "a probe that finds a queue goes on for a round trip for each other server"
 }
 
 test "the rate rises while an upload waits, even if it's too low to send a packet" {
-  var shaper = Shaper.new(default_settings(1, min_rate: 1, max_rate: 20_000_000))
-  shaper.fill(station: 0, flow: 0, count: 10)
-  expect shaper.next(0) is :send(_) and shaper.next(0) is :send(_)
-  expect shaper.next(0) is :wait_until(_)
-  _ = shaper.ping(30_000, count: 600)
-  expect shaper.next(shaper.pacer.now) is :send(_)
+  var router = Router.new(default_settings(1, min_rate: 1, max_rate: 20_000_000))
+  router.offer(plain(0, 0), count: 10)
+  expect router.shaper.next(0) is :send(_) and router.shaper.next(0) is :send(_)
+  expect router.shaper.next(0) is :wait_until(_)
+  _ = router.shaper.ping(30_000, count: 600)
+  expect router.shaper.next(router.shaper.pacer.now) is :send(_)
 }
 
 test "a low rate doesn't rise for packets that needn't wait for it" {
-  var shaper = Shaper.new(default_settings(1, min_rate: 64_000, max_rate: 20_000_000))
-  shaper.fill(station: 0, flow: 0, count: each(0, 10))
-  _ = shaper.ping(30_000, count: 600)
-  expect shaper.rate() == 64_000
+  var router = Router.new(default_settings(1, min_rate: 64_000, max_rate: 20_000_000))
+  router.offer(plain(0, 0), count: each(0, 10))
+  _ = router.shaper.ping(30_000, count: 600)
+  expect router.shaper.rate() == 64_000
 }
 
 fn at_ten_megabits() -> Shaper {
@@ -271,18 +248,11 @@ test "a silence in which nobody asks what to send leaves the rate alone" {
 }
 
 test "a send time that was given before a silence stays good" {
-  var shaper = at_ten_megabits(), now = 3_999_900, times = List<Int>()
-  shaper.report_round_trip(server: 0, round_trip: 30_000, now: 1_000_000)
-  for id in 0..5 { expect shaper.enqueue(packet(0, 0, id: id), now) == :queued }
-  loop {
-    match shaper.next(now) {
-      :send(_) => times.push(now)
-      :drop(_) => panic("a packet was dropped")
-      :wait_until(time) => now = time
-      :idle => break
-    }
-  }
-
+  var router = Router { shaper: at_ten_megabits(), now: 3_999_900 }
+  router.shaper.report_round_trip(server: 0, round_trip: 30_000, now: 1_000_000)
+  router.offer(plain(0, 0), count: 5)
+  times = router.run_until(5_000_000).map(((_, time)) => time)
+  expect router.dropped.is_empty()
   expect times == [3_999_900, 3_999_900, 4_000_289, 4_006_288, 4_012_288]
 }
 
@@ -299,7 +269,7 @@ test "a probe that was under way in a silence doesn't bring the old rate back" {
 test "only asking what to send lowers the rate in a silence" {
   var shaper = at_ten_megabits()
   shaper.report_round_trip(server: 0, round_trip: 30_000, now: 0)
-  expect shaper.enqueue(packet(0, 0), 3_000_000) == :queued and shaper.discard() is not none
+  expect shaper.enqueue(plain(0, 0), 3_000_000) == :queued and shaper.discard() is not none
   expect shaper.rate() == 10_000_000
 
   // The clock has stepped back, so it's still the time of the `enqueue`.
@@ -315,25 +285,26 @@ test "a report whose clock has stepped back counts from the latest time so far" 
 }
 
 test "asking early in a silence puts a packet off, but keeps what it had earned" {
-  var shaper = Shaper.new(cafe_settings())
-  shaper.report_round_trip(server: 0, round_trip: 30_000, now: 0)
-  shaper.fill(station: 0, flow: 0, count: 2)
-  expect shaper.next(2_999_000) is :send(_) and shaper.next(2_999_000) == :wait_until(3_000_500)
-  expect shaper.next(3_000_000) == :wait_until(3_000_000 + 500 * 8)
+  var router = Router.new(cafe_settings())
+  router.shaper.report_round_trip(server: 0, round_trip: 30_000, now: 0)
+  router.offer(plain(0, 0), count: 2)
+  expect router.shaper.next(2_999_000) is :send(_)
+    and router.shaper.next(2_999_000) == :wait_until(3_000_500)
+  expect router.shaper.next(3_000_000) == :wait_until(3_000_000 + 500 * 8)
 }
 
 test "discarding hands back every waiting packet at once" {
-  var shaper = Shaper.new(cafe_settings())
-  shaper.fill(station: 3, flow: 0, count: 3)
-  _ = shaper.send(1)
-  for id in 1..3 { expect shaper.discard() == packet(3, 0, id: id) }
-  expect shaper.discard() is none and shaper.next(0) == :idle
+  var router = Router.new(cafe_settings())
+  router.offer_numbered(station: 3, flow: 0, count: 3)
+  _ = router.send()
+  for id in 1..3 { expect router.shaper.discard() == plain(3, 0, id: id) }
+  expect router.shaper.discard() is none and router.shaper.next(0) == :idle
 }
 
 test "a packet that can't be right is refused" {
   var shaper = Shaper.new(cafe_settings())
-  expect shaper.enqueue(packet(station: 20, flow: 0), 0) == :unknown_station
-  expect shaper.enqueue(packet(station: 19, flow: 0, size: each(0, 1501)), 0) == :bad_size
+  expect shaper.enqueue(plain(station: 20, flow: 0), 0) == :unknown_station
+  expect shaper.enqueue(plain(station: 19, flow: 0, size: each(0, 1501)), 0) == :bad_size
   expect shaper.next(0) == :idle
 }
 

@@ -9,14 +9,9 @@ test "a router that wakes every 10 ms only fills the line if the burst covers th
   (burst, percent_used) = each((defaults.burst, 24), (1514 + 12_500, 100))
   var router = Router.new(Settings { ..defaults, burst }), bytes = 0
   for now in 0..10 * second by 10 * ms {
-    for _ in 0..10 { _ = router.shaper.enqueue(plain(0, 0), now) }
-    loop {
-      match router.shaper.next(now) {
-        :send(packet) => bytes += packet.size
-        :drop(_) => {}
-        :wait_until(_) | :idle => break
-      }
-    }
+    router.now = now
+    for _ in 0..10 { router.try_offer(plain(0, 0)) }
+    for (packet, _) in router.run_until(now + 1) { bytes += packet.size }
   }
 
   expect 100 * 8 * bytes / (10 * 10_000_000) == percent_used

@@ -172,10 +172,17 @@ test "a game packet that's past its station's allowance has no lead" {
   expect router.send() == plain(1, 0)
 }
 
-// Station 0 plays a marked game at this `percent` of its share, while `flood` offers other packets.
-// Returns how many ordinary packets went while one of the game's was waiting. Each other station is
-// cleared as its flood offers a packet in flow 0.
-fn count_overtakes(stations: Int, size: Int, percent: Int, flood: fn(Int) -> List<Packet>) -> Int {
+type FloodEvent = offer(Packet) | log_out(Int)
+
+// Station 0 plays a marked game at this `percent` of its share, while `flood` says what else
+// happens in each millisecond. Returns how many ordinary packets went while one of the game's was
+// waiting.
+fn count_overtakes(
+  stations: Int,
+  size: Int,
+  percent: Int,
+  flood: fn(Int) -> List<FloodEvent>,
+) -> Int {
   var router = Router.new(Settings { ..steady_settings(), queue_limit: 50 })
   gap = (size * stations * 100 * ms).ceil_div(1500 * percent)
   var waiting = 0, overtakes = 0
@@ -186,10 +193,10 @@ fn count_overtakes(stations: Int, size: Int, percent: Int, flood: fn(Int) -> Lis
     }
 
     if router.now % ms == 0 {
-      for packet in flood(router.now / ms) {
-        if packet.flow == 0 { _ = router.clear(packet.station) }
-        if router.shaper.enqueue(packet, router.now) is :displaced(older) {
-          router.dropped.push(older)
+      for event in flood(router.now / ms) {
+        match event {
+          :offer(packet) => router.try_offer(packet)
+          :log_out(station) => _ = router.clear(station)
         }
       }
     }
@@ -214,17 +221,17 @@ test "a steady game under half of its share goes before all floods, its own PC's
   // Some of the stations flood at the start of each period, and their queues may empty in between.
   period = 1 + rng.below(300)
   overtakes = count_overtakes(stations, size, percent, time => {
-    var packets = List<Packet>()
-    if time % period != 0 { return packets }
+    var events = List<FloodEvent>()
+    if time % period != 0 { return events }
     for station in 0..stations {
       flows = draw(edit rng, [1, 4, 1_000_000])
       sizes = [1500, draw(edit rng, [1500, 1 + rng.below(1500)])]
       for _ in 0..draw(edit rng, [0, 1, 3, 1 + period / 4]) {
-        packets.push(plain(station, 1 + rng.below(flows), draw(edit rng, sizes)))
+        events.push(:offer(plain(station, 1 + rng.below(flows), draw(edit rng, sizes))))
       }
     }
 
-    packets
+    events
   })
 
   expect overtakes == 0
@@ -238,14 +245,18 @@ test "a steady game under half of its share goes before floods that keep being c
   size = draw(edit rng, [60, 100, 1500, 1 + rng.below(1500)])
   period = 1 + rng.below(100)
   overtakes = count_overtakes(stations, size, percent: 49, time => {
-    var packets = List<Packet>()
-    if time % period != 0 { return packets }
+    var events = List<FloodEvent>()
+    if time % period != 0 { return events }
     for station in 0..stations {
-      if station > 0 and rng.below(4) > 0 { packets.push(plain(station, 0)) }
-      for _ in 0..draw(edit rng, [0, 1, 3, 8]) { packets.push(plain(station, 1)) }
+      if station > 0 and rng.below(4) > 0 {
+        events.push(:log_out(station))
+        events.push(:offer(plain(station, 0)))
+      }
+
+      for _ in 0..draw(edit rng, [0, 1, 3, 8]) { events.push(:offer(plain(station, 1))) }
     }
 
-    packets
+    events
   })
 
   expect overtakes == 0

@@ -1,5 +1,5 @@
-// A caller for tests on a steady line. A full packet takes a millisecond here, and times are in
-// microseconds.
+// A caller for tests. Times are in microseconds, and unless a test gives other settings, the line
+// is steady and a full packet takes a millisecond.
 
 import /packet { Packet }
 import /settings { Settings, default_settings }
@@ -26,6 +26,16 @@ pub fn Router.new(settings: Settings = steady_settings()) -> Router {
 
 pub fn Router.offer(edit self, packet: Packet, count: Int = 1) {
   for _ in 0..count { expect @shaper.enqueue(packet, @now) == :queued }
+}
+
+// Offers a packet that may find its room full. If it displaces another, that one is dropped.
+pub fn Router.try_offer(edit self, packet: Packet) {
+  if @shaper.enqueue(packet, @now) is :displaced(older) { @dropped.push(older) }
+}
+
+// Offers full, unmarked packets in one flow, with ids that count from 0.
+pub fn Router.offer_numbered(edit self, station: Int, flow: Int, count: Int) {
+  for id in 0..count { @offer(plain(station, flow, id: id)) }
 }
 
 // Returns the next packet that's sent, and leaves `now` at the time that it left.
