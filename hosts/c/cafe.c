@@ -1,78 +1,18 @@
-// A cafe's router, run once without the shaper and once with it. In a real one, frames would come
-// from a network card or a TUN device, and the time from CLOCK_MONOTONIC.
-#include "shaper.h"
-#include "world.h"
+// Runs the router of router.h in a simulated cafe, once without the shaper and once with it.
+#include "router.h"
 
-static shaper_Shaper shaper;
-static bool is_shaping;
-static int64_t wake_at = INT64_MAX;
-
-// A packet's id is the address of its frame.
-static Frame *frame_of(shaper_Packet packet) { return (Frame *)(uintptr_t)packet.id; }
-
-// Sends and drops whatever is due, and sets the timer.
-static void release(int64_t now) {
-  for (;;) {
-    shaper_Step step = shaper_Shaper_next(&shaper, now);
-    switch (step.kind) {
-    case shaper_Step_send: send_frame(frame_of(step.send)); break;
-    case shaper_Step_drop: drop_frame(frame_of(step.drop)); break;
-    case shaper_Step_wait_until: wake_at = step.wait_until; return;
-    case shaper_Step_idle: wake_at = INT64_MAX; return;
-    }
-  }
-}
-
-static void frame_arrived(Frame *frame, int64_t now) {
-  if (!is_shaping) {
-    send_frame(frame);
-    return;
-  }
-
-  shaper_Packet packet = {.id = (uintptr_t)frame, .flow = frame->flow, .size = frame->size, .station = frame->station};
-  packet.is_marked = frame->port == GAME_PORT;
-  shaper_Arrival arrival = shaper_Shaper_enqueue(&shaper, &packet, now);
-  if (arrival.kind == shaper_Arrival_displaced) drop_frame(frame_of(arrival.displaced));
-  else if (arrival.kind != shaper_Arrival_queued) drop_frame(frame);
-  release(now);
-}
-
-static void ping_returned(int server, int64_t round_trip, int64_t now) {
-  if (!is_shaping) return;
-  shaper_Shaper_report_round_trip(&shaper, server, round_trip, now);
-  release(now);
-}
-
-static void run(const char *name) {
-  while (world.now < (int64_t)PHASES * PHASE_LENGTH) {
-    // Pings go straight to the modem, so that they measure only the delay upstream. They go to
-    // two servers in turn, since the rate falls to its lowest if none answers.
-    if (world.now % (50 * MS) == 0) send_frame(new_ping(world.now / (50 * MS) % SERVERS));
-    if (world.now >= wake_at) release(world.now);
-    run_customers();
-    run_line();
-    world.now += TICK;
-    if (world.now % PHASE_LENGTH == 0) report_phase(name);
+static void print_rows(const char *name, Outcomes outcomes) {
+  for (int phase = 0; phase < PHASES; phase++) {
+    Outcome got = outcomes.of_phase[phase];
+    printf("%-8s %6.0f %6.0f %8.1f %8.1f %9.1f %8.1f %6d %11.1f\n", name, got.line_speed, got.percent_used,
+           got.one_flow_speed, got.eight_flows_speed, got.median_lag, got.nine_in_ten_lag, got.games_lost,
+           got.uploaders_lag);
   }
 }
 
 int main(void) {
-  print_headings();
-  run("plain");
-  end_world();
-
-  shaper_Settings settings = shaper_default_settings(STATIONS, 2000000, 20000000);
-  shaper_ShaperOrBadSettings made = shaper_Shaper_new(&settings);
-  if (made.kind != shaper_ShaperOrBadSettings_ok) {
-    fprintf(stderr, "The settings were refused, for reason %d.\n", made.failed);
-    return 1;
-  }
-
-  shaper = made.ok;
-  is_shaping = true;
-  run("shaped");
-
-  for (shaper_PacketOrNone left; (left = shaper_Shaper_discard(&shaper)).is_some;) free(frame_of(left.value));
-  shaper_drop_Shaper(&shaper);
-  end_world();
+  puts("           line   used   1 flow  8 flows  game lag  9 in 10   game  uploader's");
+  puts("         Mbit/s      %   Mbit/s   Mbit/s        ms       ms  drops     lag, ms");
+  print_rows("plain", run_cafe(usual_cafe, false));
+  print_rows("shaped", run_cafe(usual_cafe, true));
 }

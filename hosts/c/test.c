@@ -1,15 +1,7 @@
 // Tests the built library through its header, as the owner's program would call it.
 #include <stdio.h>
-#include <stdlib.h>
+#include "expect.h"
 #include "shaper.h"
-
-#define EXPECT(condition) \
-  do { \
-    if (!(condition)) { \
-      fprintf(stderr, "%s:%d: failed: %s\n", __FILE__, __LINE__, #condition); \
-      exit(1); \
-    } \
-  } while (0)
 
 enum { FULL = 1514, RATE = 8000000 };  // At this rate a byte takes a microsecond.
 

@@ -1,4 +1,4 @@
-// A simulated cafe for cafe.c: its customers, a modem with a large buffer, and a line whose speed
+// A simulated cafe for router.h: its customers, a modem with a large buffer, and a line whose speed
 // changes. Nothing here uses the library. Times are in microseconds.
 #include <stdbool.h>
 #include <stdint.h>
@@ -11,26 +11,34 @@ enum { FULL_SIZE = 1500, GAME_SIZE = 100, PING_SIZE = 64, MODEM_BYTES = 400000 }
 
 enum { UPLOAD_PORT = 443, GAME_PORT = 27015 };
 
-// Station 0 uploads over one connection and station 1 over eight. All but station 0 play a game.
-// The tests also build an UNMARKED cafe, whose router doesn't know the game's port. It has one
-// server, and station 1 doesn't play.
-#ifdef UNMARKED
-enum { PLAYERS = 10, PLAYERS_PORT = 9, SERVERS = 1 };
-#else
-enum { PLAYERS = 11, PLAYERS_PORT = GAME_PORT, SERVERS = 2 };
-#endif
-enum { STATIONS = 12, UPLOADS = 9, FLOWS = UPLOADS + PLAYERS, PING = FLOWS };
+// Station 0 uploads over one connection and station 1 over eight. Each flow after those is a game.
+enum { STATIONS = 12, UPLOADS = 9, PING = UPLOADS + STATIONS };
 
-// The tests also give the shaped cafe other runs of jitter.
-#ifndef JITTER_SEED
-#define JITTER_SEED 0
-#endif
+typedef struct {
+  int players;  // This many of the last stations each play a game.
+  int game_port;
+  int servers;  // How many there are to ping.
+  uint32_t jitter_seed;
+} Cafe;
+
+// Every station but the first plays, so station 1 both plays and uploads.
+static const Cafe usual_cafe = {.players = STATIONS - 1, .game_port = GAME_PORT, .servers = 2};
 
 // `distance` is the round trip with no queue. In the last phase the route gets longer.
 static const struct { int64_t speed, distance; } phases[] = {
   {10000000, 30 * MS}, {3000000, 30 * MS}, {16000000, 30 * MS}, {8000000, 30 * MS}, {8000000, 70 * MS},
 };
 enum { PHASES = sizeof phases / sizeof *phases };
+
+// What the customers got in one phase. Speeds are in Mbit/s, and a game's lag is the milliseconds
+// that its packets spent in queues.
+typedef struct {
+  double line_speed, percent_used, one_flow_speed, eight_flows_speed;
+  double median_lag, nine_in_ten_lag, uploaders_lag;
+  int games_lost;
+} Outcome;
+
+typedef struct { Outcome of_phase[PHASES]; } Outcomes;
 
 typedef struct Frame {
   int flow, station, size, port, server;  // Only a ping has a server.
@@ -47,6 +55,8 @@ typedef struct { int64_t lags[20000]; int count; } Lags;
 typedef struct { double window; int in_flight; int64_t halved_at; } Upload;
 
 static struct {
+  Cafe cafe;
+  Outcomes outcomes;
   int64_t now, modem_bytes;
   double line_credit;
   uint32_t seed;
@@ -58,7 +68,7 @@ static struct {
   int games_lost;
 } world;
 
-// The router, in cafe.c, provides these.
+// The router, in router.h, provides these.
 static void frame_arrived(Frame *frame, int64_t now);
 static void ping_returned(int server, int64_t round_trip, int64_t now);
 
@@ -148,10 +158,10 @@ static void run_customers(void) {
     }
   }
 
-  for (int flow = UPLOADS; flow < FLOWS; flow++) {
-    int station = STATIONS - FLOWS + flow;
+  for (int player = 0; player < world.cafe.players; player++) {
+    int flow = UPLOADS + player, station = STATIONS - world.cafe.players + player;
     bool is_due = (world.now + flow * 1700) % (20 * MS) == 0;
-    if (is_due) frame_arrived(new_frame(flow, station, GAME_SIZE, PLAYERS_PORT), world.now);
+    if (is_due) frame_arrived(new_frame(flow, station, GAME_SIZE, world.cafe.game_port), world.now);
   }
 }
 
@@ -165,26 +175,39 @@ static double lag_at(Lags *lags, int tenths) {
   return lags->lags[lags->count * tenths / 10] / 1e3;
 }
 
-// Prints a row for the phase that has just ended. A game's lag is the time that it spent in queues.
-static void report_phase(const char *name) {
-  double megabits = phases[world.now / PHASE_LENGTH - 1].speed / 1e6, to_megabits = 8.0 / PHASE_LENGTH;
+static void end_phase(int phase) {
+  double line_speed = phases[phase].speed / 1e6, to_megabits = 8.0 / PHASE_LENGTH;
   int64_t total = 0;
   for (int station = 0; station < STATIONS; station++) total += world.bytes[station];
 
-  printf("%-8s %6.0f %6.0f %8.1f %8.1f %9.1f %8.1f %6d %11.1f\n", name, megabits, 100 * total * to_megabits / megabits,
-         world.bytes[0] * to_megabits, world.bytes[1] * to_megabits, lag_at(&world.games, 5),
-         lag_at(&world.games, 9), world.games_lost, lag_at(&world.uploaders_games, 5));
+  world.outcomes.of_phase[phase] = (Outcome){
+    .line_speed = line_speed,
+    .percent_used = 100 * total * to_megabits / line_speed,
+    .one_flow_speed = world.bytes[0] * to_megabits,
+    .eight_flows_speed = world.bytes[1] * to_megabits,
+    .median_lag = lag_at(&world.games, 5),
+    .nine_in_ten_lag = lag_at(&world.games, 9),
+    .uploaders_lag = lag_at(&world.uploaders_games, 5),
+    .games_lost = world.games_lost,
+  };
   memset(world.bytes, 0, sizeof world.bytes);
   world.games.count = world.uploaders_games.count = world.games_lost = 0;
 }
 
-static void print_headings(void) {
-  puts("           line   used   1 flow  8 flows  game lag  9 in 10   game  uploader's");
-  puts("         Mbit/s      %   Mbit/s   Mbit/s        ms       ms  drops     lag, ms");
+static void start_world(Cafe cafe) {
+  memset(&world, 0, sizeof world);
+  world.cafe = cafe;
+  world.seed = cafe.jitter_seed;
 }
 
-static void end_world(void) {
+static void tick_world(void) {
+  run_customers();
+  run_line();
+  world.now += TICK;
+  if (world.now % PHASE_LENGTH == 0) end_phase(world.now / PHASE_LENGTH - 1);
+}
+
+static Outcomes end_world(void) {
   for (Frame *frame; (frame = pop(&world.modem)) || (frame = pop(&world.replies));) free(frame);
-  memset(&world, 0, sizeof world);
-  world.seed = JITTER_SEED;
+  return world.outcomes;
 }

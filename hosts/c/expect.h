@@ -1,0 +1,11 @@
+// Stops a test program, and says where, if a condition is false.
+#include <stdio.h>
+#include <stdlib.h>
+
+#define EXPECT(condition) \
+  do { \
+    if (!(condition)) { \
+      fprintf(stderr, "%s:%d: failed: %s\n", __FILE__, __LINE__, #condition); \
+      exit(1); \
+    } \
+  } while (0)
