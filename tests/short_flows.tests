@@ -163,6 +163,16 @@ test "a flow that comes back takes over a debt unless its packets were small las
   expect router.send_flows(4) == order
 }
 
+test "a game's occasional large packet takes over a debt, unless the game is marked" {
+  (is_marked, order) = each((false, [u64(2), 3, 9, 1]), (true, [u64(9), 2, 3, 1]))
+  var router = with_three_uploads()
+  router.offer(Packet { ..plain(0, 9, size: 100), is_marked })
+  expect router.send_flows(7) == [9, 2, 3, 1, 2, 3, 1]
+  offer_and_send(edit router, plain(0, 4))
+  router.offer(Packet { ..plain(0, 9, size: 700), is_marked })
+  expect router.send_flows(4) == order
+}
+
 test "only the first of two new flows takes over a debt" {
   var router = with_three_uploads()
   offer_and_send(edit router, plain(0, 4))
