@@ -344,13 +344,12 @@ fn Shaper.remove_first(edit self, is_sent: Bool) -> Packet {
   proved require @first() is some(packet) and (not is_sent or @pacer.can_afford(packet.size))
 
   spec sent = if is_sent { result } else { none }
-  spec bytes_sent = sent?.size else 0
   claim changed_queues(old self, self, added: none, removed: result, sent)
   claim counted_shares(old self, self, sent)
   claim @pacer.now == old @pacer.now
     and @pacer.rate == old @pacer.rate
-    and @pacer.credit == old @pacer.credit - bytes_sent * 8_000_000
-  claim only_counted(old self, self, bytes_sent)
+    and @pacer.credit == old @pacer.credit - if is_sent { result.size * 8_000_000 } else { 0 }
+  claim only_counted(old self, self, bytes: sent?.size else 0)
 
   claim result == (old self).first()
 
@@ -367,6 +366,9 @@ fn Shaper.remove_first(edit self, is_sent: Bool) -> Packet {
   @rota.end_turn(bytes, has_more: not station.is_empty())
   if station.is_game_next() { @rota.give_lead(number) }
   @pacer.spend(bytes)
+
+  // Without this step, the claim on the credit takes a long search.
+  prove @pacer.credit == old @pacer.credit - bytes * 8_000_000
   @speed.count_sent(bytes)
   packet
 }
