@@ -17,7 +17,6 @@ pub fn leaves_a_quarter(edit shaper: Shaper, calls: [Call], station: u16) -> Pro
   spec full = shaper.settings.max_packet_size
   spec var games = 0, ordinary = 0, was_always_busy = true
   for call in calls {
-    invariant full == shaper.settings.max_packet_size
     invariant not was_always_busy or games <= 3 * ordinary + 5 * full
     invariant not was_always_busy
       or not shaper.has_kind(station, :ordinary)

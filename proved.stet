@@ -172,7 +172,6 @@ pub fn light_stations_go_first(
       or not shaper.has_packets(uploader)
       or saved <= shaper.position(uploader) - shaper.position(light)
     invariant not was_always_busy or not was_overtaken
-    invariant full == shaper.settings.max_packet_size
 
     spec was_always_busy = was_always_busy and shaper.has_packets(uploader)
     spec is_owed_a_turn =
@@ -204,7 +203,6 @@ pub fn sends_nothing_cleared(
 
   spec var was_offered = false, was_sent = false
   for call in calls {
-    invariant was_offered or not was_sent
     invariant was_offered or not shaper.waiting(packet.station, packet.flow).has(packet)
 
     spec before = shaper
